@@ -1,0 +1,41 @@
+# Notes
+
+## Open questions
+The brief is silent on these. Each says what the app does today.
+
+- **Does a tie break a streak?** Yes. With as many present marks as absent ones, and at least one of each, a talk is neither clean nor unmarked, so the streak goes back to zero.
+- **Is one listener enough?** Yes. There's no quorum, so a single absent mark makes a talk clean if nobody marks the habit present.
+- **May a chair open and close their own talk?** Yes, since a small club may have only one chair. They can't mark it, or read its cards before closing it.
+- **Does setting a habit aside end its streak?** No. Talks that don't have it on their card leave it untouched, like talks in which nobody noticed it.
+
+## Rules that must always hold
+
+### Who may see and do what
+- A **visitor** can only join, sign in or reset a password.
+- A **newcomer** has joined, and sees nothing of the club until a chair lets them in. Otherwise a speaker could mark their own talk from a second account.
+- A **member** chooses their own habits, joins the line-up, and hands in cards for other people's talks. They see the club's talks, how many cards each has, and which habits everyone is practicing or has cured.
+- A **chair** is a member who also opens and closes talks, and invites, lets in or disables members.
+- An **admin** is a chair who also gives out roles.
+- Only the speaker sees their streaks, their counts of marks and their advice, and only from talks that are closed. A listener sees their own card. Chairs and admins see no more of these than anyone else.
+
+### Habits
+- Nobody practices more than three habits at once.
+- Only its owner chooses, edits, sets aside or removes a habit.
+- A habit keeps its name, so a streak can't be passed to another one.
+- A habit that has been on a card is never removed.
+
+### Talks and cards
+- Only a chair opens, closes or cancels a talk.
+- A speaker has one open talk at most, so their talks have a clear order.
+- A talk's card lists the habits that its speaker was practicing when it was opened.
+- Nobody marks their own talk.
+- A listener has one card for a talk, which nobody else can write or change.
+- A card marks each of the talk's habits once: present, absent or not noticed.
+- Once a talk is closed, no card is added, changed or taken back, and the talk is never reopened.
+- A talk that has cards is never canceled.
+
+### Streaks
+- A talk is clean for a habit when its absent marks outnumber its present ones.
+- A talk with neither kind of mark leaves the streak untouched. Any other talk that isn't clean ends it.
+- A habit is cured when its third clean talk running is closed, and at no other time.
+- A cure is never taken away.
