@@ -1,0 +1,21 @@
+// The rows that the server saves. A form shows the message that follows each `where`.
+import unicode
+
+pub type UserName = Text
+  where not it.is_blank() and it.char_count() <= 100, "Enter a name of up to 100 characters."
+
+// ## Habits
+
+pub type HabitName = Text
+  where not it.is_blank() and it.char_count() <= 50, "Name the habit in up to 50 characters."
+
+// What listeners should watch for.
+pub type Hint = Text where it.char_count() <= 160, "Keep this to 160 characters."
+
+pub type HabitStatus = practicing | set_aside | cured(at: Moment)
+
+pub data Habit { owner_id: Text, name: HabitName, hint: Hint, status: HabitStatus = :practicing }
+
+pub fn Habit.is_called(self, name: Str) -> Bool {
+  unicode.name_key(@name) == unicode.name_key(name)
+}
