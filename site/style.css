@@ -31,3 +31,7 @@ fieldset[name=code] { display: contents }
 .habits { display: grid; grid-template-columns: repeat(auto-fill, minmax(min(100%, max(16rem, 30%)), 1fr)); gap: 1rem; padding: 0; list-style: none }
 .vacancy { display: grid; place-content: center; justify-items: center; gap: .5rem; min-height: 9rem; border: 2px dashed var(--border); border-radius: var(--radius); color: var(--muted-foreground) }
 .chips { display: flex; flex-wrap: wrap; gap: .4rem; padding: 0; list-style: none }
+
+/* People */
+.named { display: inline-flex; align-items: center; gap: .5rem; min-width: 0 }
+.newcomer { display: flex; flex-wrap: wrap; align-items: center; justify-content: space-between; gap: .5rem }

@@ -1,14 +1,14 @@
 import tasks
 import test_tabs { css }
 import server/scenarios
-import ./account { joined }
+import ./people { admitted }
 import ./main { play }
 
 with scenarios
 
 test "a member chooses three habits, and then has no room for more" with test_tabs {
   play(() => {
-    ann = joined("ann")
+    ann = admitted("ann")
     tab = ann.open_tab("/habits")
     for suggestion in ["Rushing", "Staring at notes"] {
       tab.click("Choose a habit")
@@ -28,7 +28,7 @@ test "a member chooses three habits, and then has no room for more" with test_ta
 
 test "a blank or repeated habit is explained, and what was typed stays" with test_tabs {
   play(() => {
-    ann = joined("ann")
+    ann = admitted("ann")
     _ = ann.send(Server.habits.choose("Rushing", ""))
     tab = ann.open_tab("/habits")
     tab.click("Choose a habit")
@@ -44,7 +44,7 @@ test "a blank or repeated habit is explained, and what was typed stays" with tes
 test "of five habits that are chosen at once, three are kept" {
   play(() => {
     simulate(only: [], () => {
-      ann = joined("ann")
+      ann = admitted("ann")
       replies = tasks.map_index(5, i => ann.post_call(Server.habits.choose("Habit {i}", "")))
       expect replies.count(reply => reply.status() == 200) == 3
       expect ann.send(Server.habits.mine()).size == 3

@@ -1,10 +1,11 @@
 import test_tabs { open_tab }
-import server/scenarios { TestClient, anonymous, checkpoint }
-import ./account { mailed_code, signed_in }
+import server/scenarios { TestClient, anonymous, becomes_true, checkpoint }
+import ./account { joined, mailed_code, signed_in }
 import ./main { play }
 import ./people
 import ./reset
 import ./roles { Role }
+import ./habits
 
 // Returns someone whom the admin has invited, and their account's id.
 pub fn invited(name: Str, role: Role = :member) -> (TestClient, Text) {
@@ -14,12 +15,19 @@ pub fn invited(name: Str, role: Role = :member) -> (TestClient, Text) {
   (signed_in(name), id_of(admin, name))
 }
 
-fn id_of(staff: TestClient, name: Str) -> Text {
+// Returns someone who has joined, and has been let in.
+pub fn admitted(name: Str) -> TestClient {
+  (newcomer, admin) = (joined(name), signed_in("admin"))
+  admin.send(Server.people.let_in(id_of(admin, name)))
+  newcomer
+}
+
+pub fn id_of(staff: TestClient, name: Str) -> Text {
   everyone = staff.send(Server.people.list())
   copy (everyone.first_where(it => it.email == "{name}@example.com") else panic("not listed")).id
 }
 
-test "an admin invites someone as staff, demotes them, and disables them"
+test "an admin invites someone as a chair, demotes them, and disables them"
     with scenarios, test_tabs {
   play(() => {
     (office, since) = (signed_in("admin").open_tab("/account"), checkpoint())
@@ -27,23 +35,25 @@ test "an admin invites someone as staff, demotes them, and disables them"
     office.click("People")
     office.type("Their name", "ann")
     office.type("Their email", "ann@example.com")
-    office.type("Their role", "staff")
+    office.type("Their role", "chair")
     office.click("Invite")
     anonymous().send(Server.reset.set_password(mailed_code("ann", since), "a-password"))
 
     ann = signed_in("ann")
     expect ann.send(Server.people.list()).size == 2
-    office.click("Make ann@example.com member")
+    office.click("Change ann@example.com")
+    office.click("Make member")
     expect ann.send(Server.people.list()) fails e and e.kind is :forbidden
-    office.click("Disable ann@example.com")
+    office.click("Change ann@example.com")
+    office.click("Disable")
     expect ann.send(Server.people.list()) fails e and e.kind is :signed_out
   })
 }
 
-test "staff can't give a role, or change their equals or an admin" with scenarios {
+test "a chair can't give a role, or change their equals or an admin" with scenarios {
   play(() => {
-    ((ann, _), _) = (invited("ann", :staff), invited("bo", :staff))
-    inviting = Server.people.invite("cy", "cy@example.com", :staff)
+    ((ann, _), _) = (invited("ann", :chair), invited("bo", :chair))
+    inviting = Server.people.invite("cy", "cy@example.com", :chair)
     expect ann.send(inviting) fails e and e.kind is :forbidden
     for person in ann.send(Server.people.list()) {
       expect ann.send(Server.people.set_disabled(person.id, true)) fails e and e.kind is :forbidden
@@ -57,5 +67,28 @@ test "an admin can disable another, even the first, but not themselves" with sce
     ann.send(Server.people.set_disabled(id_of(ann, "admin"), true))
     expect first.send(Server.people.list()) fails e and e.kind is :signed_out
     expect ann.send(Server.people.set_disabled(ann_id, true)) fails e and e.kind is :forbidden
+  })
+}
+
+test "a newcomer waits until a chair lets them in" with scenarios, test_tabs {
+  play(() => {
+    (ann, (chair, _)) = (joined("ann"), invited("cleo", :chair))
+    tab = ann.open_tab("/habits")
+    expect tab.is_visible("You're on the list")
+    expect ann.send(Server.habits.choose("Rushing", "")) fails e and e.code == "newcomer"
+    for caller in [copy ann, admitted("bo")] {
+      expect caller.send(Server.people.let_in(id_of(chair, "ann"))) fails e and e.kind is :forbidden
+    }
+
+    chair.open_tab("/people").click("Let ann@example.com in")
+    expect becomes_true(15s, () => tab.is_visible("Choose a habit"))
+  })
+}
+
+test "letting someone in again doesn't demote them" with scenarios {
+  play(() => {
+    (chair, id) = invited("cleo", :chair)
+    signed_in("admin").send(Server.people.let_in(id))
+    expect chair.send(Server.account.is_chair())
   })
 }

@@ -20,10 +20,10 @@ fn broken_rule(user_id: Str, role: Role = :member, make_edit: fn(edit State)) ->
   if tx.broken_rule is some(rule) { "{rule.text()}" } else { "" }
 }
 
-test "only staff can set someone else's name" {
+test "only a chair can set someone else's name" {
   expect broken_rule("ann", db => db.names.put("ann", "Ann")) == ""
   expect broken_rule("bo", db => db.names.put("ann", "Ann")).contains("someone else's name")
-  expect broken_rule("bo", :staff, db => db.names.put("ann", "Ann")) == ""
+  expect broken_rule("bo", :chair, db => db.names.put("ann", "Ann")) == ""
 }
 
 test "only its owner chooses, edits or removes a habit" {

@@ -6,6 +6,7 @@ import ./layout { Layout, Lobby }
 import ./account_screen
 import ./habits_screen
 import ./meeting_screen
+import ./newcomers { WaitingRoom }
 import ./people_screen
 import ./reset_screens
 import ./sign_in { SignInForm }
@@ -23,6 +24,8 @@ view ErrorPage(error: CallError) at else in Layout {
         "Choose three speaking habits to break. Your listeners will tell you when they're gone."
       </p>
       <SignInForm/>
+    } else if error.code == "newcomer" {
+      <WaitingRoom/>
     } else {
       <h1>{error.message}</h1>
       <a href="/">"Go to the meeting"</a>

@@ -3,6 +3,7 @@ import avatar { Avatar }
 import icons { Icon }
 import router
 import widgets/menus
+import widgets/toasts
 import ../../src/account
 import ./sign_in { SignInAgain }
 
@@ -21,7 +22,7 @@ pub view Layout(children: view()) {
 // Goes around the screens that need an account.
 pub view Shell(children: view()) in Layout {
   live name = await Server.account.my_name()
-  live is_staff = await Server.account.is_staff()
+  live is_chair = await Server.account.is_chair()
 
   task live { await Server.follow_changes() }
 
@@ -37,12 +38,13 @@ pub view Shell(children: view()) in Layout {
           <Avatar name={@name}/><span class="wide-only">{@name}</span>
         }
         <menus.MenuLink href="/account">"Your account"</menus.MenuLink>
-        if @is_staff { <menus.MenuLink href="/people">"People"</menus.MenuLink> }
+        if @is_chair { <menus.MenuLink href="/people">"People"</menus.MenuLink> }
         <menus.MenuItem on.click={Server.sign_out("/")}>"Sign out"</menus.MenuItem>
       </menus.Menu>
     </header>
     <main class="flow">children()</main>
   </div>
+  <toasts.ToastList/>
 }
 
 // A narrow frame for what a visitor can see.
@@ -66,3 +68,9 @@ view NavLink(section: Str, children: view(), ...a) {
 // An input and its label. If what's typed is refused, Stet puts the reason after the label, inside
 // the div.
 pub view Field(label: Str, ...input) {<div><label>{label} <input .../></label></div>}
+
+pub view Named(name: Str) {
+  <span class="named">
+    <Avatar name={name} aria-hidden="true"/><span class="name">{name}</span>
+  </span>
+}

@@ -1,0 +1,36 @@
+// Both sides of the club's door.
+import ../../src/people
+
+// What a newcomer sees in place of any screen.
+pub view WaitingRoom() {
+  task live { await Server.follow_changes() }
+
+  <div class="card stack">
+    <h1>"You're on the list"</h1>
+    <p>"Ask a chair to let you in. This page will move on as soon as they have."</p>
+    <button on.click={Server.sign_out("/")}>"Sign out"</button>
+  </div>
+}
+
+// Shows a chair who is waiting.
+pub view Newcomers() {
+  live everyone = Server.people.list()
+
+  for person in @everyone else [] if person.role is :newcomer and not person.is_disabled {
+    <div class="alert warning newcomer">
+      <p>"{person.name} ({person.email}) is waiting to join."</p>
+      <div class="row">
+        <button
+          class="ghost"
+          aria-label="Turn {person.email} away"
+          on.click={await Server.people.set_disabled(person.id, true)}
+        >
+          "Turn away"
+        </button>
+        <button aria-label="Let {person.email} in" on.click={await Server.people.let_in(person.id)}>
+          "Let in"
+        </button>
+      </div>
+    </div>
+  }
+}
