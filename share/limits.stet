@@ -2,3 +2,6 @@
 
 // How many habits a member may practice at once.
 pub const max_habits = 3
+
+// How many clean talks running cure a habit.
+pub const talks_to_cure = 3
