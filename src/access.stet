@@ -2,8 +2,9 @@
 // test the user themselves.
 import calls
 import server/backend { User }
+import server/members
 import ./roles { Role }
-import ./rows { Habit }
+import ./rows { Habit, Talk }
 import ./state { State }
 
 // Someone who belongs to the club. Only this module can make one, so no export can skip the check.
@@ -17,9 +18,25 @@ pub fn member(user: User) -> Member {
   Member { id: user.id }
 }
 
+// Whether an account is one that `member` would accept today.
+pub fn is_in_club(person: members.Member) -> Bool {
+  person.role >= Role.member.rank() and not person.disabled and not person.invited
+}
+
 // ## Habits
 
 // All that the member has ever chosen, oldest first, each with its id.
 pub fn own_habits(db: State, me: Member) -> List<(Text, Habit)> {
   db.habits.all_with_key(it => it.owner, me.id).to_list()
 }
+
+// ## Talks
+// Every member may see every talk. What chairs do with them is in chairing.stet.
+
+pub const no_such_talk = "There's no such talk. It may have been canceled."
+
+pub fn talk(db: State, _me: Member, id: Str) -> Talk {
+  db.talks.get(id) else fail calls.not_found(no_such_talk)
+}
+
+pub fn is_speaker(me: Member, given: Talk) -> Bool { given.speaker_id == me.id }

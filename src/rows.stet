@@ -19,3 +19,17 @@ pub data Habit { owner_id: Text, name: HabitName, hint: Hint, status: HabitStatu
 pub fn Habit.is_called(self, name: Str) -> Bool {
   unicode.name_key(@name) == unicode.name_key(name)
 }
+
+// ## Talks
+
+pub type Title = Text
+  where not it.is_blank() and it.char_count() <= 100,
+    "Give the talk a title of up to 100 characters."
+
+pub data Talk {
+  speaker_id: Text,
+  title: Title,
+  habit_ids: List<Text>,  // what the speaker was practicing when it was opened
+  opened_at: Moment,
+  is_open: Bool = true,
+}

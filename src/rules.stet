@@ -1,6 +1,8 @@
 // The tests behind each of the rules in state.stet, which says what they mean. Each compares the
 // State before a change with the State after it, and looks only at the rows that changed.
 import ../share/limits { max_habits }
+import ./roles { Role }
+import ./rows { Talk }
 import ./state { State }
 
 // ## Habits
@@ -18,4 +20,25 @@ pub fn three_habits_at_most(before: State, after: State) -> Bool {
       not is_practicing or after.habits.count_by(it => it.practiced_by, owner_id) <= max_habits
     },
   )
+}
+
+// ## Talks
+
+pub fn talks_are_chaired(before: State, after: State, rank: Int) -> Bool {
+  after.talks.all_changes(before.talks, (_, _, _) => rank >= Role.chair.rank())
+}
+
+pub fn talks_open_with_current_habits(before: State, after: State) -> Bool {
+  after.talks.all_changes(before.talks, (_, old_talk, new_talk) => {
+    (none, some(talk)) = (old_talk, new_talk) else return true
+    practiced = before.habits.all_with_key(it => it.practiced_by, talk.speaker_id).keys()
+    talk.is_open and talk.habit_ids == practiced
+  })
+}
+
+pub fn talks_are_fixed(before: State, after: State) -> Bool {
+  after.talks.all_changes(before.talks, (_, old_talk, new_talk) => {
+    talk = old_talk else return true
+    talk.is_open and (new_talk is none or new_talk == Talk { ..talk, is_open: false })
+  })
 }

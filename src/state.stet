@@ -4,13 +4,14 @@ import server/members
 import server/saved_state
 import server/store
 import ./roles { Role }
-import ./rows { Habit, UserName }
+import ./rows { Habit, Talk, UserName }
 import ./rules
 
 pub type State {
   // By user id. Members are shown these, and not each other's email addresses.
   pub names: store.Table<Text, UserName> = store.Table(),
   pub habits: store.Table<Text, Habit, store.InMemory, HabitIndexes> = store.Table(),  // by id
+  pub talks: store.Table<Text, Talk, store.InMemory, TalkIndexes> = store.Table(),     // by id
 }
 
 pub State is store.Tables
@@ -22,6 +23,26 @@ pub HabitIndexes is store.Indexes<Text, Habit> {
     @owner.add(habit.owner_id)
     if habit.status is :practicing { @practiced_by.add(habit.owner_id) }
   }
+}
+
+pub data TalkIndexes { speaker: store.Index<Text>, open_for: store.Index<Text> }
+
+pub TalkIndexes is store.Indexes<Text, Talk> {
+  fn add_keys(edit self, _id: Text, talk: Talk) {
+    @speaker.add(talk.speaker_id)
+
+    // A speaker has one open talk at most, so their talks close in the order of their ids.
+    if talk.is_open { @open_for.add_unique(talk.speaker_id) }
+  }
+}
+
+pub fn State.open_talk_of(self, speaker_id: Str) -> Talk? {
+  @talks.find(it => it.open_for, speaker_id)?.1
+}
+
+// For an id that comes from a talk.
+pub fn State.carded_habit(self, id: Str) -> Habit {
+  @habits.get(id) else panic("a habit that has been on a card is never removed")
 }
 
 pub const database = saved_state.Database<State>.new()
@@ -57,6 +78,24 @@ pub State is saved_state.Stored {
       rules.only_own_habits(before, after, tx.user_id),
     )
     proved require own_habits
+
+    chaired = tx.keeps_rule(
+      "only a chair opens, closes or cancels a talk",
+      rules.talks_are_chaired(before, after, tx.role),
+    )
+    proved require chaired
+
+    right_habits = tx.keeps_rule(
+      "a talk opens with the habits that its speaker is practicing",
+      rules.talks_open_with_current_habits(before, after),
+    )
+    proved require right_habits
+
+    talks_are_fixed = tx.keeps_rule(
+      "a talk only changes by being closed, and then stays for good",
+      rules.talks_are_fixed(before, after),
+    )
+    proved require talks_are_fixed
   }
 
   // These are true of all the rows, so a new release also tests them on the rows that it finds.

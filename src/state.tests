@@ -1,13 +1,24 @@
 // These tests break each rule on purpose. The mutations never do, so nothing else would notice if a
 // rule were weakened or removed.
 
-// Ann is practicing two habits.
+// Ann is practicing two habits. Her talk "1" is closed, and "2" is open. Both list only the first.
 fn sample_state() -> State {
   var sample = State {}
   sample.habits.put("rushing", habit_of("ann"))
   sample.habits.put("swaying", habit_of("ann"))
+  sample.talks.put("1", closed_talk)
+  sample.talks.put("2", open_talk)
   sample
 }
+
+const open_talk = Talk {
+  speaker_id: "ann",
+  title: "Bees",
+  habit_ids: ["rushing"],
+  opened_at: Moment.epoch(),
+}
+
+const closed_talk = Talk { ..open_talk, is_open: false }
 
 fn habit_of(owner_id: Str) -> Habit { Habit { owner_id, name: "A habit", hint: "" } }
 
@@ -42,4 +53,34 @@ test "nobody practices more than three habits" {
   })
 
   expect refusal.contains("more than three")
+}
+
+test "only a chair opens, closes or cancels a talk" {
+  (rule, by_bo) = ("only a chair opens", Talk { ..open_talk, speaker_id: "bo", habit_ids: [] })
+  expect broken_rule("cleo", :chair, db => db.talks.put("3", by_bo)) == ""
+  expect broken_rule("bo", db => db.talks.put("3", by_bo)).contains(rule)
+  expect broken_rule("ann", db => db.talks.put("2", closed_talk)).contains(rule)
+  expect broken_rule("ann", db => db.talks.remove("2")).contains(rule)
+}
+
+test "a talk can't list someone else's habits" {
+  by_bo = Talk { ..open_talk, speaker_id: "bo" }
+  expect broken_rule("cleo", :chair, db => db.talks.put("3", by_bo))
+    .contains("opens with the habits")
+}
+
+test "a talk isn't reopened, given to another speaker, or removed once it's closed" {
+  rule = "only changes by being closed"
+  expect broken_rule("cleo", :chair, db => db.talks.put("2", closed_talk)) == ""
+  expect broken_rule("cleo", :chair, db => db.talks.remove("1")).contains(rule)
+
+  by_bo = Talk { ..open_talk, speaker_id: "bo" }
+  expect broken_rule("cleo", :chair, db => db.talks.put("2", by_bo)).contains(rule)
+
+  reopening = broken_rule("cleo", :chair, db => {
+    db.talks.put("2", closed_talk)
+    db.talks.put("1", open_talk)
+  })
+
+  expect reopening.contains(rule)
 }

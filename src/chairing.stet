@@ -1,0 +1,63 @@
+// What a chair does in a meeting.
+import calls
+import unicode
+import server/backend { Staff, Tx }
+import ./access
+import ./account
+import ./rows { Talk, Title }
+import ./state { database, State }
+
+pub data Speaker { key id: Text, label: Text }
+
+// Everyone who can be given a talk. Members who share a name are told apart by their addresses.
+export query speakers(_: Staff) -> List<Speaker> {
+  club = database.members().list().items.filter(person => access.is_in_club(person))
+  names = club.map(person => account.name_of(database.state(), person.id))
+  var found = List<Speaker>()
+  for i, person in club {
+    is_shared = names.count(name => unicode.name_key(name) == unicode.name_key(names[i])) > 1
+    label = if is_shared { "{names[i]} ({person.name})" } else { names[i] }
+    found.push(Speaker { id: person.id, label })
+  }
+
+  found.sorted_by(speaker => unicode.name_key(speaker.label))
+}
+
+// Returns the talk's id.
+export mutation open(
+  _: Staff,
+  edit db: State,
+  edit tx: Tx,
+  speaker_id: Text,
+  title: Title,
+) -> Text {
+  if not (tx.members.get(speaker_id) is some(person) and access.is_in_club(person)) {
+    fail calls.invalid("That speaker isn't a member of the club.")
+  }
+
+  if db.open_talk_of(speaker_id) is not none {
+    fail calls.invalid("They already have an open talk. Close that one first.")
+  }
+
+  id = tx.new_id()
+  habit_ids = db.habits.all_with_key(it => it.practiced_by, speaker_id).keys()
+  db.talks.insert(id, Talk { speaker_id, title, habit_ids, opened_at: tx.now })
+  id
+}
+
+export mutation close(_: Staff, edit db: State, id: Text) {
+  talk = open_talk(db, id)
+  db.talks.put(id, Talk { ..talk, is_open: false })
+}
+
+// For a talk that was opened by mistake.
+export mutation cancel(_: Staff, edit db: State, id: Text) {
+  _ = open_talk(db, id)
+  db.talks.remove(id)
+}
+
+fn open_talk(db: State, id: Str) -> Talk {
+  talk = db.talks.get(id) else fail calls.not_found(access.no_such_talk)
+  if not talk.is_open { fail calls.invalid("That talk has already been closed.") }
+  talk
+}

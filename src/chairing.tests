@@ -1,0 +1,78 @@
+import tasks
+import server/scenarios
+import ./account { joined }
+import ./main { play }
+import ./people { id_of }
+import ./scenes { new_club }
+import ./habits
+import ./talks
+
+with scenarios
+
+test "a talk lists the habits that its speaker had when it was opened" {
+  play(() => {
+    club = new_club()
+    _ = club.bo.send(Server.habits.choose("Monotone", ""))
+    talk = club.open()
+    _ = club.ann.send(Server.habits.choose("Swaying", ""))
+    expect club.bo.send(Server.talks.one(talk)).habits == ["Rushing", "Staring at notes"]
+  })
+}
+
+test "a member can't open, close or cancel a talk, even their own" {
+  play(() => {
+    club = new_club()
+    expect club.ann.send(Server.chairing.open(club.ann_id, "Bees")) fails e and e.kind is :forbidden
+    talk = club.open()
+    expect club.ann.send(Server.chairing.close(talk)) fails e and e.kind is :forbidden
+    expect club.ann.send(Server.chairing.cancel(talk)) fails e and e.kind is :forbidden
+  })
+}
+
+test "a closed talk can't be closed again or canceled" {
+  play(() => {
+    club = new_club()
+    talk = club.open()
+    club.close(talk)
+    for call in [Server.chairing.close(talk), Server.chairing.cancel(talk)] {
+      expect club.cleo.send(call) fails e and e.message == "That talk has already been closed."
+    }
+  })
+}
+
+test "nobody who is waiting, invited or disabled can be given a talk" {
+  play(() => {
+    (club, _) = (new_club(), joined("mal"))
+    club.cleo.send(Server.people.invite("eve", "eve@example.com", :member))
+    club.cleo.send(Server.people.set_disabled(club.bo_id, true))
+    for id in [id_of(club.cleo, "mal"), id_of(club.cleo, "eve"), club.bo_id, "nobody"] {
+      expect club.cleo.send(Server.chairing.open(id, "Bees")) fails e
+        and e.message == "That speaker isn't a member of the club."
+    }
+
+    offered = club.cleo.send(Server.chairing.speakers())
+    expect offered.map(speaker => speaker.label) == ["Admin", "ann", "cleo", "di"]
+  })
+}
+
+test "speakers who share a name are told apart" {
+  play(() => {
+    club = new_club()
+    _ = club.di.send(Server.account.rename(calls.Edit.of("di", "Bo")))
+    labels = club.cleo.send(Server.chairing.speakers()).map(speaker => speaker.label)
+    expect labels == ["Admin", "ann", "bo (bo@example.com)", "Bo (di@example.com)", "cleo"]
+  })
+}
+
+test "two chairs who call the same speaker at once open one talk" {
+  play(() => {
+    simulate(only: [], () => {
+      club = new_club()
+      chairs = [club.cleo, account.signed_in("admin")]
+      replies =
+        tasks.map_index(2, i => chairs[i].post_call(Server.chairing.open(club.ann_id, "Bees")))
+      expect replies.count(reply => reply.contains("already have an open talk")) == 1
+      expect club.bo.send(Server.talks.open_now()).size == 1
+    })
+  })
+}

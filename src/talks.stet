@@ -1,0 +1,39 @@
+// What every member may know about the club's talks.
+import server/backend { User }
+import ./access { Member }
+import ./account
+import ./state { State }
+
+pub data TalkSummary {
+  key id: Text,
+  title: Text,
+  speaker: Text,
+  habits: List<Text>,
+  opened_at: Moment,
+  is_open: Bool,
+  is_mine: Bool,
+}
+
+// The talks that are taking cards, newest first.
+export query open_now(user: User, db: State) -> List<TalkSummary> {
+  me = access.member(user)
+  ids = db.talks.all_by(it => it.open_for).keys()
+  ids.sorted().reversed().map(id => summary(db, me, id))
+}
+
+export query one(user: User, db: State, id: Text) -> TalkSummary {
+  summary(db, access.member(user), id)
+}
+
+pub fn summary(db: State, me: Member, id: Str) -> TalkSummary {
+  talk = access.talk(db, me, id)
+  TalkSummary {
+    id,
+    title: talk.title,
+    speaker: account.name_of(db, talk.speaker_id),
+    habits: talk.habit_ids.map(habit_id => db.carded_habit(habit_id).name),
+    opened_at: talk.opened_at,
+    is_open: talk.is_open,
+    is_mine: access.is_speaker(me, talk),
+  }
+}
