@@ -35,3 +35,11 @@ fieldset[name=code] { display: contents }
 /* People */
 .named { display: inline-flex; align-items: center; gap: .5rem; min-width: 0 }
 .newcomer { display: flex; flex-wrap: wrap; align-items: center; justify-content: space-between; gap: .5rem }
+
+/* An open talk stands in a spotlight. */
+.stage { display: grid; gap: 1rem; padding: clamp(1.25rem, 4vw, 2.25rem); border-radius: calc(var(--radius) * 2); color: #fff; background: radial-gradient(70% 140% at 88% -10%, #ffd98a55, transparent 65%), linear-gradient(135deg, #27123a, #4d2569) }
+.stage h2 { font-size: clamp(1.6rem, 5vw, 2.4rem); line-height: 1.15 }
+.stage .badge { padding: .3rem .75rem; font-size: .9rem; color: #fff; background: #ffffff22 }
+.stage footer { margin-block-start: .5rem }
+.chips .badge { white-space: normal; overflow-wrap: anywhere }
+.chips:empty { display: none }

@@ -1,5 +1,6 @@
 import tasks
-import server/scenarios
+import test_tabs { css }
+import server/scenarios { becomes_true }
 import ./account { joined }
 import ./main { play }
 import ./people { id_of }
@@ -74,5 +75,41 @@ test "two chairs who call the same speaker at once open one talk" {
       expect replies.count(reply => reply.contains("already have an open talk")) == 1
       expect club.bo.send(Server.talks.open_now()).size == 1
     })
+  })
+}
+
+// ## Through the page
+
+test "a talk comes onto everyone's stage when it's opened, and leaves when it's closed"
+    with test_tabs {
+  play(() => {
+    club = new_club()
+    (chair, listener) = (club.cleo.open_tab("/"), club.bo.open_tab("/"))
+    chair.click("Open a talk")
+    chair.type("Speaker", "an")
+    chair.click(test_tabs.role(:option, "ann"))
+    chair.type("Title", "Bees")
+    chair.click("Open for cards")
+    expect becomes_true(15s, () => listener.texts(css(".stage h2")) == ["Bees"])
+    expect listener.texts(css(".stage .name")) == ["ann"]
+    expect listener.texts(css(".stage .badge")) == ["Rushing", "Staring at notes"]
+    expect not listener.is_visible("Open a talk") and not listener.is_visible("Close talk: Bees")
+
+    chair.click("Close talk: Bees")
+    chair.click("Not yet")
+    expect club.bo.send(Server.talks.open_now()).size == 1
+    chair.click("Close talk: Bees")
+    chair.click("Close it")
+    expect becomes_true(15s, () => listener.count(css(".stage")) == 0)
+  })
+}
+
+test "a chair cancels a talk that was opened by mistake" with test_tabs {
+  play(() => {
+    club = new_club()
+    (talk, chair) = (club.open(), club.cleo.open_tab("/"))
+    chair.click("Cancel talk: Bees")
+    chair.click("Remove it")
+    expect club.bo.send(Server.talks.one(talk)) fails e and e.kind is :not_found
   })
 }

@@ -1,0 +1,93 @@
+// The buttons that only a chair is shown.
+import icons { Icon }
+import text_search
+import widgets/combobox
+import widgets/dialog
+import ../../src/chairing
+import ../../src/talks { TalkSummary }
+import ./layout { Field }
+
+pub view OpenTalkButton() {
+  var is_asking = false
+
+  <button on.click={@is_asking = true}><Icon name={icons.plus}/>"Open a talk"</button>
+  if @is_asking { <OpenTalkDialog on.close={@is_asking = false}/> }
+}
+
+view OpenTalkDialog(on.close) {
+  var search = ""
+  live speakers = Server.chairing.speakers()
+  live options = @speakers.map(all => matching(all, @search))
+
+  <dialog.Dialog aria-label="New talk" on.close={on.close()}>
+    <form
+      on.submit={
+        _ = await Server.chairing.open(form)
+        on.close()
+      }
+    >
+      <h2>"Who is speaking?"</h2>
+      <div>
+        <label>
+          "Speaker"
+          <combobox.SearchableSelect
+            name="speaker_id"
+            options={@options}
+            mode={:auto_highlight}
+            no_options="No member has that name."
+            on.search={@search = value}
+            required
+          />
+        </label>
+      </div>
+      <Field label="Title" name="title" autocomplete="off" required/>
+      <footer>
+        <button type="button" on.click={on.close()}>"Cancel"</button>
+        <button class="primary">"Open for cards"</button>
+      </footer>
+    </form>
+  </dialog.Dialog>
+}
+
+fn matching(speakers: [chairing.Speaker], search: Str) -> List<combobox.Option> {
+  speakers
+    .filter(speaker => text_search.contains(speaker.label, search))
+    .map(speaker => combobox.Option { value: speaker.id, label: speaker.label })
+}
+
+pub view ChairButtons(talk: TalkSummary) {
+  fn close() {
+    detail =
+      "No more cards will be taken, and {talk.speaker} will see the results. This can't be undone."
+    if await dialog.confirm(
+      "Close “{talk.title}”?",
+      detail: detail,
+      accept: "Close it",
+      decline: "Not yet",
+    ) {
+      await Server.chairing.close(talk.id)
+    }
+  }
+
+  fn cancel() {
+    detail = "It will be removed, as if it had never been opened."
+    if await dialog.confirm(
+      "Cancel “{talk.title}”?",
+      detail: detail,
+      accept: "Remove it",
+      decline: "Keep it",
+      is_destructive: true,
+    ) {
+      await Server.chairing.cancel(talk.id)
+    }
+  }
+
+  <div class="row end">
+    <button class="ghost" aria-label="Cancel talk: {talk.title}" on.click={await cancel()}>
+      "Cancel talk"
+    </button>
+    <button aria-label="Close talk: {talk.title}" on.click={await close()}>
+      <Icon name={icons.gavel}/>"Close talk"
+    </button>
+  </div>
+}

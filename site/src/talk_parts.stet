@@ -1,0 +1,24 @@
+// Pieces that describe a talk, wherever it's shown.
+import locale
+import widgets/relative_time { RelativeTime }
+import ../../src/talks { TalkSummary }
+import ./layout { Named }
+
+pub view Byline(talk: TalkSummary) {
+  <p class="row byline">
+    <Named name={talk.speaker}/>
+    if talk.is_open {
+      <span class="status success">
+        <span>"Opened " <RelativeTime at={talk.opened_at} is_past={true}/></span>
+      </span>
+    } else {
+      <span class="muted">{locale.moment_date(talk.opened_at)}</span>
+    }
+  </p>
+}
+
+pub view HabitChips(names: List<Text>) {
+  <ul class="chips" aria-label="Habits">
+    for i, name in names key i { <li class="badge">{name}</li> }
+  </ul>
+}
