@@ -3,8 +3,9 @@
 import calls
 import server/backend { User }
 import server/members
+import server/private_rows
 import ./roles { Role }
-import ./rows { Habit, Talk }
+import ./rows { Card, Habit, Talk }
 import ./state { State }
 
 // Someone who belongs to the club. Only this module can make one, so no export can skip the check.
@@ -40,3 +41,28 @@ pub fn talk(db: State, _me: Member, id: Str) -> Talk {
 }
 
 pub fn is_speaker(me: Member, given: Talk) -> Bool { given.speaker_id == me.id }
+
+// ## Cards
+
+// The rules would all hold if every card were refused, so this claims exactly when one is allowed.
+pub fn talk_to_mark(db: State, me: Member, id: Str) -> Talk {
+  claim succeeds
+    == (db.talks.get(id) is some(saved) and saved.is_open and saved.speaker_id != me.id)
+
+  found = talk(db, me, id)
+  if is_speaker(me, found) { fail calls.forbidden("You can't mark your own talk.") }
+  if not found.is_open {
+    fail calls.forbidden(
+      "The chair has closed this talk, so it's too late to hand in or change a card."
+    )
+  }
+
+  found
+}
+
+pub fn own_card(db: State, me: Member, talk_id: Str) -> Card? {
+  claim if result is not none { db.cards.get((talk_id, me.id))?.owner == me.id }
+
+  stored = try db.cards.get((talk_id, me.id))
+  stored.read(private_rows.read_as(me.id))
+}

@@ -2,8 +2,11 @@ import server/access_test { Customer }
 import server/scenarios { anonymous }
 import server/two_worlds
 import ./account { joined, signed_in }
+import ./cards { Answers }
 import ./main { play }
-import ./people { admitted, invited }
+import ./people { admitted, id_of, invited }
+import ./chairing
+import ./habits
 
 // This fails if a user can see or change what's another's, or use what's only for staff. It finds
 // each export by itself, so keep it when you replace the example. If the app is meant to share
@@ -14,6 +17,7 @@ test "each route keeps users apart" with scenarios {
     :shared("/_calls/account/join"),
     :shared("/_calls/reset/*"),
     :shared("/_calls/talks/*"),
+    :shared_input("/_calls/cards/*", "talk_id"),
   ])
 }
 
@@ -24,6 +28,7 @@ test "only chairs can tell what a member's email address is" with scenarios {
   set_time_limit(5m)
   two_worlds.run(play, worlds => {
     (admin, (bo, _)) = (signed_in("admin"), invited("bo"))
+    give_advice(bo, admin.send(Server.chairing.open(id_of(admin, "admin"), "Hello")), "Smile.")
     _ = worlds.secretly_either(
       owner: admin,
       outsiders: [bo, anonymous()],
@@ -48,8 +53,17 @@ const only_for_members = """
 fn set_up_users(name: Str) -> Customer {
   (user, signed_out, admin) = (admitted(name), joined("old-{name}"), signed_in("admin"))
   expect signed_out.post("/_calls/sign_out", "").status() == 204
-  ((chair, _), (leaver, leaver_id)) =
+  ((chair, chair_id), (leaver, leaver_id)) =
     (invited("chair-{name}", :chair), invited("left-{name}", :chair))
+  newcomer = joined("new-{name}")
+  for member in [copy user, copy chair] {
+    for habit in ["mumbling", "pacing"] {
+      _ = member.send(Server.habits.choose("{name} {habit}", ""))
+    }
+  }
+
+  talk = admin.send(Server.chairing.open(chair_id, "{name}'s talk"))
+  for listener in [copy user, copy leaver] { give_advice(listener, talk, "{name}'s advice") }
   Customer {
     people: [user],
     staff: [copy admin, copy chair],  // They may see every user's data.
@@ -57,8 +71,18 @@ fn set_up_users(name: Str) -> Customer {
     refused: [
       (signed_out, "/_calls/account/my_name"),
       (chair, only_for_admins),
-      (joined("new-{name}"), only_for_members),
+      (newcomer, only_for_members),
     ],
     leavers: [(leaver, admin.new_call(Server.people.set_disabled(leaver_id, true)))],
   }
+}
+
+// Hands in a card that has these words in every field.
+fn give_advice(listener: scenarios.TestClient, talk: Str, words: Str) {
+  blank = listener.send(Server.cards.mine(talk)).answers
+  lines = blank.lines.map(line => cards.Answer { ..line, mark: :absent, tip: words })
+  _ = listener.send(Server.cards.hand_in(talk, calls.Edit.of(blank, Answers {
+    lines,
+    advice: words,
+  })))
 }

@@ -53,6 +53,10 @@ export mutation close(_: Staff, edit db: State, id: Text) {
 // For a talk that was opened by mistake.
 export mutation cancel(_: Staff, edit db: State, id: Text) {
   _ = open_talk(db, id)
+  if db.cards.count_under(id) > 0 {
+    fail calls.invalid("That talk already has cards, so close it instead.")
+  }
+
   db.talks.remove(id)
 }
 

@@ -1,5 +1,6 @@
 // The rows that the server saves. A form shows the message that follows each `where`.
 import unicode
+import ../share/streaks { Mark }
 
 pub type UserName = Text
   where not it.is_blank() and it.char_count() <= 100, "Enter a name of up to 100 characters."
@@ -32,4 +33,18 @@ pub data Talk {
   habit_ids: List<Text>,  // what the speaker was practicing when it was opened
   opened_at: Moment,
   is_open: Bool = true,
+}
+
+// ## Cards
+
+pub type Tip = Text where it.char_count() <= 300, "Keep a tip to 300 characters."
+pub type Advice = Text where it.char_count() <= 1_000, "Keep your advice to 1,000 characters."
+
+pub data Line { habit_id: Text, mark: Mark, tip: Tip }
+
+// One listener's card for one talk. `advice` is about the talk as a whole.
+pub data Card { lines: List<Line>, advice: Advice }
+
+pub fn Card.line_for(self, habit_id: Str) -> Line? {
+  @lines.first_where(line => line.habit_id == habit_id)
 }

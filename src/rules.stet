@@ -1,5 +1,6 @@
 // The tests behind each of the rules in state.stet, which says what they mean. Each compares the
 // State before a change with the State after it, and looks only at the rows that changed.
+import server/private_rows
 import ../share/limits { max_habits }
 import ./roles { Role }
 import ./rows { Talk }
@@ -40,5 +41,41 @@ pub fn talks_are_fixed(before: State, after: State) -> Bool {
   after.talks.all_changes(before.talks, (_, old_talk, new_talk) => {
     talk = old_talk else return true
     talk.is_open and (new_talk is none or new_talk == Talk { ..talk, is_open: false })
+  })
+}
+
+pub fn marked_talks_stay(before: State, after: State) -> Bool {
+  after.talks.all_changes(
+    before.talks,
+    (id, _, talk) => talk is not none or after.cards.count_under(id) == 0,
+  )
+}
+
+// ## Cards
+
+pub fn nobody_marks_own_talk(before: State, after: State) -> Bool {
+  after.cards.all_changes(before.cards, ((talk_id, listener_id), _, _) => {
+    after.talks.get(talk_id)?.speaker_id != listener_id
+  })
+}
+
+pub fn cards_change_while_open(before: State, after: State) -> Bool {
+  after.cards.all_changes(
+    before.cards,
+    ((talk_id, _), _, _) => before.talks.get(talk_id)?.is_open == true,
+  )
+}
+
+pub fn only_own_cards(before: State, after: State, user_id: Str) -> Bool {
+  after.cards.all_changes(before.cards, ((_, listener_id), _, card) => {
+    listener_id == user_id and (card is none or card?.owner == user_id)
+  })
+}
+
+pub fn cards_are_complete(before: State, after: State) -> Bool {
+  after.cards.all_changes(before.cards, ((talk_id, _), _, new_card) => {
+    stored = new_card else return true
+    card = stored.read(private_rows.read_as(stored.owner)) else return false
+    after.talks.get(talk_id)?.habit_ids == card.lines.map(line => line.habit_id)
   })
 }

@@ -1,5 +1,8 @@
 // The small club that the scenes are played in.
+import calls { Edit, ExportCall }
 import server/scenarios { TestClient }
+import ../share/streaks { Mark }
+import ./cards { Answer, Answers }
 import ./chairing
 import ./habits
 import ./people { invited }
@@ -31,3 +34,29 @@ pub fn Club.open(self, title: Str = "Bees") -> Text {
 }
 
 pub fn Club.close(self, talk: Str) { @cleo.send(Server.chairing.close(talk)) }
+
+pub fn Club.answers(self, rushing: Mark?, notes: Mark?) -> Answers {
+  Answers {
+    lines: [Answer { habit_id: @rushing, mark: rushing }, Answer { habit_id: @notes, mark: notes }],
+  }
+}
+
+// The call that hands in these answers, for a listener who has no card yet.
+pub fn Club.first_card(self, talk: Str, answers: Answers) -> ExportCall<Answers> {
+  Server.cards.hand_in(talk, Edit.of(@answers(none, none), answers))
+}
+
+// The same for a card with these marks. `tip` is about rushing.
+pub fn Club.card(
+  self,
+  talk: Str,
+  rushing: Mark,
+  notes: Mark,
+  tip: Str = "",
+  advice: Str = "",
+) -> ExportCall<Answers> {
+  var answers = @answers(rushing, notes)
+  answers.lines[0].tip = tip
+  answers.advice = advice
+  @first_card(talk, answers)
+}

@@ -1,10 +1,11 @@
 // What the server saves, and the rules that it follows. Rows are held in memory, and each change is
 // synced to a log on disk before the reply is sent.
 import server/members
+import server/private_rows { Private }
 import server/saved_state
 import server/store
 import ./roles { Role }
-import ./rows { Habit, Talk, UserName }
+import ./rows { Card, Habit, Talk, UserName }
 import ./rules
 
 pub type State {
@@ -12,6 +13,9 @@ pub type State {
   pub names: store.Table<Text, UserName> = store.Table(),
   pub habits: store.Table<Text, Habit, store.InMemory, HabitIndexes> = store.Table(),  // by id
   pub talks: store.Table<Text, Talk, store.InMemory, TalkIndexes> = store.Table(),     // by id
+
+  // By talk and listener, who is the owner. Streaks are worked out from these, and aren't saved.
+  pub cards: store.Table<(Text, Text), Private<Card>> = store.Table(),
 }
 
 pub State is store.Tables
@@ -96,6 +100,32 @@ pub State is saved_state.Stored {
       rules.talks_are_fixed(before, after),
     )
     proved require talks_are_fixed
+
+    not_own_talk =
+      tx.keeps_rule("nobody marks their own talk", rules.nobody_marks_own_talk(before, after))
+    proved require not_own_talk
+
+    in_time = tx.keeps_rule(
+      "a card only changes while its talk is open",
+      rules.cards_change_while_open(before, after),
+    )
+    proved require in_time
+
+    own_cards = tx.keeps_rule(
+      "only its listener writes or takes back a card",
+      rules.only_own_cards(before, after, tx.user_id),
+    )
+    proved require own_cards
+
+    complete = tx.keeps_rule(
+      "a card marks each of its talk's habits once",
+      rules.cards_are_complete(before, after),
+    )
+    proved require complete
+
+    cards_stay =
+      tx.keeps_rule("a talk that has cards isn't canceled", rules.marked_talks_stay(before, after))
+    proved require cards_stay
   }
 
   // These are true of all the rows, so a new release also tests them on the rows that it finds.

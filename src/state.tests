@@ -1,14 +1,20 @@
 // These tests break each rule on purpose. The mutations never do, so nothing else would notice if a
 // rule were weakened or removed.
 
-// Ann is practicing two habits. Her talk "1" is closed, and "2" is open. Both list only the first.
+// Ann is practicing two habits. Her talk "1" is closed, and "2" is open. Both list only the first,
+// and Bo has a card for each.
 fn sample_state() -> State {
   var sample = State {}
   sample.habits.put("rushing", habit_of("ann"))
   sample.habits.put("swaying", habit_of("ann"))
   sample.talks.put("1", closed_talk)
   sample.talks.put("2", open_talk)
+  for talk_id in ["1", "2"] { sample.cards.put((talk_id, "bo"), card_by("bo")) }
   sample
+}
+
+fn card_by(listener_id: Str, habit_id: Str = "rushing") -> Private<Card> {
+  Private(listener_id, Card { lines: [rows.Line { habit_id, mark: :absent, tip: "" }], advice: "" })
 }
 
 const open_talk = Talk {
@@ -83,4 +89,33 @@ test "a talk isn't reopened, given to another speaker, or removed once it's clos
   })
 
   expect reopening.contains(rule)
+}
+
+test "a talk that has cards isn't canceled" {
+  expect broken_rule("cleo", :chair, db => db.talks.remove("2")).contains("has cards")
+}
+
+test "nobody marks their own talk" {
+  expect broken_rule("di", db => db.cards.put(("2", "di"), card_by("di"))) == ""
+  expect broken_rule("ann", db => db.cards.put(("2", "ann"), card_by("ann")))
+    .contains("their own talk")
+}
+
+test "a card only changes while its talk is open" {
+  rule = "while its talk is open"
+  expect broken_rule("di", db => db.cards.put((each("1", "missing"), "di"), card_by("di")))
+    .contains(rule)
+  expect broken_rule("bo", db => db.cards.remove(("1", "bo"))).contains(rule)
+}
+
+test "only its listener writes or takes back a card" {
+  rule = "only its listener"
+  expect broken_rule("ann", db => db.cards.put(("2", "di"), card_by("ann"))).contains(rule)
+  expect broken_rule("di", db => db.cards.put(("2", "di"), card_by("bo"))).contains(rule)
+  expect broken_rule("cleo", :admin, db => db.cards.remove(("2", "bo"))).contains(rule)
+}
+
+test "a card marks just its talk's habits" {
+  expect broken_rule("di", db => db.cards.put(("2", "di"), card_by("di", habit_id: "swaying")))
+    .contains("each of its talk's habits")
 }

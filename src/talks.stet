@@ -12,6 +12,8 @@ pub data TalkSummary {
   opened_at: Moment,
   is_open: Bool,
   is_mine: Bool,
+  card_count: Int,
+  has_my_card: Bool,
 }
 
 // The talks that are taking cards, newest first.
@@ -35,5 +37,7 @@ pub fn summary(db: State, me: Member, id: Str) -> TalkSummary {
     opened_at: talk.opened_at,
     is_open: talk.is_open,
     is_mine: access.is_speaker(me, talk),
+    card_count: db.cards.count_under(id),
+    has_my_card: access.own_card(db, me, id) is not none,
   }
 }

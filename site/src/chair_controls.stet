@@ -22,6 +22,7 @@ view OpenTalkDialog(on.close) {
   <dialog.Dialog aria-label="New talk" on.close={on.close()}>
     <form
       on.submit={
+        // allow(unchecked-edit): This adds a talk. The saved names are only offered as choices.
         _ = await Server.chairing.open(form)
         on.close()
       }

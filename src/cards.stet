@@ -1,0 +1,76 @@
+// A listener's own card for a talk.
+import calls { Edit, Seen }
+import server/backend { User }
+import server/private_rows { Private }
+import ../share/streaks { Mark }
+import ./access
+import ./rows { Advice, Card, Line, Talk, Tip }
+import ./state { State }
+
+// A card as it's filled in, when a habit may still lack its mark.
+pub data Answers { lines: List<Answer>, advice: Advice = "" }
+pub data Answer { key habit_id: Text, mark: Mark? = none, tip: Tip = "" }
+
+pub data Question { name: Text, hint: Text }
+
+// `questions` are in the same order as the answers' lines.
+pub data OwnCard { questions: List<Question>, answers: Answers, is_handed_in: Bool }
+
+export query mine(user: User, db: State, talk_id: Text) -> OwnCard {
+  me = access.member(user)
+  (talk, card) = (access.talk(db, me, talk_id), access.own_card(db, me, talk_id))
+  questions = talk.habit_ids.map(id => {
+    habit = db.carded_habit(id)
+    Question { name: habit.name, hint: habit.hint }
+  })
+
+  OwnCard { questions, answers: answers_on(talk, card), is_handed_in: card is not none }
+}
+
+// Handing a card in again replaces it, so that nobody is counted twice.
+export mutation hand_in(
+  user: User,
+  edit db: State,
+  talk_id: Text,
+  change: Edit<Answers>,
+) -> Answers {
+  me = access.member(user)
+  talk = access.talk_to_mark(db, me, talk_id)
+  answers = change.over(answers_on(talk, access.own_card(db, me, talk_id)))
+  db.cards.put((talk_id, me.id), Private(me.id, completed(talk, answers)))
+  answers
+}
+
+export mutation take_back(user: User, edit db: State, talk_id: Text, seen: Seen<Answers>) {
+  me = access.member(user)
+  talk = access.talk_to_mark(db, me, talk_id)
+  card = access.own_card(db, me, talk_id) else return
+  seen.check_unchanged(answers_on(talk, card))
+  db.cards.remove((talk_id, me.id))
+}
+
+// These are blank if there's no card yet.
+fn answers_on(talk: Talk, saved: Card?) -> Answers {
+  card = saved else return Answers { lines: talk.habit_ids.map(habit_id => Answer { habit_id }) }
+  lines = card.lines.map(line => Answer { habit_id: line.habit_id, mark: line.mark, tip: line.tip })
+  Answers { lines, advice: card.advice }
+}
+
+fn completed(talk: Talk, answers: Answers) -> Card {
+  var lines = List<Line>()
+  for i, answer in answers.lines {
+    mark = answer.mark
+      else fail calls.invalid("Choose one of these three.", field: "change.lines[{i}].mark")
+    lines.push(Line { habit_id: answer.habit_id, mark, tip: answer.tip })
+  }
+
+  if lines.map(line => line.habit_id) != talk.habit_ids {
+    fail calls.invalid("That card doesn't list this talk's habits.")
+  }
+
+  if lines.is_empty() and answers.advice.is_blank() {
+    fail calls.invalid("This talk has no habits to mark, so write some advice.")
+  }
+
+  Card { lines, advice: answers.advice }
+}
