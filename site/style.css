@@ -3,11 +3,16 @@
 @palette { color: #6b3a8c; gray: warm }
 
 :root {
+  --font-size: 15px;
   --font-heading: "Iowan Old Style", "Palatino Linotype", Palatino, Georgia, serif;
+  --good: light-dark(#17734f, #5fd0a0);
+  --bad: light-dark(#b4451a, #f59a6f);
   --paper: light-dark(#fffdf7, #262220);
   --paper-rule: light-dark(#e3a9a2, #7c4b47);
 }
 
+h2, h3 { font-family: var(--font-heading) }
+h2 { font-size: 1.35rem }
 h1, h2, h3, p, blockquote { overflow-wrap: anywhere }
 
 /* The frame, and signing in */
@@ -26,8 +31,9 @@ fieldset[name=code] { display: contents }
 
 /* A habit is drawn as an index card. */
 .index-card { display: flex; flex-direction: column; gap: .75rem; min-width: 0; padding: 1rem 1.25rem 1.25rem; border: 1px solid var(--border); border-radius: var(--radius); background: var(--paper); box-shadow: 0 2px 6px #0000000f }
+.index-card > *, .stage > * { margin-block: 0 }
 .index-card > header { display: flex; align-items: center; justify-content: space-between; gap: .5rem; margin-inline: -1.25rem; padding: 0 1.25rem .6rem; border-block-end: 2px solid var(--paper-rule) }
-.index-card h3 { font-size: 1.2rem }
+.index-card h3 { margin: 0; font-size: 1.35rem }
 .habits { display: grid; grid-template-columns: repeat(auto-fill, minmax(min(100%, max(16rem, 30%)), 1fr)); gap: 1rem; padding: 0; list-style: none }
 .vacancy { display: grid; place-content: center; justify-items: center; gap: .5rem; min-height: 9rem; border: 2px dashed var(--border); border-radius: var(--radius); color: var(--muted-foreground) }
 .chips { display: flex; flex-wrap: wrap; gap: .4rem; padding: 0; list-style: none }
@@ -40,6 +46,31 @@ fieldset[name=code] { display: contents }
 .stage { display: grid; gap: 1rem; padding: clamp(1.25rem, 4vw, 2.25rem); border-radius: calc(var(--radius) * 2); color: #fff; background: radial-gradient(70% 140% at 88% -10%, #ffd98a55, transparent 65%), linear-gradient(135deg, #27123a, #4d2569) }
 .stage h2 { font-size: clamp(1.6rem, 5vw, 2.4rem); line-height: 1.15 }
 .stage .badge { padding: .3rem .75rem; font-size: .9rem; color: #fff; background: #ffffff22 }
+.stage :is(button, .button):not(.ghost) { color: #fff; background: #ffffff26 }
+.stage a.button.primary { color: #27123a; background: #ffd98a; font-weight: 600 }
 .stage footer { margin-block-start: .5rem }
 .chips .badge { white-space: normal; overflow-wrap: anywhere }
+.byline { --gap: .25rem 1rem }
+hgroup .byline { margin-block-start: .5rem }
 .chips:empty { display: none }
+
+/* Each mark has one color, wherever it's shown. */
+.absent { --tone: var(--good) }
+.present { --tone: var(--bad) }
+.not_noticed { --tone: var(--muted-foreground) }
+
+/* A mark's radio button is invisible, and covers its whole tile. */
+.marks { display: grid; grid-template-columns: repeat(3, 1fr); gap: .4rem; margin: auto 0 0; padding: 0; border: 0 }
+.marks .field-error { grid-column: 1 / -1; order: 1 }
+.mark { position: relative; display: grid; grid-template-columns: 1fr; justify-items: center; gap: .15rem; padding: .75rem .15rem; border: 1px solid var(--input); border-radius: var(--radius); background: var(--background); text-align: center; font-size: .875rem }
+.mark > * { grid-column: 1 }
+.mark input { position: absolute; inset: 0; grid-column: auto; width: 100%; height: 100%; margin: 0; opacity: 0; cursor: pointer }
+.mark svg { width: 1.4rem; height: 1.4rem; color: var(--tone) }
+.mark:hover { border-color: var(--tone) }
+.mark:has(:focus-visible) { outline: 2px solid var(--ring); outline-offset: 2px }
+.mark:has(:checked) { border-color: var(--tone); background: var(--tone) }
+.mark:has(:checked) > * { color: var(--background) }
+.card-form { max-width: none }
+.tip { min-height: 0; width: 100% }
+.given { color: var(--tone); font-weight: 600 }
+blockquote { white-space: pre-line }

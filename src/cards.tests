@@ -1,4 +1,5 @@
-import server/scenarios { anonymous }
+import test_tabs { BrowserTab, css }
+import server/scenarios { anonymous, becomes_true }
 import ./account { joined }
 import ./main { play }
 import ./scenes { new_club }
@@ -89,5 +90,70 @@ test "a talk can't be canceled while it has a card" {
     club.cleo.send(Server.chairing.cancel(talk))
     expect club.bo.send(club.card(talk, :absent, :absent)) fails e
       and e.message.contains("canceled")
+  })
+}
+
+// ## Through the page
+
+pub fn mark_both_habits(tab: BrowserTab) {
+  tab.click("Rushing: Absent")
+  tab.click("Staring at notes: Present")
+}
+
+test "a listener fills in a card, corrects it, and can read it after the talk" with test_tabs {
+  play(() => {
+    club = new_club()
+    (talk, tab) = (club.open(), club.bo.open_tab("/"))
+    _ = club.di.send(club.card(talk, :present, :absent))
+    tab.click("Fill in your card")
+    expect tab.is_visible("“I forget to pause.”")
+    mark_both_habits(tab)
+    tab.type("Tip for Staring at notes", "Use cue words.")
+    tab.type("Advice on the whole talk", "A fine ending.")
+    tab.click("Hand in my card")
+    expect tab.texts(css(".stage .card-count")) == ["2 cards"]
+
+    tab.click("Handed in. Review your card")
+    expect tab.is_checked("Rushing: Absent")
+    tab.click("Rushing: Not noticed")
+    tab.click("Update my card")
+    expect tab.texts(css(".stage .card-count")) == ["2 cards"]
+
+    club.close(talk)
+    tab.visit("/talks/{talk}")
+    expect tab.texts(css(".given")) == ["Not noticed", "Present"]
+    expect tab.texts(css("blockquote")) == ["Use cue words.", "A fine ending."]
+  })
+}
+
+test "a habit that has no mark is pointed out" with test_tabs {
+  play(() => {
+    club = new_club()
+    tab = club.bo.open_tab("/talks/{club.open()}")
+    tab.click("Rushing: Absent")
+    tab.click("Hand in my card")
+    expect tab.texts(css(".index-card:nth-child(2) .field-error")) == ["Choose one of these three."]
+    expect tab.is_checked("Rushing: Absent")
+  })
+}
+
+test "a listener takes their card back" with test_tabs {
+  play(() => {
+    club = new_club()
+    talk = club.open()
+    _ = club.bo.send(club.card(talk, :present, :absent))
+    tab = club.bo.open_tab("/talks/{talk}")
+    tab.click("Take back")
+    tab.click("Take it back")
+    expect tab.is_visible("0 cards") and tab.is_visible("Fill in your card")
+  })
+}
+
+test "the speaker isn't offered a card" with test_tabs {
+  play(() => {
+    club = new_club()
+    (_, tab) = (club.open(), club.ann.open_tab("/"))
+    tab.click("This one is yours. Good luck!")
+    expect tab.count(css("form")) == 0
   })
 }

@@ -84,9 +84,11 @@ pub view ChairButtons(talk: TalkSummary) {
   }
 
   <div class="row end">
-    <button class="ghost" aria-label="Cancel talk: {talk.title}" on.click={await cancel()}>
-      "Cancel talk"
-    </button>
+    if talk.card_count == 0 {
+      <button class="ghost" aria-label="Cancel talk: {talk.title}" on.click={await cancel()}>
+        "Cancel talk"
+      </button>
+    }
     <button aria-label="Close talk: {talk.title}" on.click={await close()}>
       <Icon name={icons.gavel}/>"Close talk"
     </button>

@@ -58,7 +58,7 @@ pub view Lobby(children: view()) {
 }
 
 view Brand() {
-  <a class="brand" href="/"><Icon name={icons.tally_3}/>"Three Things"</a>
+  <a class="brand" href="/"><Icon name={icons.speech}/>"Three Things"</a>
 }
 
 view NavLink(section: Str, children: view(), ...a) {

@@ -32,6 +32,17 @@ view Stage(talk: TalkSummary, is_chair: Bool) {
     <h2>{talk.title}</h2>
     <HabitChips names={talk.habits}/>
     <footer class="row">
+      if talk.is_mine {
+        <a href="/talks/{talk.id}">"This one is yours. Good luck!"</a>
+      } else if talk.has_my_card {
+        <a class="button" href="/talks/{talk.id}">
+          <Icon name={icons.check}/>"Handed in. Review your card"
+        </a>
+      } else {
+        <a class="button primary" href="/talks/{talk.id}">
+          <Icon name={icons.pencil_line}/>"Fill in your card"
+        </a>
+      }
       if is_chair { <ChairButtons talk={talk}/> }
     </footer>
   </article>

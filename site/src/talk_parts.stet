@@ -14,6 +14,7 @@ pub view Byline(talk: TalkSummary) {
     } else {
       <span class="muted">{locale.moment_date(talk.opened_at)}</span>
     }
+    <span class="muted card-count">{talk.card_count.with_noun("card", "cards")}</span>
   </p>
 }
 

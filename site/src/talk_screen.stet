@@ -1,0 +1,36 @@
+// One talk, which is a card for a listener and a report for its speaker.
+import icons { Icon }
+import ../../src/account
+import ../../src/cards
+import ../../src/talks
+import ./card_form { CardForm, FinalCard }
+import ./chair_controls { ChairButtons }
+import ./layout { Shell }
+import ./talk_parts { Byline }
+
+view TalkScreen(id: Text) at "/talks/{id}" in Shell {
+  live talk = await Server.talks.one(id)
+  live card = await Server.cards.mine(id)
+  live is_chair = await Server.account.is_chair()
+
+  <title>{@talk.title}</title>
+  <header>
+    <hgroup>
+      <h1>{@talk.title}</h1>
+      <Byline talk={@talk}/>
+    </hgroup>
+    if @is_chair and @talk.is_open { <ChairButtons talk={@talk}/> }
+  </header>
+  if @talk.is_mine {
+    <div class="empty">
+      <Icon name={icons.mic}/>
+      <p>
+        "The floor is yours. You'll see your marks and advice here once the chair closes the talk."
+      </p>
+    </div>
+  } else if @talk.is_open {
+    <CardForm talk={@talk} card={@card}/>
+  } else {
+    <FinalCard card={@card}/>
+  }
+}
