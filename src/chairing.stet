@@ -4,8 +4,9 @@ import unicode
 import server/backend { Staff, Tx }
 import ./access
 import ./account
-import ./rows { Talk, Title }
-import ./state { database, State }
+import ./results { is_cure_due }
+import ./rows { Habit, Talk, Title }
+import ./state { Cards, database, Habits, State, Talks }
 
 pub data Speaker { key id: Text, label: Text }
 
@@ -48,6 +49,24 @@ export mutation open(
 export mutation close(_: Staff, edit db: State, id: Text) {
   talk = open_talk(db, id)
   db.talks.put(id, Talk { ..talk, is_open: false })
+  declare_cures(edit db.habits, db.talks, db.cards, talk)
+}
+
+// A cure is dated by its talk, however long the chair took to close that.
+fn declare_cures(edit habits: Habits, talks: Talks, cards: Cards, closed: Talk) {
+  for done, id in closed.habit_ids {
+    invariant every i in 0..done { not is_cure_due(habits, talks, cards, closed.habit_ids[i]) }
+    invariant every other: Text {
+      habits.row(other) == (old habits).row(other)
+        or ((old habits).row(other) is some(was)
+          and is_cure_due(old habits, talks, cards, other)
+          and habits.row(other) == Habit { ..was, status: :cured(closed.opened_at) })
+    }
+
+    if is_cure_due(habits, talks, cards, id) {
+      _ = habits.update(id, habit => { habit.status = :cured(closed.opened_at) })
+    }
+  }
 }
 
 // For a talk that was opened by mistake.

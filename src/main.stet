@@ -14,11 +14,16 @@ import server/private_rows
 import server/saved_state
 import ./access
 import ./people
+import ./results
 import ./routes
 import ./state { database }
 
 // Nothing else can look inside a saved card.
-claim never uses private_rows.read_as except [access.own_card, state.State.rules]
+claim never uses private_rows.read_as except [
+  access.own_card,
+  results.has_earned_cure,
+  state.State.rules,
+]
 
 fn main() {
   system.private_file_modes()  // so that this machine's other users can't read what it saves

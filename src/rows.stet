@@ -17,6 +17,8 @@ pub type HabitStatus = practicing | set_aside | cured(at: Moment)
 
 pub data Habit { owner_id: Text, name: HabitName, hint: Hint, status: HabitStatus = :practicing }
 
+pub fn Habit.is_cured(self) -> Bool { @status is :cured(_) }
+
 pub fn Habit.is_called(self, name: Str) -> Bool {
   unicode.name_key(@name) == unicode.name_key(name)
 }

@@ -2,15 +2,44 @@
 // State before a change with the State after it, and looks only at the rows that changed.
 import server/private_rows
 import ../share/limits { max_habits }
+import ./results { has_earned_cure, is_cure_due }
 import ./roles { Role }
-import ./rows { Talk }
+import ./rows { Habit, Talk }
 import ./state { State }
 
 // ## Habits
 
+// All that anyone else can do to a habit is declare it cured.
 pub fn only_own_habits(before: State, after: State, user_id: Str) -> Bool {
-  after.habits.all_old_rows(before.habits, habit => habit.owner_id == user_id)
-    and after.habits.all_new_values(before.habits, habit => habit.owner_id, id => id == user_id)
+  after.habits.all_new_values(before.habits, habit => habit.owner_id, id => id == user_id)
+    and after.habits.all_changes(before.habits, (_, old_habit, new_habit) => {
+      habit = old_habit else return true
+      habit.owner_id == user_id
+        or (new_habit?.status is some(:cured(at))
+          and new_habit == Habit { ..habit, status: :cured(at) })
+    })
+}
+
+pub fn names_and_cures_stay(before: State, after: State) -> Bool {
+  after.habits.all_changes(before.habits, (_, old_habit, new_habit) => {
+    habit = old_habit else return true
+    not habit.is_cured() and (new_habit is none or new_habit?.name == habit.name)
+  })
+}
+
+pub fn cures_are_earned(before: State, after: State) -> Bool {
+  after.habits.all_changes(before.habits, (id, _, new_habit) => {
+    habit = new_habit else return true
+    not habit.is_cured() or has_earned_cure(after.talks, after.cards, habit.owner_id, id)
+  })
+}
+
+pub fn earned_cures_are_declared(before: State, after: State) -> Bool {
+  after.talks.all_changes(before.talks, (_, _, new_talk) => {
+    talk = new_talk else return true
+    talk.is_open
+      or talk.habit_ids.all(id => not is_cure_due(after.habits, after.talks, after.cards, id))
+  })
 }
 
 pub fn three_habits_at_most(before: State, after: State) -> Bool {

@@ -60,3 +60,12 @@ pub fn Club.card(
   answers.advice = advice
   @first_card(talk, answers)
 }
+
+// Has Ann give a whole talk, in which Bo, Di and Cleo, in that order, give these marks for rushing.
+// They all see her staring at her notes.
+pub fn Club.give_talk(self, rushing: [Mark], title: Str = "Bees") -> Text {
+  (talk, listeners) = (@open(title: title), [@bo, @di, @cleo])
+  for i, mark in rushing { _ = listeners[i].send(@card(talk, mark, :present)) }
+  @close(talk)
+  talk
+}

@@ -8,14 +8,18 @@ import ./roles { Role }
 import ./rows { Card, Habit, Talk, UserName }
 import ./rules
 
+pub type Habits = store.Table<Text, Habit, store.InMemory, HabitIndexes>
+pub type Talks = store.Table<Text, Talk, store.InMemory, TalkIndexes>
+pub type Cards = store.Table<(Text, Text), Private<Card>>
+
 pub type State {
   // By user id. Members are shown these, and not each other's email addresses.
   pub names: store.Table<Text, UserName> = store.Table(),
-  pub habits: store.Table<Text, Habit, store.InMemory, HabitIndexes> = store.Table(),  // by id
-  pub talks: store.Table<Text, Talk, store.InMemory, TalkIndexes> = store.Table(),     // by id
+  pub habits: Habits = store.Table(),  // by id
+  pub talks: Talks = store.Table(),    // by id
 
   // By talk and listener, who is the owner. Streaks are worked out from these, and aren't saved.
-  pub cards: store.Table<(Text, Text), Private<Card>> = store.Table(),
+  pub cards: Cards = store.Table(),
 }
 
 pub State is store.Tables
@@ -82,6 +86,24 @@ pub State is saved_state.Stored {
       rules.only_own_habits(before, after, tx.user_id),
     )
     proved require own_habits
+
+    habits_are_fixed = tx.keeps_rule(
+      "a habit keeps its name, and a cure is never taken away",
+      rules.names_and_cures_stay(before, after),
+    )
+    proved require habits_are_fixed
+
+    earned = tx.keeps_rule(
+      "a habit is only cured after three clean talks running",
+      rules.cures_are_earned(before, after),
+    )
+    proved require earned
+
+    declared = tx.keeps_rule(
+      "closing a habit's third clean talk cures it",
+      rules.earned_cures_are_declared(before, after),
+    )
+    proved require declared
 
     chaired = tx.keeps_rule(
       "only a chair opens, closes or cancels a talk",

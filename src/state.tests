@@ -1,15 +1,17 @@
 // These tests break each rule on purpose. The mutations never do, so nothing else would notice if a
 // rule were weakened or removed.
 
-// Ann is practicing two habits. Her talk "1" is closed, and "2" is open. Both list only the first,
-// and Bo has a card for each.
+// Ann is practicing two habits, and has cured a third. Her talks "0" and "1" are closed, and "2" is
+// open. They all list only her rushing, which Bo has marked absent each time. Di has given a toast.
 fn sample_state() -> State {
   var sample = State {}
   sample.habits.put("rushing", habit_of("ann"))
   sample.habits.put("swaying", habit_of("ann"))
-  sample.talks.put("1", closed_talk)
+  sample.habits.put("mumbling", cured_habit)
+  for talk_id in ["0", "1"] { sample.talks.put(talk_id, closed_talk) }
   sample.talks.put("2", open_talk)
-  for talk_id in ["1", "2"] { sample.cards.put((talk_id, "bo"), card_by("bo")) }
+  sample.talks.put("toast", toast)
+  for talk_id in ["0", "1", "2"] { sample.cards.put((talk_id, "bo"), card_by("bo")) }
   sample
 }
 
@@ -25,8 +27,16 @@ const open_talk = Talk {
 }
 
 const closed_talk = Talk { ..open_talk, is_open: false }
+const toast = Talk { ..closed_talk, speaker_id: "di", habit_ids: [] }
 
 fn habit_of(owner_id: Str) -> Habit { Habit { owner_id, name: "A habit", hint: "" } }
+
+const cured_habit = Habit { ..habit_of("ann"), status: :cured(Moment.epoch()) }
+
+fn close_and_cure(edit db: State) {
+  db.talks.put("2", closed_talk)
+  db.habits.put("rushing", cured_habit)
+}
 
 // Returns the name of the rule that stops `user_id` from making this edit, or "" if none does.
 fn broken_rule(user_id: Str, role: Role = :member, make_edit: fn(edit State)) -> Text {
@@ -65,7 +75,7 @@ test "only a chair opens, closes or cancels a talk" {
   (rule, by_bo) = ("only a chair opens", Talk { ..open_talk, speaker_id: "bo", habit_ids: [] })
   expect broken_rule("cleo", :chair, db => db.talks.put("3", by_bo)) == ""
   expect broken_rule("bo", db => db.talks.put("3", by_bo)).contains(rule)
-  expect broken_rule("ann", db => db.talks.put("2", closed_talk)).contains(rule)
+  expect broken_rule("ann", db => close_and_cure(edit db)).contains(rule)
   expect broken_rule("ann", db => db.talks.remove("2")).contains(rule)
 }
 
@@ -77,18 +87,14 @@ test "a talk can't list someone else's habits" {
 
 test "a talk isn't reopened, given to another speaker, or removed once it's closed" {
   rule = "only changes by being closed"
-  expect broken_rule("cleo", :chair, db => db.talks.put("2", closed_talk)) == ""
+  expect broken_rule("cleo", :chair, db => close_and_cure(edit db)) == ""
   expect broken_rule("cleo", :chair, db => db.talks.remove("1")).contains(rule)
 
   by_bo = Talk { ..open_talk, speaker_id: "bo" }
   expect broken_rule("cleo", :chair, db => db.talks.put("2", by_bo)).contains(rule)
 
-  reopening = broken_rule("cleo", :chair, db => {
-    db.talks.put("2", closed_talk)
-    db.talks.put("1", open_talk)
-  })
-
-  expect reopening.contains(rule)
+  expect broken_rule("cleo", :chair, db => db.talks.put("toast", Talk { ..toast, is_open: true }))
+    .contains(rule)
 }
 
 test "a talk that has cards isn't canceled" {
@@ -118,4 +124,16 @@ test "only its listener writes or takes back a card" {
 test "a card marks just its talk's habits" {
   expect broken_rule("di", db => db.cards.put(("2", "di"), card_by("di", habit_id: "swaying")))
     .contains("each of its talk's habits")
+}
+
+test "a habit keeps its name and its cure" {
+  (rule, renamed) = ("keeps its name", Habit { ..habit_of("ann"), name: "Another" })
+  expect broken_rule("ann", db => db.habits.put("rushing", renamed)).contains(rule)
+  expect broken_rule("ann", db => db.habits.put("mumbling", habit_of("ann"))).contains(rule)
+}
+
+test "a habit isn't cured before its third clean talk is closed, or left uncured after" {
+  expect broken_rule("ann", db => db.habits.put("rushing", cured_habit))
+    .contains("only cured after")
+  expect broken_rule("cleo", :chair, db => db.talks.put("2", closed_talk)).contains("cures it")
 }
