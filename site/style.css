@@ -54,10 +54,10 @@ fieldset[name=code] { display: contents }
 hgroup .byline { margin-block-start: .5rem }
 .chips:empty { display: none }
 
-/* Each mark has one color, wherever it's shown. */
-.absent { --tone: var(--good) }
-.present { --tone: var(--bad) }
-.not_noticed { --tone: var(--muted-foreground) }
+/* Each mark has one color, which it shares with the verdict that it leads to. */
+.absent, .clean { --tone: var(--good) }
+.present, .slipped { --tone: var(--bad) }
+.not_noticed, .unmarked { --tone: var(--muted-foreground) }
 
 /* A mark's radio button is invisible, and covers its whole tile. */
 .marks { display: grid; grid-template-columns: repeat(3, 1fr); gap: .4rem; margin: auto 0 0; padding: 0; border: 0 }
@@ -74,3 +74,13 @@ hgroup .byline { margin-block-start: .5rem }
 .tip { min-height: 0; width: 100% }
 .given { color: var(--tone); font-weight: 600 }
 blockquote { white-space: pre-line }
+
+/* Progress */
+.streak { display: flex; align-items: center; gap: .35rem }
+.streak strong { margin-inline-start: .4rem }
+.pip { display: grid; place-items: center; flex: none; width: 1.9rem; height: 1.9rem; border: 2px dashed var(--input); border-radius: 50% }
+.pip.earned { border: 0; color: var(--background); background: var(--good) }
+.verdict { color: var(--tone); background: color-mix(in srgb, var(--tone) 12%, transparent) }
+.quote { margin: 0; padding-inline-start: .85rem; border-inline-start: 3px solid color-mix(in srgb, var(--primary) 45%, transparent) }
+.quote blockquote { margin: 0; padding: 0; border: 0; color: var(--foreground) }
+.quote figcaption { margin: .15rem 0 0; font-size: .85rem; color: var(--muted-foreground) }

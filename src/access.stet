@@ -4,6 +4,7 @@ import calls
 import server/backend { User }
 import server/members
 import server/private_rows
+import ./results
 import ./roles { Role }
 import ./rows { Card, Habit, Talk }
 import ./state { State }
@@ -65,4 +66,21 @@ pub fn own_card(db: State, me: Member, talk_id: Str) -> Card? {
 
   stored = try db.cards.get((talk_id, me.id))
   stored.read(private_rows.read_as(me.id))
+}
+
+// Everyone's cards for a talk, each with its listener's id.
+pub fn cards_received(db: State, me: Member, talk_id: Str) -> List<(Text, Card)> {
+  claim succeeds
+    == (db.talks.get(talk_id) is some(saved) and saved.speaker_id == me.id and not saved.is_open)
+
+  found = talk(db, me, talk_id)
+  if not is_speaker(me, found) {
+    fail calls.forbidden("Only its speaker can read a talk's cards.")
+  }
+
+  if found.is_open {
+    fail calls.forbidden("You can read your cards once the chair closes the talk.")
+  }
+
+  results.cards_for(db.cards, talk_id)
 }

@@ -1,16 +1,16 @@
 import server/access_test { Customer }
-import server/scenarios { anonymous }
+import server/scenarios { TestClient, anonymous }
 import server/two_worlds
 import ./account { joined, signed_in }
 import ./cards { Answers }
 import ./main { play }
 import ./people { admitted, id_of, invited }
+import ./scenes { new_club }
 import ./chairing
 import ./habits
 
 // This fails if a user can see or change what's another's, or use what's only for staff. It finds
-// each export by itself, so keep it when you replace the example. If the app is meant to share
-// something, list that here.
+// each export by itself. Whatever the club is meant to share is listed here.
 test "each route keeps users apart" with scenarios {
   set_time_limit(5m)
   access_test.run(play, set_up_users, [
@@ -21,9 +21,8 @@ test "each route keeps users apart" with scenarios {
   ])
 }
 
-// The test above lets a `:shared` route send anything. This one plays a scene twice, changing only
-// a secret, and fails if any route then sends an outsider something different. Copy it for each
-// thing that your app hides, such as a private title or a bid.
+// The test above lets a `:shared` route send anything. The next two play a scene twice, changing
+// only a secret, and fail if any route then sends an outsider something different.
 test "only chairs can tell what a member's email address is" with scenarios {
   set_time_limit(5m)
   two_worlds.run(play, worlds => {
@@ -35,6 +34,27 @@ test "only chairs can tell what a member's email address is" with scenarios {
       () => admin.post_call(Server.people.invite("Ann", "ann@example.com", :member)),
       () => admin.post_call(Server.people.invite("Ann", "amy@example.com", :member)),
     )
+  })
+}
+
+test "what's on a card is hidden from everyone but its speaker, and from them until the close"
+    with scenarios {
+  set_time_limit(5m)
+  is_closed = each(false, true)
+  two_worlds.run(play, worlds => {
+    (club, admin) = (new_club(), signed_in("admin"))
+    talk = club.open()
+    for listener in [club.di, admin] { give_advice(listener, talk, "Smile.") }
+    outsiders: List<TestClient> = if is_closed { [club.di, admin] } else { [club.ann, club.di] }
+    _ = worlds.secretly_either(
+      owner: club.bo,
+      outsiders: outsiders,
+      () => club.bo.post_call(club.card(talk, :absent, :absent, tip: "Calm.", advice: "Fine.")),
+      () => club.bo.post_call(
+        club.card(talk, :present, :not_noticed, tip: "Fast.", advice: "Dull.")
+      ),
+    )
+    if is_closed { club.close(talk) }
   })
 }
 
@@ -78,7 +98,7 @@ fn set_up_users(name: Str) -> Customer {
 }
 
 // Hands in a card that has these words in every field.
-fn give_advice(listener: scenarios.TestClient, talk: Str, words: Str) {
+fn give_advice(listener: TestClient, talk: Str, words: Str) {
   blank = listener.send(Server.cards.mine(talk)).answers
   lines = blank.lines.map(line => cards.Answer { ..line, mark: :absent, tip: words })
   _ = listener.send(Server.cards.hand_in(talk, calls.Edit.of(blank, Answers {

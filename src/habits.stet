@@ -3,15 +3,27 @@ import calls
 import server/backend { Tx, User }
 import ../share/limits { max_habits }
 import ./access { Member }
+import ./progress { Round }
 import ./rows { Habit, HabitName, HabitStatus, Hint }
 import ./state { State }
 
-pub data OwnHabit { key id: Text, name: Text, hint: Hint, status: HabitStatus }
+pub data OwnHabit {
+  key id: Text,
+  name: HabitName,
+  hint: Hint,
+  status: HabitStatus,
+  talk_count: Int,
+  latest: Round?,
+}
 
 export query mine(user: User, db: State) -> List<OwnHabit> {
-  access.own_habits(db, access.member(user)).map(((id, habit)) => {
-    OwnHabit { id, name: habit.name, hint: habit.hint, status: habit.status }
-  })
+  me = access.member(user)
+  access.own_habits(db, me).map(((id, habit)) => describe(id, habit, progress.rounds(db, me, id)))
+}
+
+fn describe(id: Str, habit: Habit, rounds: [Round]) -> OwnHabit {
+  Habit { name, hint, status, .. } = habit
+  OwnHabit { id, name, hint, status, talk_count: rounds.size, latest: rounds.last() }
 }
 
 // Returns the new habit's id.

@@ -21,6 +21,7 @@ import ./state { database }
 // Nothing else can look inside a saved card.
 claim never uses private_rows.read_as except [
   access.own_card,
+  access.cards_received,
   results.has_earned_cure,
   state.State.rules,
 ]

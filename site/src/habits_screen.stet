@@ -4,6 +4,7 @@ import ../../share/limits { max_habits }
 import ../../src/habits { OwnHabit }
 import ./habit_chooser { HabitChooser }
 import ./layout { Shell }
+import ./progress_parts { Quote, StreakMeter, VerdictBadge }
 
 view HabitsScreen() at "/habits" in Shell {
   live mine = await Server.habits.mine()
@@ -37,6 +38,11 @@ view HabitsScreen() at "/habits" in Shell {
 view HabitCard(habit: OwnHabit) {
   <li class="habit index-card">
     <header><h3>{habit.name}</h3></header>
-    <p class="muted">{habit.hint}</p>
+    <StreakMeter streak={habit.latest?.streak else 0}/>
+    if not habit.hint.is_blank() { <p class="muted">{habit.hint}</p> }
+    if habit.latest is some(latest) {
+      <p class="row">"Last talk" <VerdictBadge tally={latest.tally}/></p>
+      if latest.tips.first() is some(tip) { <Quote remark={tip}/> }
+    }
   </li>
 }
