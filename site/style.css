@@ -52,7 +52,7 @@ fieldset[name=code] { display: contents }
 .chips .badge { white-space: normal; overflow-wrap: anywhere }
 .byline { --gap: .25rem 1rem }
 hgroup .byline { margin-block-start: .5rem }
-.chips:empty { display: none }
+.chips:empty, .habits:empty { display: none }
 
 /* Each mark has one color, which it shares with the verdict that it leads to. */
 .absent, .clean { --tone: var(--good) }
@@ -84,3 +84,16 @@ blockquote { white-space: pre-line }
 .quote { margin: 0; padding-inline-start: .85rem; border-inline-start: 3px solid color-mix(in srgb, var(--primary) 45%, transparent) }
 .quote blockquote { margin: 0; padding: 0; border: 0; color: var(--foreground) }
 .quote figcaption { margin: .15rem 0 0; font-size: .85rem; color: var(--muted-foreground) }
+
+/* Reports */
+.celebration { display: flex; align-items: center; gap: 1rem; max-width: none; padding: 1.25rem; border-radius: var(--radius); font-size: 1.1rem; color: #3b2a05; background: linear-gradient(110deg, #ffd98a, #ffefc9) }
+.celebration svg { flex: none; width: 2rem; height: 2rem }
+.tally-bar { display: flex; height: .6rem; overflow: hidden; border-radius: 1rem; background: var(--border) }
+.tally-bar > * { background: var(--tone) }
+.tally { --gap: 0 .9rem }
+.tally > * { color: var(--tone) }
+.quotes { display: grid; grid-template-columns: repeat(auto-fill, minmax(min(100%, 18rem), 1fr)); align-content: start; gap: 1.25rem }
+.talk-advice { display: grid; gap: 1.25rem 3rem }
+.talk-advice > *, .talk-advice :is(h2, p) { margin-block: 0 .4rem }
+.outcome { display: flex; align-items: center; justify-content: space-between; gap: .5rem }
+@media (min-width: 48rem) { .talk-advice { grid-template-columns: 17rem 1fr } }

@@ -18,6 +18,7 @@ test "each route keeps users apart" with scenarios {
     :shared("/_calls/reset/*"),
     :shared("/_calls/talks/*"),
     :shared_input("/_calls/cards/*", "talk_id"),
+    :shared_input("/_calls/reports/for_talk", "talk_id"),
   ])
 }
 

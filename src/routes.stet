@@ -7,6 +7,7 @@ import ./cards
 import ./chairing
 import ./habits
 import ./people
+import ./reports
 import ./reset
 import ./state { database }
 import ./talks
@@ -25,6 +26,7 @@ pub fn add(edit router: backend.Router) {
   chairing.add_routes(edit router)
   habits.add_routes(edit router)
   people.add_routes(edit router)
+  reports.add_routes(edit router)
   reset.add_routes(edit router)
   talks.add_routes(edit router)
   backend.add_sign_out(edit router, database)

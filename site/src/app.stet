@@ -4,6 +4,7 @@ import calls { CallError }
 import site
 import ./layout { Layout, Lobby }
 import ./account_screen
+import ./advice_screen
 import ./habits_screen
 import ./meeting_screen
 import ./newcomers { WaitingRoom }

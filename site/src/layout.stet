@@ -33,6 +33,9 @@ pub view Shell(children: view()) in Layout {
       <nav>
         <NavLink section="" href="/"><Icon name={icons.mic}/>"Meeting"</NavLink>
         <NavLink section="habits" href="/habits"><Icon name={icons.target}/>"My habits"</NavLink>
+        <NavLink section="advice" href="/advice">
+          <Icon name={icons.message_square_quote}/>"Advice"
+        </NavLink>
       </nav>
       <menus.Menu class="ghost account" aria-label="Account menu">
         view label() {

@@ -29,9 +29,12 @@ pub view VerdictBadge(tally: Tally) {
   <span class="badge verdict {tally.verdict().name}">{verdict_label(tally)}</span>
 }
 
-pub view Quote(remark: Remark) {
+pub view Quote(remark: Remark, about: Str = "") {
   <figure class="quote">
     <blockquote>{remark.text}</blockquote>
-    <figcaption>{remark.author}</figcaption>
+    <figcaption>
+      {remark.author}
+      if not about.is_empty() { " · {about}" }
+    </figcaption>
   </figure>
 }

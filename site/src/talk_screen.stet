@@ -2,15 +2,18 @@
 import icons { Icon }
 import ../../src/account
 import ../../src/cards
+import ../../src/reports
 import ../../src/talks
 import ./card_form { CardForm, FinalCard }
 import ./chair_controls { ChairButtons }
 import ./layout { Shell }
+import ./report { SpeakerReport }
 import ./talk_parts { Byline }
 
 view TalkScreen(id: Text) at "/talks/{id}" in Shell {
   live talk = await Server.talks.one(id)
   live card = await Server.cards.mine(id)
+  live report = await Server.reports.for_talk(id)
   live is_chair = await Server.account.is_chair()
 
   <title>{@talk.title}</title>
@@ -21,7 +24,9 @@ view TalkScreen(id: Text) at "/talks/{id}" in Shell {
     </hgroup>
     if @is_chair and @talk.is_open { <ChairButtons talk={@talk}/> }
   </header>
-  if @talk.is_mine {
+  if @report is some(report) {
+    <SpeakerReport report={report}/>
+  } else if @talk.is_mine {
     <div class="empty">
       <Icon name={icons.mic}/>
       <p>

@@ -1,0 +1,52 @@
+// What a speaker sees of their own talk, once it's closed.
+import icons { Icon }
+import ../../share/limits { talks_to_cure }
+import ../../share/streaks { Tally }
+import ../../src/reports { Outcome, Report }
+import ./progress_parts { Quote, StreakMeter, VerdictBadge }
+
+pub view SpeakerReport(report: Report) {
+  for outcome in report.outcomes if outcome.round.streak >= talks_to_cure {
+    <p class="celebration">
+      <Icon name={icons.party_popper}/>
+      <span>
+        <strong>"{outcome.name}: cured!"</strong>" Your listeners have agreed, three talks running."
+      </span>
+    </p>
+  }
+  <ul class="habits">
+    for outcome in report.outcomes { <OutcomeCard outcome={outcome}/> }
+  </ul>
+  <section>
+    <h2>"Advice on the whole talk"</h2>
+    if report.advice.is_empty() { <p class="muted">"Nobody wrote any this time."</p> }
+    <div class="quotes">
+      for i, remark in report.advice key i { <Quote remark={remark}/> }
+    </div>
+  </section>
+}
+
+view OutcomeCard(outcome: Outcome) {
+  <li class="index-card">
+    <header>
+      <h3>{outcome.name}</h3>
+      <VerdictBadge tally={outcome.round.tally}/>
+    </header>
+    <TallyBar tally={outcome.round.tally}/>
+    <StreakMeter streak={outcome.round.streak}/>
+    for i, tip in outcome.round.tips key i { <Quote remark={tip}/> }
+  </li>
+}
+
+view TallyBar(tally: Tally) {
+  <div class="tally-bar" aria-hidden="true">
+    <span class="absent" style.flex-grow={tally.absent}></span>
+    <span class="present" style.flex-grow={tally.present}></span>
+    <span style.flex-grow={tally.not_noticed}></span>
+  </div>
+  <p class="row tally">
+    <span class="absent">"{tally.absent} absent"</span>
+    <span class="present">"{tally.present} present"</span>
+    <span class="not_noticed">"{tally.not_noticed} not noticed"</span>
+  </p>
+}
