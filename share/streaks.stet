@@ -1,11 +1,14 @@
 // How marks add up to a clean talk, and clean talks to a cure. A habit's history is a list of
 // tallies, one for each closed talk that had it on its card, oldest first.
+import fields
 import ./limits { talks_to_cure }
 
 pub type Mark = present | absent | not_noticed
 
 // The marks that one habit got in one talk.
 pub data Tally { present: Size = 0, absent: Size = 0, not_noticed: Size = 0 }
+
+pub Tally is fields.Fields
 
 pub type Verdict = clean | slipped | unmarked
 

@@ -88,8 +88,8 @@ blockquote { white-space: pre-line }
 /* Reports */
 .celebration { display: flex; align-items: center; gap: 1rem; max-width: none; padding: 1.25rem; border-radius: var(--radius); font-size: 1.1rem; color: #3b2a05; background: linear-gradient(110deg, #ffd98a, #ffefc9) }
 .celebration svg { flex: none; width: 2rem; height: 2rem }
-.tally-bar { display: flex; height: .6rem; overflow: hidden; border-radius: 1rem; background: var(--border) }
-.tally-bar > * { background: var(--tone) }
+.tally-bar { width: 100%; height: .6rem; overflow: hidden; border-radius: 1rem; background: var(--border) }
+.tally-bar > * { fill: var(--tone) }
 .tally { --gap: 0 .9rem }
 .tally > * { color: var(--tone) }
 .quotes { display: grid; grid-template-columns: repeat(auto-fill, minmax(min(100%, 18rem), 1fr)); align-content: start; gap: 1.25rem }
@@ -97,3 +97,14 @@ blockquote { white-space: pre-line }
 .talk-advice > *, .talk-advice :is(h2, p) { margin-block: 0 .4rem }
 .outcome { display: flex; align-items: center; justify-content: space-between; gap: .5rem }
 @media (min-width: 48rem) { .talk-advice { grid-template-columns: 17rem 1fr } }
+
+/* A habit's story */
+:is(h2, h3) > a { color: inherit; text-decoration: none }
+:is(h2, h3) > a:hover { text-decoration: underline }
+.index-card > .more { margin-block-start: auto }
+.medal { display: grid; place-items: center; flex: none; width: 2.25rem; height: 2.25rem; border-radius: 50%; color: #6b4a06; background: #ffd98a }
+.marks-chart { display: flex; justify-content: center; padding: 0; list-style: none }
+.marks-chart li { flex: 1; min-width: 0; max-width: 7rem; margin: 0; text-align: center }
+.marks-chart svg { display: block }
+.marks-chart g { fill: var(--tone); font-weight: 600; text-anchor: middle }
+.marks-chart line { stroke: var(--input) }

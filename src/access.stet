@@ -32,6 +32,11 @@ pub fn own_habits(db: State, me: Member) -> List<(Text, Habit)> {
   db.habits.all_with_key(it => it.owner, me.id).to_list()
 }
 
+pub fn own_habit(db: State, me: Member, id: Str) -> Habit {
+  if db.habits.get(id) is some(habit) and habit.owner_id == me.id { return habit }
+  fail calls.not_found("You have no such habit. It may have been removed.")
+}
+
 // ## Talks
 // Every member may see every talk. What chairs do with them is in chairing.stet.
 

@@ -83,8 +83,15 @@ fn set_up_users(name: Str) -> Customer {
     }
   }
 
+  own_talk = admin.send(Server.chairing.open(id_of(admin, name), "{name}'s toast"))
+  give_advice(chair, own_talk, "Slow down, {name}.")
+  admin.send(Server.chairing.close(own_talk))
+
   talk = admin.send(Server.chairing.open(chair_id, "{name}'s talk"))
+  give_advice(user, talk, "{name}'s first thoughts")
+  user.send(Server.cards.take_back(talk, calls.Seen.of(user.send(Server.cards.mine(talk)).answers)))
   for listener in [copy user, copy leaver] { give_advice(listener, talk, "{name}'s advice") }
+
   Customer {
     people: [user],
     staff: [copy admin, copy chair],  // They may see every user's data.

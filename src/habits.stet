@@ -21,6 +21,14 @@ export query mine(user: User, db: State) -> List<OwnHabit> {
   access.own_habits(db, me).map(((id, habit)) => describe(id, habit, progress.rounds(db, me, id)))
 }
 
+pub data HabitStory { habit: OwnHabit, rounds: List<Round> }
+
+export query one(user: User, db: State, id: Text) -> HabitStory {
+  me = access.member(user)
+  (habit, rounds) = (access.own_habit(db, me, id), progress.rounds(db, me, id))
+  HabitStory { habit: describe(id, habit, rounds), rounds }
+}
+
 fn describe(id: Str, habit: Habit, rounds: [Round]) -> OwnHabit {
   Habit { name, hint, status, .. } = habit
   OwnHabit { id, name, hint, status, talk_count: rounds.size, latest: rounds.last() }

@@ -1,4 +1,5 @@
 // Follows one of a speaker's own habits from talk to talk.
+import fields
 import ../share/streaks
 import ../share/streaks { Tally }
 import ./access { Member }
@@ -19,6 +20,9 @@ pub data Round {
   streak: Int,
   tips: List<Remark>,
 }
+
+pub Round is fields.Fields
+pub Remark is fields.Fields
 
 // Oldest first.
 pub fn rounds(db: State, me: Member, habit_id: Str) -> List<Round> {

@@ -1,5 +1,5 @@
-import test_tabs { css }
-import server/scenarios { becomes_true }
+import test_tabs { BrowserTab, css }
+import server/scenarios { becomes_true, wait }
 import ./main { play }
 import ./scenes { new_club }
 
@@ -23,4 +23,46 @@ test "a speaker's streaks move when a talk is closed, and no sooner" with test_t
     expect tab.texts(css(".verdict")) == ["Clean", "Not counted"]
     expect tab.texts(css(".quote > *")) == ["Keep those pauses.", "bo"]
   })
+}
+
+test "a habit's screen follows it through every talk to its cure" with test_tabs {
+  play(() => {
+    club = new_club()
+    _ = club.give_talk([:absent], title: "One")
+    _ = club.give_talk([:present, :present, :absent], title: "Two")
+    _ = club.give_talk([:absent, :absent, :absent], title: "Three")
+    _ = club.give_talk([:not_noticed], title: "Four")
+    _ = club.give_talk([:absent, :present, :absent], title: "Five")
+    wait(48h)
+    _ = club.give_talk([:absent, :not_noticed, :not_noticed], title: "Six")
+
+    tab = club.ann.open_tab("/habits")
+    expect tab.texts(css(".habit h3")) == ["Staring at notes"]
+    expect tab.is_visible("Cured on Mar 3, 2027, after 6 talks")
+    tab.click("Rushing")
+    expect tab.texts(css(".streak")) == ["Cured!"]
+    expect column(tab, 1) == "Six, Five, Four, Three, Two, One"
+    expect column(tab, 3) == "Clean, Clean, Not counted, Clean, Slipped, Clean"
+    expect column(tab, 4) == "1, 2, 0, 3, 1, 1"
+    expect column(tab, 5) == "0, 1, 0, 0, 2, 0"
+    expect column(tab, 6) == "2, 0, 1, 0, 0, 0"
+    expect column(tab, 7) == "3, 2, 1, 1, 0, 1"
+
+    // The chart runs from the oldest talk, and three marks make its longest bar.
+    expect bar_heights(tab, "absent") == "24, 24, 72, 0, 48, 24"
+    expect bar_heights(tab, "present") == "0, 48, 0, 0, 24, 0"
+    expect club.cleo.open_tab(tab.address()).has_text(css("h1"), "You have no such habit.")
+  })
+}
+
+pub fn column(tab: BrowserTab, number: Int) -> Text {
+  tab.texts(css("tbody tr > :nth-child({number})")).join(", ")
+}
+
+fn bar_heights(tab: BrowserTab, mark: Str) -> Text {
+  heights = List.filled_by(tab.count(css(".marks-chart li")), i => {
+    tab.attribute(css(".marks-chart li:nth-child({i + 1}) .{mark} rect"), "height") else ""
+  })
+
+  heights.join(", ")
 }

@@ -20,12 +20,10 @@ test "the speaker's screen turns into their report when the talk is closed" with
     expect tab.texts(css("li:first-child .tally span"))
       == ["2 absent", "1 present", "0 not noticed"]
     expect tab.texts(css("li:last-child .tally span")) == ["1 absent", "1 present", "1 not noticed"]
-    for (part, share) in [("absent", "2"), ("present", "1")] {
-      expect (tab.attribute(css("li:first-child .tally-bar .{part}"), "style") else "").contains(
-        share
-      )
-    }
-
+    expect tab.attribute(css("li:first-child .tally-bar"), "viewBox") == "0 0 3 1"
+    expect tab.attribute(css("li:first-child rect.absent"), "width") == "2"
+    expect tab.attribute(css("li:first-child rect.present"), "x") == "2"
+    expect tab.attribute(css("li:first-child rect.present"), "width") == "1"
     expect tab.texts(css(".streak")) == ["1 of 3 clean talks", "0 of 3 clean talks"]
     expect tab.texts(css("li:first-child .quote > *")) == ["Good pauses.", "bo"]
     expect tab.texts(css(".quotes .quote > *")) == ["Open with the story.", "di"]

@@ -5,6 +5,7 @@ import site
 import ./layout { Layout, Lobby }
 import ./account_screen
 import ./advice_screen
+import ./habit_screen
 import ./habits_screen
 import ./meeting_screen
 import ./newcomers { WaitingRoom }

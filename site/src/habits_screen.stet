@@ -1,5 +1,6 @@
 // A member's own habits.
 import icons { Icon }
+import locale
 import ../../share/limits { max_habits }
 import ../../src/habits { OwnHabit }
 import ./habit_chooser { HabitChooser }
@@ -30,6 +31,7 @@ view HabitsScreen() at "/habits" in Shell {
       </li>
     }
   </ul>
+  <CuredHabits mine={@mine}/>
   if @is_choosing {
     <HabitChooser taken={@practicing.map(habit => habit.name)} on.close={@is_choosing = false}/>
   }
@@ -37,12 +39,36 @@ view HabitsScreen() at "/habits" in Shell {
 
 view HabitCard(habit: OwnHabit) {
   <li class="habit index-card">
-    <header><h3>{habit.name}</h3></header>
+    <header><h3><a href="/habits/{habit.id}">{habit.name}</a></h3></header>
     <StreakMeter streak={habit.latest?.streak else 0}/>
     if not habit.hint.is_blank() { <p class="muted">{habit.hint}</p> }
     if habit.latest is some(latest) {
       <p class="row">"Last talk" <VerdictBadge tally={latest.tally}/></p>
       if latest.tips.first() is some(tip) { <Quote remark={tip}/> }
+      <a class="more" href="/habits/{habit.id}">
+        "Follow it through {habit.talk_count.with_noun("talk", "talks")}"
+      </a>
     }
   </li>
+}
+
+view CuredHabits(mine: List<OwnHabit>) {
+  <section class="cured">
+    <h2>"Cured"</h2>
+    if not mine.any(habit => habit.status is :cured(_)) {
+      <p class="muted">"The habits that you've broken will be kept here."</p>
+    }
+    <ul class="list">
+      for habit in mine {
+        :cured(at) = habit.status else continue
+        <li>
+          <span class="medal"><Icon name={icons.award}/></span>
+          <div>
+            <a href="/habits/{habit.id}">{habit.name}</a>
+            <small>"Cured on {locale.moment_date(at)}, after {habit.talk_count} talks"</small>
+          </div>
+        </li>
+      }
+    </ul>
+  </section>
 }

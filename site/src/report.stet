@@ -39,11 +39,17 @@ view OutcomeCard(outcome: Outcome) {
 }
 
 view TallyBar(tally: Tally) {
-  <div class="tally-bar" aria-hidden="true">
-    <span class="absent" style.flex-grow={tally.absent}></span>
-    <span class="present" style.flex-grow={tally.present}></span>
-    <span style.flex-grow={tally.not_noticed}></span>
-  </div>
+  live total = tally.absent + tally.present + tally.not_noticed
+
+  <svg
+    class="tally-bar"
+    viewBox="0 0 {max(1, @total)} 1"
+    preserveAspectRatio="none"
+    aria-hidden="true"
+  >
+    <rect class="absent" width={tally.absent} height="1"/>
+    <rect class="present" x={tally.absent} width={tally.present} height="1"/>
+  </svg>
   <p class="row tally">
     <span class="absent">"{tally.absent} absent"</span>
     <span class="present">"{tally.present} present"</span>
