@@ -1,11 +1,11 @@
 // Choosing which habits to work on.
-import calls
+import calls { Edit }
 import server/backend { Tx, User }
 import ../share/limits { max_habits }
 import ./access { Member }
 import ./progress { Round }
 import ./rows { Habit, HabitName, HabitStatus, Hint }
-import ./state { State }
+import ./state { has_been_on_card, State }
 
 pub data OwnHabit {
   key id: Text,
@@ -14,11 +14,13 @@ pub data OwnHabit {
   status: HabitStatus,
   talk_count: Int,
   latest: Round?,
+  may_remove: Bool,
 }
 
 export query mine(user: User, db: State) -> List<OwnHabit> {
   me = access.member(user)
-  access.own_habits(db, me).map(((id, habit)) => describe(id, habit, progress.rounds(db, me, id)))
+  access.own_habits(db, me)
+    .map(((id, habit)) => describe(db, id, habit, progress.rounds(db, me, id)))
 }
 
 pub data HabitStory { habit: OwnHabit, rounds: List<Round> }
@@ -26,12 +28,13 @@ pub data HabitStory { habit: OwnHabit, rounds: List<Round> }
 export query one(user: User, db: State, id: Text) -> HabitStory {
   me = access.member(user)
   (habit, rounds) = (access.own_habit(db, me, id), progress.rounds(db, me, id))
-  HabitStory { habit: describe(id, habit, rounds), rounds }
+  HabitStory { habit: describe(db, id, habit, rounds), rounds }
 }
 
-fn describe(id: Str, habit: Habit, rounds: [Round]) -> OwnHabit {
+fn describe(db: State, id: Str, habit: Habit, rounds: [Round]) -> OwnHabit {
   Habit { name, hint, status, .. } = habit
-  OwnHabit { id, name, hint, status, talk_count: rounds.size, latest: rounds.last() }
+  may_remove = not habit.is_cured() and not has_been_on_card(db.talks, habit.owner_id, id)
+  OwnHabit { id, name, hint, status, talk_count: rounds.size, latest: rounds.last(), may_remove }
 }
 
 // Returns the new habit's id.
@@ -47,6 +50,46 @@ export mutation choose(
   id = tx.new_id()
   db.habits.insert(id, Habit { owner_id: me.id, name, hint })
   id
+}
+
+export mutation set_hint(user: User, edit db: State, id: Text, change: Edit<Hint>) -> Hint {
+  habit = uncured_habit(db, access.member(user), id)
+  hint = change.over(habit.hint)
+  db.habits.put(id, Habit { ..habit, hint })
+  hint
+}
+
+// If it's on an open talk's card, that talk still counts, so this is no way to dodge a slip.
+export mutation set_aside(user: User, edit db: State, id: Text) {
+  habit = uncured_habit(db, access.member(user), id)
+  db.habits.put(id, Habit { ..habit, status: :set_aside })
+}
+
+export mutation resume(user: User, edit db: State, id: Text) {
+  me = access.member(user)
+  habit = uncured_habit(db, me, id)
+  if habit.status is :practicing { return }
+  check_room_for(db, me, habit.name)
+  db.habits.put(id, Habit { ..habit, status: :practicing })
+}
+
+// For a habit that was chosen by mistake.
+export mutation remove(user: User, edit db: State, id: Text) {
+  habit = uncured_habit(db, access.member(user), id)
+  if has_been_on_card(db.talks, habit.owner_id, id) {
+    fail calls.invalid("That habit has been on a card, so set it aside instead.")
+  }
+
+  db.habits.remove(id)
+}
+
+fn uncured_habit(db: State, me: Member, id: Str) -> Habit {
+  habit = access.own_habit(db, me, id)
+  if habit.is_cured() {
+    fail calls.invalid("That habit has been cured, so it stays as it is.")
+  }
+
+  habit
 }
 
 fn check_room_for(db: State, me: Member, name: Str) {

@@ -2,7 +2,9 @@ import tasks
 import test_tabs { css }
 import server/scenarios
 import ./people { admitted }
+import ./scenes { new_club }
 import ./main { play }
+import ./talks
 
 with scenarios
 
@@ -49,5 +51,80 @@ test "of five habits that are chosen at once, three are kept" {
       expect replies.count(reply => reply.status() == 200) == 3
       expect ann.send(Server.habits.mine()).size == 3
     })
+  })
+}
+
+test "a habit that's set aside is left off cards, and resumes with its streak" with test_tabs {
+  play(() => {
+    club = new_club()
+    _ = club.give_talk([:absent])
+    tab = club.ann.open_tab("/habits")
+    tab.click("Change Rushing")
+    expect not tab.is_visible("Remove")
+    tab.click("Set aside")
+    expect tab.is_visible("Paused with a streak of 1")
+
+    talk = club.open()
+    expect club.bo.send(Server.talks.one(talk)).habits == ["Staring at notes"]
+    club.close(talk)
+    tab.click("Resume Rushing")
+    expect tab.texts(css(".streak")) == ["1 of 3 clean talks", "0 of 3 clean talks"]
+    expect tab.texts(css(".more")) == ["Follow it through 1 talk", "Follow it through 2 talks"]
+  })
+}
+
+test "a habit can't be resumed as a fourth" {
+  play(() => {
+    club = new_club()
+    club.ann.send(Server.habits.set_aside(club.rushing))
+    for name in ["Swaying", "Monotone"] { _ = club.ann.send(Server.habits.choose(name, "")) }
+    expect club.ann.send(Server.habits.resume(club.rushing)) fails e
+      and e.message.contains("already practicing three")
+  })
+}
+
+test "a speaker can't dodge a slip by dropping the habit during the talk" {
+  play(() => {
+    club = new_club()
+    _ = club.give_talk([:absent])
+    talk = club.open()
+    expect club.ann.send(Server.habits.remove(club.rushing)) fails e
+      and e.message.contains("has been on a card")
+    club.ann.send(Server.habits.set_aside(club.rushing))
+    _ = club.bo.send(club.card(talk, :present, :present))
+    club.close(talk)
+    expect club.ann.send(Server.habits.one(club.rushing)).habit.latest?.streak == 0
+  })
+}
+
+test "a member rewords what to watch for, and removes a habit that they chose by mistake"
+    with test_tabs {
+  play(() => {
+    tab = new_club().ann.open_tab("/habits")
+    tab.click("Change Rushing")
+    tab.click("Edit what to watch for")
+    tab.type("What should listeners watch for?", "Mostly near the end.")
+    tab.click("Save")
+    tab.click("Change Staring at notes")
+    tab.click("Remove")
+    expect tab.texts(css(".habit h3")) == ["Rushing"] and tab.is_visible("Mostly near the end.")
+  })
+}
+
+test "a cured habit can't be changed, but can be started again" with test_tabs {
+  play(() => {
+    club = new_club()
+    for _ in 0..3 { _ = club.give_talk([:absent]) }
+    id = club.rushing
+    for call in [Server.habits.set_aside(id), Server.habits.resume(id), Server.habits.remove(id)] {
+      expect club.ann.send(call) fails e and e.message.contains("has been cured")
+      expect club.cleo.send(call) fails e and e.kind is :not_found
+    }
+
+    tab = club.ann.open_tab("/habits")
+    tab.click("Change Rushing")
+    tab.click("It's back. Start again")
+    expect tab.texts(css(".habit h3")) == ["Staring at notes", "Rushing"]
+    expect tab.count(css(".pip.earned")) == 0 and tab.texts(css(".cured a")) == ["Rushing"]
   })
 }

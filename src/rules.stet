@@ -5,7 +5,7 @@ import ../share/limits { max_habits }
 import ./results { has_earned_cure, is_cure_due }
 import ./roles { Role }
 import ./rows { Habit, Talk }
-import ./state { State }
+import ./state { has_been_on_card, State }
 
 // ## Habits
 
@@ -24,6 +24,13 @@ pub fn names_and_cures_stay(before: State, after: State) -> Bool {
   after.habits.all_changes(before.habits, (_, old_habit, new_habit) => {
     habit = old_habit else return true
     not habit.is_cured() and (new_habit is none or new_habit?.name == habit.name)
+  })
+}
+
+pub fn carded_habits_stay(before: State, after: State) -> Bool {
+  after.habits.all_changes(before.habits, (id, old_habit, new_habit) => {
+    (some(habit), none) = (old_habit, new_habit) else return true
+    not has_been_on_card(after.talks, habit.owner_id, id)
   })
 }
 

@@ -48,6 +48,13 @@ pub fn State.open_talk_of(self, speaker_id: Str) -> Talk? {
   @talks.find(it => it.open_for, speaker_id)?.1
 }
 
+pub fn has_been_on_card(talks: Talks, speaker_id: Str, habit_id: Str) -> Bool {
+  talks
+    .all_with_key(it => it.speaker, speaker_id)
+    .values()
+    .any(talk => talk.habit_ids.has(habit_id))
+}
+
 // For an id that comes from a talk.
 pub fn State.carded_habit(self, id: Str) -> Habit {
   @habits.get(id) else panic("a habit that has been on a card is never removed")
@@ -92,6 +99,12 @@ pub State is saved_state.Stored {
       rules.names_and_cures_stay(before, after),
     )
     proved require habits_are_fixed
+
+    carded_habits_stay = tx.keeps_rule(
+      "a habit that has been on a card isn't removed",
+      rules.carded_habits_stay(before, after),
+    )
+    proved require carded_habits_stay
 
     earned = tx.keeps_rule(
       "a habit is only cured after three clean talks running",

@@ -137,3 +137,8 @@ test "a habit isn't cured before its third clean talk is closed, or left uncured
     .contains("only cured after")
   expect broken_rule("cleo", :chair, db => db.talks.put("2", closed_talk)).contains("cures it")
 }
+
+test "a habit that has been on a card isn't removed" {
+  expect broken_rule("ann", db => db.habits.remove("swaying")) == ""
+  expect broken_rule("ann", db => db.habits.remove("rushing")).contains("has been on a card")
+}

@@ -4,6 +4,7 @@ import locale
 import ../../share/limits { max_habits }
 import ../../src/habits { OwnHabit }
 import ./habit_chooser { HabitChooser }
+import ./habit_menu { HabitMenu }
 import ./layout { Shell }
 import ./progress_parts { Quote, StreakMeter, VerdictBadge }
 
@@ -31,7 +32,10 @@ view HabitsScreen() at "/habits" in Shell {
       </li>
     }
   </ul>
-  <CuredHabits mine={@mine}/>
+  <div class="columns">
+    <CuredHabits mine={@mine}/>
+    <SetAsideHabits set_aside={@mine.filter(habit => habit.status is :set_aside)}/>
+  </div>
   if @is_choosing {
     <HabitChooser taken={@practicing.map(habit => habit.name)} on.close={@is_choosing = false}/>
   }
@@ -39,7 +43,9 @@ view HabitsScreen() at "/habits" in Shell {
 
 view HabitCard(habit: OwnHabit) {
   <li class="habit index-card">
-    <header><h3><a href="/habits/{habit.id}">{habit.name}</a></h3></header>
+    <header>
+      <h3><a href="/habits/{habit.id}">{habit.name}</a></h3><HabitMenu habit={habit}/>
+    </header>
     <StreakMeter streak={habit.latest?.streak else 0}/>
     if not habit.hint.is_blank() { <p class="muted">{habit.hint}</p> }
     if habit.latest is some(latest) {
@@ -67,6 +73,30 @@ view CuredHabits(mine: List<OwnHabit>) {
             <a href="/habits/{habit.id}">{habit.name}</a>
             <small>"Cured on {locale.moment_date(at)}, after {habit.talk_count} talks"</small>
           </div>
+          <HabitMenu habit={habit}/>
+        </li>
+      }
+    </ul>
+  </section>
+}
+
+view SetAsideHabits(set_aside: List<OwnHabit>) {
+  <section class="set-aside">
+    <h2>"Set aside"</h2>
+    if set_aside.is_empty() {
+      <p class="muted">"Set a habit aside to make room for another. It keeps its streak."</p>
+    }
+    <ul class="list">
+      for habit in set_aside {
+        <li>
+          <div>
+            <a href="/habits/{habit.id}">{habit.name}</a>
+            <small>"Paused with a streak of {habit.latest?.streak else 0}"</small>
+          </div>
+          <button aria-label="Resume {habit.name}" on.click={await Server.habits.resume(habit.id)}>
+            "Resume"
+          </button>
+          <HabitMenu habit={habit}/>
         </li>
       }
     </ul>
