@@ -108,3 +108,9 @@ blockquote { white-space: pre-line }
 .marks-chart svg { display: block }
 .marks-chart g { fill: var(--tone); font-weight: 600; text-anchor: middle }
 .marks-chart line { stroke: var(--input) }
+
+/* Below the stage */
+.turn { flex: none; width: 1.5rem; font: 1.5rem var(--font-heading); color: var(--primary-text) }
+.reminder .pip { width: 1.25rem; height: 1.25rem }
+.reminder .pip svg { width: .8rem }
+.reminder .streak strong { font-size: .85rem; font-weight: 400; color: var(--muted-foreground) }

@@ -10,14 +10,14 @@ import ./rows { Card, Habit, Talk }
 import ./state { State }
 
 // Someone who belongs to the club. Only this module can make one, so no export can skip the check.
-pub check Member { pub readonly id: Text }
+pub check Member { pub readonly id: Text, is_chair: Bool }
 
 pub fn member(user: User) -> Member {
   if user.role < Role.member.rank() {
     fail calls.forbidden("A chair has to let you in first.").with_code("newcomer")
   }
 
-  Member { id: user.id }
+  Member { id: user.id, is_chair: user.role >= Role.chair.rank() }
 }
 
 // Whether an account is one that `member` would accept today.
@@ -47,6 +47,8 @@ pub fn talk(db: State, _me: Member, id: Str) -> Talk {
 }
 
 pub fn is_speaker(me: Member, given: Talk) -> Bool { given.speaker_id == me.id }
+
+pub fn may_remove_place(me: Member, speaker_id: Str) -> Bool { me.is_chair or speaker_id == me.id }
 
 // ## Cards
 

@@ -16,6 +16,7 @@ test "each route keeps users apart" with scenarios {
   access_test.run(play, set_up_users, [
     :shared("/_calls/account/join"),
     :shared("/_calls/reset/*"),
+    :shared("/_calls/lineup/list"),
     :shared("/_calls/talks/*"),
     :shared_input("/_calls/cards/*", "talk_id"),
     :shared_input("/_calls/reports/for_talk", "talk_id"),
@@ -84,13 +85,12 @@ fn set_up_users(name: Str) -> Customer {
   }
 
   own_talk = admin.send(Server.chairing.open(id_of(admin, name), "{name}'s toast"))
-  give_advice(chair, own_talk, "Slow down, {name}.")
-  admin.send(Server.chairing.close(own_talk))
-
   talk = admin.send(Server.chairing.open(chair_id, "{name}'s talk"))
   give_advice(user, talk, "{name}'s first thoughts")
   user.send(Server.cards.take_back(talk, calls.Seen.of(user.send(Server.cards.mine(talk)).answers)))
   for listener in [copy user, copy leaver] { give_advice(listener, talk, "{name}'s advice") }
+  give_advice(chair, own_talk, "Slow down, {name}.")
+  admin.send(Server.chairing.close(own_talk))
 
   Customer {
     people: [user],

@@ -1,9 +1,10 @@
 // What a chair does in a meeting.
-import calls
+import calls { Seen }
 import unicode
 import server/backend { Staff, Tx }
 import ./access
 import ./account
+import ./lineup { Place }
 import ./results { is_cure_due }
 import ./rows { Habit, Talk, Title }
 import ./state { Cards, database, Habits, State, Talks }
@@ -44,6 +45,12 @@ export mutation open(
   habit_ids = db.habits.all_with_key(it => it.practiced_by, speaker_id).keys()
   db.talks.insert(id, Talk { speaker_id, title, habit_ids, opened_at: tx.now })
   id
+}
+
+// Opens a talk from the line-up, and returns its id.
+export mutation call_up(chair: Staff, edit db: State, edit tx: Tx, seen: Seen<Place>) -> Text {
+  lineup.remove_unchanged(edit db, seen)
+  open(chair, edit db, edit tx, seen.value.speaker_id, seen.value.title)
 }
 
 export mutation close(_: Staff, edit db: State, id: Text) {

@@ -22,6 +22,8 @@ test "a speaker's streaks move when a talk is closed, and no sooner" with test_t
     expect tab.texts(css(".streak")) == ["2 of 3 clean talks", "0 of 3 clean talks"]
     expect tab.texts(css(".verdict")) == ["Clean", "Not counted"]
     expect tab.texts(css(".quote > *")) == ["Keep those pauses.", "bo"]
+    tab.click("Meeting")
+    expect tab.texts(css(".reminder .streak")) == ["2 of 3 clean talks", "0 of 3 clean talks"]
   })
 }
 

@@ -6,6 +6,7 @@ import ./account_mail
 import ./cards
 import ./chairing
 import ./habits
+import ./lineup
 import ./people
 import ./reports
 import ./reset
@@ -25,6 +26,7 @@ pub fn add(edit router: backend.Router) {
   cards.add_routes(edit router)
   chairing.add_routes(edit router)
   habits.add_routes(edit router)
+  lineup.add_routes(edit router)
   people.add_routes(edit router)
   reports.add_routes(edit router)
   reset.add_routes(edit router)

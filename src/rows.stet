@@ -37,6 +37,9 @@ pub data Talk {
   is_open: Bool = true,
 }
 
+// A talk that a member would like to give.
+pub data Slot { title: Title, joined_at: Moment }
+
 // ## Cards
 
 pub type Tip = Text where it.char_count() <= 300, "Keep a tip to 300 characters."

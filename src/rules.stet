@@ -61,6 +61,10 @@ pub fn three_habits_at_most(before: State, after: State) -> Bool {
 
 // ## Talks
 
+pub fn only_own_slot(before: State, after: State, user_id: Str, rank: Int) -> Bool {
+  after.lineup.all_changes(before.lineup, (id, _, _) => id == user_id or rank >= Role.chair.rank())
+}
+
 pub fn talks_are_chaired(before: State, after: State, rank: Int) -> Bool {
   after.talks.all_changes(before.talks, (_, _, _) => rank >= Role.chair.rank())
 }

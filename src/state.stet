@@ -5,7 +5,7 @@ import server/private_rows { Private }
 import server/saved_state
 import server/store
 import ./roles { Role }
-import ./rows { Card, Habit, Talk, UserName }
+import ./rows { Card, Habit, Slot, Talk, UserName }
 import ./rules
 
 pub type Habits = store.Table<Text, Habit, store.InMemory, HabitIndexes>
@@ -15,8 +15,9 @@ pub type Cards = store.Table<(Text, Text), Private<Card>>
 pub type State {
   // By user id. Members are shown these, and not each other's email addresses.
   pub names: store.Table<Text, UserName> = store.Table(),
-  pub habits: Habits = store.Table(),  // by id
-  pub talks: Talks = store.Table(),    // by id
+  pub habits: Habits = store.Table(),                   // by id
+  pub lineup: store.Table<Text, Slot> = store.Table(),  // by speaker
+  pub talks: Talks = store.Table(),                     // by id
 
   // By talk and listener, who is the owner. Streaks are worked out from these, and aren't saved.
   pub cards: Cards = store.Table(),
@@ -117,6 +118,12 @@ pub State is saved_state.Stored {
       rules.earned_cures_are_declared(before, after),
     )
     proved require declared
+
+    own_slot = tx.keeps_rule(
+      "only a chair changes someone else's place in the line-up",
+      rules.only_own_slot(before, after, tx.user_id, tx.role),
+    )
+    proved require own_slot
 
     chaired = tx.keeps_rule(
       "only a chair opens, closes or cancels a talk",

@@ -142,3 +142,9 @@ test "a habit that has been on a card isn't removed" {
   expect broken_rule("ann", db => db.habits.remove("swaying")) == ""
   expect broken_rule("ann", db => db.habits.remove("rushing")).contains("has been on a card")
 }
+
+test "only a chair changes someone else's place in the line-up" {
+  slot = Slot { title: "Bees", joined_at: Moment.epoch() }
+  expect broken_rule("ann", db => db.lineup.put("ann", slot)) == ""
+  expect broken_rule("bo", db => db.lineup.put("ann", slot)).contains("line-up")
+}

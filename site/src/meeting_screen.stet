@@ -1,14 +1,20 @@
 // The first screen, which everyone keeps open during a meeting.
 import icons { Icon }
 import ../../src/account
+import ../../src/habits { OwnHabit }
+import ../../src/lineup
 import ../../src/talks { TalkSummary }
 import ./chair_controls { ChairButtons, OpenTalkButton }
 import ./layout { Shell }
+import ./lineup_section { Lineup }
 import ./newcomers { Newcomers }
+import ./progress_parts { StreakMeter }
 import ./talk_parts { Byline, HabitChips }
 
 view MeetingScreen() at "/" in Shell {
   live open_talks = await Server.talks.open_now()
+  live places = await Server.lineup.list()
+  live my_habits = await Server.habits.mine()
   live is_chair = await Server.account.is_chair()
 
   <title>"Meeting"</title>
@@ -24,6 +30,30 @@ view MeetingScreen() at "/" in Shell {
       <p>"Nobody is speaking. When the chair opens a talk, its card appears here."</p>
     </div>
   }
+  <div class="columns">
+    <Lineup places={@places} is_chair={@is_chair}/>
+    <Reminder practicing={@my_habits.filter(habit => habit.status is :practicing)}/>
+  </div>
+}
+
+view Reminder(practicing: List<OwnHabit>) {
+  <section class="reminder">
+    <h2>"Your three things"</h2>
+    if practicing.is_empty() {
+      <p class="muted">
+        "Choose up to three habits before you speak, so that listeners know what to watch for."
+      </p>
+      <p><a class="button" href="/habits">"Choose your habits"</a></p>
+    }
+    <ul class="list">
+      for habit in practicing {
+        <li>
+          <div><a href="/habits/{habit.id}">{habit.name}</a></div>
+          <StreakMeter streak={habit.latest?.streak else 0}/>
+        </li>
+      }
+    </ul>
+  </section>
 }
 
 view Stage(talk: TalkSummary, is_chair: Bool) {

@@ -1,0 +1,64 @@
+import test_tabs { css }
+import server/scenarios
+import ./chairing
+import ./main { play }
+import ./scenes { new_club }
+import ./people
+
+with scenarios
+
+test "members line up in the order that they came, and the chair calls one" with test_tabs {
+  play(() => {
+    club = new_club()
+    club.di.send(Server.lineup.join("Tides"))
+    speaker = club.ann.open_tab("/")
+    speaker.type("Your next talk's title", "Bees")
+    speaker.click("Join the line-up")
+    expect speaker.texts(css(".lineup li div > *")) == ["Tides", "di", "Bees", "ann"]
+    expect not speaker.is_visible("Open Bees") and not speaker.is_visible("Join the line-up")
+    expect not speaker.is_visible("Take Tides off the line-up")
+    expect club.ann.send(Server.lineup.join("Wasps")) fails e and e.message.contains("already")
+
+    chair = club.cleo.open_tab("/")
+    chair.click("Open Bees")
+    expect chair.texts(css(".stage h2")) == ["Bees"] and chair.texts(css(".stage .name")) == ["ann"]
+    chair.click("Take Tides off the line-up")
+    expect chair.count(css(".lineup li")) == 0
+  })
+}
+
+test "a member can leave the line-up, but can't remove another or open their own talk" {
+  play(() => {
+    club = new_club()
+    club.ann.send(Server.lineup.join("Bees"))
+    seen = Seen.of(club.bo.send(Server.lineup.list())[0].place)
+    expect club.bo.send(Server.lineup.remove(seen)) fails e and e.kind is :forbidden
+    expect club.ann.send(Server.chairing.call_up(seen)) fails e and e.kind is :forbidden
+    club.ann.send(Server.lineup.remove(seen))
+  })
+}
+
+test "a chair whose screen is behind doesn't open a talk twice, or one that they haven't seen" {
+  play(() => {
+    club = new_club()
+    club.ann.send(Server.lineup.join("Bees"))
+    calling = Server.chairing.call_up(Seen.of(club.cleo.send(Server.lineup.list())[0].place))
+    club.close(club.cleo.send(calling))
+    expect club.cleo.send(calling) fails e and e.message == "That talk is no longer in the line-up."
+    club.ann.send(Server.lineup.join("Wasps"))
+    expect club.cleo.send(calling) fails e and e.code == "changed_elsewhere"
+  })
+}
+
+test "a speaker keeps their place if they can't be called yet, and loses it if they're disabled" {
+  play(() => {
+    club = new_club()
+    _ = club.open()
+    club.ann.send(Server.lineup.join("Wasps"))
+    seen = Seen.of(club.cleo.send(Server.lineup.list())[0].place)
+    expect club.cleo.send(Server.chairing.call_up(seen)) fails e and e.message.contains("open talk")
+    expect club.cleo.send(Server.lineup.list()).size == 1
+    club.cleo.send(Server.people.set_disabled(club.ann_id, true))
+    expect club.cleo.send(Server.lineup.list()).is_empty()
+  })
+}
