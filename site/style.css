@@ -34,12 +34,14 @@ fieldset[name=code] { display: contents }
 .index-card > *, .stage > * { margin-block: 0 }
 .index-card > header { display: flex; align-items: center; justify-content: space-between; gap: .5rem; margin-inline: -1.25rem; padding: 0 1.25rem .6rem; border-block-end: 2px solid var(--paper-rule) }
 .index-card h3 { margin: 0; font-size: 1.35rem }
-.habits { display: grid; grid-template-columns: repeat(auto-fill, minmax(min(100%, max(16rem, 30%)), 1fr)); gap: 1rem; padding: 0; list-style: none }
+.habits, .profiles { display: grid; grid-template-columns: repeat(auto-fill, minmax(min(100%, max(16rem, 30%)), 1fr)); gap: 1rem; padding: 0; list-style: none }
 .vacancy { display: grid; place-content: center; justify-items: center; gap: .5rem; min-height: 9rem; border: 2px dashed var(--border); border-radius: var(--radius); color: var(--muted-foreground) }
 .chips { display: flex; flex-wrap: wrap; gap: .4rem; padding: 0; list-style: none }
 
 /* People */
 .named { display: inline-flex; align-items: center; gap: .5rem; min-width: 0 }
+.cure { display: flex; align-items: center; gap: .6rem }
+.cure small { display: block }
 .newcomer { display: flex; flex-wrap: wrap; align-items: center; justify-content: space-between; gap: .5rem }
 
 /* An open talk stands in a spotlight. */

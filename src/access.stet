@@ -32,6 +32,14 @@ pub fn own_habits(db: State, me: Member) -> List<(Text, Habit)> {
   db.habits.all_with_key(it => it.owner, me.id).to_list()
 }
 
+// Members aren't shown what others have set aside.
+pub fn habits_of(db: State, _me: Member, owner_id: Str) -> List<Habit> {
+  db.habits
+    .all_with_key(it => it.owner, owner_id)
+    .values()
+    .filter(it => it.status is not :set_aside)
+}
+
 pub fn own_habit(db: State, me: Member, id: Str) -> Habit {
   if db.habits.get(id) is some(habit) and habit.owner_id == me.id { return habit }
   fail calls.not_found("You have no such habit. It may have been removed.")

@@ -5,6 +5,7 @@ import ./account
 import ./account_mail
 import ./cards
 import ./chairing
+import ./club
 import ./habits
 import ./lineup
 import ./people
@@ -25,6 +26,7 @@ pub fn add(edit router: backend.Router) {
   account.add_routes(edit router)
   cards.add_routes(edit router)
   chairing.add_routes(edit router)
+  club.add_routes(edit router)
   habits.add_routes(edit router)
   lineup.add_routes(edit router)
   people.add_routes(edit router)

@@ -1,4 +1,5 @@
 // What every member may know about the club's talks.
+import fields
 import server/backend { User }
 import ./access { Member }
 import ./account
@@ -14,6 +15,13 @@ pub data TalkSummary {
   is_mine: Bool,
   card_count: Int,
   has_my_card: Bool,
+}
+
+pub TalkSummary is fields.Fields
+
+export query all(user: User, db: State) -> List<TalkSummary> {
+  me = access.member(user)
+  db.talks.all().keys().map(id => summary(db, me, id))
 }
 
 // The talks that are taking cards, newest first.

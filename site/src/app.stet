@@ -5,6 +5,7 @@ import site
 import ./layout { Layout, Lobby }
 import ./account_screen
 import ./advice_screen
+import ./club_screen
 import ./habit_screen
 import ./habits_screen
 import ./meeting_screen
@@ -13,6 +14,7 @@ import ./people_screen
 import ./reset_screens
 import ./sign_in { SignInForm }
 import ./talk_screen
+import ./talks_screen
 
 // The page's settings, which an ordinary app leaves as they are.
 const config = site.Config {}

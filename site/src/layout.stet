@@ -37,6 +37,8 @@ pub view Shell(children: view()) in Layout {
         <NavLink section="advice" href="/advice">
           <Icon name={icons.message_square_quote}/>"Advice"
         </NavLink>
+        <NavLink section="talks" href="/talks"><Icon name={icons.list}/>"Talks"</NavLink>
+        <NavLink section="club" href="/club"><Icon name={icons.users}/>"Club"</NavLink>
       </nav>
       <menus.Menu class="ghost account" aria-label="Account menu">
         view label() {

@@ -1,0 +1,38 @@
+// What the members know about each other's habits.
+import unicode
+import server/backend { User }
+import ./access { Member }
+import ./account
+import ./state { database, State }
+
+pub data Cure { habit: Text, at: Moment }
+
+pub data Profile {
+  key id: Text,
+  name: Text,
+  talks_given: Int,
+  practicing: List<Text> = [],
+  cures: List<Cure> = [],
+}
+
+export query profiles(user: User) -> List<Profile> {
+  me = access.member(user)
+  club = database.members().list().items.filter(person => access.is_in_club(person))
+  club
+    .map(person => profile_of(database.state(), me, person.id))
+    .sorted_by(it => unicode.name_key(it.name))
+}
+
+fn profile_of(db: State, me: Member, id: Str) -> Profile {
+  talks_given = db.talks.count_by(it => it.speaker, id) - db.talks.count_by(it => it.open_for, id)
+  var profile = Profile { id, name: account.name_of(db, id), talks_given }
+  for habit in access.habits_of(db, me, id) {
+    if habit.status is :cured(at) {
+      profile.cures.push(Cure { habit: habit.name, at })
+    } else {
+      profile.practicing.push(habit.name)
+    }
+  }
+
+  profile
+}

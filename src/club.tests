@@ -1,0 +1,43 @@
+import test_tabs { css }
+import server/scenarios
+import ./account { joined }
+import ./chairing
+import ./habits
+import ./main { play }
+import ./progress { column }
+import ./scenes { new_club }
+
+with scenarios
+
+test "the club's screen leaves out newcomers, open talks and habits that are set aside"
+    with test_tabs {
+  play(() => {
+    (club, _) = (new_club(), joined("mal"))
+    for _ in 0..3 { _ = club.give_talk([:absent]) }
+    _ = club.open()
+    _ = club.bo.send(Server.habits.choose("Monotone", ""))
+    club.bo.send(Server.habits.set_aside(club.bo.send(Server.habits.choose("Swaying", ""))))
+
+    tab = club.di.open_tab("/club")
+    expect tab.texts(css(".stats dd")) == ["5", "3", "2", "1"]
+    expect tab.texts(css(".profiles .name")) == ["Admin", "ann", "bo", "cleo", "di"]
+    expect tab.texts(css(".profiles .end"))
+      == ["0 talks", "3 talks", "0 talks", "0 talks", "0 talks"]
+    expect tab.texts(css(".profiles .badge")) == ["Staring at notes", "Monotone"]
+    expect tab.texts(css(".profiles > :nth-child(2) .cure strong")) == ["Rushing"]
+  })
+}
+
+test "every talk is listed with its speaker and its cards, newest first" with test_tabs {
+  play(() => {
+    club = new_club()
+    first = club.give_talk([:absent, :present])
+    _ = club.cleo.send(Server.chairing.open(club.bo_id, "Tides"))
+
+    tab = club.di.open_tab("/talks")
+    expect column(tab, 1) == "Tides Open, Bees" and column(tab, 4) == "0, 2"
+    expect tab.texts(css("tbody .name")) == ["bo", "ann"]
+    tab.click(css("a", text: "Bees"))
+    expect tab.address() == "/talks/{first}"
+  })
+}
