@@ -116,3 +116,4 @@ blockquote { white-space: pre-line }
 .reminder .pip { width: 1.25rem; height: 1.25rem }
 .reminder .pip svg { width: .8rem }
 .reminder .streak strong { font-size: .85rem; font-weight: 400; color: var(--muted-foreground) }
+.latest { text-decoration: none; overflow-wrap: anywhere }

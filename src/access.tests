@@ -16,7 +16,7 @@ test "each route keeps users apart" with scenarios {
   access_test.run(play, set_up_users, [
     :shared("/_calls/account/join"),
     :shared("/_calls/reset/*"),
-    :shared("/_calls/club/profiles"),
+    :shared("/_calls/club/*"),
     :shared("/_calls/lineup/list"),
     :shared("/_calls/talks/*"),
     :shared_input("/_calls/cards/*", "talk_id"),

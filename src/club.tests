@@ -1,5 +1,5 @@
 import test_tabs { css }
-import server/scenarios
+import server/scenarios { wait }
 import ./account { joined }
 import ./chairing
 import ./habits
@@ -39,5 +39,20 @@ test "every talk is listed with its speaker and its cards, newest first" with te
     expect tab.texts(css("tbody .name")) == ["bo", "ann"]
     tab.click(css("a", text: "Bees"))
     expect tab.address() == "/talks/{first}"
+  })
+}
+
+test "closing a talk announces its cure to the room, and offers the speaker their report"
+    with test_tabs {
+  play(() => {
+    club = new_club()
+    for _ in 0..2 { _ = club.give_talk([:absent]) }
+    (speaker, listener) = (club.ann.open_tab("/"), club.di.open_tab("/"))
+    _ = club.give_talk([:absent], title: "Tides")
+    _ = club.open(title: "Encore")
+    wait(15s)
+    expect listener.texts(css(".cure strong")) == ["ann cured “Rushing”"]
+    expect speaker.texts(css(".latest")) == ["Read your feedback on “Tides”"]
+    expect listener.count(css(".latest")) == 0
   })
 }

@@ -35,6 +35,16 @@ export query one(user: User, db: State, id: Text) -> TalkSummary {
   summary(db, access.member(user), id)
 }
 
+// The last of the user's own talks to be closed.
+export query my_latest(user: User, db: State) -> TalkSummary? {
+  me = access.member(user)
+  for row in db.talks.all_with_key(it => it.speaker, me.id).reversed() {
+    if not row.value().is_open { return summary(db, me, row.key()) }
+  }
+
+  none
+}
+
 pub fn summary(db: State, me: Member, id: Str) -> TalkSummary {
   talk = access.talk(db, me, id)
   TalkSummary {

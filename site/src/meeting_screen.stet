@@ -1,6 +1,7 @@
 // The first screen, which everyone keeps open during a meeting.
 import icons { Icon }
 import ../../src/account
+import ../../src/club
 import ../../src/habits { OwnHabit }
 import ../../src/lineup
 import ../../src/talks { TalkSummary }
@@ -9,12 +10,15 @@ import ./layout { Shell }
 import ./lineup_section { Lineup }
 import ./newcomers { Newcomers }
 import ./progress_parts { StreakMeter }
+import ./recent_cures { RecentCures }
 import ./talk_parts { Byline, HabitChips }
 
 view MeetingScreen() at "/" in Shell {
   live open_talks = await Server.talks.open_now()
   live places = await Server.lineup.list()
   live my_habits = await Server.habits.mine()
+  live my_latest = await Server.talks.my_latest()
+  live cures = await Server.club.recent_cures()
   live is_chair = await Server.account.is_chair()
 
   <title>"Meeting"</title>
@@ -32,11 +36,12 @@ view MeetingScreen() at "/" in Shell {
   }
   <div class="columns">
     <Lineup places={@places} is_chair={@is_chair}/>
-    <Reminder practicing={@my_habits.filter(habit => habit.status is :practicing)}/>
+    <Reminder practicing={@my_habits.filter(habit => habit.status is :practicing)} latest={@my_latest}/>
   </div>
+  <RecentCures cures={@cures}/>
 }
 
-view Reminder(practicing: List<OwnHabit>) {
+view Reminder(practicing: List<OwnHabit>, latest: TalkSummary?) {
   <section class="reminder">
     <h2>"Your three things"</h2>
     if practicing.is_empty() {
@@ -53,6 +58,9 @@ view Reminder(practicing: List<OwnHabit>) {
         </li>
       }
     </ul>
+    if latest is some(talk) {
+      <a class="alert primary latest" href="/talks/{talk.id}"><Icon name={icons.message_square_quote}/>"Read your feedback on “{talk.title}”"</a>
+    }
   </section>
 }
 
