@@ -13,13 +13,14 @@
 
 h2, h3 { font-family: var(--font-heading) }
 h2 { font-size: 1.35rem }
-h1, h2, h3, p, blockquote { overflow-wrap: anywhere }
+h1, h2, h3, p, li, blockquote { overflow-wrap: anywhere }
 
 /* The frame, and signing in */
 .brand { font-family: var(--font-heading); font-size: 1.15rem }
 .account { margin-inline-start: auto }
 .lobby { padding-block-start: 10vh; max-width: 28rem }
 .lobby > .brand { display: flex; align-items: center; justify-content: center; gap: .5rem; font-size: 2rem; text-decoration: none }
+.notice-card { max-width: 30rem; margin: 10vh auto }
 .tagline { text-align: center; color: var(--muted-foreground); text-wrap: balance }
 .sign-in { width: 100%; max-width: 24rem; margin-inline: auto }
 .signed-out { visibility: hidden }
@@ -42,6 +43,7 @@ fieldset[name=code] { display: contents }
 .named { display: inline-flex; align-items: center; gap: .5rem; min-width: 0 }
 .cure { display: flex; align-items: center; gap: .6rem }
 .cure small { display: block }
+.invitation { max-width: none; margin-block-start: 2rem }
 .newcomer { display: flex; flex-wrap: wrap; align-items: center; justify-content: space-between; gap: .5rem }
 
 /* An open talk stands in a spotlight. */
@@ -50,6 +52,7 @@ fieldset[name=code] { display: contents }
 .stage .badge { padding: .3rem .75rem; font-size: .9rem; color: #fff; background: #ffffff22 }
 .stage :is(button, .button):not(.ghost) { color: #fff; background: #ffffff26 }
 .stage a.button.primary { color: #27123a; background: #ffd98a; font-weight: 600 }
+.stage .muted { color: #ffffffc4 }
 .stage footer { margin-block-start: .5rem }
 .chips .badge { white-space: normal; overflow-wrap: anywhere }
 .byline { --gap: .25rem 1rem }
@@ -72,10 +75,11 @@ hgroup .byline { margin-block-start: .5rem }
 .mark:has(:focus-visible) { outline: 2px solid var(--ring); outline-offset: 2px }
 .mark:has(:checked) { border-color: var(--tone); background: var(--tone) }
 .mark:has(:checked) > * { color: var(--background) }
-.card-form { max-width: none }
+.card-form, .card-form p, p.alert { max-width: none }
 .tip { min-height: 0; width: 100% }
 .given { color: var(--tone); font-weight: 600 }
 blockquote { white-space: pre-line }
+.index-card > blockquote { margin-inline: 0; padding: 0 }
 
 /* Progress */
 .streak { display: flex; align-items: center; gap: .35rem }
@@ -94,7 +98,7 @@ blockquote { white-space: pre-line }
 .tally-bar > * { fill: var(--tone) }
 .tally { --gap: 0 .9rem }
 .tally > * { color: var(--tone) }
-.quotes { display: grid; grid-template-columns: repeat(auto-fill, minmax(min(100%, 18rem), 1fr)); align-content: start; gap: 1.25rem }
+.quotes { display: grid; grid-template-columns: repeat(auto-fill, minmax(min(100%, 18rem), 1fr)); align-content: start; align-items: start; gap: 1.25rem }
 .talk-advice { display: grid; gap: 1.25rem 3rem }
 .talk-advice > *, .talk-advice :is(h2, p) { margin-block: 0 .4rem }
 .outcome { display: flex; align-items: center; justify-content: space-between; gap: .5rem }
@@ -113,6 +117,8 @@ blockquote { white-space: pre-line }
 
 /* Below the stage */
 .turn { flex: none; width: 1.5rem; font: 1.5rem var(--font-heading); color: var(--primary-text) }
+.reminder li { align-items: center }
+.reminder .streak { flex: none }
 .reminder .pip { width: 1.25rem; height: 1.25rem }
 .reminder .pip svg { width: .8rem }
 .reminder .streak strong { font-size: .85rem; font-weight: 400; color: var(--muted-foreground) }

@@ -22,18 +22,20 @@ const config = site.Config {}
 // This takes a screen's place if there's no such address, or if a query that the screen awaits is
 // refused.
 view ErrorPage(error: CallError) at else in Layout {
-  <Lobby>
-    // If a session has just ended, the layout is already offering a sign-in.
-    if error.kind is :signed_out and not Server.session_ended {
+  // If a session has just ended, the layout is already offering a sign-in.
+  if error.kind is :signed_out and not Server.session_ended {
+    <Lobby>
       <p class="tagline">
         "Choose three speaking habits to break. Your listeners will tell you when they're gone."
       </p>
       <SignInForm/>
-    } else if error.code == "newcomer" {
-      <WaitingRoom/>
-    } else {
+    </Lobby>
+  } else if error.code == "newcomer" {
+    <WaitingRoom/>
+  } else {
+    <div class="card stack notice-card">
       <h1>{error.message}</h1>
       <a href="/">"Go to the meeting"</a>
-    }
-  </Lobby>
+    </div>
+  }
 }

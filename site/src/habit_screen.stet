@@ -5,7 +5,7 @@ import ../../src/habits
 import ../../src/progress { Round }
 import ./layout { Shell }
 import ./marks_chart { MarksChart }
-import ./progress_parts { Quote, StreakMeter, VerdictBadge }
+import ./progress_parts { HowItCounts, Quote, StreakMeter, VerdictBadge }
 
 view HabitScreen(id: Text) at "/habits/{id}" in Shell {
   live story = await Server.habits.one(id)
@@ -24,6 +24,7 @@ view HabitScreen(id: Text) at "/habits/{id}" in Shell {
   } else {
     <MarksChart rounds={@story.rounds}/>
     <RoundsTable rounds={@story.rounds}/>
+    <HowItCounts/>
     <Tips rounds={@story.rounds}/>
   }
 }
@@ -33,9 +34,9 @@ view RoundsTable(rounds: List<Round>) {
     data_table.column("title", "Talk", cell_class: "wrap"),
     data_table.column("at", "Date"),
     data_table.column("verdict", "Result", has_data: false),
-    data_table.column("tally.absent", "Absent"),
-    data_table.column("tally.present", "Present"),
-    data_table.column("tally.not_noticed", "Not noticed"),
+    data_table.column("tally.absent", "Absent", cell_class: "wide-only"),
+    data_table.column("tally.present", "Present", cell_class: "wide-only"),
+    data_table.column("tally.not_noticed", "Not noticed", cell_class: "wide-only"),
     data_table.column("streak", "Streak"),
   ]
   live table = data_table.table(rounds, round => round.talk_id, @columns, default_sort: "-at")

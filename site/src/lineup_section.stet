@@ -5,7 +5,7 @@ import ../../src/chairing
 import ../../src/lineup { ListedPlace }
 
 pub view Lineup(places: List<ListedPlace>, is_chair: Bool) {
-  <section class="wide lineup">
+  <section class="lineup">
     <h2>"Line-up"</h2>
     if places.is_empty() {
       <p class="muted">"Nobody is waiting to speak. Why not you?"</p>

@@ -36,7 +36,10 @@ view MeetingScreen() at "/" in Shell {
   }
   <div class="columns">
     <Lineup places={@places} is_chair={@is_chair}/>
-    <Reminder practicing={@my_habits.filter(habit => habit.status is :practicing)} latest={@my_latest}/>
+    <Reminder
+      practicing={@my_habits.filter(habit => habit.status is :practicing)}
+      latest={@my_latest}
+    />
   </div>
   <RecentCures cures={@cures}/>
 }
@@ -59,7 +62,9 @@ view Reminder(practicing: List<OwnHabit>, latest: TalkSummary?) {
       }
     </ul>
     if latest is some(talk) {
-      <a class="alert primary latest" href="/talks/{talk.id}"><Icon name={icons.message_square_quote}/>"Read your feedback on “{talk.title}”"</a>
+      <a class="alert primary latest" href="/talks/{talk.id}">
+        <Icon name={icons.message_square_quote}/>"Read your feedback on “{talk.title}”"
+      </a>
     }
   </section>
 }

@@ -3,9 +3,7 @@ import ../../src/people
 
 // What a newcomer sees in place of any screen.
 pub view WaitingRoom() {
-  task live { await Server.follow_changes() }
-
-  <div class="card stack">
+  <div class="card stack notice-card">
     <h1>"You're on the list"</h1>
     <p>"Ask a chair to let you in. This page will move on as soon as they have."</p>
     <button on.click={Server.sign_out("/")}>"Sign out"</button>

@@ -27,9 +27,9 @@ view PeopleScreen() at "/people" in Shell {
       <h1>"People"</h1>
       <p>"Chairs open and close talks, and let people in. Admins also give out roles."</p>
     </hgroup>
-    <data_table.Search table={@table}/>
   </header>
   <Newcomers/>
+  <div class="row"><data_table.Search table={@table}/></div>
   <data_table.Table table={@table} label="Accounts">
     view cell(person, field) {
       match field {
@@ -71,7 +71,7 @@ view PersonMenu(person: Person, is_admin: Bool) {
 
 view InvitationForm(is_admin: Bool) {
   <form
-    class="card"
+    class="card invitation"
     on.submit={
       await Server.people.invite(form)
       form.reset()

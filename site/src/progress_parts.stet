@@ -17,7 +17,7 @@ pub view StreakMeter(streak: Int) {
   </div>
 }
 
-pub fn verdict_label(tally: Tally) -> Str {
+fn verdict_label(tally: Tally) -> Str {
   match tally.verdict() {
     :clean => "Clean"
     :slipped => if tally.present == tally.absent { "Tied" } else { "Slipped" }
@@ -27,6 +27,14 @@ pub fn verdict_label(tally: Tally) -> Str {
 
 pub view VerdictBadge(tally: Tally) {
   <span class="badge verdict {tally.verdict().name}">{verdict_label(tally)}</span>
+}
+
+pub view HowItCounts() {
+  <p class="muted">
+    <small>
+      "A talk is clean when absent marks outnumber present ones. A tie or a slip starts the streak again, and a talk with neither kind of mark isn't counted."
+    </small>
+  </p>
 }
 
 pub view Quote(remark: Remark, about: Str = "") {

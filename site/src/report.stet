@@ -3,7 +3,7 @@ import icons { Icon }
 import ../../share/limits { talks_to_cure }
 import ../../share/streaks { Tally }
 import ../../src/reports { Outcome, Report }
-import ./progress_parts { Quote, StreakMeter, VerdictBadge }
+import ./progress_parts { HowItCounts, Quote, StreakMeter, VerdictBadge }
 
 pub view SpeakerReport(report: Report) {
   for outcome in report.outcomes if outcome.round.streak >= talks_to_cure {
@@ -17,6 +17,7 @@ pub view SpeakerReport(report: Report) {
   <ul class="habits">
     for outcome in report.outcomes { <OutcomeCard outcome={outcome}/> }
   </ul>
+  if not report.outcomes.is_empty() { <HowItCounts/> }
   <section>
     <h2>"Advice on the whole talk"</h2>
     if report.advice.is_empty() { <p class="muted">"Nobody wrote any this time."</p> }
