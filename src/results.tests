@@ -1,4 +1,5 @@
 import server/scenarios
+import ../share/streaks { Mark }
 import ./habits
 import ./main { play }
 import ./scenes { Club, new_club }
@@ -55,5 +56,29 @@ test "a habit that comes back starts from nothing, and its old cure stays" {
     _ = later.bo.send(later.card(talk, :absent, :absent))
     later.close(talk)
     expect cured(later) == ["Rushing"]
+  })
+}
+
+// Each talk gets three marks for rushing.
+type Season = List<(Mark, Mark, Mark)> where it.size <= 12
+
+test "streaks and cures match a count that's kept by hand" (season: Season) {
+  set_time_limit(120s)
+  play(() => {
+    club = new_club()
+    var streak = 0
+    for (first, second, third) in season {
+      marks: List<Mark> = [first, second, third]
+      _ = club.give_talk(marks)
+      noticed = marks.filter(mark => mark is not :not_noticed)
+      is_clean = 2 * noticed.count(mark => mark is :absent) > noticed.size
+      if not noticed.is_empty() {
+        streak = if is_clean { streak + 1 } else { 0 }
+      }
+
+      expect club.ann.send(Server.habits.one(club.rushing)).habit.latest?.streak == streak
+      expect cured(club).has("Rushing") == (streak == 3)
+      if streak == 3 { return }
+    }
   })
 }

@@ -1,0 +1,120 @@
+// What happens between people, and when the network, the clock or the server lets them down.
+import tasks
+import test_tabs { css }
+import server/scenarios { kill, move_clock, start, wait }
+import ./cards { mark_both_habits }
+import ./chairing
+import ./habits
+import ./main { play }
+import ./scenes { new_club }
+import ./talks
+
+with scenarios
+
+test "a card that's overtaken by the close isn't counted, and its listener is told" with test_tabs {
+  play(() => {
+    club = new_club()
+    talk = club.open()
+    tab = club.bo.open_tab("/talks/{talk}")
+    mark_both_habits(tab)
+    tab.set_network(:late_request(5s))
+    tab.click("Hand in my card")
+    club.close(talk)
+    wait(30s)
+    expect tab.screen().contains("The chair has closed this talk")
+    expect not tab.screen().contains("Your card is in")
+    expect club.bo.send(Server.talks.one(talk)).card_count == 0
+  })
+}
+
+test "when cards race the close, exactly those that were accepted are counted" {
+  play(() => {
+    club = new_club()
+    talk = club.open()
+    listeners = [club.bo, club.di, club.cleo]
+    replies = simulate(only: [], () => {
+      tasks.map_index(4, i => match listeners.get(i) {
+        some(listener) => listener.post_call(club.card(talk, :absent, :absent))
+        none => club.cleo.post_call(Server.chairing.close(talk))
+      })
+    })
+
+    accepted = replies[..3].count(reply => reply.status() == 200)
+    expect accepted + replies.count(reply => reply.contains("has closed this talk")) == 3
+    expect club.ann.send(Server.habits.one(club.rushing)).rounds[0].tally.absent == accepted
+  })
+}
+
+test "a card is handed in once, whatever the network does" with test_tabs {
+  play(() => {
+    club = new_club()
+    tab = club.bo.open_tab("/talks/{club.open()}")
+    mark_both_habits(tab)
+    tab.set_network(each(:lost_request(1), :lost_reply(1), :repeat(5s)))
+    tab.click("Hand in my card")
+    wait(45s)
+    expect tab.address() == "/" and tab.texts(css(".card-count")) == ["1 card"]
+  })
+}
+
+test "a half-written card outlasts other people's cards, and a reload" with test_tabs {
+  play(() => {
+    club = new_club()
+    talk = club.open()
+    tab = club.bo.open_tab("/talks/{talk}")
+    tab.click("Rushing: Absent")
+    tab.type("Tip for Rushing", "Good pauses.")
+    _ = club.di.send(club.card(talk, :present, :present))
+    wait(15s)
+    expect tab.is_visible("1 card") and tab.is_checked("Rushing: Absent")
+    tab.reload()
+    expect tab.is_checked("Rushing: Absent") and tab.value("Tip for Rushing") == "Good pauses."
+  })
+}
+
+test "a second device that hasn't seen a listener's card doesn't overwrite it" {
+  play(() => {
+    club = new_club()
+    talk = club.open()
+    saved = club.bo.send(club.card(talk, :absent, :absent, advice: "Lovely."))
+    expect club.bo.send(club.card(talk, :present, :present)) fails e
+      and e.message.contains("changed")
+    expect club.bo.send(Server.cards.mine(talk)).answers == saved
+  })
+}
+
+test "a close and its cure are saved together, even if the server crashes or its disk fails" {
+  set_time_limit(120s)
+  play(() => {
+    club = new_club()
+    for _ in 0..2 { _ = club.give_talk([:absent]) }
+    talk = club.open()
+    _ = club.bo.send(club.card(talk, :absent, :absent))
+    _ = simulate(() => club.cleo.post_call(Server.chairing.close(talk)))
+    is_cured = club.ann.send(Server.habits.one(club.rushing)).habit.status is :cured(_)
+    expect is_cured != club.ann.send(Server.talks.one(talk)).is_open
+  })
+}
+
+test "talks keep their order through a restart with the clock set back" {
+  play(() => {
+    club = new_club()
+    wait(3h)
+    for _ in 0..2 { _ = club.give_talk([:absent]) }
+    kill()
+    move_clock(-2h)
+    start([])
+    _ = club.give_talk([:present])
+    rounds = club.ann.send(Server.habits.one(club.rushing)).rounds
+    expect rounds.map(round => round.streak) == [1, 2, 0]
+  })
+}
+
+test "a talk that's left open still takes cards days later" {
+  play(() => {
+    club = new_club()
+    talk = club.open()
+    wait(72h)
+    _ = club.bo.send(club.card(talk, :absent, :absent))
+  })
+}
