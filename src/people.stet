@@ -85,6 +85,15 @@ export mutation let_in(staff: Staff, edit _db: State, edit tx: Tx, id: Text) {
   members.set_role(edit tx, id, Role.member.rank(), members.as_staff(staff), database)
 }
 
+export mutation turn_away(staff: Staff, edit _db: State, edit tx: Tx, id: Text) {
+  person = tx.members.get(id) else fail calls.not_found()
+  if roles.with_rank(person.role) is not :newcomer {
+    fail calls.invalid("They've already been let in.")
+  }
+
+  members.disable(edit tx, id, members.as_staff(staff), database)
+}
+
 export mutation set_role(staff: Staff, edit _db: State, edit tx: Tx, id: Text, role: Role) {
   roles.check_at_least(staff.role, :admin)
   members.set_role(edit tx, id, role.rank(), members.as_staff(staff), database)

@@ -92,3 +92,14 @@ test "letting someone in again doesn't demote them" with scenarios {
     expect chair.send(Server.account.is_chair())
   })
 }
+
+test "a chair turns a newcomer away, but not one whom another has let in"
+    with scenarios, test_tabs {
+  play(() => {
+    (stranger, _, (chair, _)) = (joined("mal"), admitted("ann"), invited("cleo", :chair))
+    expect chair.send(Server.people.turn_away(id_of(chair, "ann"))) fails e
+      and e.message == "They've already been let in."
+    chair.open_tab("/").click("Turn mal@example.com away")
+    expect stranger.send(Server.account.my_name()) fails e and e.kind is :signed_out
+  })
+}

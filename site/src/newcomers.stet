@@ -21,7 +21,7 @@ pub view Newcomers() {
         <button
           class="ghost"
           aria-label="Turn {person.email} away"
-          on.click={await Server.people.set_disabled(person.id, true)}
+          on.click={await Server.people.turn_away(person.id)}
         >
           "Turn away"
         </button>
