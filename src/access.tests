@@ -8,6 +8,8 @@ import ./people { admitted, id_of, invited }
 import ./scenes { new_club }
 import ./chairing
 import ./habits
+import ./lineup
+import ./reports
 
 // This fails if a user can see or change what's another's, or use what's only for staff. It finds
 // each export by itself. Whatever the club is meant to share is listed here.
@@ -21,6 +23,9 @@ test "each route keeps users apart" with scenarios {
     :shared("/_calls/talks/*"),
     :shared_input("/_calls/cards/*", "talk_id"),
     :shared_input("/_calls/reports/for_talk", "talk_id"),
+    // The test can't tell which place in the shared line-up is its user's. lineup.tests covers
+    // this.
+    :untested("/_calls/lineup/remove"),
   ])
 }
 
@@ -31,6 +36,8 @@ test "only chairs can tell what a member's email address is" with scenarios {
   two_worlds.run(play, worlds => {
     (admin, (bo, _)) = (signed_in("admin"), invited("bo"))
     give_advice(bo, admin.send(Server.chairing.open(id_of(admin, "admin"), "Hello")), "Smile.")
+    join_and_leave_lineup(bo, "Tides")
+    expect bo.send(Server.chairing.call_up(line_up(bo, "Moons"))) fails e and e.kind is :forbidden
     _ = worlds.secretly_either(
       owner: admin,
       outsiders: [bo, anonymous()],
@@ -48,6 +55,8 @@ test "what's on a card is hidden from everyone but its speaker, and from them un
     (club, admin) = (new_club(), signed_in("admin"))
     talk = club.open()
     for listener in [club.di, admin] { give_advice(listener, talk, "Smile.") }
+    join_and_leave_lineup(club.di, "Tides")
+    _ = admin.send(Server.chairing.call_up(line_up(club.di, "Moons")))
     outsiders: List<TestClient> = if is_closed { [club.di, admin] } else { [club.ann, club.di] }
     _ = worlds.secretly_either(
       owner: club.bo,
@@ -85,17 +94,17 @@ fn set_up_users(name: Str) -> Customer {
     }
   }
 
-  own_talk = admin.send(Server.chairing.open(id_of(admin, name), "{name}'s toast"))
   talk = admin.send(Server.chairing.open(chair_id, "{name}'s talk"))
-  give_advice(user, talk, "{name}'s first thoughts")
-  user.send(Server.cards.take_back(talk, calls.Seen.of(user.send(Server.cards.mine(talk)).answers)))
-  for listener in [copy user, copy leaver] { give_advice(listener, talk, "{name}'s advice") }
+  give_advice(user, talk, "{name}'s advice")
+  own_talk = admin.send(Server.chairing.open(id_of(admin, name), "{name}'s toast"))
   give_advice(chair, own_talk, "Slow down, {name}.")
   admin.send(Server.chairing.close(own_talk))
+  expect user.send(Server.reports.for_talk(own_talk)) is not none
+  user.send(Server.cards.take_back(talk, calls.Seen.of(user.send(Server.cards.mine(talk)).answers)))
 
   Customer {
     people: [user],
-    staff: [copy admin, copy chair],  // They may see every user's data.
+    staff: [copy admin, copy chair],
     staff_only: ["/_calls/people/*", "/_calls/chairing/*"],
     refused: [
       (signed_out, "/_calls/account/my_name"),
@@ -114,4 +123,14 @@ fn give_advice(listener: TestClient, talk: Str, words: Str) {
     lines,
     advice: words,
   })))
+}
+
+fn line_up(speaker: TestClient, title: Str) -> calls.Seen<lineup.Place> {
+  speaker.send(Server.lineup.join(title))
+  listed = speaker.send(Server.lineup.list()).first_where(it => it.is_mine) else panic("not listed")
+  calls.Seen.of(listed.place)
+}
+
+fn join_and_leave_lineup(speaker: TestClient, title: Str) {
+  speaker.send(Server.lineup.remove(line_up(speaker, title)))
 }

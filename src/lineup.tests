@@ -1,5 +1,6 @@
 import test_tabs { css }
 import server/scenarios
+import ./account { joined }
 import ./chairing
 import ./main { play }
 import ./scenes { new_club }
@@ -34,6 +35,7 @@ test "a member can leave the line-up, but can't remove another or open their own
     seen = Seen.of(club.bo.send(Server.lineup.list())[0].place)
     expect club.bo.send(Server.lineup.remove(seen)) fails e and e.kind is :forbidden
     expect club.ann.send(Server.chairing.call_up(seen)) fails e and e.kind is :forbidden
+    expect joined("mal").send(Server.lineup.remove(seen)) fails e and e.code == "newcomer"
     club.ann.send(Server.lineup.remove(seen))
   })
 }
