@@ -113,3 +113,14 @@ test "a chair cancels a talk that was opened by mistake" with test_tabs {
     expect club.bo.send(Server.talks.one(talk)) fails e and e.kind is :not_found
   })
 }
+
+test "the newest talk is on top, while earlier ones go on taking cards" with test_tabs {
+  play(() => {
+    club = new_club()
+    for (id, title) in [(club.ann_id, "One"), (club.bo_id, "Two"), (club.cleo_id, "Three")] {
+      _ = club.cleo.send(Server.chairing.open(id, title))
+    }
+
+    expect club.di.open_tab("/").texts(css(".stage h2")) == ["Three", "Two", "One"]
+  })
+}

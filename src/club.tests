@@ -1,6 +1,8 @@
+import calls
 import test_tabs { css }
 import server/scenarios { wait }
 import ./account { joined }
+import ./cards { Answer, Answers }
 import ./chairing
 import ./habits
 import ./main { play }
@@ -54,5 +56,22 @@ test "closing a talk announces its cure to the room, and offers the speaker thei
     expect listener.texts(css(".cure strong")) == ["ann cured “Rushing”"]
     expect speaker.texts(css(".latest")) == ["Read your feedback on “Tides”"]
     expect listener.count(css(".latest")) == 0
+  })
+}
+
+test "the newest cure is announced first" with test_tabs {
+  play(() => {
+    club = new_club()
+    for _ in 0..3 { _ = club.give_talk([:absent]) }
+    blank = Answers { lines: [Answer { habit_id: club.notes }] }
+    marked = Answers { lines: [Answer { habit_id: club.notes, mark: :absent }] }
+    for _ in 0..3 {
+      talk = club.open()
+      _ = club.bo.send(Server.cards.hand_in(talk, calls.Edit.of(blank, marked)))
+      club.close(talk)
+    }
+
+    announced = club.di.open_tab("/").texts(css(".cure strong"))
+    expect announced == ["ann cured “Staring at notes”", "ann cured “Rushing”"]
   })
 }

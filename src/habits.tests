@@ -18,6 +18,7 @@ test "a member chooses three habits, and then has no room for more" with test_ta
       tab.click("Start practicing")
     }
 
+    expect tab.is_visible("You have room for 1 more.")
     tab.click("Choose a habit")
     tab.type("Habit", "Jingling keys")
     tab.click("Start practicing")

@@ -1,5 +1,6 @@
 import test_tabs { BrowserTab, css }
 import server/scenarios { becomes_true, wait }
+import ../share/streaks { Mark }
 import ./main { play }
 import ./scenes { new_club }
 
@@ -53,7 +54,27 @@ test "a habit's screen follows it through every talk to its cure" with test_tabs
     // The chart runs from the oldest talk, and three marks make its longest bar.
     expect bar_heights(tab, "absent") == "24, 24, 72, 0, 48, 24"
     expect bar_heights(tab, "present") == "0, 48, 0, 0, 24, 0"
+    expect tab.texts(css(".marks-chart .absent text")).join(", ") == "1, 1, 3, 0, 2, 1"
+    expect tab.texts(css(".marks-chart .present text")).join(", ") == "0, 2, 0, 0, 1, 0"
     expect club.cleo.open_tab(tab.address()).has_text(css("h1"), "You have no such habit.")
+  })
+}
+
+test "a stubborn habit's chart has its last ten talks, and its newest tips come first"
+    with test_tabs {
+  play(() => {
+    club = new_club()
+    tab = club.ann.open_tab("/habits/{club.rushing}")
+    expect tab.is_visible("No talk has counted toward this habit yet.")
+    for number in 1..=11 {
+      (talk, mark) = (club.open(), if number == 11 { Mark.absent } else { Mark.present })
+      _ = club.bo.send(club.card(talk, mark, :present, tip: "Tip {number}"))
+      club.close(talk)
+    }
+
+    tab.reload()
+    expect bar_heights(tab, "absent") == "0, 0, 0, 0, 0, 0, 0, 0, 0, 72"
+    expect tab.texts(css("blockquote")) == List.filled_by(11, i => "Tip {11 - i}")
   })
 }
 

@@ -56,6 +56,8 @@ test "the advice screen has a speaker's closed talks, newest first and ten at a 
     tab = club.ann.open_tab("/advice")
     expect tab.texts(css("h2")) == List.filled_by(10, i => "Talk {11 - i}")
     expect tab.texts(css(".quote > *")) == ["Smile.", "bo", "Good pauses.", "bo · Rushing"]
+    expect tab.texts(css(".verdict"))[..3] == ["Clean", "Slipped", "Not counted"]
+    expect tab.is_visible("Mar 1, 2027 · 1 card")
     tab.click("Earlier talks")
     expect tab.texts(css("h2")) == ["Talk 1"]
     expect club.bo.open_tab("/advice").has_text(css(".empty"), "After your first talk")
