@@ -3,13 +3,13 @@ import server/scenarios { TestClient, anonymous }
 import server/two_worlds
 import ./account { joined, signed_in }
 import ./cards { Answers }
-import ./main { play }
-import ./people { admitted, id_of, invited }
-import ./scenes { new_club }
 import ./chairing
 import ./habits
 import ./lineup
+import ./main { play }
+import ./people { admitted, id_of, invited }
 import ./reports
+import ./scenes { new_club }
 
 // This fails if a user can see or change what's another's, or use what's only for staff. It finds
 // each export by itself. Whatever the club is meant to share is listed here.

@@ -1,10 +1,10 @@
 import test_tabs { BrowserTab, css }
 import server/scenarios { anonymous, becomes_true }
 import ./account { joined }
-import ./main { play }
-import ./scenes { new_club }
 import ./chairing
 import ./habits
+import ./main { play }
+import ./scenes { new_club }
 
 with scenarios
 

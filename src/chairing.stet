@@ -37,7 +37,7 @@ export mutation open(
     fail calls.invalid("That speaker isn't a member of the club.")
   }
 
-  if db.open_talk_of(speaker_id) is not none {
+  if db.talks.find(it => it.open_for, speaker_id) is not none {
     fail calls.invalid("They already have an open talk. Close that one first.")
   }
 
@@ -62,6 +62,7 @@ export mutation close(_: Staff, edit db: State, id: Text) {
 // A cure is dated by its talk, however long the chair took to close that.
 fn declare_cures(edit habits: Habits, talks: Talks, cards: Cards, closed: Talk) {
   for done, id in closed.habit_ids {
+    // No cure has been missed so far, and nothing has changed but the cures that were due.
     invariant every i in 0..done { not is_cure_due(habits, talks, cards, closed.habit_ids[i]) }
     invariant every other: Text {
       habits.row(other) == (old habits).row(other)

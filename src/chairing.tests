@@ -2,10 +2,10 @@ import tasks
 import test_tabs { css }
 import server/scenarios { becomes_true }
 import ./account { joined }
+import ./habits
 import ./main { play }
 import ./people { id_of }
 import ./scenes { new_club }
-import ./habits
 import ./talks
 
 with scenarios

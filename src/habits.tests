@@ -1,9 +1,9 @@
 import tasks
 import test_tabs { css }
 import server/scenarios
+import ./main { play }
 import ./people { admitted }
 import ./scenes { new_club }
-import ./main { play }
 import ./talks
 
 with scenarios

@@ -3,8 +3,8 @@ import server/scenarios
 import ./account { joined }
 import ./chairing
 import ./main { play }
-import ./scenes { new_club }
 import ./people
+import ./scenes { new_club }
 
 with scenarios
 

@@ -1,11 +1,11 @@
 import test_tabs { open_tab }
 import server/scenarios { TestClient, anonymous, becomes_true, checkpoint }
 import ./account { joined, mailed_code, signed_in }
+import ./habits
 import ./main { play }
 import ./people
 import ./reset
 import ./roles { Role }
-import ./habits
 
 // Returns someone whom the admin has invited, and their account's id.
 pub fn invited(name: Str, role: Role = :member) -> (TestClient, Text) {

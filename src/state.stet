@@ -45,10 +45,6 @@ pub TalkIndexes is store.Indexes<Text, Talk> {
   }
 }
 
-pub fn State.open_talk_of(self, speaker_id: Str) -> Talk? {
-  @talks.find(it => it.open_for, speaker_id)?.1
-}
-
 pub fn has_been_on_card(talks: Talks, speaker_id: Str, habit_id: Str) -> Bool {
   talks
     .all_with_key(it => it.speaker, speaker_id)
@@ -69,7 +65,7 @@ pub const store_options: saved_state.Options = saved_state.Options {
     token_transport: :cookie,
     names: :confirmed_emails,
     // So that an admin who leaves can be removed by another. Any admin can then demote or disable
-    // the rest, so say that in your README.
+    // the rest.
     top_role: Role.admin.rank(),
   },
 }
@@ -82,8 +78,10 @@ pub State is saved_state.Stored {
   // This runs after every change, whichever mutation, job or sign-up made it. If a rule is broken,
   // nothing is saved. `proved require` has `stet prove` show that no change can break it.
   fn rules(before: State, after: State, edit tx: saved_state.Tx) {
-    only_own_name =
-      after.names.all_changes(before.names, (member_id, _, _) => member_id == tx.user_id)
+    // A new table won't compile until it's listed here, as a reminder to give it a rule.
+    State { names, habits: _, lineup: _, talks: _, cards: _ } = after
+
+    only_own_name = names.all_changes(before.names, (member_id, _, _) => member_id == tx.user_id)
     tx.guard_rule(
       "only a chair can set someone else's name",
       only_own_name or tx.role >= Role.chair.rank(),
