@@ -3,7 +3,7 @@
 ## Open questions
 The brief is silent on these. Each says what the app does today.
 
-- **Does a tie break a streak?** Yes. With as many present marks as absent ones, and at least one of each, a talk is neither clean nor unmarked, so the streak goes back to zero.
+- **Does a tie break a streak?** Yes. With as many present marks as absent ones, and at least one of each, a talk has been marked and isn't clean, so the streak goes back to zero.
 - **Is one listener enough?** Yes. There's no quorum, so a single absent mark makes a talk clean if nobody marks the habit present.
 - **May a chair open and close their own talk?** Yes, since a small club may have only one chair. They can't mark it, or read its cards before closing it.
 - **Does setting a habit aside end its streak?** No. Talks that don't have it on their card leave it untouched, like talks in which nobody noticed it.
@@ -39,3 +39,18 @@ The brief is silent on these. Each says what the app does today.
 - A talk with neither kind of mark leaves the streak untouched. Any other talk that isn't clean ends it.
 - A habit is cured when its third clean talk running is closed, and at no other time.
 - A cure is never taken away.
+
+## Other rules that a user would notice
+- A listener can change or take back their card until the talk is closed. Every habit needs a mark, and tips and advice are optional.
+- Tips and advice are shown under their writer's current name. Marks are shown only as counts, but aren't anonymous, since with few cards a speaker can work out who gave which.
+- A talk stays open until a chair closes it. Several speakers' talks can be open at once, so that cards can be finished while the next speaker starts.
+- A member who has no habits can still speak. Cards for that talk have only advice, which can't be blank.
+- A habit that's chosen during a talk waits for the next one. One that's set aside during a talk is still marked in it, and can be cured by it.
+- Nobody practices two habits with the same name, ignoring case and spacing.
+- Choosing a habit again, whether it was cured or set aside, starts a new one from nothing. Resume is what keeps a streak.
+- A talk, and any cure that it brings, is dated by when it was opened.
+- The line-up has one place for each member, in the order that they joined it. A chair may open its talks in any order. Canceling one doesn't give the place back, and a talk that's opened with Open a talk doesn't use it up.
+- Someone who is disabled leaves the line-up and the Club screen. Their talks and cards stay, and still count.
+- Turning a newcomer away disables their account, which People can undo.
+- The meeting screen announces the six latest cures.
+- The limits, in characters, are 50 for a habit, 160 for what to watch for, 100 for a title or a person's name, 300 for a tip and 1,000 for advice.
