@@ -67,14 +67,14 @@ test "speakers who share a name are told apart" {
 
 test "two chairs who call the same speaker at once open one talk" {
   play(() => {
-    simulate(only: [], () => {
-      club = new_club()
-      chairs = [club.cleo, account.signed_in("admin")]
-      replies =
-        tasks.map_index(2, i => chairs[i].post_call(Server.chairing.open(club.ann_id, "Bees")))
-      expect replies.count(reply => reply.contains("already have an open talk")) == 1
-      expect club.bo.send(Server.talks.open_now()).size == 1
+    club = new_club()
+    chairs = [club.cleo, account.signed_in("admin")]
+    replies = simulate(only: [], () => {
+      tasks.map_index(2, i => chairs[i].post_call(Server.chairing.open(club.ann_id, "Bees")))
     })
+
+    expect replies.count(reply => reply.contains("already have an open talk")) == 1
+    expect club.bo.send(Server.talks.open_now()).size == 1
   })
 }
 

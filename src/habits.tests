@@ -46,12 +46,13 @@ test "a blank or repeated habit is explained, and what was typed stays" with tes
 
 test "of five habits that are chosen at once, three are kept" {
   play(() => {
-    simulate(only: [], () => {
-      ann = admitted("ann")
-      replies = tasks.map_index(5, i => ann.post_call(Server.habits.choose("Habit {i}", "")))
-      expect replies.count(reply => reply.status() == 200) == 3
-      expect ann.send(Server.habits.mine()).size == 3
+    ann = admitted("ann")
+    replies = simulate(only: [], () => {
+      tasks.map_index(5, i => ann.post_call(Server.habits.choose("Habit {i}", "")))
     })
+
+    expect replies.count(reply => reply.status() == 200) == 3
+    expect ann.send(Server.habits.mine()).size == 3
   })
 }
 
