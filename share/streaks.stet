@@ -46,7 +46,7 @@ pub fn streak(history: [Tally]) -> Int {
 }
 
 // The brief's rule, in terms of the marks themselves.
-spec fn streak_by_the_brief(history: [Tally]) -> Int {
+pub spec fn streak_by_the_brief(history: [Tally]) -> Int {
   claim 0 <= result <= history.count(talk => talk.absent > talk.present)
 
   latest = history.last() else return 0
