@@ -4,6 +4,7 @@ import calls
 import server/backend { User }
 import server/members
 import server/private_rows
+import ./brief
 import ./results
 import ./roles { Role }
 import ./rows { Card, Habit, Talk }
@@ -87,6 +88,7 @@ pub fn own_card(db: State, me: Member, talk_id: Str) -> Card? {
 pub fn cards_received(db: State, me: Member, talk_id: Str) -> List<(Text, Card)> {
   claim succeeds
     == (db.talks.get(talk_id) is some(saved) and saved.speaker_id == me.id and not saved.is_open)
+  claim if succeeds { brief.are_cards_of(result, db.cards, talk_id) }
 
   found = talk(db, me, talk_id)
   if not is_speaker(me, found) {

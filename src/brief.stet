@@ -48,6 +48,13 @@ pub spec fn tally(cards: Cards, talk_id: Str, habit_id: Str) -> Tally {
   }
 }
 
+// What each of a talk's cards says about the talk as a whole, unless that's blank.
+pub spec fn advice(cards: Cards, talk_id: Str) -> [Text] {
+  cards_of(cards, talk_id)
+    .map(stored => opened(stored)?.advice else "")
+    .filter(text => not text.is_blank())
+}
+
 // ## A habit's history
 
 pub spec fn counts_toward(talk: Talk, speaker_id: Str, habit_id: Str) -> Bool {
@@ -56,6 +63,10 @@ pub spec fn counts_toward(talk: Talk, speaker_id: Str, habit_id: Str) -> Bool {
 
 // Each talk that counts, once, in the order of their ids.
 pub spec fn talk_ids(talks: Talks, speaker_id: Str, habit_id: Str) -> [Text] {
+  claim every id in result {
+    talks.row(id) is some(talk) and counts_toward(talk, speaker_id, habit_id)
+  }
+
   talks.entries()
     .filter(((_, talk)) => counts_toward(talk, speaker_id, habit_id))
     .map(((id, _)) => id)

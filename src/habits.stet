@@ -3,6 +3,7 @@ import calls { Edit }
 import server/backend { Tx, User }
 import ../share/limits { max_habits }
 import ./access { Member }
+import ./brief
 import ./progress { Round }
 import ./rows { Habit, HabitName, HabitStatus, Hint }
 import ./state { has_been_on_card, State }
@@ -18,6 +19,10 @@ pub data OwnHabit {
 }
 
 export query mine(user: User, db: State) -> List<OwnHabit> {
+  claim if succeeds {
+    every shown in result { is_true_to_the_rows(shown, db, user.id) }
+  }
+
   me = access.member(user)
   access.own_habits(db, me)
     .map(((id, habit)) => describe(db, id, habit, progress.rounds(db, me, id)))
@@ -26,9 +31,23 @@ export query mine(user: User, db: State) -> List<OwnHabit> {
 pub data HabitStory { habit: OwnHabit, rounds: List<Round> }
 
 export query one(user: User, db: State, id: Text) -> HabitStory {
+  claim if succeeds {
+    result.habit.id == id
+      and is_true_to_the_rows(result.habit, db, user.id)
+      and progress.are_rounds_of(result.rounds, db, user.id, id)
+  }
+
   me = access.member(user)
   (habit, rounds) = (access.own_habit(db, me, id), progress.rounds(db, me, id))
   HabitStory { habit: describe(db, id, habit, rounds), rounds }
+}
+
+// Whether this is the member's own habit, with its saved status and the streak that its cards give.
+spec fn is_true_to_the_rows(shown: OwnHabit, db: State, member_id: Str) -> Bool {
+  db.habits.row(shown.id) is some(saved)
+    and saved.owner_id == member_id
+    and shown.status == saved.status
+    and (shown.latest?.streak else 0) == brief.streak(db.talks, db.cards, member_id, shown.id)
 }
 
 fn describe(db: State, id: Str, habit: Habit, rounds: [Round]) -> OwnHabit {
