@@ -14,6 +14,14 @@ import ./state { State }
 pub check Member { pub readonly id: Text, is_chair: Bool }
 
 pub fn member(user: User) -> Member {
+  claim succeeds == (user.role >= Role.member.rank())
+  claim if succeeds {
+    result.id == user.id and result.is_chair == (user.role >= Role.chair.rank())
+  }
+
+  // Anyone can make a second account, and it starts with a rank of 0.
+  claim if user.role == 0 { fails }
+
   if user.role < Role.member.rank() {
     fail calls.forbidden("A chair has to let you in first.").with_code("newcomer")
   }
@@ -42,6 +50,9 @@ pub fn habits_of(db: State, _me: Member, owner_id: Str) -> List<Habit> {
 }
 
 pub fn own_habit(db: State, me: Member, id: Str) -> Habit {
+  claim succeeds == (db.habits.row(id)?.owner_id == me.id)
+  claim if succeeds { db.habits.row(id) == result }
+
   if db.habits.get(id) is some(habit) and habit.owner_id == me.id { return habit }
   fail calls.not_found("You have no such habit. It may have been removed.")
 }

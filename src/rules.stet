@@ -7,6 +7,15 @@ import ./roles { Role }
 import ./rows { Habit, Talk }
 import ./state { has_been_on_card, State }
 
+// ## Newcomers
+
+pub fn only_members_take_part(before: State, after: State, rank: Int) -> Bool {
+  is_let_in = rank > Role.newcomer.rank()
+  after.cards.all_changes(before.cards, (_, _, _) => is_let_in)
+    and after.habits.all_changes(before.habits, (_, _, _) => is_let_in)
+    and after.lineup.all_changes(before.lineup, (_, _, _) => is_let_in)
+}
+
 // ## Habits
 
 // All that anyone else can do to a habit is declare it cured.

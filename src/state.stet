@@ -87,6 +87,12 @@ pub State is saved_state.Stored {
       only_own_name or tx.role >= Role.chair.rank(),
     )
 
+    let_in = tx.keeps_rule(
+      "only someone who has been let in changes a card, a habit or the line-up",
+      rules.only_members_take_part(before, after, tx.role),
+    )
+    proved require let_in
+
     own_habits = tx.keeps_rule(
       "only its owner chooses, edits or removes a habit",
       rules.only_own_habits(before, after, tx.user_id),

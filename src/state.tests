@@ -53,6 +53,15 @@ test "only a chair can set someone else's name" {
   expect broken_rule("bo", :chair, db => db.names.put("ann", "Ann")) == ""
 }
 
+test "a newcomer doesn't hand in or take back a card, choose a habit or join the line-up" {
+  (rule, slot) = ("has been let in", Slot { title: "Bees", joined_at: Moment.epoch() })
+  expect broken_rule("di", :newcomer, db => db.cards.put(("2", "di"), card_by("di"))).contains(rule)
+  expect broken_rule("bo", :newcomer, db => db.cards.remove(("2", "bo"))).contains(rule)
+  expect broken_rule("di", :newcomer, db => db.habits.put("new", habit_of("di"))).contains(rule)
+  expect broken_rule("di", :newcomer, db => db.lineup.put("di", slot)).contains(rule)
+  expect broken_rule("di", :newcomer, db => db.names.put("di", "Di")) == ""
+}
+
 test "only its owner chooses, edits or removes a habit" {
   rule = "only its owner"
   expect broken_rule("ann", db => db.habits.put("new", habit_of("ann"))) == ""
