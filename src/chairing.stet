@@ -7,7 +7,7 @@ import ./account
 import ./lineup { Place }
 import ./results { is_cure_due }
 import ./rows { Habit, Talk, Title }
-import ./state { Cards, database, Habits, State, Talks }
+import ./state { Cards, database, Habits, practiced_ids, State, Talks }
 
 pub data Speaker { key id: Text, label: Text }
 
@@ -42,7 +42,7 @@ export mutation open(
   }
 
   id = tx.new_id()
-  habit_ids = db.habits.all_with_key(it => it.practiced_by, speaker_id).keys()
+  habit_ids = practiced_ids(db.habits, speaker_id)
   db.talks.insert(id, Talk { speaker_id, title, habit_ids, opened_at: tx.now })
   id
 }

@@ -5,7 +5,7 @@ import ../share/limits { max_habits }
 import ./results { has_earned_cure, is_cure_due }
 import ./roles { Role }
 import ./rows { Habit, Talk }
-import ./state { has_been_on_card, State }
+import ./state { has_been_on_card, practiced_ids, State }
 
 // ## Newcomers
 
@@ -81,8 +81,23 @@ pub fn talks_are_chaired(before: State, after: State, rank: Int) -> Bool {
 pub fn talks_open_with_current_habits(before: State, after: State) -> Bool {
   after.talks.all_changes(before.talks, (_, old_talk, new_talk) => {
     (none, some(talk)) = (old_talk, new_talk) else return true
-    practiced = before.habits.all_with_key(it => it.practiced_by, talk.speaker_id).keys()
-    talk.is_open and talk.habit_ids == practiced
+    talk.is_open and talk.habit_ids == practiced_ids(before.habits, talk.speaker_id)
+  })
+}
+
+pub fn one_open_talk_each(before: State, after: State) -> Bool {
+  after.talks.all_new_values(
+    before.talks,
+    talk => (talk.speaker_id, talk.is_open),
+    ((speaker_id, is_open)) => not is_open
+      or after.talks.count_by(it => it.open_for, speaker_id) <= 1,
+  )
+}
+
+pub fn new_talks_come_last(before: State, after: State) -> Bool {
+  after.talks.all_changes(before.talks, (id, old_talk, new_talk) => {
+    (none, some(talk)) = (old_talk, new_talk) else return true
+    before.talks.all_with_key(it => it.speaker, talk.speaker_id).after(id).count() == 0
   })
 }
 

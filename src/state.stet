@@ -45,7 +45,26 @@ pub TalkIndexes is store.Indexes<Text, Talk> {
   }
 }
 
+// The mutations and the rules share the next two functions and their indexes, so each claims what
+// it finds in terms of the rows alone.
+pub fn practiced_ids(habits: Habits, owner_id: Str) -> List<Text> {
+  claim every id: Text {
+    result.has(id)
+      == (habits.row(id) is some(habit)
+        and habit.owner_id == owner_id
+        and habit.status is :practicing)
+  }
+
+  claim every i in 1..result.size { result[i - 1] < result[i] }
+
+  habits.all_with_key(it => it.practiced_by, owner_id).keys()
+}
+
 pub fn has_been_on_card(talks: Talks, speaker_id: Str, habit_id: Str) -> Bool {
+  claim result == any (_, talk) in talks.entries() {
+    talk.speaker_id == speaker_id and talk.habit_ids.has(habit_id)
+  }
+
   talks
     .all_with_key(it => it.speaker, speaker_id)
     .values()
@@ -141,6 +160,12 @@ pub State is saved_state.Stored {
     )
     proved require right_habits
 
+    // A history is in the order of its talks' ids. A proof doesn't know that those go up.
+    tx.guard_rule(
+      "a new talk comes after its speaker's others",
+      rules.new_talks_come_last(before, after),
+    )
+
     talks_are_fixed = tx.keeps_rule(
       "a talk only changes by being closed, and then stays for good",
       rules.talks_are_fixed(before, after),
@@ -181,5 +206,11 @@ pub State is saved_state.Stored {
       rules.three_habits_at_most(before, after),
     )
     proved require three_habits
+
+    one_open_talk = checks.keeps_rule(
+      "a speaker has one open talk at most",
+      rules.one_open_talk_each(before, after),
+    )
+    proved require one_open_talk
   }
 }

@@ -94,6 +94,25 @@ test "a talk can't list someone else's habits" {
     .contains("opens with the habits")
 }
 
+test "a speaker has one open talk at most" {
+  second = Talk { ..open_talk, habit_ids: ["rushing", "swaying"] }
+  expect broken_rule("cleo", :chair, db => db.talks.put("3", second)).contains("one open talk")
+
+  two_at_once = broken_rule("cleo", :chair, db => {
+    for id in ["3", "4"] {
+      db.talks.put(id, Talk { ..open_talk, speaker_id: "bo", habit_ids: [] })
+    }
+  })
+
+  expect two_at_once.contains("one open talk")
+}
+
+test "a new talk can't be slipped in before one that its speaker has given" {
+  encore = Talk { ..toast, is_open: true }
+  expect broken_rule("cleo", :chair, db => db.talks.put("toast again", encore)) == ""
+  expect broken_rule("cleo", :chair, db => db.talks.put("encore", encore)).contains("comes after")
+}
+
 test "a talk isn't reopened, given to another speaker, or removed once it's closed" {
   rule = "only changes by being closed"
   expect broken_rule("cleo", :chair, db => close_and_cure(edit db)) == ""
