@@ -6,6 +6,7 @@ import ./access { Member }
 import ./brief
 import ./progress { Round }
 import ./rows { Habit, HabitName, HabitStatus, Hint }
+import ./soundness
 import ./state { has_been_on_card, State }
 
 pub data OwnHabit {
@@ -43,11 +44,15 @@ export query one(user: User, db: State, id: Text) -> HabitStory {
 }
 
 // Whether this is the member's own habit, with its saved status and the streak that its cards give.
+// The page says "Cured" by either of those, so they mustn't disagree.
 spec fn is_true_to_the_rows(shown: OwnHabit, db: State, member_id: Str) -> Bool {
   db.habits.row(shown.id) is some(saved)
     and saved.owner_id == member_id
     and shown.status == saved.status
     and (shown.latest?.streak else 0) == brief.streak(db.talks, db.cards, member_id, shown.id)
+    and if soundness.is_sound(db) {
+      (shown.status is :cured(_)) == ((shown.latest?.streak else 0) >= 3)
+    }
 }
 
 fn describe(db: State, id: Str, habit: Habit, rounds: [Round]) -> OwnHabit {

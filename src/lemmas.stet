@@ -25,6 +25,20 @@ pub proof fn is_filtered<K: Ordered + Exact, V: Exact>(
   same_members_sorted(walked, whole.filter(is_wanted), (a, b) => a.0 < b.0)
 }
 
+pub proof fn same_rows_same_filter<K: Ordered + Exact, V: Exact>(
+  first: [(K, V)],
+  second: [(K, V)],
+  is_wanted: fn((K, V)) -> Bool,
+) {
+  require ascends(first), ascends(second)
+  require every row in first { not is_wanted(row) or second.has(row) }
+  require every row in second { not is_wanted(row) or first.has(row) }
+  claim identical(first.filter(is_wanted), second.filter(is_wanted))
+
+  filter_is(first, is_wanted)
+  is_filtered(first.filter(is_wanted), second, is_wanted)
+}
+
 // ## Counting marks
 
 pub proof fn one_mark_per_card(handed_in: [(Text, Card)], habit_id: Str, mark: Mark) {

@@ -7,6 +7,7 @@ import server/store
 import ./roles { Role }
 import ./rows { Card, Habit, Slot, Talk, UserName }
 import ./rules
+import ./soundness
 
 pub type Habits = store.Table<Text, Habit, store.InMemory, HabitIndexes>
 pub type Talks = store.Table<Text, Talk, store.InMemory, TalkIndexes>
@@ -197,6 +198,15 @@ pub State is saved_state.Stored {
     cards_stay =
       tx.keeps_rule("a talk that has cards isn't canceled", rules.marked_talks_stay(before, after))
     proved require cards_stay
+
+    // These never run. Only a test that breaks a rule on purpose may skip them (package.stet).
+    if not tx.skips_proof {
+      proved require soundness.leaves_closed_talks_alone(before, after)
+      proved require every id: Text { soundness.is_fair_to_habit(before, after, id) }
+      proved require every id: Text { soundness.is_fair_to_talk(before, after, id) }
+      proof soundness.fair_change_keeps_cures(before, after)
+      proved require if soundness.is_sound(before) { soundness.is_sound(after) }
+    }
   }
 
   // These are true of all the rows, so a new release also tests them on the rows that it finds.
