@@ -4,6 +4,7 @@ import server/backend { User }
 import server/private_rows { Private }
 import ../share/streaks { Mark }
 import ./access
+import ./brief
 import ./rows { Advice, Card, Line, Talk, Tip }
 import ./state { State }
 
@@ -34,6 +35,12 @@ export mutation hand_in(
   talk_id: Text,
   change: Edit<Answers>,
 ) -> Answers {
+  claim if succeeds {
+    db.cards.row((talk_id, user.id)) is some(stored)
+      and brief.opened(stored) is some(card)
+      and says_the_same(card, result)
+  }
+
   me = access.member(user)
   talk = access.talk_to_mark(db, me, talk_id)
   answers = change.over(answers_on(talk, access.own_card(db, me, talk_id)))
@@ -42,6 +49,8 @@ export mutation hand_in(
 }
 
 export mutation take_back(user: User, edit db: State, talk_id: Text, seen: Seen<Answers>) {
+  claim if succeeds { db.cards.row((talk_id, user.id))?.owner != user.id }
+
   me = access.member(user)
   talk = access.talk_to_mark(db, me, talk_id)
   card = access.own_card(db, me, talk_id) else return
@@ -56,9 +65,27 @@ fn answers_on(talk: Talk, saved: Card?) -> Answers {
   Answers { lines, advice: card.advice }
 }
 
+spec fn says_the_same(card: Card, answers: Answers) -> Bool {
+  card.advice == answers.advice and have_same_marks(card.lines, answers.lines)
+}
+
+spec fn have_same_marks(lines: [Line], answers: [Answer]) -> Bool {
+  lines.size == answers.size and every i, line in lines {
+    answers[i] == Answer { habit_id: line.habit_id, mark: line.mark, tip: line.tip }
+  }
+}
+
 fn completed(talk: Talk, answers: Answers) -> Card {
+  claim succeeds
+    == (answers.lines.map(answer => answer.habit_id) == talk.habit_ids
+      and answers.lines.all(answer => answer.mark is not none)
+      and not (answers.lines.is_empty() and answers.advice.is_blank()))
+  claim if succeeds { says_the_same(result, answers) }
+
   var lines = List<Line>()
   for i, answer in answers.lines {
+    invariant have_same_marks(lines, answers.lines[..i])
+
     mark = answer.mark
       else fail calls.invalid("Choose one of these three.", field: "change.lines[{i}].mark")
     lines.push(Line { habit_id: answer.habit_id, mark, tip: answer.tip })

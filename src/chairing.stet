@@ -54,6 +54,9 @@ export mutation call_up(chair: Staff, edit db: State, edit tx: Tx, seen: Seen<Pl
 }
 
 export mutation close(_: Staff, edit db: State, id: Text) {
+  claim succeeds == ((old db).talks.row(id)?.is_open == true)
+  claim if succeeds { db.talks.row(id)?.is_open == false }
+
   talk = open_talk(db, id)
   db.talks.put(id, Talk { ..talk, is_open: false })
   declare_cures(edit db.habits, db.talks, db.cards, talk)
@@ -79,6 +82,10 @@ fn declare_cures(edit habits: Habits, talks: Talks, cards: Cards, closed: Talk) 
 
 // For a talk that was opened by mistake.
 export mutation cancel(_: Staff, edit db: State, id: Text) {
+  claim succeeds
+    == ((old db).talks.row(id)?.is_open == true and (old db).cards.count_in(:under(id)) == 0)
+  claim if succeeds { db.talks.row(id) is none }
+
   _ = open_talk(db, id)
   if db.cards.count_under(id) > 0 {
     fail calls.invalid("That talk already has cards, so close it instead.")

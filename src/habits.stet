@@ -69,6 +69,10 @@ export mutation choose(
   name: HabitName,
   hint: Hint,
 ) -> Text {
+  claim if succeeds {
+    db.habits.row(result) == Habit { owner_id: user.id, name, hint, status: :practicing }
+  }
+
   me = access.member(user)
   check_room_for(db, me, name)
   id = tx.new_id()

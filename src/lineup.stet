@@ -3,6 +3,7 @@ import calls { Seen }
 import server/backend { Tx, User }
 import ./access
 import ./account
+import ./roles { Role }
 import ./rows { Slot, Title }
 import ./state { State }
 
@@ -31,6 +32,15 @@ export mutation join(user: User, edit db: State, edit tx: Tx, title: Title) {
 }
 
 export mutation remove(user: User, edit db: State, seen: Seen<Place>) {
+  claim if succeeds {
+    user.id == seen.value.speaker_id or user.role >= Role.chair.rank()
+  }
+
+  claim if succeeds {
+    db.lineup.row(seen.value.speaker_id) is none
+      and db.lineup.differs_only_at((old db).lineup, seen.value.speaker_id)
+  }
+
   if not access.may_remove_place(access.member(user), seen.value.speaker_id) {
     fail calls.forbidden("Only a chair can take someone else off the line-up.")
   }
