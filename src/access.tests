@@ -50,14 +50,17 @@ test "only chairs can tell what a member's email address is" with scenarios {
 test "what's on a card is hidden from everyone but its speaker, and from them until the close"
     with scenarios {
   set_time_limit(5m)
-  is_closed = each(false, true)
+
+  // Outsiders try every write, and a chair's close would rightly show Ann her cards. So while the
+  // talk is open, she and the admin take turns.
+  (is_closed, has_admin) = each((false, false), (false, true), (true, true))
   two_worlds.run(play, worlds => {
     (club, admin) = (new_club(), signed_in("admin"))
     talk = club.open()
     for listener in [club.di, admin] { give_advice(listener, talk, "Smile.") }
     join_and_leave_lineup(club.di, "Tides")
     _ = admin.send(Server.chairing.call_up(line_up(club.di, "Moons")))
-    outsiders: List<TestClient> = if is_closed { [club.di, admin] } else { [club.ann, club.di] }
+    outsiders: List<TestClient> = if has_admin { [club.di, admin] } else { [club.ann, club.di] }
     _ = worlds.secretly_either(
       owner: club.bo,
       outsiders: outsiders,

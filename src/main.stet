@@ -13,7 +13,9 @@ import server/http
 import server/private_rows
 import server/saved_state
 import ./access
+import ./chairing
 import ./people
+import ./privacy  // so that it's proved
 import ./results
 import ./routes
 import ./state { database }
@@ -25,6 +27,9 @@ claim never uses private_rows.read_as except [
   results.has_earned_cure,
   state.State.rules,
 ]
+
+// Asked about a made-up list of talks, this would tell how any one of them had gone.
+claim never uses results.has_earned_cure except [chairing.close, state.State.rules]
 
 fn main() {
   system.private_file_modes()  // so that this machine's other users can't read what it saves

@@ -1,0 +1,70 @@
+// Proves that what's on a card makes no difference to anyone but its listener, and its speaker once
+// the talk is closed. The claims in main.stet leave a query two ways to look inside a card, and
+// each has a proof here. Nothing calls this code.
+import server/backend { User }
+import server/private_rows { Private }
+import ./access
+import ./lemmas
+import ./rows { Card }
+import ./state { State }
+
+// Other marks, tips and advice to put on a card that has been handed in.
+pub data Rewrite { talk_id: Text, listener_id: Text, card: Card }
+
+pub fn own_card_tells_nothing(
+  db: State,
+  user: User,
+  rewrite: Rewrite,
+  talk_id: Text,
+) -> ProofOnly<Bool> fails nothing {
+  claim result
+
+  other = rewritten_if_hidden(db, user.id, rewrite)
+  first = outcome(() => access.own_card(db, access.member(user), talk_id))
+  second = outcome(() => access.own_card(other, access.member(user), talk_id))
+  proof_only(identical(first, second))
+}
+
+pub fn cards_received_tell_nothing(
+  db: State,
+  user: User,
+  rewrite: Rewrite,
+  talk_id: Text,
+) -> ProofOnly<Bool> fails nothing {
+  claim result
+
+  other = rewritten_if_hidden(db, user.id, rewrite)
+  first = outcome(() => access.cards_received(db, access.member(user), talk_id))
+  second = outcome(() => access.cards_received(other, access.member(user), talk_id))
+  if first is :replied(_) {
+    proof lemmas.same_rows_same_filter(
+      db.cards.entries(),
+      other.cards.entries(),
+      ((key, _)) => key.0 == talk_id,
+    )
+  }
+
+  proof_only(identical(first, second))
+}
+
+// This doesn't ask access.stet who may see the card, or a slip there would change the rule too.
+fn rewritten_if_hidden(db: State, user_id: Str, rewrite: Rewrite) -> State {
+  var other = copy db
+  key = (rewrite.talk_id, rewrite.listener_id)
+  may_see = rewrite.listener_id == user_id
+    or (db.talks.get(rewrite.talk_id) is some(talk)
+      and talk.speaker_id == user_id
+      and not talk.is_open)
+  if db.cards.get(key) is some(stored) and not may_see {
+    other.cards.put(key, Private(stored.owner, rewrite.card))
+  }
+
+  other
+}
+
+// A refusal could give a card away too.
+type Outcome<T, E> = replied(T) | refused(E)
+
+fn outcome<T, E>(ask: fn() -> T fails E) -> Outcome<T, E> {
+  :replied(ask() catch refusal { return :refused(refusal) })
+}
