@@ -11,25 +11,37 @@ import ./people { admitted, id_of, invited }
 import ./reports
 import ./scenes { new_club }
 
+// Whatever the club is meant to share.
+const shared_by_members: List<access_test.Exception> = [
+  :shared("/_calls/account/join"),
+  :shared("/_calls/reset/*"),
+  :shared("/_calls/club/*"),
+  :shared("/_calls/lineup/list"),
+  :shared("/_calls/talks/*"),
+  :shared_input("/_calls/cards/*", "talk_id"),
+  :shared_input("/_calls/reports/for_talk", "talk_id"),
+  // The test only tries the first place in the line-up, whoever's it is. So in place of the second
+  // user, a neighbor is listed as `refused`.
+  :shared("/_calls/lineup/remove"),
+]
+
 // This fails if a user can see or change what's another's, or use what's only for staff. It finds
-// each export by itself. Whatever the club is meant to share is listed here.
+// each export by itself.
 test "each route keeps users apart" with scenarios {
   set_time_limit(5m)
-  access_test.run(play, set_up_users, [
-    :shared("/_calls/account/join"),
-    :shared("/_calls/reset/*"),
-    :shared("/_calls/club/*"),
-    :shared("/_calls/lineup/list"),
-    :shared("/_calls/talks/*"),
-    :shared_input("/_calls/cards/*", "talk_id"),
-    :shared_input("/_calls/reports/for_talk", "talk_id"),
-    // The test can't tell which place in the shared line-up is its user's. lineup.tests covers
-    // this.
-    :untested("/_calls/lineup/remove"),
-  ])
+  access_test.run(play, set_up_users, shared_by_members)
 }
 
-// The test above lets a `:shared` route send anything. The next two play a scene twice, changing
+// That test lets staff see anything, so in this one the users are chairs.
+test "each route keeps chairs apart, and turns away one who has been disabled" with scenarios {
+  set_time_limit(5m)
+  shared_by_chairs: List<access_test.Exception> = [
+    :shared("/_calls/chairing/*"), :shared("/_calls/people/*"),
+  ]
+  access_test.run(play, set_up_chairs, shared_by_members + shared_by_chairs)
+}
+
+// The tests above let a `:shared` route send anything. The next two play a scene twice, changing
 // only a secret, and fail if any route then sends an outsider something different.
 test "only chairs can tell what a member's email address is" with scenarios {
   set_time_limit(5m)
@@ -83,39 +95,69 @@ const only_for_members = """
   /_calls/* except /_calls/account/* /_calls/reset/* /_calls/session /_calls/sign_out
   """
 
-// This is called for each of two users, on one server. If the test can't make an export work, it
+const only_when_signed_in = """
+  /_calls/* except /_calls/account/join /_calls/account/sign_in /_calls/reset/* /_calls/session
+  /_calls/sign_out
+  """
+
+// Each of these is called for two users, on one server. If a test can't make an export work, it
 // prints a line to add here, and a release waits for that.
 fn set_up_users(name: Str) -> Customer {
   (user, signed_out, admin) = (admitted(name), joined("old-{name}"), signed_in("admin"))
   expect signed_out.post("/_calls/sign_out", "").status() == 204
-  ((chair, chair_id), (leaver, leaver_id)) =
-    (invited("chair-{name}", :chair), invited("left-{name}", :chair))
-  newcomer = joined("new-{name}")
-  for member in [copy user, copy chair] {
+  ((chair, chair_id), user_id) = (invited("chair-{name}", :chair), id_of(admin, name))
+  (newcomer, neighbor) = (joined("new-{name}"), admitted("next-{name}"))
+  swap_talks(name, admin, (user, user_id), (chair, chair_id))
+
+  Customer {
+    people: [copy user],
+    staff: [copy admin, copy chair],
+    staff_only: ["/_calls/people/*", "/_calls/chairing/*"],
+    refused: [
+      (anonymous(), only_when_signed_in),
+      (signed_out, only_when_signed_in),
+      (chair, only_for_admins),
+      (neighbor, "/_calls/lineup/remove"),
+      (newcomer, only_for_members),
+    ],
+    leavers: [(user, admin.new_call(Server.people.set_disabled(user_id, true)))],
+  }
+}
+
+fn set_up_chairs(name: Str) -> Customer {
+  (admin, (chair, chair_id)) = (signed_in("admin"), invited(name, :chair))
+  (disabled, disabled_id) = invited("left-{name}", :chair)
+  admin.send(Server.people.set_disabled(disabled_id, true))
+  chair.send(Server.people.invite("guest-{name}", "guest-{name}@example.com", :member))
+  chair.send(Server.people.withdraw(id_of(chair, "guest-{name}")))
+  swap_talks(name, admin, (chair, chair_id), invited("friend-{name}"))
+
+  Customer {
+    people: [copy chair],
+    staff: [copy admin],
+    staff_only: ["/_calls/people/set_role"],
+    refused: [(disabled, only_when_signed_in)],
+    leavers: [(chair, admin.new_call(Server.people.set_disabled(chair_id, true)))],
+  }
+}
+
+// Gives two members habits, and has each hand in a card for the other's talk.
+fn swap_talks(name: Str, admin: TestClient, first: (TestClient, Text), second: (TestClient, Text)) {
+  ((user, user_id), (friend, friend_id)) = (first, second)
+  for member in [copy user, copy friend] {
     for habit in ["mumbling", "pacing"] {
       _ = member.send(Server.habits.choose("{name} {habit}", ""))
     }
   }
 
-  talk = admin.send(Server.chairing.open(chair_id, "{name}'s talk"))
+  talk = admin.send(Server.chairing.open(friend_id, "{name}'s talk"))
   give_advice(user, talk, "{name}'s advice")
-  own_talk = admin.send(Server.chairing.open(id_of(admin, name), "{name}'s toast"))
-  give_advice(chair, own_talk, "Slow down, {name}.")
+  own_talk = admin.send(Server.chairing.open(user_id, "{name}'s toast"))
+  give_advice(friend, own_talk, "Slow down, {name}.")
   admin.send(Server.chairing.close(own_talk))
   expect user.send(Server.reports.for_talk(own_talk)) is not none
   user.send(Server.cards.take_back(talk, calls.Seen.of(user.send(Server.cards.mine(talk)).answers)))
-
-  Customer {
-    people: [user],
-    staff: [copy admin, copy chair],
-    staff_only: ["/_calls/people/*", "/_calls/chairing/*"],
-    refused: [
-      (signed_out, "/_calls/account/my_name"),
-      (chair, only_for_admins),
-      (newcomer, only_for_members),
-    ],
-    leavers: [(leaver, admin.new_call(Server.people.set_disabled(leaver_id, true)))],
-  }
+  _ = line_up(user, "{name}'s encore")
 }
 
 // Hands in a card that has these words in every field.
