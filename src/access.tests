@@ -35,10 +35,13 @@ test "each route keeps users apart" with scenarios {
 // That test lets staff see anything, so in this one the users are chairs.
 test "each route keeps chairs apart, and turns away one who has been disabled" with scenarios {
   set_time_limit(5m)
-  shared_by_chairs: List<access_test.Exception> = [
-    :shared("/_calls/chairing/*"), :shared("/_calls/people/*"),
+  for_chairs: List<access_test.Exception> = [
+    :shared("/_calls/chairing/*"),
+    :shared("/_calls/people/*"),
+    // The test finds no request that works for a chair. The one above tries this for members.
+    :untested("/_calls/cards/take_back"),
   ]
-  access_test.run(play, set_up_chairs, shared_by_members + shared_by_chairs)
+  access_test.run(play, set_up_chairs, shared_by_members + for_chairs)
 }
 
 // The tests above let a `:shared` route send anything. The next two play a scene twice, changing

@@ -30,6 +30,32 @@ test "a member can't open, close or cancel a talk, even their own" {
   })
 }
 
+test "a chair who is disabled or demoted can't go on chairing from the screen that they had" {
+  play(() => {
+    (club, admin, is_disabled) = (new_club(), account.signed_in("admin"), each(true, false))
+    talk = club.open()
+    club.bo.send(Server.lineup.join("Tides"))
+    place = Seen.of(club.cleo.send(Server.lineup.list())[0].place)
+    if is_disabled {
+      admin.send(Server.people.set_disabled(club.cleo_id, true))
+    } else {
+      admin.send(Server.people.set_role(club.cleo_id, :member))
+    }
+
+    replies = [
+      club.cleo.post_call(Server.chairing.open(club.bo_id, "Tides")),
+      club.cleo.post_call(Server.chairing.call_up(place)),
+      club.cleo.post_call(Server.chairing.close(talk)),
+      club.cleo.post_call(Server.chairing.cancel(talk)),
+      club.cleo.post_call(Server.lineup.remove(place)),
+      club.cleo.post_call(Server.people.set_disabled(club.ann_id, true)),
+    ]
+    for reply in replies {
+      expect reply.status() == if is_disabled { 401 } else { 403 }
+    }
+  })
+}
+
 test "a closed talk can't be closed again or canceled" {
   play(() => {
     club = new_club()
