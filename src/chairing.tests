@@ -5,7 +5,7 @@ import ./account { joined }
 import ./habits
 import ./main { play }
 import ./people { id_of }
-import ./scenes { new_club }
+import ./scenes { new_club, race }
 import ./talks
 
 with scenarios
@@ -95,10 +95,7 @@ test "two chairs who call the same speaker at once open one talk" {
   play(() => {
     club = new_club()
     chairs = [club.cleo, account.signed_in("admin")]
-    replies = simulate(only: [], () => {
-      tasks.map_index(2, i => chairs[i].post_call(Server.chairing.open(club.ann_id, "Bees")))
-    })
-
+    replies = race(2, i => chairs[i].post_call(Server.chairing.open(club.ann_id, "Bees")))
     expect replies.count(reply => reply.contains("already have an open talk")) == 1
     expect club.bo.send(Server.talks.open_now()).size == 1
   })

@@ -3,7 +3,7 @@ import test_tabs { css }
 import server/scenarios
 import ./main { play }
 import ./people { admitted }
-import ./scenes { new_club }
+import ./scenes { new_club, race }
 import ./talks
 
 with scenarios
@@ -47,11 +47,9 @@ test "a blank or repeated habit is explained, and what was typed stays" with tes
 test "of five habits that are chosen at once, three are kept" {
   play(() => {
     ann = admitted("ann")
-    replies = simulate(only: [], () => {
-      tasks.map_index(5, i => ann.post_call(Server.habits.choose("Habit {i}", "")))
-    })
-
+    replies = race(5, i => ann.post_call(Server.habits.choose("Habit {i}", "")))
     expect replies.count(reply => reply.status() == 200) == 3
+    expect replies.count(reply => reply.contains("already practicing three")) == 2
     expect ann.send(Server.habits.mine()).size == 3
   })
 }

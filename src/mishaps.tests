@@ -6,7 +6,7 @@ import ./cards { mark_both_habits }
 import ./chairing
 import ./habits
 import ./main { play }
-import ./scenes { new_club }
+import ./scenes { new_club, race }
 import ./talks
 
 with scenarios
@@ -32,11 +32,9 @@ test "when cards race the close, exactly those that were accepted are counted" {
     club = new_club()
     talk = club.open()
     listeners = [club.bo, club.di, club.cleo]
-    replies = simulate(only: [], () => {
-      tasks.map_index(4, i => match listeners.get(i) {
-        some(listener) => listener.post_call(club.card(talk, :absent, :absent))
-        none => club.cleo.post_call(Server.chairing.close(talk))
-      })
+    replies = race(4, i => match listeners.get(i) {
+      some(listener) => listener.post_call(club.card(talk, :absent, :absent))
+      none => club.cleo.post_call(Server.chairing.close(talk))
     })
 
     accepted = replies[..3].count(reply => reply.status() == 200)

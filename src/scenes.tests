@@ -1,6 +1,7 @@
 // The small club that the scenes are played in.
 import calls { Edit, ExportCall }
-import server/scenarios { TestClient }
+import tasks
+import server/scenarios { Reply, set_disk_fault, TestClient }
 import ../share/streaks { Mark }
 import ./cards { Answer, Answers }
 import ./chairing
@@ -68,4 +69,18 @@ pub fn Club.give_talk(self, rushing: [Mark], title: Str = "Bees") -> Text {
   for i, mark in rushing { _ = listeners[i].send(@card(talk, mark, :present)) }
   @close(talk)
   talk
+}
+
+// Makes `count` calls at once, and returns their replies. A simulation of a whole server only tries
+// about a dozen orders, so this starts one for each caller going first, with the rest following
+// forward and backward. A slow disk has them arrive while an earlier change is still being saved.
+pub fn race(count: Int, send: concurrent fn(Int) -> Reply) -> List<Reply> {
+  (first, direction) = (each(0..count), each(1, -1))
+  set_disk_fault(each(:ok, :slow(200ms)))
+  replies = simulate(only: [], () => {
+    tasks.map_index(count, turn => send((first + direction * turn).floor_mod(count)))
+  })
+
+  set_disk_fault(:ok)
+  List.filled_by(count, caller => replies[(direction * (caller - first)).floor_mod(count)])
 }
