@@ -7,6 +7,7 @@ import ./account
 import ./lineup { Place }
 import ./results { is_cure_due }
 import ./rows { Habit, Talk, Title }
+import ./soundness
 import ./state { Cards, database, Habits, practiced_ids, State, Talks }
 
 pub data Speaker { key id: Text, label: Text }
@@ -56,10 +57,18 @@ export mutation call_up(chair: Staff, edit db: State, edit tx: Tx, seen: Seen<Pl
 export mutation close(_: Staff, edit db: State, id: Text) {
   claim succeeds == ((old db).talks.row(id)?.is_open == true)
   claim if succeeds { db.talks.row(id)?.is_open == false }
+  claim if succeeds {
+    every other: Text { soundness.is_fair_to_talk(old db, db, other) }
+  }
 
   talk = open_talk(db, id)
   db.talks.put(id, Talk { ..talk, is_open: false })
   declare_cures(edit db.habits, db.talks, db.cards, talk)
+  prove every habit_id in talk.habit_ids {
+    not is_cure_due(db.habits, db.talks, db.cards, habit_id)
+  }
+
+  prove soundness.is_fair_to_talk(old db, db, id)
 }
 
 // A cure is dated by its talk, however long the chair took to close that.

@@ -7,7 +7,11 @@ import ./roles { Role }
 import ./rows { Habit, Talk }
 import ./state { has_been_on_card, practiced_ids, State }
 
-// ## Newcomers
+// ## People
+
+pub fn only_own_name(before: State, after: State, user_id: Str, rank: Int) -> Bool {
+  after.names.all_changes(before.names, (id, _, _) => id == user_id or rank >= Role.chair.rank())
+}
 
 pub fn only_members_take_part(before: State, after: State, rank: Int) -> Bool {
   is_let_in = rank > Role.newcomer.rank()

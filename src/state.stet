@@ -99,13 +99,13 @@ pub State is saved_state.Stored {
   // nothing is saved. `proved require` has `stet prove` show that no change can break it.
   fn rules(before: State, after: State, edit tx: saved_state.Tx) {
     // A new table won't compile until it's listed here, as a reminder to give it a rule.
-    State { names, habits: _, lineup: _, talks: _, cards: _ } = after
+    State { names: _, habits: _, lineup: _, talks: _, cards: _ } = after
 
-    only_own_name = names.all_changes(before.names, (member_id, _, _) => member_id == tx.user_id)
-    tx.guard_rule(
+    own_name = tx.keeps_rule(
       "only a chair can set someone else's name",
-      only_own_name or tx.role >= Role.chair.rank(),
+      rules.only_own_name(before, after, tx.user_id, tx.role),
     )
+    proved require own_name
 
     let_in = tx.keeps_rule(
       "only someone who has been let in changes a card, a habit or the line-up",
