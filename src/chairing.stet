@@ -34,6 +34,10 @@ export mutation open(
   speaker_id: Text,
   title: Title,
 ) -> Text {
+  claim if succeeds {
+    db.talks.row(result) is some(talk) and talk.is_open and talk.speaker_id == speaker_id
+  }
+
   if not (tx.members.get(speaker_id) is some(person) and access.is_in_club(person)) {
     fail calls.invalid("That speaker isn't a member of the club.")
   }

@@ -5,6 +5,7 @@ import ../share/limits { max_habits }
 import ./access { Member }
 import ./brief
 import ./progress { Round }
+import ./roles { Role }
 import ./rows { Habit, HabitName, HabitStatus, Hint }
 import ./soundness
 import ./state { has_been_on_card, State }
@@ -20,6 +21,15 @@ pub data OwnHabit {
 }
 
 export query mine(user: User, db: State) -> List<OwnHabit> {
+  claim succeeds == (user.role >= Role.member.rank())
+  claim if succeeds {
+    every id: Text {
+      if db.habits.row(id)?.owner_id == user.id {
+        any shown in result { shown.id == id }
+      }
+    }
+  }
+
   claim if succeeds {
     every shown in result { is_true_to_the_rows(shown, db, user.id) }
   }
@@ -32,6 +42,7 @@ export query mine(user: User, db: State) -> List<OwnHabit> {
 pub data HabitStory { habit: OwnHabit, rounds: List<Round> }
 
 export query one(user: User, db: State, id: Text) -> HabitStory {
+  claim succeeds == (user.role >= Role.member.rank() and db.habits.row(id)?.owner_id == user.id)
   claim if succeeds {
     result.habit.id == id
       and is_true_to_the_rows(result.habit, db, user.id)

@@ -3,6 +3,7 @@ import server/backend { User }
 import ./access { Member }
 import ./brief
 import ./progress { Remark, Round }
+import ./roles { Role }
 import ./state { State }
 import ./talks { TalkSummary }
 
@@ -16,6 +17,7 @@ const page_size = 10
 
 // This is none unless the talk is the user's own, and is closed.
 export query for_talk(user: User, db: State, talk_id: Text) -> Report? {
+  claim succeeds == (user.role >= Role.member.rank() and db.talks.row(talk_id) is not none)
   claim if succeeds {
     (result is not none) == is_own_closed_talk(db, user.id, talk_id)
   }

@@ -70,6 +70,12 @@ test "only its owner chooses, edits or removes a habit" {
 
   set_aside = Habit { ..habit_of("ann"), status: :set_aside }
   expect broken_rule("bo", :admin, db => db.habits.put("swaying", set_aside)).contains(rule)
+
+  // A habit can't be handed over, and a cure is no excuse for another edit.
+  reworded = Habit { ..cured_habit, hint: "Reworded." }
+  expect broken_rule("ann", db => db.habits.put("swaying", habit_of("bo"))).contains(rule)
+  expect broken_rule("bo", db => db.habits.put("swaying", habit_of("bo"))).contains(rule)
+  expect broken_rule("cleo", :chair, db => db.habits.put("rushing", reworded)).contains(rule)
 }
 
 test "nobody practices more than three habits" {
@@ -92,6 +98,13 @@ test "a talk can't list someone else's habits" {
   by_bo = Talk { ..open_talk, speaker_id: "bo" }
   expect broken_rule("cleo", :chair, db => db.talks.put("3", by_bo))
     .contains("opens with the habits")
+}
+
+test "a talk can't leave a habit out, or start out closed" {
+  for talk in [Talk { ..open_talk, habit_ids: ["swaying"] }, Talk { ..toast, speaker_id: "bo" }] {
+    expect broken_rule("cleo", :chair, db => db.talks.put("3", talk))
+      .contains("opens with the habits")
+  }
 }
 
 test "a speaker has one open talk at most" {
@@ -158,6 +171,7 @@ test "a habit keeps its name and its cure" {
   (rule, renamed) = ("keeps its name", Habit { ..habit_of("ann"), name: "Another" })
   expect broken_rule("ann", db => db.habits.put("rushing", renamed)).contains(rule)
   expect broken_rule("ann", db => db.habits.put("mumbling", habit_of("ann"))).contains(rule)
+  expect broken_rule("ann", db => db.habits.remove("mumbling")).contains(rule)
 }
 
 test "a habit isn't cured before its third clean talk is closed, or left uncured after" {
