@@ -25,6 +25,26 @@ pub proof fn is_filtered<K: Ordered + Exact, V: Exact>(
   same_members_sorted(walked, whole.filter(is_wanted), (a, b) => a.0 < b.0)
 }
 
+// The same for a walk's keys.
+pub proof fn are_filtered_keys<K: Ordered + Exact, V: Exact>(
+  keys: [K],
+  whole: [(K, V)],
+  is_wanted: fn(K) -> Bool,
+) {
+  require keys.strictly_sorted((a, b) => a < b), ascends(whole)
+  require every key in keys {
+    is_wanted(key) and any row in whole { identical(row.0, key) }
+  }
+
+  require every row in whole { not is_wanted(row.0) or keys.has(row.0) }
+  claim identical(keys, whole.filter(row => is_wanted(row.0)).map(row => row.0))
+
+  wanted = whole.filter(row => is_wanted(row.0))
+  filter_is(whole, row => is_wanted(row.0))
+  prove ascends(wanted)
+  same_members_sorted(keys, wanted.map(row => row.0), (a, b) => a < b)
+}
+
 pub proof fn same_rows_same_filter<K: Ordered + Exact, V: Exact>(
   first: [(K, V)],
   second: [(K, V)],

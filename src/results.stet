@@ -1,6 +1,6 @@
 // Adds up everyone's cards. The claim in main.stet lists the only ways in, so a query has to go
 // through access.stet.
-import server/private_rows
+import server/private_rows { Private }
 import ../share/streaks
 import ../share/streaks { Tally }
 import ./brief
@@ -12,12 +12,15 @@ import ./state { Cards, Habits, Talks }
 pub fn cards_for(cards: Cards, talk_id: Str) -> List<(Text, Card)> {
   claim brief.are_cards_of(result, cards, talk_id)
 
-  saved = cards.all().under(talk_id).to_list()
-  proof lemmas.is_filtered(saved, cards.entries(), ((key, _)) => key.0 == talk_id)
-  saved.map(((_, stored)) => {
-    card = stored.read(private_rows.read_as(stored.owner)) else panic("its owner can read it")
-    (stored.owner, copy card)
-  })
+  // The proof needs the keys. Reading each row in place saves copying its card twice.
+  keys = cards.all().under(talk_id).keys()
+  proof lemmas.are_filtered_keys(keys, cards.entries(), key => key.0 == talk_id)
+  keys.map(key => cards.read(key, stored => opened(stored)) else panic("the walk found this key"))
+}
+
+fn opened(stored: Private<Card>) -> (Text, Card) {
+  card = stored.read(private_rows.read_as(stored.owner)) else panic("its owner can read it")
+  (stored.owner, copy card)
 }
 
 // The ids of the closed talks that had this habit on their card, oldest first.
