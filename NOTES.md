@@ -6,6 +6,7 @@ The brief is silent on these. Each says what the app does today.
 - **Does a tie break a streak?** Yes. With as many present marks as absent ones, and at least one of each, a talk has been marked and isn't clean, so the streak goes back to zero.
 - **Is one listener enough?** Yes. There's no quorum, so a single absent mark makes a talk clean if nobody marks the habit present.
 - **May a chair open and close their own talk?** Yes, since a small club may have only one chair. They can't mark it, or read its cards before closing it.
+- **May a chair let in an account of their own?** Nothing stops it, and they could then mark their own talk from it. The app knows accounts and not people, so it trusts whoever lets them in.
 - **Does setting a habit aside end its streak?** No. Talks that don't have it on their card leave it untouched, like talks in which nobody noticed it.
 
 ## Rules that must always hold

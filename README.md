@@ -16,25 +16,48 @@ Open http://127.0.0.1:8081 and sign in as that admin, who can chair too. Others 
 In src/, start with rows.stet for the data, state.stet for its rules, and access.stet for who may see what. share/streaks.stet says how marks become a cure. The page starts in site/src/app.stet.
 
 ## What's proved
-These hold for every change that the server can make, trusting Stet's store. They're also checked before each save.
+The proofs trust Stet's store, and its sign-in for who is calling and what role they have. They're about calls that don't panic, and they stop at the server's reply.
+
+### Of every change that the server can make
+These are also checked before each save (src/state.stet).
 - No account marks its own talk, or writes or removes another's card.
+- Only an account that has been let in changes a card, a habit or the line-up. Nothing can tell whether two accounts that were let in belong to one person.
 - A card is only added, changed or taken back while its talk is open, and marks just that talk's habits.
-- Only a chair or an admin opens, closes or cancels a talk, or changes someone else's place in the line-up.
+- Only a chair or an admin opens, closes or cancels a talk, or changes someone else's name or their place in the line-up.
+- A speaker has one open talk at most.
 - A talk opens with the habits that its speaker is practicing. A closed talk never changes, and one that has cards isn't canceled.
 - Nobody practices more than three habits. All that anyone else can do to your habit is declare it cured.
 - A habit keeps its name and its cure, and isn't removed once it has been on a card.
-- A habit is only cured if its history earns that, and closing a talk cures each of its habits whose history does. Gathering that history from the cards, and counting each talk's marks, is only tested.
+- A habit is only cured if its history earns that, and closing a talk cures each of its habits whose history does.
 
-These are proved of the functions that decide them. That the queries and mutations use their answers is only tested.
-- Given each talk's counts of marks, the verdicts, the streak and the cure follow the brief. No cure is earned without absent marks in three talks, or just after a slip or a tie.
-- A member may mark any open talk but their own.
-- A talk's cards are handed over to its speaker and nobody else, and only once it's closed. The compiler checks that the only other code to look inside a card is that for a listener's own card, for whether a cure is earned, and for the rules above.
+### From cards to a cure
+src/brief.stet says what the saved rows add up to, without using the code that adds them up.
+- A habit's history has each of its speaker's closed talks that listed it, once, in the order of their ids. Each of a talk's cards is counted once, under the mark that it gave that habit.
+- The verdicts, the streak and the cure follow the brief. No cure is earned without absent marks in three of the speaker's own closed talks, or just after a slip or a tie.
+- After any number of changes, a habit is saved as cured just when its streak has reached three (src/soundness.stet). That proof starts from an empty store, so it doesn't cover rows that another release saved or an upgrade converted.
+- A member is sent all of their own habits, each with its saved status and that same streak. A habit's own screen is sent each talk in its history, with its counts of marks and the streak that it left.
+- A talk's report has those figures for each of its habits, and the words of all the advice that isn't blank. Asking for it gives it just to the talk's speaker, once it's closed.
+
+### Of single calls
+- A card that's accepted is saved with the marks, tips and advice that its listener is sent back.
+- The checks on a card pass just when its listener has been let in, its talk is open and someone else's, and it marks each habit, or has advice if there are none.
+- A chair can close any open talk, and cancel any open one that has no cards.
+- Setting a role, or inviting someone as anything but a member, only works for an admin.
+
+### Keeping cards private
+- The compiler checks that a query has only two ways to look inside a card: one for a listener's own, and one for a speaker's. Only the close and the rules above have another.
+- Changing what's on a card makes no difference to what either way returns or how it refuses, except for its listener, and for its speaker once the talk is closed (src/privacy.stet). That doesn't cover timing. A cure is public, and shows that three talks were clean.
+
+## What's only checked at run time
+- That a new talk's id comes after those of its speaker's other talks. With one open talk at a time, that's what puts a history in the order that the talks were given.
 
 ## What's only tested
-- Everything that the page shows, including each count, streak, table and chart.
-- That newcomers and visitors are kept out, and that accounts work.
-- That no reply gives away what's on a card, which is tested by playing a scene twice with different cards.
-- Old screens, races with the close, lost replies, crashes and restarts (src/mishaps.tests).
+- Everything that the page does with a reply, including each table and chart.
+- The rest of each reply, such as tips, writers' names, titles, dates, the pages of the Advice screen, and the club's lists.
+- That a fair call is accepted, beyond those above. src/model.tests plays generated meetings on the server and on a plain model.
+- That visitors and disabled accounts are kept out, that newcomers see nothing of the club, and that accounts work (src/access.tests). The test of chairs can't drive `cards.take_back`, which the test of members does.
+- That no route's whole reply gives away what's on a card, or a member's email address. A scene is played twice with different ones.
+- Races, each in several dozen orders or more under `--thorough` (src/races.tests has most), and old screens, lost replies, crashes and restarts (src/mishaps.tests).
 
 ## Stet's parts
 The page uses the starter's look, extra/data_table for all three tables, icons, avatar, and the widgets dialog, toasts, menus, tooltips, combobox and relative_time. It leaves out widgets/tabs, since each section has its own address and is reached by a link. Stet has no part for charts, so the two drawings are plain SVG.

@@ -1,4 +1,4 @@
-// Adds up everyone's cards. The claim in main.stet lists the only ways in, so a query has to go
+// Adds up everyone's cards. The claims in main.stet list the only ways in, so a query has to go
 // through access.stet.
 import server/private_rows { Private }
 import ../share/streaks
