@@ -40,7 +40,7 @@ src/brief.stet says what the saved rows add up to, without using the code that a
 
 ### Of single calls
 - A card that's accepted is saved with the marks, tips and advice that its listener is sent back.
-- The checks on a card pass just when its listener has been let in, its talk is open and someone else's, and it marks each habit, or has advice if there are none.
+- The three checks on a card pass just when its listener has been let in, its talk is open and someone else's, and it marks each habit, or has advice if there are none. That it's then accepted, unless another device has changed it, is only tested.
 - A chair can close any open talk, and cancel any open one that has no cards.
 - Setting a role, or inviting someone as anything but a member, only works for an admin.
 
