@@ -137,6 +137,17 @@ test "a habit that has no mark is pointed out" with test_tabs {
   })
 }
 
+test "an arrow key goes round one habit's marks, and leaves the next habit's alone" with test_tabs {
+  play(() => {
+    club = new_club()
+    tab = club.bo.open_tab("/talks/{club.open()}")
+    tab.click("Staring at notes: Absent")
+    tab.click("Rushing: Not noticed")
+    tab.press("right")
+    expect tab.is_checked("Staring at notes: Absent") and tab.is_checked("Rushing: Present")
+  })
+}
+
 test "a listener takes their card back" with test_tabs {
   play(() => {
     club = new_club()

@@ -70,6 +70,18 @@ test "a half-written card outlasts other people's cards, and a reload" with test
   })
 }
 
+test "a card with both habits marked outlasts a reload" with test_tabs {
+  play(() => {
+    club = new_club()
+    tab = club.bo.open_tab("/talks/{club.open()}")
+    mark_both_habits(tab)
+    tab.type("Advice on the whole talk", "A fine ending.")
+    tab.reload()
+    expect tab.is_checked("Rushing: Absent") and tab.is_checked("Staring at notes: Present")
+    expect tab.value("Advice on the whole talk") == "A fine ending."
+  })
+}
+
 test "a second device that hasn't seen a listener's card doesn't overwrite it" {
   play(() => {
     club = new_club()
