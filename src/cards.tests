@@ -168,3 +168,62 @@ test "the speaker isn't offered a card" with test_tabs {
     expect tab.count(css("form")) == 0
   })
 }
+
+// ## Whatever a listener does before they hand a card in
+
+type Position = Int where 0 <= it < 3
+
+type Gesture =
+  | click(Position, Mark)
+  | next_mark(Position)  // by the arrow key
+  | tip(Position)
+  | advise
+  | reload
+  | leave_and_go_back
+
+type Gestures = List<Gesture> where it.size <= 12
+
+test "a card that's handed in has just what its listener entered" (gestures: Gestures)
+    with test_tabs {
+  set_time_limit(5m)
+  play(() => {
+    club = new_club()
+    _ = club.ann.send(Server.habits.choose("Swaying", ""))
+    talk = club.open()
+    (blank, tab) = (club.bo.send(Server.cards.mine(talk)), club.bo.open_tab("/talks/{talk}"))
+    names = blank.questions.map(question => question.name)
+    labels = ["Present", "Absent", "Not noticed"]
+    first_marks: List<Gesture> = [:click(0, :absent), :click(1, :present), :click(2, :not_noticed)]
+
+    var entered = copy blank.answers
+    for turn, gesture in first_marks + gestures {
+      match gesture {
+        :click(i, mark) => {
+          tab.click("{names[i]}: {labels[Int(mark)]}")
+          entered.lines[i].mark = mark
+        }
+        :next_mark(i) => {
+          from = Int(entered.lines[i].mark else panic("each habit is marked first"))
+          tab.press_in("{names[i]}: {labels[from]}", "right")
+          entered.lines[i].mark = Mark.all[(from + 1) % 3]
+        }
+        :tip(i) => {
+          tab.type("Tip for {names[i]}", "Tip {turn}")
+          entered.lines[i].tip = "Tip {turn}"
+        }
+        :advise => {
+          tab.type("Advice on the whole talk", "Advice {turn}")
+          entered.advice = "Advice {turn}"
+        }
+        :reload => tab.reload()
+        :leave_and_go_back => {
+          tab.click("Meeting")
+          tab.back()
+        }
+      }
+    }
+
+    tab.click("Hand in my card")
+    expect club.bo.send(Server.cards.mine(talk)).answers == entered
+  })
+}
