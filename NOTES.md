@@ -43,6 +43,7 @@ The brief is silent on these. Each says what the app does today.
 
 ## Other rules that a user would notice
 - A listener can change or take back their card until the talk is closed. Every habit needs a mark, and tips and advice are optional.
+- A half-written card is kept on the listener's device until they hand it in, discard it, take their card back or sign out. If its talk is closed or canceled first, it doesn't count, but they can still read it at the talk's address.
 - Tips and advice are shown under their writer's current name. Marks are shown only as counts, but aren't anonymous, since with few cards a speaker can work out who gave which.
 - A talk stays open until a chair closes it. Several speakers' talks can be open at once, so that cards can be finished while the next speaker starts.
 - A member who has no habits can still speak. Cards for that talk have only advice, which can't be blank.

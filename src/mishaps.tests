@@ -2,6 +2,7 @@
 import tasks
 import test_tabs { css }
 import server/scenarios { kill, move_clock, start, wait }
+import ./account { sign_in_by_form }
 import ./cards { mark_both_habits }
 import ./chairing
 import ./habits
@@ -79,6 +80,40 @@ test "a card with both habits marked outlasts a reload" with test_tabs {
     tab.reload()
     expect tab.is_checked("Rushing: Absent") and tab.is_checked("Staring at notes: Present")
     expect tab.value("Advice on the whole talk") == "A fine ending."
+  })
+}
+
+test "a half-written card can still be read once its talk is closed or canceled" with test_tabs {
+  play(() => {
+    club = new_club()
+    talk = club.open()
+    tab = club.bo.open_tab("/talks/{talk}")
+    tab.type("Advice on the whole talk", "A fine ending.")
+    club.cleo.send(each(Server.chairing.close(talk), Server.chairing.cancel(talk)))
+    wait(15s)
+    expect not tab.is_visible("Hand in my card") and tab.screen().contains("A fine ending.")
+  })
+}
+
+test "words that weren't handed in go when the card is taken back, or its listener signs out"
+    with test_tabs {
+  play(() => {
+    club = new_club()
+    talk = club.open()
+    _ = club.bo.send(club.card(talk, :absent, :absent))
+    tab = club.bo.open_tab("/talks/{talk}")
+    tab.type("Advice on the whole talk", "Dull.")
+    if each(true, false) {
+      tab.click("Take back")
+      tab.click("Take it back")
+    } else {
+      tab.click("Account menu")
+      tab.click("Sign out")
+      sign_in_by_form(tab, "bo", "a-password")
+    }
+
+    tab.visit("/talks/{talk}")
+    expect tab.value("Advice on the whole talk") == ""
   })
 }
 

@@ -1,6 +1,7 @@
 // The page. Each screen is a view with an address. To add one, write it in a file of its own and
 // import that file here.
 import calls { CallError }
+import drafts
 import site
 import ./layout { Layout, Lobby }
 import ./account_screen
@@ -16,8 +17,8 @@ import ./sign_in { SignInForm }
 import ./talk_screen
 import ./talks_screen
 
-// The page's settings, which an ordinary app leaves as they are.
-const config = site.Config {}
+// A half-written card is private, and a club may pass one device around.
+const config = site.Config { erase_unsent_at_sign_out: true }
 
 // This takes a screen's place if there's no such address, or if a query that the screen awaits is
 // refused.
@@ -35,6 +36,7 @@ view ErrorPage(error: CallError) at else in Layout {
   } else {
     <div class="card stack notice-card">
       <h1>{error.message}</h1>
+      <drafts.UnsavedDrafts/>
       <a href="/">"Go to the meeting"</a>
     </div>
   }

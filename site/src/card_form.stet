@@ -1,5 +1,6 @@
 // A listener's card.
 import calls
+import drafts
 import editing { Draft }
 import icons { Icon }
 import router
@@ -23,6 +24,7 @@ table meaning_of(mark: Mark) -> Str {
 
 pub view CardForm(talk: TalkSummary, card: OwnCard) {
   var draft = Draft.of(card.answers)
+  live decision = calls.deciding_on(card.answers)
 
   <form
     class="card-form"
@@ -36,7 +38,7 @@ pub view CardForm(talk: TalkSummary, card: OwnCard) {
   >
     <ul class="habits">
       for i, question in card.questions key i {
-        <MarkFields question={question} answer={edit @draft.lines[i]}/>
+        <MarkFields position={i} question={question} answer={edit @draft.lines[i]}/>
       }
     </ul>
     <div>
@@ -51,8 +53,23 @@ pub view CardForm(talk: TalkSummary, card: OwnCard) {
     <p class="muted">
       "Once the talk is closed, {talk.speaker} sees everyone's marks added up, and your words under your name."
     </p>
+    <drafts.Autosave name="card"/>
     <footer>
-      if card.is_handed_in { <TakeBackButton talk_id={talk.id} card={card}/> }
+      if card.is_handed_in {
+        <button
+          type="button"
+          class="ghost"
+          on.click={
+            if await confirm_taking_back() {
+              await Server.cards.take_back(talk.id, @decision.seen)
+              form.reset()
+              router.push("/")
+            }
+          }
+        >
+          "Take back"
+        </button>
+      }
       <button class="primary">
         if card.is_handed_in { "Update my card" } else { "Hand in my card" }
       </button>
@@ -60,7 +77,8 @@ pub view CardForm(talk: TalkSummary, card: OwnCard) {
   </form>
 }
 
-view MarkFields(question: Question, edit answer: Draft<Answer>) {
+// The radio buttons' name keeps the arrow keys within one habit.
+view MarkFields(position: Int, question: Question, edit answer: Draft<Answer>) {
   <li class="index-card">
     <header><h3>{question.name}</h3></header>
     if not question.hint.is_blank() { <p class="muted">"“{question.hint}”"</p> }
@@ -69,6 +87,7 @@ view MarkFields(question: Question, edit answer: Draft<Answer>) {
         <label class="mark {mark.name}">
           <input
             type="radio"
+            name="mark-{position}"
             aria-label="{question.name}: {label_of(mark)}"
             value={mark}
             checked={edit @answer.mark}
@@ -99,26 +118,13 @@ view MarkIcon(mark: Mark) {
   }
 }
 
-view TakeBackButton(talk_id: Text, card: OwnCard) {
-  live decision = calls.deciding_on(card.answers)
-
-  <button
-    type="button"
-    class="ghost"
-    on.click={
-      if await dialog.confirm(
-        "Take your card back?",
-        detail: "Your marks and advice will be deleted.",
-        accept: "Take it back",
-        is_destructive: true,
-      ) {
-        await Server.cards.take_back(talk_id, @decision.seen)
-        router.push("/")
-      }
-    }
-  >
-    "Take back"
-  </button>
+fn confirm_taking_back() -> Bool {
+  await dialog.confirm(
+    "Take your card back?",
+    detail: "Your marks and advice will be deleted.",
+    accept: "Take it back",
+    is_destructive: true,
+  )
 }
 
 // What a listener sees of a talk that's closed.
