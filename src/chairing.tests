@@ -91,6 +91,16 @@ test "speakers who share a name are told apart" {
   })
 }
 
+test "speakers whose names differ only in their spacing are told apart" {
+  play(() => {
+    (club, gap) = (new_club(), each("  ", "\u{a0}", " \t"))
+    _ = club.bo.send(Server.account.rename(calls.Edit.of("bo", "Bo Lee")))
+    _ = club.di.send(Server.account.rename(calls.Edit.of("di", "Bo{gap}Lee")))
+    labels = club.cleo.send(Server.chairing.speakers()).map(speaker => speaker.label)
+    expect labels[2..4] == ["Bo Lee (bo@example.com)", "Bo{gap}Lee (di@example.com)"]
+  })
+}
+
 test "two chairs who call the same speaker at once open one talk" {
   play(() => {
     club = new_club()

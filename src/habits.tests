@@ -44,6 +44,14 @@ test "a blank or repeated habit is explained, and what was typed stays" with tes
   })
 }
 
+test "a habit isn't practiced twice by spacing its words differently" {
+  play(() => {
+    (club, gap) = (new_club(), each("  ", "\u{a0}", " \t"))
+    expect club.ann.send(Server.habits.choose("Staring{gap}at notes", "")) fails e
+      and e.message == "You're already practicing that."
+  })
+}
+
 test "of five habits that are chosen at once, three are kept" {
   play(() => {
     ann = admitted("ann")
