@@ -1,12 +1,11 @@
 // What a chair does in a meeting.
 import calls { Seen }
-import unicode
 import server/backend { Staff, Tx }
 import ./access
 import ./account
 import ./lineup { Place }
 import ./results { is_cure_due }
-import ./rows { Habit, Talk, Title }
+import ./rows { Habit, name_key, Talk, Title }
 import ./soundness
 import ./state { Cards, database, Habits, practiced_ids, State, Talks }
 
@@ -16,14 +15,15 @@ pub data Speaker { key id: Text, label: Text }
 export query speakers(_: Staff) -> List<Speaker> {
   club = database.members().list().items.filter(person => access.is_in_club(person))
   names = club.map(person => account.name_of(database.state(), person.id))
+  keys = names.map(name => name_key(name))
   var found = List<Speaker>()
   for i, person in club {
-    is_shared = names.count(name => unicode.name_key(name) == unicode.name_key(names[i])) > 1
+    is_shared = keys.count(key => key == keys[i]) > 1
     label = if is_shared { "{names[i]} ({person.name})" } else { names[i] }
     found.push(Speaker { id: person.id, label })
   }
 
-  found.sorted_by(speaker => unicode.name_key(speaker.label))
+  found.sorted_by(speaker => name_key(speaker.label))
 }
 
 // Returns the talk's id.

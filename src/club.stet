@@ -1,8 +1,8 @@
 // What the members know about each other's habits.
-import unicode
 import server/backend { User }
 import ./access { Member }
 import ./account
+import ./rows { name_key }
 import ./state { database, State }
 
 pub data Cure { speaker: Text, habit: Text, at: Moment }
@@ -18,9 +18,7 @@ pub data Profile {
 export query profiles(user: User) -> List<Profile> {
   me = access.member(user)
   club = database.members().list().items.filter(person => access.is_in_club(person))
-  club
-    .map(person => profile_of(database.state(), me, person.id))
-    .sorted_by(it => unicode.name_key(it.name))
+  club.map(person => profile_of(database.state(), me, person.id)).sorted_by(it => name_key(it.name))
 }
 
 const recent_count = 6

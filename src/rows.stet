@@ -5,6 +5,9 @@ import ../share/streaks { Mark }
 pub type UserName = Text
   where not it.is_blank() and it.char_count() <= 100, "Enter a name of up to 100 characters."
 
+// For comparing and sorting names. A page draws any run of spaces as one, so this ignores those too.
+pub fn name_key(name: Str) -> Text { unicode.name_key(unicode.words(name).join(" ")) }
+
 // ## Habits
 
 pub type HabitName = Text
@@ -19,9 +22,7 @@ pub data Habit { owner_id: Text, name: HabitName, hint: Hint, status: HabitStatu
 
 pub fn Habit.is_cured(self) -> Bool { @status is :cured(_) }
 
-pub fn Habit.is_called(self, name: Str) -> Bool {
-  unicode.name_key(@name) == unicode.name_key(name)
-}
+pub fn Habit.is_called(self, name: Str) -> Bool { name_key(@name) == name_key(name) }
 
 // ## Talks
 
