@@ -65,14 +65,11 @@ test "a speaker keeps their place if they can't be called yet, and loses it if t
   })
 }
 
-test "someone who is made a newcomer again keeps their place, but can't be called" {
+test "someone who is made a newcomer again loses their place" {
   play(() => {
     club = new_club()
     club.ann.send(Server.lineup.join("Bees"))
     account.signed_in("admin").send(Server.people.set_role(club.ann_id, :newcomer))
-    seen = Seen.of(club.cleo.send(Server.lineup.list())[0].place)
-    expect club.cleo.send(Server.chairing.call_up(seen)) fails e
-      and e.message.contains("isn't a member")
-    club.cleo.send(Server.lineup.remove(seen))
+    expect club.cleo.send(Server.lineup.list()).is_empty()
   })
 }
