@@ -3,7 +3,8 @@ import server/scenarios
 import ./account { joined }
 import ./chairing
 import ./main { play }
-import ./people
+import ./people { id_of }
+import ./roles { Role }
 import ./scenes { new_club }
 
 with scenarios
@@ -71,5 +72,33 @@ test "someone who is made a newcomer again loses their place" {
     club.ann.send(Server.lineup.join("Bees"))
     account.signed_in("admin").send(Server.people.set_role(club.ann_id, :newcomer))
     expect club.cleo.send(Server.lineup.list()).is_empty()
+  })
+}
+
+type Event = line_up | let_in | turn_away | set_role(Role) | set_disabled(Bool)
+type Events = List<Event> where it.size <= 10
+
+test "a place lasts just as long as its speaker is in the club" (events: Events) {
+  play(() => {
+    (_, admin) = (joined("ann"), account.signed_in("admin"))
+    id = id_of(admin, "ann")
+    arrival: List<Event> = [:let_in, :line_up]
+    var has_place = false, is_in_club = false
+    for event in arrival + events {
+      match event {
+        :line_up => if is_in_club and not has_place {
+          account.signed_in("ann").send(Server.lineup.join("Bees"))
+          has_place = true
+        }
+        :let_in => _ = admin.post_call(Server.people.let_in(id))
+        :turn_away => _ = admin.post_call(Server.people.turn_away(id))
+        :set_role(role) => admin.send(Server.people.set_role(id, role))
+        :set_disabled(is_disabled) => admin.send(Server.people.set_disabled(id, is_disabled))
+      }
+
+      is_in_club = admin.send(Server.chairing.speakers()).any(speaker => speaker.id == id)
+      has_place = has_place and is_in_club
+      expect admin.send(Server.lineup.list()).is_empty() != has_place
+    }
   })
 }
