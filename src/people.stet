@@ -96,11 +96,12 @@ export mutation turn_away(staff: Staff, edit _db: State, edit tx: Tx, id: Text) 
   members.disable(edit tx, id, members.as_staff(staff), database)
 }
 
-export mutation set_role(staff: Staff, edit _db: State, edit tx: Tx, id: Text, role: Role) {
+export mutation set_role(staff: Staff, edit db: State, edit tx: Tx, id: Text, role: Role) {
   claim if succeeds { staff.role >= Role.admin.rank() }
 
   roles.check_at_least(staff.role, :admin)
   members.set_role(edit tx, id, role.rank(), members.as_staff(staff), database)
+  if role is :newcomer { db.lineup.remove(id) }
 }
 
 // For someone who has left. They're signed out and can't sign in, and their talks and cards stay.
