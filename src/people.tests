@@ -103,3 +103,15 @@ test "a chair turns a newcomer away, but not one whom another has let in"
     expect stranger.send(Server.account.my_name()) fails e and e.kind is :signed_out
   })
 }
+
+test "a chair who lets in someone whom another has just turned away is told" with scenarios {
+  play(() => {
+    (_, (chair, _)) = (joined("mal"), invited("cleo", :chair))
+    id = id_of(chair, "mal")
+    signed_in("admin").send(Server.people.turn_away(id))
+    expect chair.send(Server.people.let_in(id)) fails e and e.message.contains("turned away")
+
+    chair.send(Server.people.set_disabled(id, false))
+    expect signed_in("mal").send(Server.habits.mine()) fails e and e.code == "newcomer"
+  })
+}
