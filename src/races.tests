@@ -2,13 +2,13 @@
 // and what's saved agrees with what both were told.
 import calls { Seen }
 import server/scenarios
-import ./account { signed_in }
+import ./account { joined, signed_in }
 import ./cards
 import ./chairing
 import ./habits
 import ./lineup
 import ./main { play }
-import ./people
+import ./people { id_of }
 import ./scenes { new_club, race }
 import ./talks
 
@@ -145,5 +145,19 @@ test "a speaker who leaves the line-up as they're called either gives no talk, o
     expect replies.count(reply => reply.contains("no longer in the line-up")) == 1
     expect club.bo.send(Server.talks.all()).is_empty() == (replies[0].status() == 200)
     expect club.bo.send(Server.lineup.list()).is_empty()
+  })
+}
+
+test "of two chairs who disagree about a newcomer, one is obeyed and the other is refused" {
+  play(() => {
+    (club, admin, _) = (new_club(), signed_in("admin"), joined("mal"))
+    id = id_of(admin, "mal")
+    replies = race(2, i => match i {
+      0 => club.cleo.post_call(Server.people.let_in(id))
+      else => admin.post_call(Server.people.turn_away(id))
+    })
+
+    is_in_club = admin.send(Server.chairing.speakers()).any(speaker => speaker.id == id)
+    expect replies.map(reply => reply.status()) == if is_in_club { [200, 400] } else { [400, 200] }
   })
 }
