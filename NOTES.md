@@ -53,6 +53,6 @@ The brief is silent on these. Each says what the app does today.
 - A talk, and any cure that it brings, is dated by when it was opened.
 - The line-up has one place for each member, in the order that they joined it. A chair may open its talks in any order. Canceling one doesn't give the place back, and a talk that's opened with Open a talk doesn't use it up.
 - Someone who is disabled, or whom an admin makes a newcomer again, leaves the line-up and the Club screen. Their talks and cards stay, and still count.
-- Turning a newcomer away disables their account, which People can undo.
+- Turning a newcomer away disables their account, which People can undo. They can't be let in until it has.
 - The meeting screen announces the six latest cures.
 - The limits, in characters, are 50 for a habit, 160 for what to watch for, 100 for a title or a person's name, 300 for a tip and 1,000 for advice.

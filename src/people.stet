@@ -84,6 +84,10 @@ export mutation withdraw(staff: Staff, edit db: State, edit tx: Tx, id: Text) {
 export mutation let_in(staff: Staff, edit _db: State, edit tx: Tx, id: Text) {
   person = tx.members.get(id) else fail calls.not_found()
   if roles.with_rank(person.role) is not :newcomer { return }
+  if person.disabled {
+    fail calls.invalid("They've been turned away. To undo that, enable them in People.")
+  }
+
   members.set_role(edit tx, id, Role.member.rank(), members.as_staff(staff), database)
 }
 
