@@ -1,10 +1,11 @@
 import calls
+import tasks
 import test_tabs { css }
 import server/scenarios { wait }
 import ./account { joined }
 import ./cards { Answer, Answers }
 import ./chairing
-import ./habits
+import ./habits { state_with_a_hoarder, too_little_for_a_hoard }
 import ./main { play }
 import ./progress { column }
 import ./scenes { new_club }
@@ -74,4 +75,10 @@ test "the newest cure is announced first" with test_tabs {
     announced = club.di.open_tab("/").texts(css(".cure strong"))
     expect announced == ["ann cured “Staring at notes”", "ann cured “Rushing”"]
   })
+}
+
+test "nobody's screen reads the habits that another member has set aside" {
+  (db, me) = (state_with_a_hoarder(), access.fake_member("bo"))
+  profile = tasks.isolated(limits: too_little_for_a_hoard, () => profile_of(db, me, "ann"))
+  expect profile.practicing.is_empty() and profile.cures.is_empty()
 }
