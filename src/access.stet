@@ -8,7 +8,7 @@ import ./brief
 import ./results
 import ./roles { Role }
 import ./rows { Card, Habit, Talk }
-import ./state { State }
+import ./state { ever_chosen, State }
 
 // Someone who belongs to the club. Only this module can make one, so no export can skip the check.
 pub check Member { pub readonly id: Text, is_chair: Bool }
@@ -36,16 +36,14 @@ pub fn is_in_club(person: members.Member) -> Bool {
 
 // ## Habits
 
-// All that the member has ever chosen, oldest first, each with its id.
 pub fn own_habits(db: State, me: Member) -> List<(Text, Habit)> {
-  db.habits.all_with_key(it => it.owner, me.id).to_list()
+  ever_chosen(db.habits, me.id)
 }
 
 // Members aren't shown what others have set aside.
 pub fn habits_of(db: State, _me: Member, owner_id: Str) -> List<Habit> {
-  db.habits
-    .all_with_key(it => it.owner, owner_id)
-    .values()
+  ever_chosen(db.habits, owner_id)
+    .map(((_, habit)) => habit)
     .filter(it => it.status is not :set_aside)
 }
 

@@ -14,6 +14,7 @@ import server/private_rows
 import server/saved_state
 import ./access
 import ./chairing
+import ./habits
 import ./people
 import ./privacy  // so that it's proved
 import ./results
@@ -30,6 +31,9 @@ claim never uses private_rows.read_as except [
 
 // Asked about a made-up list of talks, this would tell how any one of them had gone.
 claim never uses results.has_earned_cure except [chairing.close, state.State.rules]
+
+// A member can set aside any number of habits, so only their own list may read them all.
+claim never uses state.ever_chosen except [habits.mine]
 
 fn main() {
   system.private_file_modes()  // so that this machine's other users can't read what it saves

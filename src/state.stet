@@ -26,7 +26,8 @@ pub type State {
 
 pub State is store.Tables
 
-pub data HabitIndexes { owner: store.Index<Text>, practiced_by: store.Index<Text> }
+// `owner` is private, so that main.stet can limit who walks it.
+pub type HabitIndexes { owner: store.Index<Text>, pub practiced_by: store.Index<Text> }
 
 pub HabitIndexes is store.Indexes<Text, Habit> {
   fn add_keys(edit self, _id: Text, habit: Habit) {
@@ -70,6 +71,11 @@ pub fn has_been_on_card(talks: Talks, speaker_id: Str, habit_id: Str) -> Bool {
     .all_with_key(it => it.speaker, speaker_id)
     .values()
     .any(talk => talk.habit_ids.has(habit_id))
+}
+
+// All that a member has ever chosen, oldest first, each with its id.
+pub fn ever_chosen(habits: Habits, owner_id: Str) -> List<(Text, Habit)> {
+  habits.all_with_key(it => it.owner, owner_id).to_list()
 }
 
 // For an id that comes from a talk.
