@@ -42,9 +42,7 @@ pub fn own_habits(db: State, me: Member) -> List<(Text, Habit)> {
 
 // Members aren't shown what others have set aside.
 pub fn habits_of(db: State, _me: Member, owner_id: Str) -> List<Habit> {
-  ever_chosen(db.habits, owner_id)
-    .map(((_, habit)) => habit)
-    .filter(it => it.status is not :set_aside)
+  db.habits.all_with_key(it => it.practiced_or_cured_by, owner_id).values()
 }
 
 pub fn own_habit(db: State, me: Member, id: Str) -> Habit {

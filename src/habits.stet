@@ -136,8 +136,8 @@ fn check_room_for(db: State, me: Member, name: Str) {
     fail calls.invalid("You're already practicing three habits. Set one aside first.")
   }
 
-  if access.own_habits(db, me)
-      .any(((_, habit)) => habit.status is :practicing and habit.is_called(name)) {
+  practiced = db.habits.all_with_key(it => it.practiced_by, me.id).values()
+  if practiced.any(habit => habit.is_called(name)) {
     fail calls.invalid("You're already practicing that.")
   }
 }

@@ -5,8 +5,7 @@ import ../share/streaks { Mark }
 pub type UserName = Text
   where not it.is_blank() and it.char_count() <= 100, "Enter a name of up to 100 characters."
 
-// For comparing and sorting names. A page draws any run of spaces as one, so this ignores those
-// too.
+// For comparing and sorting names. It takes any run of spaces for one, as a page does.
 pub fn name_key(name: Str) -> Text { unicode.name_key(unicode.words(name).join(" ")) }
 
 // ## Habits

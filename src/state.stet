@@ -27,12 +27,17 @@ pub type State {
 pub State is store.Tables
 
 // `owner` is private, so that main.stet can limit who walks it.
-pub type HabitIndexes { owner: store.Index<Text>, pub practiced_by: store.Index<Text> }
+pub type HabitIndexes {
+  owner: store.Index<Text>,
+  pub practiced_by: store.Index<Text>,
+  pub practiced_or_cured_by: store.Index<Text>,
+}
 
 pub HabitIndexes is store.Indexes<Text, Habit> {
   fn add_keys(edit self, _id: Text, habit: Habit) {
     @owner.add(habit.owner_id)
     if habit.status is :practicing { @practiced_by.add(habit.owner_id) }
+    if habit.status is not :set_aside { @practiced_or_cured_by.add(habit.owner_id) }
   }
 }
 
