@@ -1,8 +1,10 @@
 // These measure the page, so they run in Chromium.
 import calls { Edit }
 import test_tabs { css }
-import server/scenarios
-import ./account
+import server/scenarios { TestClient }
+import ./account { joined }
+import ./habits
+import ./lineup
 import ./main { play }
 import ./scenes { new_club }
 
@@ -21,4 +23,44 @@ test "a listener's long name doesn't push a speaker's advice off their phone" {
     tab.resize(390, 800)
     expect not tab.overflows_horizontally(css("main"))
   })
+}
+
+test "each screen fits a phone when every text is one word, as long as its type allows" {
+  set_time_limit(2m)
+  play(() => {
+    var club = new_club()
+    for (client, name) in [(copy club.ann, "ann"), (copy club.bo, "bo"), (joined("mal"), "mal")] {
+      _ = client.send(Server.account.rename(Edit.of(name, word(100))))
+    }
+
+    club.ann.send(Server.habits.remove(club.notes))
+    club.notes = club.ann.send(Server.habits.choose(word(50), word(160)))
+    var closed = ""
+    for _ in 0..3 {
+      closed = club.open(title: word(100))
+      _ = club.bo.send(club.card(closed, :present, :absent, tip: word(300), advice: word(1_000)))
+      club.close(closed)
+    }
+
+    _ = club.ann.send(Server.habits.choose(word(50), word(160)))
+    club.bo.send(Server.lineup.join(word(100)))
+    open = club.open(title: word(100))
+    expect_to_fit(club.ann, ["/", "/habits", "/habits/{club.rushing}", "/habits/{club.notes}"])
+    expect_to_fit(club.ann, ["/account", "/talks/{closed}", "/advice"])
+    expect_to_fit(club.bo, ["/talks/{open}", "/talks/{closed}"])
+    expect_to_fit(club.cleo, ["/", "/talks", "/club", "/people"])
+  })
+}
+
+fn word(size: Int) -> Text { "W".repeat(size) }
+
+fn expect_to_fit(reader: TestClient, addresses: [Text]) {
+  tab = reader.open_tab("/")
+  tab.resize(390, 800)
+  too_wide = addresses.filter(address => {
+    tab.visit(address)
+    tab.overflows_horizontally(css("html, main"))
+  })
+
+  expect too_wide.is_empty()
 }
