@@ -3,7 +3,7 @@
 Feedback cards for a speaking club. Each member chooses up to three habits to break. The chair opens a talk, and listeners mark each habit as present, absent or not noticed, and add their advice. After three clean talks running, the habit is declared cured. Speakers see their streaks, a report on each talk, and all the advice that they've been given. NOTES.md has the rules.
 
 ## Starting it
-It's written in Stet. The tests and `stet run` need Node 22.15 or later.
+It's written in Stet. The tests and `stet run` need Node 22.15 or later, and src/widths.tests needs Chromium.
 
     ADMIN_EMAIL=you@example.com ADMIN_PASSWORD=a-long-password stet run --watch
 

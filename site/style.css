@@ -13,7 +13,7 @@
 
 h2, h3 { font-family: var(--font-heading) }
 h2 { font-size: 1.35rem }
-h1, h2, h3, p, li, blockquote { overflow-wrap: anywhere }
+h1, h2, h3, p, li, blockquote, figcaption { overflow-wrap: anywhere }
 
 /* The frame, and signing in */
 .brand { font-family: var(--font-heading); font-size: 1.15rem }
@@ -107,7 +107,7 @@ fieldset[name=code] { display: contents }
 .stage a.button.primary { color: #27123a; background: #ffd98a; font-weight: 600 }
 .stage .muted { color: #ffffffc4 }
 .stage footer { margin-block-start: .5rem }
-.chips .badge { white-space: normal; overflow-wrap: anywhere }
+.chips .badge { max-width: 100%; white-space: normal; overflow-wrap: anywhere }
 .byline { --gap: .25rem 1rem }
 hgroup .byline { margin-block-start: .5rem }
 .chips:empty, .habits:empty { display: none }
