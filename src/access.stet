@@ -36,9 +36,7 @@ pub fn is_in_club(person: members.Member) -> Bool {
 
 // ## Habits
 
-pub fn own_habits(db: State, me: Member) -> List<(Text, Habit)> {
-  ever_chosen(db.habits, me.id)
-}
+pub fn own_habits(db: State, me: Member) -> List<(Text, Habit)> { ever_chosen(db.habits, me.id) }
 
 // Members aren't shown what others have set aside.
 pub fn habits_of(db: State, _me: Member, owner_id: Str) -> List<Habit> {

@@ -41,6 +41,13 @@ export mutation hand_in(
       and says_the_same(card, result)
   }
 
+  // Those are the answers that the listener sent.
+  claim if succeeds {
+    every was: Answers {
+      if change.over(was) returns sent { result == sent }
+    }
+  }
+
   me = access.member(user)
   talk = access.talk_to_mark(db, me, talk_id)
   answers = change.over(answers_on(talk, access.own_card(db, me, talk_id)))

@@ -13,6 +13,9 @@ pub table Role.rank(self) -> Int {
   :admin    => 5
 }
 
+// The claims on who may do what all go by these ranks. A new account's is 0.
+claim 0 == Role.newcomer.rank() < Role.member.rank() < Role.chair.rank() < Role.admin.rank()
+
 pub fn with_rank(rank: Int) -> Role {
   Role.all.filter(role => role.rank() <= rank).max_by(role => role.rank()) else :newcomer
 }

@@ -1,7 +1,7 @@
 // The tests behind each of the rules in state.stet, which says what they mean. Each compares the
 // State before a change with the State after it, and looks only at the rows that changed.
+import server/members { NewRole }
 import server/private_rows
-import ../share/limits { max_habits }
 import ./results { has_earned_cure, is_cure_due }
 import ./roles { Role }
 import ./rows { Habit, Talk }
@@ -11,6 +11,11 @@ import ./state { has_been_on_card, practiced_ids, State }
 
 pub fn only_own_name(before: State, after: State, user_id: Str, rank: Int) -> Bool {
   after.names.all_changes(before.names, (id, _, _) => id == user_id or rank >= Role.chair.rank())
+}
+
+pub fn only_admins_give_roles(given: [NewRole], rank: Int) -> Bool {
+  rank >= Role.admin.rank()
+    or given.all(it => it.role == Role.member.rank() and rank >= Role.chair.rank())
 }
 
 pub fn only_members_take_part(before: State, after: State, rank: Int) -> Bool {
@@ -62,12 +67,13 @@ pub fn earned_cures_are_declared(before: State, after: State) -> Bool {
   })
 }
 
+// This has the brief's own number, so that a slip in `max_habits` can't change the rule too.
 pub fn three_habits_at_most(before: State, after: State) -> Bool {
   after.habits.all_new_values(
     before.habits,
     habit => (habit.owner_id, habit.status is :practicing),
     ((owner_id, is_practicing)) => {
-      not is_practicing or after.habits.count_by(it => it.practiced_by, owner_id) <= max_habits
+      not is_practicing or after.habits.count_by(it => it.practiced_by, owner_id) <= 3
     },
   )
 }

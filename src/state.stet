@@ -118,6 +118,12 @@ pub State is saved_state.Stored {
     )
     proved require own_name
 
+    // No proof of this is found, even for a change that sets no role.
+    tx.guard_rule(
+      "a chair only makes members, and any other role comes from an admin",
+      rules.only_admins_give_roles(tx.members.new_roles(), tx.role),
+    )
+
     let_in = tx.keeps_rule(
       "only someone who has been let in changes a card, a habit or the line-up",
       rules.only_members_take_part(before, after, tx.role),

@@ -53,6 +53,15 @@ test "only a chair can set someone else's name" {
   expect broken_rule("bo", :chair, db => db.names.put("ann", "Ann")) == ""
 }
 
+test "a chair only makes members, and any other role comes from an admin" {
+  (giver, given) = (each(Role.all), each(Role.all))
+  var tx = saved_state.fake_tx("cleo", Moment.epoch(), giver.rank())
+  ann = members.add_account(edit tx, "ann", members.no_password(), database)
+  members.set_role(edit tx, ann.id, given.rank(), members.allowed_by_app(), database)
+  saved_state.run_rules(State {}, State {}, edit tx)
+  expect (tx.broken_rule is none) == ((giver, given) is (:admin, _) | (:chair, :member))
+}
+
 test "a newcomer doesn't hand in or take back a card, choose a habit or join the line-up" {
   (rule, slot) = ("has been let in", Slot { title: "Bees", joined_at: Moment.epoch() })
   expect broken_rule("di", :newcomer, db => db.cards.put(("2", "di"), card_by("di"))).contains(rule)
