@@ -10,6 +10,7 @@ import ./main { play }
 import ./people { admitted, id_of, invited }
 import ./reports
 import ./scenes { new_club }
+import ./talks
 
 // Whatever the club is meant to share.
 const shared_by_members: List<access_test.Exception> = [
@@ -38,10 +39,31 @@ test "each route keeps chairs apart, and turns away one who has been disabled" w
   for_chairs: List<access_test.Exception> = [
     :shared("/_calls/chairing/*"),
     :shared("/_calls/people/*"),
-    // The test finds no request that works for a chair. The one above tries this for members.
+    // The test finds no request that works for a chair, so the next one tries this by hand.
     :untested("/_calls/cards/take_back"),
   ]
   access_test.run(play, set_up_chairs, shared_by_members + for_chairs)
+}
+
+test "a chair can only take back their own card, and only while they're in the club"
+    with scenarios {
+  play(() => {
+    (club, admin) = (new_club(), signed_in("admin"))
+    talk = club.open()
+    saved = club.cleo.send(club.card(talk, :present, :present, advice: "Dull."))
+    taking_back = Server.cards.take_back(talk, calls.Seen.of(saved))
+
+    // A right guess at someone else's card gets the same reply as a wrong one, and removes nothing.
+    admin.send(taking_back)
+    admin.send(Server.cards.take_back(talk, calls.Seen.of(club.answers(:absent, :absent))))
+    admin.send(Server.people.set_disabled(club.cleo_id, true))
+    expect club.cleo.send(taking_back) fails e and e.kind is :signed_out
+    expect admin.send(Server.talks.one(talk)).card_count == 1
+
+    admin.send(Server.people.set_disabled(club.cleo_id, false))
+    signed_in("cleo").send(taking_back)
+    expect admin.send(Server.talks.one(talk)).card_count == 0
+  })
 }
 
 // The tests above let a `:shared` route send anything. The next two play a scene twice, changing
