@@ -5,9 +5,13 @@ The brief is silent on these. Each says what the app does today.
 
 - **Does a tie break a streak?** Yes. With as many present marks as absent ones, and at least one of each, a talk has been marked and isn't clean, so the streak goes back to zero.
 - **Is one listener enough?** Yes. There's no quorum, so a single absent mark makes a talk clean if nobody marks the habit present.
-- **May a chair open and close their own talk?** Yes, since a small club may have only one chair. They can't mark it, or read its cards before closing it.
-- **May a chair let in an account of their own?** Nothing stops it, and they could then mark their own talk from it. The app knows accounts and not people, so it trusts whoever lets them in.
+- **May a chair open and close their own talk?** Yes, since a small club may have only one chair. They can't mark it, or read its cards before closing it. But they can close it as soon as a friend's card is in, and shut out the rest. The alternative is to need another chair.
+- **May a chair let in an account of their own?** Nothing stops it, and they could then mark their own talk from it. The app knows accounts and not people, so it trusts whoever lets them in. With the two answers above, a chair can cure their own habit with nobody listening. A quorum, or having only admins let people in, would make that harder.
 - **Does setting a habit aside end its streak?** No. Talks that don't have it on their card leave it untouched, like talks in which nobody noticed it.
+- **Should an invitation end when its sender is disabled or demoted?** It doesn't. An admin who has invited a spare address of their own as an admin can come back by it within the week, unless someone withdraws it in People. Ending it would mean saving who sent it.
+- **May a chair enable a member whom an admin disabled?** Yes. The alternative is to leave enabling to admins.
+- **May two members have the same name?** Yes, and only a chair's lists tell them apart. So a listener can take another's name, and their advice then seems to be that person's. The alternative is to refuse a name that's in use.
+- **Is what to watch for private once a habit is set aside?** No. No screen shows it to others once its talks are closed, but a member who opens one of those talks is sent its current wording.
 
 ## Rules that must always hold
 
@@ -51,6 +55,7 @@ The brief is silent on these. Each says what the app does today.
 - Nobody practices two habits with the same name, ignoring case and spacing.
 - Choosing a habit again, whether it was cured or set aside, starts a new one from nothing. Resume is what keeps a streak.
 - A talk, and any cure that it brings, is dated by when it was opened.
+- The line-up and the tables of talks are sorted by the server's clock, so setting that back can misorder them. It doesn't affect streaks.
 - The line-up has one place for each member, in the order that they joined it. A chair may open its talks in any order. Canceling one doesn't give the place back, and a talk that's opened with Open a talk doesn't use it up.
 - Someone who is disabled, or whom an admin makes a newcomer again, leaves the line-up and the Club screen. Their talks and cards stay, and still count.
 - Turning a newcomer away disables their account, which People can undo. They can't be let in until it has.

@@ -39,28 +39,32 @@ src/brief.stet says what the saved rows add up to, without using the code that a
 - A talk's report has those figures for each of its habits, and the words of all the advice that isn't blank. Asking for it gives it just to the talk's speaker, once it's closed.
 
 ### Of single calls
-- A card that's accepted is saved with the marks, tips and advice that its listener is sent back.
+- A card that's accepted is saved with the marks, tips and advice that its listener sent, and they're sent the same back.
 - The three checks on a card pass just when its listener has been let in, its talk is open and someone else's, and it marks each habit, or has advice if there are none. That it's then accepted, unless another device has changed it, is only tested.
 - A chair can close any open talk, and cancel any open one that has no cards.
-- Setting a role, or inviting someone as anything but a member, only works for an admin.
+- Setting a role in People, or inviting someone as anything but a member, only works for an admin. Newcomers, members, chairs and admins rank in that order.
 
 ### Keeping cards private
 - The compiler checks that a query has only two ways to look inside a card: one for a listener's own, and one for a speaker's. Only the close and the rules above have another.
 - Changing what's on a card makes no difference to what either way returns or how it refuses, except for its listener, and for its speaker once the talk is closed (src/privacy.stet). That doesn't cover timing. A cure is public, and shows that three talks were clean.
+- Both ways go by the rows that they're handed. That no query hands them a changed copy, in which a talk is closed or has another speaker, is only tested.
 
 ## What's only checked at run time
 - That a new talk's id comes after those of its speaker's other talks. With one open talk at a time, that's what puts a history in the order that the talks were given.
+- That whichever call gives a role, a chair only makes members, and any other role comes from an admin.
 
 ## What's only tested
-- Everything that the page does with a reply, including each table and chart.
+- Everything that the page does with a reply, including each table and chart, and that the members' screens fit a phone.
+- That the page sends what a listener entered on a card, after any mix of clicks, keys and reloads.
 - The rest of each reply, such as tips, writers' names, titles, dates, the pages of the Advice screen, and the club's lists.
 - That a fair call is accepted, beyond those above. src/model.tests plays generated meetings on the server and on a plain model.
-- That visitors and disabled accounts are kept out, that newcomers see nothing of the club, and that accounts work (src/access.tests). The test of chairs can't drive `cards.take_back`, which the test of members does.
+- That visitors and disabled accounts are kept out, that newcomers see nothing of the club, and that accounts work (src/access.tests). The test of chairs can't drive `cards.take_back`, so a scene does.
+- That no two habits in practice share a name, and that a place in the line-up goes when its speaker leaves the club.
 - That no route's whole reply gives away what's on a card, or a member's email address. A scene is played twice with different ones.
 - Races, each in several dozen orders or more under `--thorough` (src/races.tests has most), and old screens, lost replies, crashes and restarts (src/mishaps.tests).
 
 ## Stet's parts
-The page uses the starter's look, extra/data_table for all three tables, icons, avatar, and the widgets dialog, toasts, menus, tooltips, combobox and relative_time. It leaves out widgets/tabs, since each section has its own address and is reached by a link. Stet has no part for charts, so the two drawings are plain SVG.
+The page uses the starter's look, extra/data_table for all three tables, icons, avatar, drafts for the card, and the widgets dialog, toasts, menus, tooltips, combobox and relative_time. It leaves out widgets/tabs, since each section has its own address and is reached by a link. Stet has no part for charts, so the two drawings are plain SVG.
 
 ## Putting it online
 Stet's pages are experimental.

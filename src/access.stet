@@ -10,7 +10,9 @@ import ./roles { Role }
 import ./rows { Card, Habit, Talk }
 import ./state { ever_chosen, State }
 
-// Someone who belongs to the club. Only this module can make one, so no export can skip the check.
+// Someone who belongs to the club. Only this module can make one, so nothing that takes one can be
+// reached without the check. An export can still read the tables itself, which access.tests
+// catches.
 pub check Member { pub readonly id: Text, is_chair: Bool }
 
 pub fn member(user: User) -> Member {
