@@ -1,0 +1,162 @@
+// Plays generated changes to accounts on the server and on a plain model of NOTES.md, and compares
+// them after every step.
+import server/scenarios { checkpoint, kill, Reply, start, TestClient }
+import ./account { mailed_code, signed_in }
+import ./invitations { accept }
+import ./main { play }
+import ./people { id_of }
+import ./roles { Role }
+
+// Each is an address. With so few, the steps often meet. `admin` is never changed.
+type Who = eve | cleo | fay | gus
+type Actor = admin | eve | cleo | fay
+
+type Step =
+  | invite(Actor, Who, Role)
+  | accept(Who)
+  | withdraw(Actor, Who)
+  | set_role(Actor, Who, Role)
+  | set_disabled(Actor, Who, Bool)
+  | restart
+
+type Steps = List<Step> where it.size <= 30
+
+// `sender` is none once they've accepted.
+data Account { id: Text, role: Role, is_disabled: Bool = false, sender: Text? = none }
+
+data Model {
+  admin: TestClient,
+  accounts: Map<Text, Account>,
+
+  // The last link that was mailed to each address, and whether it should still work.
+  links: Map<Text, (Text, Bool)> = Map(),
+}
+
+test "the server agrees with a plain model of the accounts" (steps: Steps) with scenarios {
+  set_time_limit(5m)
+  play(() => {
+    admin = signed_in("admin")
+    var model = Model { admin, accounts: Map() }
+    model.accounts["admin"] = Account { id: id_of(admin, "admin"), role: :admin }
+    warm_up: List<Step> = [
+      :invite(:admin, :eve, :admin),
+      :accept(:eve),
+      :invite(:eve, :cleo, :chair),
+      :accept(:cleo),
+      :invite(:eve, :fay, :admin),
+      :invite(:cleo, :gus, :member),
+    ]
+
+    for step in warm_up + steps + Who.all.map(who => Step.accept(who)) {
+      model.play_step(step)
+      model.compare()
+    }
+  })
+}
+
+fn Model.play_step(edit self, step: Step) {
+  match step {
+    :invite(by, who, role) => @invite(by.name, who.name, role)
+    :accept(who) => @accept(who.name)
+    :withdraw(by, who) => @withdraw(by.name, who.name)
+    :set_role(by, who, role) => @set_role(by.name, who.name, role)
+    :set_disabled(by, who, is_disabled) => @set_disabled(by.name, who.name, is_disabled)
+    :restart => {
+      kill()
+      start([])
+    }
+  }
+}
+
+// Expects a call to be accepted just when it's fair, and returns whether it was.
+fn is_accepted(reply: Reply, is_fair: Bool) -> Bool {
+  expect if is_fair { reply.status() == 200 } else { reply.status() is 400 | 403 | 409 }
+  is_fair
+}
+
+// This is none for someone who can't sign in.
+fn Model.client(self, who: Str) -> TestClient? {
+  account = try @accounts.get(who)
+  if account.is_disabled or account.sender is not none { none } else { signed_in(who) }
+}
+
+fn Model.is_admin(self, who: Str) -> Bool { @accounts[who].role is :admin }
+
+fn Model.may_change(self, by: Str, who: Str) -> Bool {
+  (@is_admin(by) and by != who)
+    or (@accounts[by].role is :chair and @accounts[who].role is :newcomer | :member)
+}
+
+fn Model.invite(edit self, by: Str, who: Str, role: Role) {
+  (client, since) = (@client(by) else return, checkpoint())
+  may_give = @is_admin(by) or (@accounts[by].role is :chair and role is :member)
+  is_fair = may_give and match @accounts.get(who) {
+    some(known) => known.sender is not none and not known.is_disabled and @may_change(by, who)
+    none => true
+  }
+
+  if is_accepted(client.post_call(Server.people.invite(who, "{who}@example.com", role)), is_fair) {
+    @accounts[who] = Account { id: id_of(@admin, who), role, sender: by }
+    @links[who] = (mailed_code(who, since), true)
+  }
+}
+
+fn Model.accept(edit self, who: Str) {
+  (code, works) = copy @links.get(who) else return
+  expect accept(code) == works
+  if works {
+    @accounts[who].sender = none
+    _ = @links.swap_remove(who)
+  }
+}
+
+fn Model.end_link(edit self, who: Str) {
+  if edit @links.get(who) is some(link) { link.1 = false }
+}
+
+fn Model.remove(edit self, who: Str) {
+  _ = @accounts.swap_remove(who)
+  @end_link(who)
+}
+
+fn Model.end_invitations_from(edit self, sender: Str) {
+  for who in @accounts.keys() {
+    if @accounts[who].sender == sender { @remove(who) }
+  }
+}
+
+fn Model.withdraw(edit self, by: Str, who: Str) {
+  (client, account) = (@client(by) else return, copy @accounts.get(who) else return)
+  is_fair = @may_change(by, who) and account.sender is not none
+  if is_accepted(client.post_call(Server.people.withdraw(account.id)), is_fair) { @remove(who) }
+}
+
+fn Model.set_role(edit self, by: Str, who: Str, role: Role) {
+  (client, account) = (@client(by) else return, copy @accounts.get(who) else return)
+  is_fair = @is_admin(by) and @may_change(by, who)
+  if is_accepted(client.post_call(Server.people.set_role(account.id, role)), is_fair) {
+    @accounts[who].role = role
+    if Int(role) < Int(account.role) { @end_invitations_from(who) }
+  }
+}
+
+fn Model.set_disabled(edit self, by: Str, who: Str, is_disabled: Bool) {
+  (client, account) = (@client(by) else return, copy @accounts.get(who) else return)
+  reply = client.post_call(Server.people.set_disabled(account.id, is_disabled))
+  if not is_accepted(reply, @may_change(by, who)) { return }
+  @accounts[who].is_disabled = is_disabled
+  if is_disabled {
+    @end_link(who)
+    @end_invitations_from(who)
+  }
+}
+
+fn Model.compare(self) {
+  shown = @admin.send(Server.people.list())
+    .map(it => "{it.email} {it.role.name} {it.is_invited} {it.is_disabled}")
+  expected = @accounts.map((who, it) => {
+    "{who}@example.com {it.role.name} {it.sender is not none} {it.is_disabled}"
+  })
+
+  expect shown.sorted() == expected.sorted()
+}
