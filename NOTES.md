@@ -8,7 +8,6 @@ The brief is silent on these. Each says what the app does today.
 - **May a chair open and close their own talk?** Yes, since a small club may have only one chair. They can't mark it, or read its cards before closing it. But they can close it as soon as a friend's card is in, and shut out the rest. The alternative is to need another chair.
 - **May a chair let in an account of their own?** Nothing stops it, and they could then mark their own talk from it. The app knows accounts and not people, so it trusts whoever lets them in. With the two answers above, a chair can cure their own habit with nobody listening. A quorum, or having only admins let people in, would make that harder.
 - **Does setting a habit aside end its streak?** No. Talks that don't have it on their card leave it untouched, like talks in which nobody noticed it.
-- **Should an invitation end when its sender is disabled or demoted?** It doesn't. An admin who has invited a spare address of their own as an admin can come back by it within the week, unless someone withdraws it in People. Ending it would mean saving who sent it.
 - **May a chair enable a member whom an admin disabled?** Yes. The alternative is to leave enabling to admins.
 - **May two members have the same name?** Yes, and only a chair's lists tell them apart. So a listener can take another's name, and their advice then seems to be that person's. The alternative is to refuse a name that's in use.
 - **Is what to watch for private once a habit is set aside?** No. No screen shows it to others once its talks are closed, but a member who opens one of those talks is sent its current wording.
@@ -22,6 +21,11 @@ The brief is silent on these. Each says what the app does today.
 - A **chair** is a member who also opens and closes talks, and invites, lets in or disables members.
 - An **admin** is a chair who also gives out roles.
 - Only the speaker sees their streaks, their counts of marks and their advice, and only from talks that are closed. A listener sees their own card. Chairs and admins see no more of these than anyone else.
+
+### Invitations
+- Nobody gets in by an invitation whose sender has since been disabled or demoted. The change that does either withdraws each of theirs that hasn't been accepted, whatever its role.
+- An invitation is that of whoever sent it last. One whose sender isn't known is left alone (README.md).
+- A withdrawn invitation leaves People and frees its address. No password reset brings it back, and nor does enabling or promoting its sender.
 
 ### Habits
 - Nobody practices more than three habits at once.

@@ -9,6 +9,8 @@ It's written in Stet. The tests and `stet run` need Node 22.15 or later, and src
 
 Open http://127.0.0.1:8081 and sign in as that admin, who can chair too. Others create an account and wait to be let in, or are invited from People, in the account menu. `stet run` prints the mail that it would send. The server also starts with no settings, but then there's nobody to let anyone in. Admins give out roles, and can demote or disable each other.
 
+Demoting or disabling someone withdraws the invitations that they sent and that haven't been accepted. Accepted ones and other people's are untouched. So are any sent before the app recorded senders, so when you remove someone, look in People for those. Sending one again makes it yours.
+
     stet prove --thorough           # proves the claims
     stet test --thorough --scripts  # runs the tests, and opens the built page in Chromium
     stet accept                     # records the saved types, after they change
@@ -24,6 +26,7 @@ These are also checked before each save (src/state.stet).
 - Only an account that has been let in changes a card, a habit or the line-up. Nothing can tell whether two accounts that were let in belong to one person.
 - A card is only added, changed or taken back while its talk is open, and marks just that talk's habits.
 - Only a chair or an admin opens, closes or cancels a talk, or changes someone else's name or their place in the line-up.
+- An invitation is only recorded under the chair or admin who makes that change.
 - A speaker has one open talk at most.
 - A talk opens with the habits that its speaker is practicing. A closed talk never changes, and one that has cards isn't canceled.
 - Nobody practices more than three habits. All that anyone else can do to your habit is declare it cured.
@@ -43,6 +46,7 @@ src/brief.stet says what the saved rows add up to, without using the code that a
 - The three checks on a card pass just when its listener has been let in, its talk is open and someone else's, and it marks each habit, or has advice if there are none. That it's then accepted, unless another device has changed it, is only tested.
 - A chair can close any open talk, and cancel any open one that has no cards.
 - Setting a role in People, or inviting someone as anything but a member, only works for an admin. Newcomers, members, chairs and admins rank in that order.
+- Once someone is demoted or disabled, no invitation is recorded as theirs, and other people's records are as they were. The compiler checks that nothing else sets a role or disables an account. That each invitation is recorded, and that withdrawing one ends its link, is only tested.
 
 ### Keeping cards private
 - The compiler checks that a query has only two ways to look inside a card: one for a listener's own, and one for a speaker's. Only the close and the rules above have another.
@@ -52,12 +56,13 @@ src/brief.stet says what the saved rows add up to, without using the code that a
 ## What's only checked at run time
 - That a new talk's id comes after those of its speaker's other talks. With one open talk at a time, that's what puts a history in the order that the talks were given.
 - That whichever call gives a role, a chair only makes members, and any other role comes from an admin.
+- That an invitation's record only goes once it has been accepted or withdrawn.
 
 ## What's only tested
 - Everything that the page does with a reply, including each table and chart, and that the members' screens fit a phone.
 - That the page sends what a listener entered on a card, after any mix of clicks, keys and reloads.
 - The rest of each reply, such as tips, writers' names, titles, dates, the pages of the Advice screen, and the club's lists.
-- That a fair call is accepted, beyond those above. src/model.tests plays generated meetings on the server and on a plain model.
+- That a fair call is accepted, beyond those above. src/model.tests plays generated meetings on the server and on a plain model, and src/people_model.tests does the same for changes to accounts.
 - That visitors and disabled accounts are kept out, that newcomers see nothing of the club, and that accounts work (src/access.tests). The test of chairs can't drive `cards.take_back`, so a scene does.
 - That no two habits in practice share a name, and that a place in the line-up goes when its speaker leaves the club.
 - That no route's whole reply gives away what's on a card, or a member's email address. A scene is played twice with different ones.

@@ -10,6 +10,8 @@ import server/compression
 import server/config
 import server/earlier_pages
 import server/http
+import server/members
+import server/password_reset
 import server/private_rows
 import server/saved_state
 import ./access
@@ -34,6 +36,11 @@ claim never uses results.has_earned_cure except [chairing.close, state.State.rul
 
 // A member can set aside any number of habits, so only their own list may read them all.
 claim never uses state.ever_chosen except [habits.mine]
+
+// Nobody is demoted or disabled without losing their invitations, and each of those has a sender.
+claim never uses members.set_role except [people.give_role]
+claim never uses members.disable except [people.disable]
+claim never uses password_reset.invite except [people.Invitation.save]
 
 fn main() {
   system.private_file_modes()  // so that this machine's other users can't read what it saves

@@ -14,6 +14,7 @@ import ./account { UserName }
 import ./account_mail
 import ./roles
 import ./roles { Role }
+import ./rows { Sent }
 import ./state { database, State }
 
 // If the role went to whoever joined first, a stranger could take over a new server. If no admin
@@ -69,8 +70,9 @@ Invitation is backend.Change {
 
     if @role is not :member { roles.check_at_least(staff.role, :admin) }
     member = password_reset.invite(edit tx, @email, members.as_staff(staff), database)
-    members.set_role(edit tx, member.id, @role.rank(), members.as_staff(staff), database)
+    give_role(staff, edit db, edit tx, member.id, @role)
     db.names.put(member.id, @name)
+    db.invitations.put(member.id, Sent { sender_id: tx.user_id })
   }
 }
 
@@ -78,33 +80,34 @@ Invitation is backend.Change {
 export mutation withdraw(staff: Staff, edit db: State, edit tx: Tx, id: Text) {
   members.withdraw_invitation(edit tx, id, members.as_staff(staff), database)
   db.names.remove(id)
+  db.invitations.remove(id)
 }
 
 // This leaves any other role alone, so a press on an old screen can't demote anyone.
-export mutation let_in(staff: Staff, edit _db: State, edit tx: Tx, id: Text) {
+export mutation let_in(staff: Staff, edit db: State, edit tx: Tx, id: Text) {
   person = tx.members.get(id) else fail calls.not_found()
   if roles.with_rank(person.role) is not :newcomer { return }
   if person.disabled {
     fail calls.invalid("They've been turned away. To undo that, enable them in People.")
   }
 
-  members.set_role(edit tx, id, Role.member.rank(), members.as_staff(staff), database)
+  give_role(staff, edit db, edit tx, id, :member)
 }
 
-export mutation turn_away(staff: Staff, edit _db: State, edit tx: Tx, id: Text) {
+export mutation turn_away(staff: Staff, edit db: State, edit tx: Tx, id: Text) {
   person = tx.members.get(id) else fail calls.not_found()
   if roles.with_rank(person.role) is not :newcomer {
     fail calls.invalid("They've already been let in.")
   }
 
-  members.disable(edit tx, id, members.as_staff(staff), database)
+  disable(staff, edit db, edit tx, id)
 }
 
 export mutation set_role(staff: Staff, edit db: State, edit tx: Tx, id: Text, role: Role) {
   claim if succeeds { staff.role >= Role.admin.rank() }
 
   roles.check_at_least(staff.role, :admin)
-  members.set_role(edit tx, id, role.rank(), members.as_staff(staff), database)
+  give_role(staff, edit db, edit tx, id, role)
   if role is :newcomer { db.lineup.remove(id) }
 }
 
@@ -117,9 +120,50 @@ export mutation set_disabled(
   is_disabled: Bool,
 ) {
   if is_disabled {
-    members.disable(edit tx, id, members.as_staff(staff), database)
+    disable(staff, edit db, edit tx, id)
     db.lineup.remove(id)
   } else {
     members.enable(edit tx, id, members.as_staff(staff), database)
   }
+}
+
+// A rule can't tell what role an account had before, or who has just been disabled. So main.stet
+// has all such changes go through the next two functions.
+fn give_role(staff: Staff, edit db: State, edit tx: Tx, id: Str, role: Role) {
+  spec is_lower = (old tx).members.get(id) is some(person) and role.rank() < person.role
+  claim if succeeds and is_lower { has_no_invitations(db, id) }
+  claim if not is_lower { identical(db, old db) }
+
+  is_demotion = tx.members.get(id) is some(known) and role.rank() < known.role
+  members.set_role(edit tx, id, role.rank(), members.as_staff(staff), database)
+  if is_demotion { withdraw_all_from(staff, edit db, edit tx, id) }
+}
+
+fn disable(staff: Staff, edit db: State, edit tx: Tx, id: Str) {
+  claim if succeeds { has_no_invitations(db, id) }
+
+  members.disable(edit tx, id, members.as_staff(staff), database)
+  withdraw_all_from(staff, edit db, edit tx, id)
+}
+
+fn withdraw_all_from(staff: Staff, edit db: State, edit tx: Tx, sender_id: Str) {
+  claim if succeeds { has_no_invitations(db, sender_id) }
+  claim every id: Text {
+    (old db).invitations.row(id)?.sender_id == sender_id
+      or db.invitations.row(id) == (old db).invitations.row(id)
+  }
+
+  ids = db.invitations.all_with_key(it => it.sender, sender_id).keys()
+  for done, id in ids {
+    invariant every other: Text {
+      db.invitations.row(other)
+        == if ids[..done].has(other) { none } else { (old db).invitations.row(other) }
+    }
+
+    withdraw(staff, edit db, edit tx, id)
+  }
+}
+
+spec fn has_no_invitations(db: State, sender_id: Str) -> Bool {
+  every id: Text { db.invitations.row(id)?.sender_id != sender_id }
 }

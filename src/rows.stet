@@ -8,6 +8,9 @@ pub type UserName = Text
 // For comparing and sorting names. It takes any run of spaces for one, as a page does.
 pub fn name_key(name: Str) -> Text { unicode.name_key(unicode.words(name).join(" ")) }
 
+// An invitation, which belongs to whoever sent it last.
+pub data Sent { sender_id: Text }
+
 // ## Habits
 
 pub type HabitName = Text

@@ -1,6 +1,6 @@
 // The tests behind each of the rules in state.stet, which says what they mean. Each compares the
 // State before a change with the State after it, and looks only at the rows that changed.
-import server/members { NewRole }
+import server/members { Members, NewRole }
 import server/private_rows
 import ./results { has_earned_cure, is_cure_due }
 import ./roles { Role }
@@ -16,6 +16,21 @@ pub fn only_own_name(before: State, after: State, user_id: Str, rank: Int) -> Bo
 pub fn only_admins_give_roles(given: [NewRole], rank: Int) -> Bool {
   rank >= Role.admin.rank()
     or given.all(it => it.role == Role.member.rank() and rank >= Role.chair.rank())
+}
+
+pub fn only_own_invitations(before: State, after: State, user_id: Str, rank: Int) -> Bool {
+  after.invitations.all_new_values(
+    before.invitations,
+    sent => sent.sender_id,
+    id => id == user_id and rank >= Role.chair.rank(),
+  )
+}
+
+pub fn senders_are_kept(before: State, after: State, accounts: Members) -> Bool {
+  after.invitations.all_changes(
+    before.invitations,
+    (id, _, sent) => sent is not none or accounts.get(id)?.invited != true,
+  )
 }
 
 pub fn only_members_take_part(before: State, after: State, rank: Int) -> Bool {

@@ -5,7 +5,7 @@ import server/private_rows { Private }
 import server/saved_state
 import server/store
 import ./roles { Role }
-import ./rows { Card, Habit, Slot, Talk, UserName }
+import ./rows { Card, Habit, Sent, Slot, Talk, UserName }
 import ./rules
 import ./soundness
 
@@ -22,9 +22,18 @@ pub type State {
 
   // By talk and listener, who is the owner. Streaks are worked out from these, and aren't saved.
   pub cards: Cards = store.Table(),
+
+  // Those that are waiting, by the invited account's id. Any from before this table have no row.
+  pub invitations: store.Table<Text, Sent, store.InMemory, SentIndexes> = store.Table(),
 }
 
 pub State is store.Tables
+
+pub data SentIndexes { sender: store.Index<Text> }
+
+pub SentIndexes is store.Indexes<Text, Sent> {
+  fn add_keys(edit self, _id: Text, sent: Sent) { @sender.add(sent.sender_id) }
+}
 
 // `owner` is private, so that main.stet can limit who walks it.
 pub type HabitIndexes {
@@ -110,7 +119,7 @@ pub State is saved_state.Stored {
   // nothing is saved. `proved require` has `stet prove` show that no change can break it.
   fn rules(before: State, after: State, edit tx: saved_state.Tx) {
     // A new table won't compile until it's listed here, as a reminder to give it a rule.
-    State { names: _, habits: _, lineup: _, talks: _, cards: _ } = after
+    State { names: _, habits: _, lineup: _, talks: _, cards: _, invitations: _ } = after
 
     own_name = tx.keeps_rule(
       "only a chair can set someone else's name",
@@ -122,6 +131,18 @@ pub State is saved_state.Stored {
     tx.guard_rule(
       "a chair only makes members, and any other role comes from an admin",
       rules.only_admins_give_roles(tx.members.new_roles(), tx.role),
+    )
+
+    own_invitations = tx.keeps_rule(
+      "an invitation is only saved under the chair who sends it",
+      rules.only_own_invitations(before, after, tx.user_id, tx.role),
+    )
+    proved require own_invitations
+
+    // A proof doesn't follow what's done to an account.
+    tx.guard_rule(
+      "an invitation's sender is kept until it's accepted or withdrawn",
+      rules.senders_are_kept(before, after, tx.members),
     )
 
     let_in = tx.keeps_rule(

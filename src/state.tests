@@ -62,6 +62,26 @@ test "a chair only makes members, and any other role comes from an admin" {
   expect (tx.broken_rule is none) == ((giver, given) is (:admin, _) | (:chair, :member))
 }
 
+test "an invitation is only saved under the chair who sends it" {
+  (rule, by_cleo) = ("the chair who sends it", Sent { sender_id: "cleo" })
+  expect broken_rule("cleo", :chair, db => db.invitations.put("fay", by_cleo)) == ""
+  expect broken_rule("eve", :admin, db => db.invitations.put("fay", by_cleo)).contains(rule)
+  expect broken_rule("cleo", db => db.invitations.put("fay", by_cleo)).contains(rule)
+}
+
+test "an invitation's sender is kept until it's accepted or withdrawn" {
+  var tx = saved_state.fake_tx("eve", Moment.epoch(), Role.admin.rank()), before = State {}
+  fay = members.add_account(edit tx, "fay", members.no_password(), database)
+  before.invitations.put(fay.id, Sent { sender_id: "eve" })
+  is_withdrawn = each(true, false)
+  if is_withdrawn {
+    members.withdraw_invitation(edit tx, fay.id, members.allowed_by_app(), database)
+  }
+
+  saved_state.run_rules(before, State {}, edit tx)
+  expect (tx.broken_rule is none) == is_withdrawn
+}
+
 test "a newcomer doesn't hand in or take back a card, choose a habit or join the line-up" {
   (rule, slot) = ("has been let in", Slot { title: "Bees", joined_at: Moment.epoch() })
   expect broken_rule("di", :newcomer, db => db.cards.put(("2", "di"), card_by("di"))).contains(rule)
