@@ -1,0 +1,123 @@
+// No two members come to have the same name.
+import calls { Edit }
+import server/scenarios { Reply, TestClient, anonymous, checkpoint, consistently }
+import ./account { joined, mailed_code, signed_in }
+import ./habits
+import ./invitations { accept, send_invitation }
+import ./main { play }
+import ./people { id_of, invited }
+import ./reports
+import ./scenes { new_club, race }
+
+with scenarios
+
+pub fn rename(client: TestClient, name: Str) -> Reply {
+  client.post_call(Server.account.rename(Edit.of(client.send(Server.account.my_name()), name)))
+}
+
+// Returns a newcomer who has taken this name, and their account's id.
+fn waiting_as(address: Str, name: Str) -> (TestClient, Text) {
+  newcomer = joined(address)
+  expect rename(newcomer, name).status() == 200
+  (newcomer, id_of(signed_in("admin"), address))
+}
+
+const in_use = "That name is in use. Try adding an initial."
+const rename_first = "has to change their name first"
+
+test "a listener can't put someone else's name to their advice" {
+  play(() => {
+    club = new_club()
+    talk = club.open()
+    _ = club.bo.send(club.card(talk, :present, :present, advice: "Give up."))
+    club.close(talk)
+
+    expect rename(club.bo, " cLEO ").contains(in_use)
+    report = club.ann.send(Server.reports.for_talk(talk)) else panic("the talk is closed")
+    expect report.advice.map(remark => remark.author) == ["bo"]
+    signed_in("admin").send(Server.people.set_disabled(club.cleo_id, true))
+    expect rename(club.bo, " cLEO ").contains(in_use)
+    expect rename(club.bo, "BO").status() == 200 and rename(club.bo, "Cleo B").status() == 200
+    expect rename(club.di, each("cleo  b", "Cleo\u{a0}B", "Cleo \tB")).contains(in_use)
+  })
+}
+
+test "an invitation under a name that's taken adds nobody, and mails nothing" {
+  play(() => {
+    (club, since) = (new_club(), checkpoint())
+    expect club.cleo.post_call(Server.people.invite("Cleo", "new@example.com", :member))
+      .contains(in_use)
+    expect club.cleo.send(Server.people.list()).size == 5
+
+    // Sending one again under such a name leaves it as it was.
+    code = send_invitation(club.cleo, "fay")
+    expect club.cleo.post_call(Server.people.invite("Bo", "fay@example.com", :member))
+      .contains(in_use)
+    expect consistently(20s, () => since.outgoing_calls("MAIL").size == 1)
+    expect rename(club.bo, "Fay").contains(in_use)
+    expect accept(code) and signed_in("fay").send(Server.account.my_name()) == "fay"
+  })
+}
+
+test "a newcomer whose name is taken has to change it before they're let in or given a role" {
+  play(() => {
+    (_, (cleo, _), admin) = (invited("sam"), invited("cleo", :chair), signed_in("admin"))
+    since = checkpoint()
+    expect anonymous()
+        .post_call(Server.account.join("sam", "new@example.com", "a-password", none))
+        .status()
+      == 200
+    code = mailed_code("new", since)
+    anonymous().send(Server.account.join("sam", "new@example.com", "a-password", code))
+
+    (newcomer, id) = (signed_in("new"), id_of(admin, "new"))
+    expect cleo.post_call(Server.people.let_in(id)).contains(rename_first)
+    expect admin.post_call(Server.people.set_role(id, :chair)).contains(rename_first)
+    expect newcomer.send(Server.habits.mine()) fails e and e.code == "newcomer"
+
+    expect rename(newcomer, "Sam K").status() == 200
+    cleo.send(Server.people.let_in(id))
+    expect newcomer.send(Server.habits.mine()).is_empty()
+  })
+}
+
+test "of two newcomers with one name who are let in at once, just one gets in" {
+  play(() => {
+    ids = [waiting_as("one", "Jo").1, waiting_as("two", "Jo").1]
+    chairs = [signed_in("admin"), invited("cleo", :chair).0]
+    replies = race(2, i => chairs[i].post_call(Server.people.let_in(ids[i])))
+    expect replies.count(reply => reply.contains(rename_first)) == 1
+    everyone = chairs[0].send(Server.people.list())
+    for i, id in ids {
+      expect everyone.any(it => it.id == id and it.role is :member) == (replies[i].status() == 200)
+    }
+  })
+}
+
+test "a newcomer who takes a member's name as they're let in doesn't get both" {
+  play(() => {
+    (_, (newcomer, id), admin) = (invited("sam"), waiting_as("new", "Jo"), signed_in("admin"))
+    replies = race(2, i => match i {
+      0 => newcomer.post_call(Server.account.rename(Edit.of("Jo", "Sam")))
+      else => admin.post_call(Server.people.let_in(id))
+    })
+
+    expect (replies[0].status() == 200 and replies[1].contains(rename_first))
+      or (replies[1].status() == 200 and replies[0].contains(in_use))
+  })
+}
+
+test "of a rename, an invitation and a newcomer who all want one name at once, just one gets it" {
+  play(() => {
+    ((bo, _), (_, id), admin) = (invited("bo"), waiting_as("new", "Jo"), signed_in("admin"))
+    replies = race(3, i => match i {
+      0 => bo.post_call(Server.account.rename(Edit.of("bo", "Jo")))
+      1 => admin.post_call(Server.people.invite("Jo", "jo@example.com", :member))
+      else => admin.post_call(Server.people.let_in(id))
+    })
+
+    expect replies.map(reply => reply.status()).sorted() == [200, 400, 400]
+    everyone = admin.send(Server.people.list())
+    expect everyone.count(it => it.name == "Jo" and it.role is :member) == 1
+  })
+}
