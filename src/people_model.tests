@@ -1,18 +1,36 @@
 // Plays generated changes to accounts on the server and on a plain model of NOTES.md, and compares
 // them after every step.
 import server/scenarios { checkpoint, kill, Reply, start, TestClient }
-import ./account { mailed_code, signed_in }
+import ./account { joined, mailed_code, signed_in }
 import ./invitations { accept }
 import ./main { play }
+import ./names { rename }
 import ./people { id_of }
 import ./roles { Role }
 
 // Each is an address. With so few, the steps often meet. `admin` is never changed.
-type Who = eve | cleo | fay | gus
+type Who = eve | cleo | fay | gus | hal
 type Actor = admin | eve | cleo | fay
 
+// `plain` is the name with its case and spacing ignored, worked out by hand.
+table Name  | typed: Str   | plain: Str {
+  eve       | "eve"        | "eve"
+  cleo      | "cleo"       | "cleo"
+  loud_cleo | " cLEO "     | "cleo"
+  fay       | "fay"        | "fay"
+  gus       | "gus"        | "gus"
+  hal       | "hal"        | "hal"
+  jo        | "Jo K"       | "jo k"
+  wide_jo   | "jo\u{a0} k" | "jo k"
+  admin     | "Admin"      | "admin"
+}
+
 type Step =
-  | invite(Actor, Who, Role)
+  | invite(Actor, Who, Name, Role)
+  | join(Who)
+  | rename(Who, Name)
+  | let_in(Actor, Who)
+  | turn_away(Actor, Who)
   | accept(Who)
   | withdraw(Actor, Who)
   | set_role(Actor, Who, Role)
@@ -22,7 +40,7 @@ type Step =
 type Steps = List<Step> where it.size <= 30
 
 // `sender` is none once they've accepted.
-data Account { id: Text, role: Role, is_disabled: Bool = false, sender: Text? = none }
+data Account { id: Text, name: Name, role: Role, is_disabled: Bool = false, sender: Text? = none }
 
 data Model {
   admin: TestClient,
@@ -37,14 +55,15 @@ test "the server agrees with a plain model of the accounts" (steps: Steps) with 
   play(() => {
     admin = signed_in("admin")
     var model = Model { admin, accounts: Map() }
-    model.accounts["admin"] = Account { id: id_of(admin, "admin"), role: :admin }
+    model.accounts["admin"] = Account { id: id_of(admin, "admin"), name: :admin, role: :admin }
     warm_up: List<Step> = [
-      :invite(:admin, :eve, :admin),
+      :invite(:admin, :eve, :eve, :admin),
       :accept(:eve),
-      :invite(:eve, :cleo, :chair),
+      :invite(:eve, :cleo, :cleo, :chair),
       :accept(:cleo),
-      :invite(:eve, :fay, :admin),
-      :invite(:cleo, :gus, :member),
+      :invite(:eve, :fay, :fay, :admin),
+      :invite(:cleo, :gus, :gus, :member),
+      :join(:hal),
     ]
 
     for step in warm_up + steps + Who.all.map(who => Step.accept(who)) {
@@ -56,7 +75,11 @@ test "the server agrees with a plain model of the accounts" (steps: Steps) with 
 
 fn Model.play_step(edit self, step: Step) {
   match step {
-    :invite(by, who, role) => @invite(by.name, who.name, role)
+    :invite(by, who, name, role) => @invite(by.name, who.name, name, role)
+    :join(who) => @join(who.name)
+    :rename(who, name) => @rename(who.name, name)
+    :let_in(by, who) => @let_in(by.name, who.name)
+    :turn_away(by, who) => @turn_away(by.name, who.name)
     :accept(who) => @accept(who.name)
     :withdraw(by, who) => @withdraw(by.name, who.name)
     :set_role(by, who, role) => @set_role(by.name, who.name, role)
@@ -87,16 +110,55 @@ fn Model.may_change(self, by: Str, who: Str) -> Bool {
     or (@accounts[by].role is :chair and @accounts[who].role is :newcomer | :member)
 }
 
-fn Model.invite(edit self, by: Str, who: Str, role: Role) {
+fn Model.is_free(self, who: Str, name: Name) -> Bool {
+  @accounts.all((other, it) => other == who or it.role is :newcomer or it.name.plain != name.plain)
+}
+
+fn Model.join(edit self, who: Str) {
+  if @accounts.has(who) { return }
+  _ = joined(who)
+  name = Name.from_name(who) else panic("each address is also a name")
+  @accounts[who] = Account { id: id_of(@admin, who), name, role: :newcomer }
+}
+
+fn Model.rename(edit self, who: Str, name: Name) {
+  client = @client(who) else return
+  is_fair = @accounts[who].role is :newcomer or @is_free(who, name)
+  if is_accepted(rename(client, name.typed), is_fair) { @accounts[who].name = name }
+}
+
+fn Model.is_staff(self, who: Str) -> Bool { @accounts[who].role is :chair | :admin }
+
+fn Model.let_in(edit self, by: Str, who: Str) {
+  (client, account) = (@client(by) else return, copy @accounts.get(who) else return)
+  is_waiting = account.role is :newcomer
+  is_fair =
+    @is_staff(by) and (not is_waiting or (not account.is_disabled and @is_free(who, account.name)))
+  if is_accepted(client.post_call(Server.people.let_in(account.id)), is_fair) and is_waiting {
+    @accounts[who].role = :member
+  }
+}
+
+fn Model.turn_away(edit self, by: Str, who: Str) {
+  (client, account) = (@client(by) else return, copy @accounts.get(who) else return)
+  is_fair = @is_staff(by) and account.role is :newcomer
+  if is_accepted(client.post_call(Server.people.turn_away(account.id)), is_fair) {
+    @accounts[who].is_disabled = true
+    @end_link(who)
+  }
+}
+
+fn Model.invite(edit self, by: Str, who: Str, name: Name, role: Role) {
   (client, since) = (@client(by) else return, checkpoint())
   may_give = @is_admin(by) or (@accounts[by].role is :chair and role is :member)
-  is_fair = may_give and match @accounts.get(who) {
+  is_fair = may_give and @is_free(who, name) and match @accounts.get(who) {
     some(known) => known.sender is not none and not known.is_disabled and @may_change(by, who)
     none => true
   }
 
-  if is_accepted(client.post_call(Server.people.invite(who, "{who}@example.com", role)), is_fair) {
-    @accounts[who] = Account { id: id_of(@admin, who), role, sender: by }
+  reply = client.post_call(Server.people.invite(name.typed, "{who}@example.com", role))
+  if is_accepted(reply, is_fair) {
+    @accounts[who] = Account { id: id_of(@admin, who), name, role, sender: by }
     @links[who] = (mailed_code(who, since), true)
   }
 }
@@ -133,7 +195,8 @@ fn Model.withdraw(edit self, by: Str, who: Str) {
 
 fn Model.set_role(edit self, by: Str, who: Str, role: Role) {
   (client, account) = (@client(by) else return, copy @accounts.get(who) else return)
-  is_fair = @is_admin(by) and @may_change(by, who)
+  is_fair =
+    @is_admin(by) and @may_change(by, who) and (role is :newcomer or @is_free(who, account.name))
   if is_accepted(client.post_call(Server.people.set_role(account.id, role)), is_fair) {
     @accounts[who].role = role
     if Int(role) < Int(account.role) { @end_invitations_from(who) }
@@ -153,10 +216,14 @@ fn Model.set_disabled(edit self, by: Str, who: Str, is_disabled: Bool) {
 
 fn Model.compare(self) {
   shown = @admin.send(Server.people.list())
-    .map(it => "{it.email} {it.role.name} {it.is_invited} {it.is_disabled}")
+    .map(it => "{it.email} {it.name} {it.role.name} {it.is_invited} {it.is_disabled}")
   expected = @accounts.map((who, it) => {
-    "{who}@example.com {it.role.name} {it.sender is not none} {it.is_disabled}"
+    "{who}@example.com {it.name.typed} {it.role.name} {it.sender is not none} {it.is_disabled}"
   })
 
   expect shown.sorted() == expected.sorted()
+
+  // Whatever the steps above allow, no two members have one name.
+  held = @accounts.values().filter(it => it.role is not :newcomer).map(it => it.name.plain)
+  expect Set.of(held).size == held.size
 }
