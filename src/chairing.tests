@@ -3,8 +3,9 @@ import test_tabs { css }
 import server/scenarios { becomes_true }
 import ./account { joined }
 import ./habits
-import ./main { play }
-import ./people { id_of }
+import ./invitations { accept }
+import ./main { play, play_on_old_data }
+import ./people { id_of, invited }
 import ./scenes { new_club, race }
 import ./talks
 
@@ -83,21 +84,19 @@ test "nobody who is waiting, invited or disabled can be given a talk" {
 }
 
 test "speakers who share a name are told apart" {
-  play(() => {
-    club = new_club()
-    _ = club.di.send(Server.account.rename(calls.Edit.of("di", "Bo")))
-    labels = club.cleo.send(Server.chairing.speakers()).map(speaker => speaker.label)
+  play_on_old_data([("ann", "ann"), ("bo", "bo"), ("di", "Bo")], codes => {
+    expect codes.all(code => accept(code))
+    labels = invited("cleo", :chair).0.send(Server.chairing.speakers()).map(it => it.label)
     expect labels == ["Admin", "ann", "bo (bo@example.com)", "Bo (di@example.com)", "cleo"]
   })
 }
 
 test "speakers whose names differ only in their spacing are told apart" {
-  play(() => {
-    (club, gap) = (new_club(), each("  ", "\u{a0}", " \t"))
-    _ = club.bo.send(Server.account.rename(calls.Edit.of("bo", "Bo Lee")))
-    _ = club.di.send(Server.account.rename(calls.Edit.of("di", "Bo{gap}Lee")))
-    labels = club.cleo.send(Server.chairing.speakers()).map(speaker => speaker.label)
-    expect labels[2..4] == ["Bo Lee (bo@example.com)", "Bo{gap}Lee (di@example.com)"]
+  gap = each("  ", "\u{a0}", " \t")
+  play_on_old_data([("bo", "Bo Lee"), ("di", "Bo{gap}Lee")], codes => {
+    expect codes.all(code => accept(code))
+    labels = invited("cleo", :chair).0.send(Server.chairing.speakers()).map(it => it.label)
+    expect labels[1..3] == ["Bo Lee (bo@example.com)", "Bo{gap}Lee (di@example.com)"]
   })
 }
 

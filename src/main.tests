@@ -1,16 +1,33 @@
 // Scenes run the real main on a simulated network, disk and clock.
 import server/scenarios
+import ./account { mailed_code }
+import ./old_data { save_old_data }
 import ./scenes { new_club }  // so that stet eval has it
 
-// Starts the server and runs a scene. Put any settings that the server needs here, as in "LIMIT=5".
-pub fn play(scene: fn()) {
-  settings: [Str] = [
+// Starts the server and runs a scene.
+pub fn play(scene: fn()) { scenarios.run(main, settings: scene_settings(), scene) }
+
+// The same, on what `save_old_data` saves. The scene is passed the code of each invitation.
+pub fn play_on_old_data(people: [(Text, Text)], scene: fn([Text])) {
+  scenarios.run(() => upgrade_from(people), autostart: false, settings: scene_settings(), () => {
+    since = scenarios.checkpoint()
+    scenarios.start([])
+    scene(people.map(((address, _)) => mailed_code(address, since)))
+  })
+}
+
+fn upgrade_from(people: [(Text, Text)]) -> u8 {
+  save_old_data(people) catch e { panic("{e}") }
+  main()
+}
+
+// Put any settings that the server needs here, as in "LIMIT=5".
+fn scene_settings() -> List<Text> {
+  [
     "ADMIN_EMAIL=admin@example.com",
     "ADMIN_PASSWORD=a-password",
     "SMTP={scenarios.mail_relay_address("smtp")}",
     "MAIL_FROM=app@example.com",
     "SITE_URL=https://app.example",
   ]
-
-  scenarios.run(main, settings: settings, scene)
 }
