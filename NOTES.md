@@ -9,7 +9,6 @@ The brief is silent on these. Each says what the app does today.
 - **May a chair let in an account of their own?** Nothing stops it, and they could then mark their own talk from it. The app knows accounts and not people, so it trusts whoever lets them in. With the two answers above, a chair can cure their own habit with nobody listening. A quorum, or having only admins let people in, would make that harder.
 - **Does setting a habit aside end its streak?** No. Talks that don't have it on their card leave it untouched, like talks in which nobody noticed it.
 - **May a chair enable a member whom an admin disabled?** Yes. The alternative is to leave enabling to admins.
-- **May two members have the same name?** Yes, and only a chair's lists tell them apart. So a listener can take another's name, and their advice then seems to be that person's. The alternative is to refuse a name that's in use.
 - **Is what to watch for private once a habit is set aside?** No. No screen shows it to others once its talks are closed, but a member who opens one of those talks is sent its current wording.
 
 ## Rules that must always hold
@@ -26,6 +25,13 @@ The brief is silent on these. Each says what the app does today.
 - Nobody gets in by an invitation whose sender has since been disabled or demoted. The change that does either withdraws each of theirs that hasn't been accepted, whatever its role.
 - An invitation is that of whoever sent it last. One whose sender isn't known is left alone (README.md).
 - A withdrawn invitation leaves People and frees its address. No password reset brings it back, and nor does enabling or promoting its sender.
+
+### Names
+- Nothing that anyone does in the app gives two members the same name, even if they act at the same moment.
+- A name is taken when another account that isn't a newcomer's has it, ignoring case and spacing. Invited and disabled accounts count. Nobody's own name is taken.
+- A taken name is refused in an invitation, which then adds nobody and mails nothing, and when a member, chair or admin renames themselves.
+- Visitors and newcomers may choose any name, and learn nothing about which are taken. A newcomer whose name is taken isn't let in or given a role until they change it.
+- Members who already share a name keep it, and can do all that they could before. An admin whom the server's settings add is never refused, and is called Admin even if someone else is.
 
 ### Habits
 - Nobody practices more than three habits at once.

@@ -11,6 +11,8 @@ Open http://127.0.0.1:8081 and sign in as that admin, who can chair too. Others 
 
 Demoting or disabling someone withdraws the invitations that they sent and that haven't been accepted. Accepted ones and other people's are untouched. So are any sent before the app recorded senders, so when you remove someone, look in People for those. Sending one again makes it yours.
 
+Nobody can take a member's name, whatever its case or spacing. Names that only look alike aren't compared, so "Cleo" and "C1eo" can both be in the club, as can a name that's spelled with another alphabet's letters. Members who shared a name before this was checked still do.
+
     stet prove --thorough           # proves the claims
     stet test --thorough --scripts  # runs the tests, and opens the built page in Chromium
     stet accept                     # records the saved types, after they change
@@ -47,6 +49,7 @@ src/brief.stet says what the saved rows add up to, without using the code that a
 - A chair can close any open talk, and cancel any open one that has no cards.
 - Setting a role in People, or inviting someone as anything but a member, only works for an admin. Newcomers, members, chairs and admins rank in that order.
 - Once someone is demoted or disabled, no invitation is recorded as theirs, and other people's records are as they were. The compiler checks that nothing else sets a role or disables an account. That each invitation is recorded, and that withdrawing one ends its link, is only tested.
+- The check on a name finds it taken just when an account that isn't a newcomer's has it, and the asker isn't such an account. How case and spacing are ignored is only tested.
 
 ### Keeping cards private
 - The compiler checks that a query has only two ways to look inside a card: one for a listener's own, and one for a speaker's. Only the close and the rules above have another.
@@ -56,6 +59,7 @@ src/brief.stet says what the saved rows add up to, without using the code that a
 ## What's only checked at run time
 - That a new talk's id comes after those of its speaker's other talks. With one open talk at a time, that's what puts a history in the order that the talks were given.
 - That whichever call gives a role, a chair only makes members, and any other role comes from an admin.
+- That no rename or invitation gives a member a name that another has.
 - That an invitation's record only goes once it has been accepted or withdrawn.
 
 ## What's only tested
@@ -64,6 +68,7 @@ src/brief.stet says what the saved rows add up to, without using the code that a
 - The rest of each reply, such as tips, writers' names, titles, dates, the pages of the Advice screen, and the club's lists.
 - That a fair call is accepted, beyond those above. src/model.tests plays generated meetings on the server and on a plain model, and src/people_model.tests does the same for changes to accounts.
 - That visitors and disabled accounts are kept out, that newcomers see nothing of the club, and that accounts work (src/access.tests). The test of chairs can't drive `cards.take_back`, so a scene does.
+- That a newcomer whose name is taken isn't let in or given a role, and that neither they nor a visitor can tell which names are.
 - That no two habits in practice share a name, and that a place in the line-up goes when its speaker leaves the club.
 - That no route's whole reply gives away what's on a card, or a member's email address. A scene is played twice with different ones.
 - Races, each in several dozen orders or more under `--thorough` (src/races.tests has most), and old screens, lost replies, crashes and restarts (src/mishaps.tests).

@@ -1,11 +1,12 @@
 // Joining, signing in, and a user's own account.
 import calls { Edit }
-import server/backend { Password, Session, User }
+import server/backend { Password, Session, Tx, User }
+import server/members { Members }
 import ../share/joining { anyone_may_join }
 import ./account_mail
 import ./roles { Role }
 import ./rows
-import ./state { database, State }
+import ./state { database, holder_ids, holds, State }
 
 pub type UserName = rows.UserName
 
@@ -15,8 +16,29 @@ export query my_name(user: User, db: State) -> UserName {
   db.names.get(user.id) else panic("every account is saved with a name")
 }
 
-export mutation rename(user: User, edit db: State, name: Edit<UserName>) -> UserName {
+// Nobody's own name is taken, even if they've shared it since before names were kept apart.
+pub fn is_name_taken(db: State, accounts: Members, id: Str, name: Str) -> Bool {
+  claim result
+    == (not holds(db.names, accounts, id, name)
+      and any other: Text { holds(db.names, accounts, other, name) })
+
+  holders = holder_ids(db.names, accounts, name)
+  not holders.is_empty() and not holders.has(id)
+}
+
+pub fn check_name_is_free(db: State, accounts: Members, id: Str, name: Str) {
+  if is_name_taken(db, accounts, id, name) {
+    fail calls.invalid("That name is in use. Try adding an initial.", field: "name")
+  }
+}
+
+export mutation rename(user: User, edit db: State, edit tx: Tx, name: Edit<UserName>) -> UserName {
   new_name = name.over(my_name(user, db))
+
+  // A newcomer mustn't learn which names are taken. `user.role` is from when the call arrived, and
+  // they may have been let in since.
+  is_newcomer = tx.members.get(user.id)?.role == Role.newcomer.rank()
+  if not is_newcomer { check_name_is_free(db, tx.members, user.id, new_name) }
   db.names.put(user.id, new_name)
   new_name
 }

@@ -37,7 +37,8 @@ claim never uses results.has_earned_cure except [chairing.close, state.State.rul
 // A member can set aside any number of habits, so only their own list may read them all.
 claim never uses state.ever_chosen except [habits.mine]
 
-// Nobody is demoted or disabled without losing their invitations, and each of those has a sender.
+// Nobody is let in under a name that's taken, or is demoted or disabled without losing their
+// invitations, each of which has a sender.
 claim never uses members.set_role except [people.give_role]
 claim never uses members.disable except [people.disable]
 claim never uses password_reset.invite except [people.Invitation.save]

@@ -1,6 +1,8 @@
 // No two members come to have the same name.
 import calls { Edit }
-import server/scenarios { Reply, TestClient, anonymous, checkpoint, consistently }
+import test_tabs { css }
+import server/scenarios { Reply, TestClient, anonymous, checkpoint, consistently, start }
+import server/two_worlds
 import ./account { joined, mailed_code, signed_in }
 import ./habits
 import ./invitations { accept, send_invitation }
@@ -119,5 +121,54 @@ test "of a rename, an invitation and a newcomer who all want one name at once, j
     expect replies.map(reply => reply.status()).sorted() == [200, 400, 400]
     everyone = admin.send(Server.people.list())
     expect everyone.count(it => it.name == "Jo" and it.role is :member) == 1
+  })
+}
+
+test "an admin whom the settings add isn't refused, though their name is taken" {
+  play(() => {
+    start(["ADMIN_EMAIL=second@example.com"])
+    expect signed_in("second").send(Server.people.list()).map(it => it.name) == ["Admin", "Admin"]
+  })
+}
+
+test "the longest names are kept apart too" {
+  play(() => {
+    // Each of these takes four bytes, and twelve once it's normalized.
+    (club, name) = (new_club(), "\u{1d160}".repeat(100))
+    expect rename(club.ann, name).status() == 200 and rename(club.bo, name).contains(in_use)
+  })
+}
+
+test "a visitor or a newcomer can't tell whether a name is taken" {
+  set_time_limit(5m)
+  two_worlds.run(play, worlds => {
+    ((bo, _), newcomer) = (invited("bo"), joined("mal"))
+    _ = worlds.secretly_either(
+      owner: bo,
+      outsiders: [newcomer, anonymous()],
+      () => rename(bo, "Sam"),
+      () => rename(bo, "Max"),
+    )
+    _ = rename(newcomer, "Sam")
+    since = checkpoint()
+    _ = anonymous().post_call(Server.account.join("Sam", "new@example.com", "a-password", none))
+    code = mailed_code("new", since)
+    _ = anonymous().post_call(Server.account.join("Sam", "new@example.com", "a-password", code))
+  })
+}
+
+test "each form says that a name is in use" with test_tabs {
+  play(() => {
+    tab = new_club().cleo.open_tab("/account")
+    tab.type("Name", "Bo")
+    tab.click("Change name")
+    expect tab.texts(css("form .form-error")) == [in_use] and tab.has_text("Account menu", "cleo")
+
+    tab.visit("/people")
+    tab.type("Their name", "Bo")
+    tab.type("Their email", "new@example.com")
+    tab.click("Invite")
+    expect tab.texts(css(".field-error")) == [in_use]
+    expect tab.value("Their email") == "new@example.com"
   })
 }

@@ -70,8 +70,9 @@ Invitation is backend.Change {
 
     if @role is not :member { roles.check_at_least(staff.role, :admin) }
     member = password_reset.invite(edit tx, @email, members.as_staff(staff), database)
-    give_role(staff, edit db, edit tx, member.id, @role)
+    account.check_name_is_free(db, tx.members, member.id, @name)
     db.names.put(member.id, @name)
+    give_role(staff, edit db, edit tx, member.id, @role)
     db.invitations.put(member.id, Sent { sender_id: tx.user_id })
   }
 }
@@ -133,6 +134,12 @@ fn give_role(staff: Staff, edit db: State, edit tx: Tx, id: Str, role: Role) {
   spec is_lower = (old tx).members.get(id) is some(person) and role.rank() < person.role
   claim if succeeds and is_lower { has_no_invitations(db, id) }
   claim if not is_lower { identical(db, old db) }
+
+  // Anyone else holds their name already, so this only refuses a newcomer.
+  is_taken = db.names.get(id) is some(name) and account.is_name_taken(db, tx.members, id, name)
+  if is_taken and role is not :newcomer {
+    fail calls.invalid("That name is in use, so this newcomer has to change their name first.")
+  }
 
   is_demotion = tx.members.get(id) is some(known) and role.rank() < known.role
   members.set_role(edit tx, id, role.rank(), members.as_staff(staff), database)

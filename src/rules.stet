@@ -4,13 +4,25 @@ import server/members { Members, NewRole }
 import server/private_rows
 import ./results { has_earned_cure, is_cure_due }
 import ./roles { Role }
-import ./rows { Habit, Talk }
-import ./state { has_been_on_card, practiced_ids, State }
+import ./rows { Habit, name_key, Talk }
+import ./state { has_been_on_card, holder_ids, practiced_ids, State }
 
 // ## People
 
 pub fn only_own_name(before: State, after: State, user_id: Str, rank: Int) -> Bool {
   after.names.all_changes(before.names, (id, _, _) => id == user_id or rank >= Role.chair.rank())
+}
+
+pub fn new_names_are_free(before: State, after: State, accounts: Members, user_id: Str) -> Bool {
+  after.names.all_changes(before.names, (id, old_name, new_name) => {
+    name = new_name else return true
+
+    // The only accounts that add themselves are newcomers, and an admin from the server's settings.
+    if old_name is none and id == user_id { return true }
+    if old_name is some(was) and name_key(was) == name_key(name) { return true }
+    holders = holder_ids(after.names, accounts, name)
+    not holders.has(id) or holders.size == 1
+  })
 }
 
 pub fn only_admins_give_roles(given: [NewRole], rank: Int) -> Bool {

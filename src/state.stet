@@ -1,21 +1,22 @@
 // What the server saves, and the rules that it follows. Rows are held in memory, and each change is
 // synced to a log on disk before the reply is sent.
-import server/members
+import server/members { Members }
 import server/private_rows { Private }
 import server/saved_state
 import server/store
 import ./roles { Role }
-import ./rows { Card, Habit, Sent, Slot, Talk, UserName }
+import ./rows { Card, Habit, name_key, Sent, Slot, Talk, UserName }
 import ./rules
 import ./soundness
 
+pub type Names = store.Table<Text, UserName, store.InMemory, NameIndexes>
 pub type Habits = store.Table<Text, Habit, store.InMemory, HabitIndexes>
 pub type Talks = store.Table<Text, Talk, store.InMemory, TalkIndexes>
 pub type Cards = store.Table<(Text, Text), Private<Card>>
 
 pub type State {
   // By user id. Members are shown these, and not each other's email addresses.
-  pub names: store.Table<Text, UserName> = store.Table(),
+  pub names: Names = store.Table(),
   pub habits: Habits = store.Table(),                   // by id
   pub lineup: store.Table<Text, Slot> = store.Table(),  // by speaker
   pub talks: Talks = store.Table(),                     // by id
@@ -28,6 +29,13 @@ pub type State {
 }
 
 pub State is store.Tables
+
+// This isn't unique, since newcomers may share a name, and so may members in old data.
+pub data NameIndexes { called: store.Index<Text> }
+
+pub NameIndexes is store.Indexes<Text, UserName> {
+  fn add_keys(edit self, _id: Text, name: UserName) { @called.add(name_key(name)) }
+}
 
 pub data SentIndexes { sender: store.Index<Text> }
 
@@ -61,8 +69,23 @@ pub TalkIndexes is store.Indexes<Text, Talk> {
   }
 }
 
-// The mutations and the rules share the next two functions and their indexes, so each claims what
+// The mutations and the rules share the next three functions and their indexes, so each claims what
 // it finds in terms of the rows alone.
+pub fn holder_ids(names: Names, accounts: Members, name: Str) -> List<Text> {
+  claim every id: Text { result.has(id) == holds(names, accounts, id, name) }
+
+  ids = names.all_with_key(it => it.called, name_key(name)).keys()
+  ids.filter(id => accounts.get(id) is some(person) and person.role > Role.newcomer.rank())
+}
+
+// A newcomer doesn't hold their name. An invited or a disabled account does.
+pub spec fn holds(names: Names, accounts: Members, id: Str, name: Str) -> Bool {
+  names.row(id) is some(saved)
+    and name_key(saved) == name_key(name)
+    and accounts.get(id) is some(person)
+    and person.role >= Role.member.rank()
+}
+
 pub fn practiced_ids(habits: Habits, owner_id: Str) -> List<Text> {
   claim every id: Text {
     result.has(id)
@@ -127,6 +150,12 @@ pub State is saved_state.Stored {
     )
     proved require own_name
 
+    // A proof doesn't follow what's done to an account, here or in `senders_are_kept`.
+    tx.guard_rule(
+      "nobody but a newcomer takes a name that's in use",
+      rules.new_names_are_free(before, after, tx.members, tx.user_id),
+    )
+
     // No proof of this is found, even for a change that sets no role.
     tx.guard_rule(
       "a chair only makes members, and any other role comes from an admin",
@@ -139,7 +168,6 @@ pub State is saved_state.Stored {
     )
     proved require own_invitations
 
-    // A proof doesn't follow what's done to an account.
     tx.guard_rule(
       "an invitation's sender is kept until it's accepted or withdrawn",
       rules.senders_are_kept(before, after, tx.members),

@@ -53,6 +53,24 @@ test "only a chair can set someone else's name" {
   expect broken_rule("bo", :chair, db => db.names.put("ann", "Ann")) == ""
 }
 
+test "nobody but a newcomer takes a name that's in use" {
+  (holder, taker) = (each(Role.all), each(Role.all))
+  var tx = saved_state.fake_tx("eve", Moment.epoch(), Role.admin.rank()), before = State {}
+  var ids = List<Text>()
+  for (name, role) in [("sam", holder), ("bo", taker)] {
+    person = members.add_account(edit tx, name, members.no_password(), database)
+    members.set_role(edit tx, person.id, role.rank(), members.allowed_by_app(), database)
+    ids.push(person.id)
+  }
+
+  before.names.put(ids[0], "Sam")
+  if each(true, false) { before.names.put(ids[1], "Bo") }
+  var after = copy before
+  after.names.put(ids[1], " sAM")
+  saved_state.run_rules(before, after, edit tx)
+  expect (tx.broken_rule is none) == (holder is :newcomer or taker is :newcomer)
+}
+
 test "a chair only makes members, and any other role comes from an admin" {
   (giver, given) = (each(Role.all), each(Role.all))
   var tx = saved_state.fake_tx("cleo", Moment.epoch(), giver.rank())

@@ -29,8 +29,9 @@ test "each screen fits a phone when every text is one word, as long as its type 
   set_time_limit(2m)
   play(() => {
     var club = new_club()
-    for (client, name) in [(copy club.ann, "ann"), (copy club.bo, "bo"), (joined("mal"), "mal")] {
-      _ = client.send(Server.account.rename(Edit.of(name, word(100))))
+    people = [(copy club.ann, "ann", "W"), (copy club.bo, "bo", "M"), (joined("mal"), "mal", "W")]
+    for (client, name, last) in people {
+      _ = client.send(Server.account.rename(Edit.of(name, word(99) + last)))
     }
 
     club.ann.send(Server.habits.remove(club.notes))
