@@ -30,7 +30,7 @@ The brief is silent on these. Each says what the app does today.
 - Nothing that anyone does in the app gives two members the same name, even if they act at the same moment.
 - A name is taken when another account that isn't a newcomer's has it, ignoring case and spacing. Invited and disabled accounts count. Nobody's own name is taken.
 - A taken name is refused in an invitation, which then adds nobody and mails nothing, and when a member, chair or admin renames themselves.
-- Visitors and newcomers may choose any name, and learn nothing about which are taken. A newcomer whose name is taken isn't let in or given a role until they change it.
+- Visitors and newcomers may choose any name, and learn nothing about which are taken. A newcomer whose name is taken isn't let in or given a role until they change it, which they can do while they wait.
 - Members who already share a name keep it, and can do all that they could before. An admin whom the server's settings add is never refused, and is called Admin even if someone else is.
 
 ### Habits

@@ -1,7 +1,9 @@
 // No two members come to have the same name.
 import calls { Edit }
 import test_tabs { css }
-import server/scenarios { Reply, TestClient, anonymous, checkpoint, consistently, start }
+import server/scenarios {
+  Reply, TestClient, anonymous, becomes_true, checkpoint, consistently, start,
+}
 import server/two_worlds
 import ./account { joined, mailed_code, signed_in }
 import ./habits
@@ -170,5 +172,25 @@ test "each form says that a name is in use" with test_tabs {
     tab.click("Invite")
     expect tab.texts(css(".field-error")) == [in_use]
     expect tab.value("Their email") == "new@example.com"
+  })
+}
+
+test "a chair is told why a newcomer can't come in, and they change their name as they wait"
+    with test_tabs {
+  play(() => {
+    (office, (newcomer, _)) = (new_club().cleo.open_tab("/"), waiting_as("new", "Bo"))
+    tab = newcomer.open_tab("/")
+    expect becomes_true(15s, () => office.is_visible("Let new@example.com in"))
+    office.click("Let new@example.com in")
+    expect office.screen().contains(rename_first) and tab.is_visible("You're on the list")
+
+    tab.click("Change your name")
+    tab.type("Name", "Bo K")
+    tab.click("Change name")
+    tab.click("My habits")
+    expect tab.is_visible("You're on the list")
+    office.click("Let new@example.com in")
+    expect becomes_true(15s, () => tab.is_visible("Choose a habit"))
+    expect tab.has_text("Account menu", "Bo K")
   })
 }

@@ -6,6 +6,7 @@ pub view WaitingRoom() {
   <div class="card stack notice-card">
     <h1>"You're on the list"</h1>
     <p>"Ask a chair to let you in. This page will move on as soon as they have."</p>
+    <a href="/account">"Change your name"</a>
     <button on.click={Server.sign_out("/")}>"Sign out"</button>
   </div>
 }
