@@ -126,6 +126,38 @@ test "a listener fills in a card, corrects it, and can read it after the talk" w
   })
 }
 
+test "a closed talk tells nobody but its speaker what to watch for" with test_tabs {
+  play(() => {
+    club = new_club()
+    _ = club.ann.send(
+      Server.habits.set_hint(club.rushing, Edit.of("I forget to pause.", "Too fast"))
+    )
+    talk = club.open()
+    club.ann.send(Server.habits.set_aside(club.rushing))
+    tab = club.bo.open_tab("/talks/{talk}")
+    expect tab.is_visible("“Too fast”")
+    mark_both_habits(tab)
+    tab.click("Hand in my card")
+
+    club.close(talk)
+    for hint in ["Too fast", "When I panic"] {
+      _ = club.ann.send(Server.habits.set_hint(club.rushing, Edit.of("Too fast", hint)))
+      for other in [club.bo, club.cleo] {
+        expect other.send(Server.cards.mine(talk)).questions == [
+          Question { name: "Rushing", hint: "" },
+          Question { name: "Staring at notes", hint: "" },
+        ]
+      }
+    }
+
+    tab.visit("/talks/{talk}")
+    expect tab.texts(css(".index-card h3")) == ["Rushing", "Staring at notes"]
+    expect tab.texts(css(".given")) == ["Absent", "Present"]
+    expect club.ann.open_tab("/habits/{club.rushing}").is_visible("When I panic")
+    expect club.ann.send(Server.cards.mine(talk)).questions[0].hint == "When I panic"
+  })
+}
+
 test "a habit that has no mark is pointed out" with test_tabs {
   play(() => {
     club = new_club()
