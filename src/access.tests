@@ -66,7 +66,7 @@ test "a chair can only take back their own card, and only while they're in the c
   })
 }
 
-// The tests above let a `:shared` route send anything. The next two play a scene twice, changing
+// The tests above let a `:shared` route send anything. The next three play a scene twice, changing
 // only a secret, and fail if any route then sends an outsider something different.
 test "only chairs can tell what a member's email address is" with scenarios {
   set_time_limit(5m)
@@ -107,6 +107,37 @@ test "what's on a card is hidden from everyone but its speaker, and from them un
       ),
     )
     if is_closed { club.close(talk) }
+  })
+}
+
+test "what to watch for is hidden from everyone else while no open talk has its habit"
+    with scenarios {
+  set_time_limit(5m)
+  status = each("practicing", "set aside", "cured")
+  two_worlds.run(play, worlds => {
+    club = new_club()
+    reword = Server.habits.set_hint(club.rushing, calls.Edit.of("I forget to pause.", "Too fast"))
+    confide = Server.habits.set_hint(club.rushing, calls.Edit.of("I forget to pause.", "Panic"))
+
+    // Outsiders try every write, and a chair could rightly open a talk with a habit in practice.
+    outsiders: List<TestClient> = if status == "practicing" {
+      [club.bo]
+    } else {
+      [club.bo, club.cleo]
+    }
+
+    _ = worlds.secretly_either(
+      owner: club.ann,
+      outsiders: outsiders,
+      () => club.ann.post_call(reword),
+      () => club.ann.post_call(confide),
+    )
+
+    for _ in 0..(if status == "cured" { 3 } else { 1 }) { _ = club.give_talk([:absent]) }
+    if status == "set aside" { club.ann.send(Server.habits.set_aside(club.rushing)) }
+    if status != "practicing" { give_advice(club.bo, club.open(), "Smile.") }
+    join_and_leave_lineup(club.bo, "Tides")
+    _ = club.cleo.send(Server.chairing.call_up(line_up(club.bo, "Moons")))
   })
 }
 

@@ -18,6 +18,16 @@ pub data Question { name: Text, hint: Text }
 pub data OwnCard { questions: List<Question>, answers: Answers, is_handed_in: Bool }
 
 export query mine(user: User, db: State, talk_id: Text) -> OwnCard {
+  // Each habit is named. What to watch for is sent while the talk is open, and then only to its
+  // speaker.
+  claim if succeeds and db.talks.row(talk_id) is some(saved) {
+    result.questions.size == saved.habit_ids.size and every i, question in result.questions {
+      db.habits.row(saved.habit_ids[i]) is some(asked)
+        and question.name == asked.name
+        and question.hint == if saved.is_open or saved.speaker_id == user.id { asked.hint } else { "" }
+    }
+  }
+
   me = access.member(user)
   (talk, card) = (access.talk(db, me, talk_id), access.own_card(db, me, talk_id))
   questions = talk.habit_ids.map(id => {
