@@ -9,7 +9,6 @@ The brief is silent on these. Each says what the app does today.
 - **May a chair let in an account of their own?** Nothing stops it, and they could then mark their own talk from it. The app knows accounts and not people, so it trusts whoever lets them in. With the two answers above, a chair can cure their own habit with nobody listening. A quorum, or having only admins let people in, would make that harder.
 - **Does setting a habit aside end its streak?** No. Talks that don't have it on their card leave it untouched, like talks in which nobody noticed it.
 - **May a chair enable a member whom an admin disabled?** Yes. The alternative is to leave enabling to admins.
-- **Is what to watch for private once a habit is set aside?** No. No screen shows it to others once its talks are closed, but a member who opens one of those talks is sent its current wording.
 
 ## Rules that must always hold
 
@@ -20,6 +19,7 @@ The brief is silent on these. Each says what the app does today.
 - A **chair** is a member who also opens and closes talks, and invites, lets in or disables members.
 - An **admin** is a chair who also gives out roles.
 - Only the speaker sees their streaks, their counts of marks and their advice, and only from talks that are closed. A listener sees their own card. Chairs and admins see no more of these than anyone else.
+- Other people are sent what to watch for only with a talk that's open and has that habit on its card, whatever the habit's status. Once a talk is closed, it tells nobody but its speaker.
 
 ### Invitations
 - Nobody gets in by an invitation whose sender has since been disabled or demoted. The change that does either withdraws each of theirs that hasn't been accepted, whatever its role.

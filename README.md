@@ -46,6 +46,7 @@ src/brief.stet says what the saved rows add up to, without using the code that a
 ### Of single calls
 - A card that's accepted is saved with the marks, tips and advice that its listener sent, and they're sent the same back.
 - The three checks on a card pass just when its listener has been let in, its talk is open and someone else's, and it marks each habit, or has advice if there are none. That it's then accepted, unless another device has changed it, is only tested.
+- A listener's card names each of its talk's habits. It says what to watch for while the talk is open, and after that only to the speaker.
 - A chair can close any open talk, and cancel any open one that has no cards.
 - Setting a role in People, or inviting someone as anything but a member, only works for an admin. Newcomers, members, chairs and admins rank in that order.
 - Once someone is demoted or disabled, no invitation is recorded as theirs, and other people's records are as they were. The compiler checks that nothing else sets a role or disables an account. That each invitation is recorded, and that withdrawing one ends its link, is only tested.
@@ -70,7 +71,7 @@ src/brief.stet says what the saved rows add up to, without using the code that a
 - That visitors and disabled accounts are kept out, that newcomers see nothing of the club, and that accounts work (src/access.tests). The test of chairs can't drive `cards.take_back`, so a scene does.
 - That a newcomer whose name is taken isn't let in or given a role, and that neither they nor a visitor can tell which names are.
 - That no two habits in practice share a name, and that a place in the line-up goes when its speaker leaves the club.
-- That no route's whole reply gives away what's on a card, or a member's email address. A scene is played twice with different ones.
+- That no route's whole reply gives away what's on a card, a member's email address, or what to watch for in a habit that's on no open talk. A scene is played twice with different ones.
 - Races, each in several dozen orders or more under `--thorough` (src/races.tests has most), and old screens, lost replies, crashes and restarts (src/mishaps.tests).
 
 ## Stet's parts

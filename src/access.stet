@@ -64,6 +64,9 @@ pub fn talk(db: State, _me: Member, id: Str) -> Talk {
 
 pub fn is_speaker(me: Member, given: Talk) -> Bool { given.speaker_id == me.id }
 
+// A hint can be reworded later, so a closed talk would give away words that were never on a card.
+pub fn may_see_hints(me: Member, given: Talk) -> Bool { given.is_open or is_speaker(me, given) }
+
 pub fn may_remove_place(me: Member, speaker_id: Str) -> Bool { me.is_chair or speaker_id == me.id }
 
 // ## Cards

@@ -24,7 +24,8 @@ export query mine(user: User, db: State, talk_id: Text) -> OwnCard {
     result.questions.size == saved.habit_ids.size and every i, question in result.questions {
       db.habits.row(saved.habit_ids[i]) is some(asked)
         and question.name == asked.name
-        and question.hint == if saved.is_open or saved.speaker_id == user.id { asked.hint } else { "" }
+        and question.hint
+          == if saved.is_open or saved.speaker_id == user.id { asked.hint } else { "" }
     }
   }
 
@@ -32,7 +33,10 @@ export query mine(user: User, db: State, talk_id: Text) -> OwnCard {
   (talk, card) = (access.talk(db, me, talk_id), access.own_card(db, me, talk_id))
   questions = talk.habit_ids.map(id => {
     habit = db.carded_habit(id)
-    Question { name: habit.name, hint: habit.hint }
+    Question {
+      name: habit.name,
+      hint: if access.may_see_hints(me, talk) { habit.hint } else { "" },
+    }
   })
 
   OwnCard { questions, answers: answers_on(talk, card), is_handed_in: card is not none }
