@@ -1,14 +1,10 @@
 # Notes
 
 ## Open questions
-The brief is silent on these. Each says what the app does today.
+Each says what the app does today.
 
-- **Does a tie break a streak?** Yes. With as many present marks as absent ones, and at least one of each, a talk has been marked and isn't clean, so the streak goes back to zero.
-- **Is one listener enough?** Yes. There's no quorum, so a single absent mark makes a talk clean if nobody marks the habit present.
-- **May a chair open and close their own talk?** Yes, since a small club may have only one chair. They can't mark it, or read its cards before closing it. But they can close it as soon as a friend's card is in, and shut out the rest. The alternative is to need another chair.
-- **May a chair let in an account of their own?** Nothing stops it, and they could then mark their own talk from it. The app knows accounts and not people, so it trusts whoever lets them in. With the two answers above, a chair can cure their own habit with nobody listening. A quorum, or having only admins let people in, would make that harder.
-- **Does setting a habit aside end its streak?** No. Talks that don't have it on their card leave it untouched, like talks in which nobody noticed it.
-- **May a chair enable a member whom an admin disabled?** Yes. The alternative is to leave enabling to admins.
+- **Whose name signs the advice of someone who has been made a newcomer again?** Their current one. A newcomer may choose any name and holds none, so their old advice can then seem to be a member's. No screen makes anyone a newcomer again, but an admin can by calling the server. The alternative is to sign such advice "A former member".
+- **Does giving an invited person another role make the invitation yours?** No, only sending it does. So a role that an admin gave to someone else's invitation outlasts that admin, like any other role that they gave.
 
 ## Rules that must always hold
 
@@ -17,6 +13,8 @@ The brief is silent on these. Each says what the app does today.
 - A **newcomer** has joined, and sees nothing of the club until a chair lets them in. Otherwise a speaker could mark their own talk from a second account.
 - A **member** chooses their own habits, joins the line-up, and hands in cards for other people's talks. They see the club's talks, how many cards each has, and which habits everyone is practicing or has cured.
 - A **chair** is a member who also opens and closes talks, and invites, lets in or disables members.
+- A chair may enable a member whom an admin disabled.
+- Chairs are trusted not to let in a second account of their own. The app knows accounts, and not people.
 - An **admin** is a chair who also gives out roles.
 - Only the speaker sees their streaks, their counts of marks and their advice, and only from talks that are closed. A listener sees their own card. Chairs and admins see no more of these than anyone else.
 - Other people are sent what to watch for only with a talk that's open and has that habit on its card, whatever the habit's status. Once a talk is closed, it tells nobody but its speaker.
@@ -41,6 +39,7 @@ The brief is silent on these. Each says what the app does today.
 
 ### Talks and cards
 - Only a chair opens, closes or cancels a talk.
+- A chair may open and close their own talk, with no second chair.
 - A speaker has one open talk at most, so their talks have a clear order.
 - A talk's card lists the habits that its speaker was practicing when it was opened.
 - Nobody marks their own talk.
@@ -50,8 +49,9 @@ The brief is silent on these. Each says what the app does today.
 - A talk that has cards is never canceled.
 
 ### Streaks
-- A talk is clean for a habit when its absent marks outnumber its present ones.
-- A talk with neither kind of mark leaves the streak untouched. Any other talk that isn't clean ends it.
+- A talk is clean for a habit when its absent marks outnumber its present ones. One listener is enough, and there's no quorum.
+- A talk with neither kind of mark leaves the streak untouched. Any other talk that isn't clean ends it, including a tie.
+- Setting a habit aside keeps its streak.
 - A habit is cured when its third clean talk running is closed, and at no other time.
 - A cure is never taken away.
 
@@ -69,5 +69,6 @@ The brief is silent on these. Each says what the app does today.
 - The line-up has one place for each member, in the order that they joined it. A chair may open its talks in any order. Canceling one doesn't give the place back, and a talk that's opened with Open a talk doesn't use it up.
 - Someone who is disabled, or whom an admin makes a newcomer again, leaves the line-up and the Club screen. Their talks and cards stay, and still count.
 - Turning a newcomer away disables their account, which People can undo. They can't be let in until it has.
+- An invitation that has expired still holds its name and its address, until it's withdrawn.
 - The meeting screen announces the six latest cures.
 - The limits, in characters, are 50 for a habit, 160 for what to watch for, 100 for a title or a person's name, 300 for a tip and 1,000 for advice.

@@ -70,6 +70,7 @@ src/brief.stet says what the saved rows add up to, without using the code that a
 - That a fair call is accepted, beyond those above. src/model.tests plays generated meetings on the server and on a plain model, and src/people_model.tests does the same for changes to accounts.
 - That visitors and disabled accounts are kept out, that newcomers see nothing of the club, and that accounts work (src/access.tests). The test of chairs can't drive `cards.take_back`, so a scene does.
 - That a newcomer whose name is taken isn't let in or given a role, and that neither they nor a visitor can tell which names are.
+- That data from before senders were recorded and names were kept apart still works (src/old_data.tests).
 - That no two habits in practice share a name, and that a place in the line-up goes when its speaker leaves the club.
 - That no route's whole reply gives away what's on a card, a member's email address, or what to watch for in a habit that's on no open talk. A scene is played twice with different ones.
 - Races, each in several dozen orders or more under `--thorough` (src/races.tests has most), and old screens, lost replies, crashes and restarts (src/mishaps.tests).
