@@ -49,7 +49,7 @@ src/brief.stet says what the saved rows add up to, without using the code that a
 - A listener's card names each of its talk's habits. It says what to watch for while the talk is open, and after that only to the speaker.
 - A chair can close any open talk, and cancel any open one that has no cards.
 - Setting a role in People, or inviting someone as anything but a member, only works for an admin. Newcomers, members, chairs and admins rank in that order.
-- Once someone is demoted or disabled, no invitation is recorded as theirs, and other people's records are as they were. The compiler checks that nothing else sets a role or disables an account. That each invitation is recorded, and that withdrawing one ends its link, is only tested.
+- Once someone is demoted or disabled, no invitation is recorded as theirs, and other people's records are as they were. The compiler checks that the app has just one way to change a role, and one to disable an account. That each invitation is recorded, and that withdrawing one ends its link, is only tested.
 - The check on a name finds it taken just when an account that isn't a newcomer's has it, and the asker isn't such an account. How case and spacing are ignored is only tested.
 
 ### Keeping cards private

@@ -132,7 +132,7 @@ export mutation set_disabled(
 // has all such changes go through the next two functions.
 fn give_role(staff: Staff, edit db: State, edit tx: Tx, id: Str, role: Role) {
   spec is_lower = (old tx).members.get(id) is some(person) and role.rank() < person.role
-  claim if succeeds and is_lower { has_no_invitations(db, id) }
+  claim if succeeds and is_lower { lost_just_their_invitations(old db, db, id) }
   claim if not is_lower { identical(db, old db) }
 
   // Anyone else holds their name already, so this only refuses a newcomer.
@@ -147,18 +147,14 @@ fn give_role(staff: Staff, edit db: State, edit tx: Tx, id: Str, role: Role) {
 }
 
 fn disable(staff: Staff, edit db: State, edit tx: Tx, id: Str) {
-  claim if succeeds { has_no_invitations(db, id) }
+  claim if succeeds { lost_just_their_invitations(old db, db, id) }
 
   members.disable(edit tx, id, members.as_staff(staff), database)
   withdraw_all_from(staff, edit db, edit tx, id)
 }
 
 fn withdraw_all_from(staff: Staff, edit db: State, edit tx: Tx, sender_id: Str) {
-  claim if succeeds { has_no_invitations(db, sender_id) }
-  claim every id: Text {
-    (old db).invitations.row(id)?.sender_id == sender_id
-      or db.invitations.row(id) == (old db).invitations.row(id)
-  }
+  claim if succeeds { lost_just_their_invitations(old db, db, sender_id) }
 
   ids = db.invitations.all_with_key(it => it.sender, sender_id).keys()
   for done, id in ids {
@@ -171,6 +167,9 @@ fn withdraw_all_from(staff: Staff, edit db: State, edit tx: Tx, sender_id: Str) 
   }
 }
 
-spec fn has_no_invitations(db: State, sender_id: Str) -> Bool {
-  every id: Text { db.invitations.row(id)?.sender_id != sender_id }
+spec fn lost_just_their_invitations(before: State, after: State, sender_id: Str) -> Bool {
+  every id: Text {
+    was = before.invitations.row(id)
+    after.invitations.row(id) == if was?.sender_id == sender_id { none } else { was }
+  }
 }
