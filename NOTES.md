@@ -3,6 +3,7 @@
 ## Open questions
 Each says what the app does today.
 
+- **Should there be a limit on how many invitations one person has waiting?** There's none, and they all have to be withdrawn in one change. With 50,000, disabling their sender takes 7 seconds. With 100,000 it's refused as too large, and saves nothing, until some have been withdrawn in People. So a chair or an admin with a script could make themselves hard to remove. A limit, even of 1,000, would end that.
 - **Whose name signs the advice of someone who has been made a newcomer again?** Their current one. A newcomer may choose any name and holds none, so their old advice can then seem to be a member's. No screen makes anyone a newcomer again, but an admin can by calling the server. The alternative is to sign such advice "A former member".
 - **Does giving an invited person another role make the invitation yours?** No, only sending it does. So a role that an admin gave to someone else's invitation outlasts that admin, like any other role that they gave.
 
