@@ -3,26 +3,28 @@
 ## Open questions
 Each says what the app does today.
 
-- **Should there be a limit on how many invitations one person has waiting?** There's none, and they all have to be withdrawn in one change. With 50,000, disabling their sender takes 7 seconds. With 100,000 it's refused as too large, and saves nothing, until some have been withdrawn in People. So a chair or an admin with a script could make themselves hard to remove. A limit, even of 1,000, would end that.
-- **Whose name signs the advice of someone who has been made a newcomer again?** Their current one. A newcomer may choose any name and holds none, so their old advice can then seem to be a member's. No screen makes anyone a newcomer again, but an admin can by calling the server. The alternative is to sign such advice "A former member".
-- **Does giving an invited person another role make the invitation yours?** No, only sending it does. So a role that an admin gave to someone else's invitation outlasts that admin, like any other role that they gave.
+- **May a chair add listeners to their own talk?** Yes, since they may be the only chair there. So besides the two numbers, they see who is in the room and isn't a listener yet. That says nothing of cards or passes.
+- **Should a meeting that nobody ends run out?** It doesn't. If it's still on a week later, last week's room are the listeners of the next talk, even if they've stayed home. The screen shows the day that it began.
+- **May a member call themselves "A former member"?** Yes, like any name that's free. Their advice then looks like that of someone who is a newcomer again.
 
 ## Rules that must always hold
 
 ### Who may see and do what
 - A **visitor** can only join, sign in or reset a password.
 - A **newcomer** has joined, and sees nothing of the club until a chair lets them in. Otherwise a speaker could mark their own talk from a second account.
-- A **member** chooses their own habits, joins the line-up, and hands in cards for other people's talks. They see the club's talks, how many cards each has, and which habits everyone is practicing or has cured.
-- A **chair** is a member who also opens and closes talks, and invites, lets in or disables members.
+- A **member** chooses their own habits, joins the line-up, and hands in cards for other people's talks. They see the club's talks, how many cards and listeners each has, who is in the room, and which habits everyone is practicing or has cured.
+- A **chair** is a member who also starts and ends meetings, opens and closes talks, and invites, lets in or disables members.
 - A chair may enable a member whom an admin disabled.
 - Chairs are trusted not to let in a second account of their own. The app knows accounts, and not people.
 - An **admin** is a chair who also gives out roles.
 - Only the speaker sees their streaks, their counts of marks and their advice, and only from talks that are closed. A listener sees their own card. Chairs and admins see no more of these than anyone else.
 - Other people are sent what to watch for only with a talk that's open and has that habit on its card, whatever the habit's status. Once a talk is closed, it tells nobody but its speaker.
+- Beyond its number of cards, an open talk tells only chairs who aren't its speaker who else has handed in or passed.
 
 ### Invitations
 - Nobody gets in by an invitation whose sender has since been disabled or demoted. The change that does either withdraws each of theirs that hasn't been accepted, whatever its role.
-- An invitation is that of whoever sent it last. One whose sender isn't known is left alone (README.md).
+- An invitation is that of whoever sent it last, and changing the invited person's role doesn't make it yours. One whose sender isn't known is left alone (README.md).
+- An invitation is refused, and mails nothing, if its sender already has 200 waiting. Sending your own again still works.
 - A withdrawn invitation leaves People and frees its address. No password reset brings it back, and nor does enabling or promoting its sender.
 
 ### Names
@@ -31,12 +33,29 @@ Each says what the app does today.
 - A taken name is refused in an invitation, which then adds nobody and mails nothing, and when a member, chair or admin renames themselves.
 - Visitors and newcomers may choose any name, and learn nothing about which are taken. A newcomer whose name is taken isn't let in or given a role until they change it, which they can do while they wait.
 - Members who already share a name keep it, and can do all that they could before. An admin whom the server's settings add is never refused, and is called Admin even if someone else is.
+- While someone is a newcomer again, their talks, tips and advice show "A former member" in place of their name.
 
 ### Habits
 - Nobody practices more than three habits at once.
 - Only its owner chooses, edits, sets aside or removes a habit.
 - A habit keeps its name, so a streak can't be passed to another one.
 - A habit that has been on a card is never removed.
+
+### Meetings and the room
+- Only a chair starts or ends a meeting, and there's one at a time.
+- A talk belongs to the meeting that's on when it's opened, from the line-up or not. Any other talk has no listeners, and takes a card from any member but its speaker.
+- A meeting isn't ended while one of its talks is open. Ending it empties the room, and nobody checks in until the next.
+- Members check themselves in and out, and chairs can do either for any member. Repeating either changes nothing.
+- Starting a meeting checks that chair in, and opening a talk in it checks the speaker in.
+- Newcomers, invited and disabled people are never in the room. Being enabled or let in doesn't check anyone in.
+
+### Listeners and passes
+- A meeting's talk opens with everyone in the room as its listeners, except its speaker. Checking in later doesn't make you one, but while it's open a chair can add anyone who is in the room.
+- A meeting's talk only ever has cards from its listeners. Its speaker is never one of them, and they never change once it's closed.
+- Nobody stops being a listener. After checking out, they can still hand in a card until the close.
+- Wherever such a talk's number of cards is shown, so is its number of listeners.
+- While it's open, a listener who has no card in can pass. A pass counts toward nothing and doesn't stop a cancel, and handing in a card ends it.
+- The talk waits for each listener who is in the room and has neither a card nor a pass. A chair can close it all the same, and nothing closes by itself.
 
 ### Talks and cards
 - Only a chair opens, closes or cancels a talk.
@@ -50,6 +69,7 @@ Each says what the app does today.
 - A talk that has cards is never canceled.
 
 ### Streaks
+- Streaks and cures come from the cards alone.
 - A talk is clean for a habit when its absent marks outnumber its present ones. One listener is enough, and there's no quorum.
 - A talk with neither kind of mark leaves the streak untouched. Any other talk that isn't clean ends it, including a tie.
 - Setting a habit aside keeps its streak.
@@ -60,6 +80,11 @@ Each says what the app does today.
 - A listener can change or take back their card until the talk is closed. Every habit needs a mark, and tips and advice are optional.
 - A half-written card is kept on the listener's device until they hand it in, discard it, take their card back or sign out. If its talk is closed or canceled first, it doesn't count, but they can still read it at the talk's address.
 - Tips and advice are shown under their writer's current name. Marks are shown only as counts, but aren't anonymous, since with few cards a speaker can work out who gave which.
+- Chairs see whom a talk waits for in alphabetical order, or "Everyone is done", both on the talk and as they confirm its close. That includes a talk with no listeners. For their own talk they see neither.
+- A pass lasts through checking out and in again, and only a card ends it. A listener who has checked out can still pass.
+- Someone who isn't a listener gets no form, and is told to ask a chair.
+- Members who share a name look the same in the room, and among those whom a talk waits for.
+- An End meeting that was meant for an earlier meeting is refused.
 - A talk stays open until a chair closes it. Several speakers' talks can be open at once, so that cards can be finished while the next speaker starts.
 - A member who has no habits can still speak. Cards for that talk have only advice, which can't be blank.
 - A habit that's chosen during a talk waits for the next one. One that's set aside during a talk is still marked in it, and can be cured by it.
@@ -68,8 +93,9 @@ Each says what the app does today.
 - A talk, and any cure that it brings, is dated by when it was opened.
 - The line-up and the tables of talks are sorted by the server's clock, so setting that back can misorder them. It doesn't affect streaks.
 - The line-up has one place for each member, in the order that they joined it. A chair may open its talks in any order. Canceling one doesn't give the place back, and a talk that's opened with Open a talk doesn't use it up.
-- Someone who is disabled, or whom an admin makes a newcomer again, leaves the line-up and the Club screen. Their talks and cards stay, and still count.
+- Someone who is disabled, or whom an admin makes a newcomer again, leaves the room, the line-up and the Club screen. Their talks and cards stay, and still count, and they're still counted among a talk's listeners.
 - Turning a newcomer away disables their account, which People can undo. They can't be let in until it has.
-- An invitation that has expired still holds its name and its address, until it's withdrawn.
+- An invitation that has expired still holds its name and its address, and counts toward its sender's 200, until it's withdrawn.
+- Someone who has 200 invitations waiting can't send another person's again, since that would make it theirs.
 - The meeting screen announces the six latest cures.
 - The limits, in characters, are 50 for a habit, 160 for what to watch for, 100 for a title or a person's name, 300 for a tip and 1,000 for advice.
