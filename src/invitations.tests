@@ -3,7 +3,7 @@ import server/scenarios { TestClient, anonymous, checkpoint, consistently, kill,
 import ./account { joined, mailed_code, signed_in }
 import ./main { play }
 import ./habits
-import ./people { invited }
+import ./people { id_of, invited }
 import ./reset
 import ./roles { Role }
 import ./scenes { race }
@@ -114,5 +114,60 @@ test "an invitation that's sent as its sender is disabled or demoted isn't left 
     })
 
     expect replies[1].status() == 200 and listed(admin) == ["Admin", "eve"]
+  })
+}
+
+// ## The limit
+
+fn invite_guests(sender: TestClient, count: Int) {
+  for i in 0..count {
+    sender.send(Server.people.invite("guest{i}", "guest{i}@example.com", :member))
+  }
+}
+
+test "a chair who has 200 invitations waiting can only send those again" {
+  set_time_limit(2m)
+  play(() => {
+    ((cleo, _), admin) = (invited("cleo", :chair), signed_in("admin"))
+    invite_guests(cleo, 200)
+    hal = send_invitation(admin, "hal")
+
+    since = checkpoint()
+    for name in ["fay", "hal"] {
+      expect cleo.send(Server.people.invite(name, "{name}@example.com", :member)) fails e
+        and e.message == "You already have 200 invitations waiting. Withdraw one first."
+      expect consistently(20s, () => since.outgoing_calls("MAIL {name}@example.com").is_empty())
+    }
+
+    expect not listed(admin).has("fay") and accept(hal)
+
+    expect accept(send_invitation(cleo, "guest7"))
+    _ = send_invitation(cleo, "fay")
+    expect cleo.send(Server.people.invite("gus", "gus@example.com", :member)) fails _
+    cleo.send(Server.people.withdraw(id_of(cleo, "fay")))
+    _ = send_invitation(cleo, "gus")
+  })
+}
+
+test "two invitations that are sent at once don't both get the last place" {
+  set_time_limit(5m)
+  play(() => {
+    admin = signed_in("admin")
+    invite_guests(admin, 199)
+    replies =
+      race(2, i => admin.post_call(Server.people.invite("last{i}", "last{i}@example.com", :member)))
+    expect replies.map(reply => reply.status()).sorted() == [200, 400]
+    expect admin.send(Server.people.list()).count(person => person.is_invited) == 200
+  })
+}
+
+test "changing an invited person's role doesn't make the invitation yours" {
+  play(() => {
+    ((cleo, cleo_id), (eve, eve_id)) = (invited("cleo", :chair), invited("eve", :admin))
+    (code, admin) = (send_invitation(cleo, "fay"), signed_in("admin"))
+    eve.send(Server.people.set_role(id_of(eve, "fay"), :chair))
+    leaver_id = each(cleo_id, eve_id)
+    admin.send(Server.people.set_disabled(leaver_id, true))
+    expect accept(code) == (leaver_id == eve_id)
   })
 }

@@ -62,6 +62,9 @@ export mutation invite(_: Staff, name: UserName, email: Text, role: Role) -> Aft
   After(Invitation { name, email, role })
 }
 
+// All of a sender's invitations have to be withdrawn in the change that removes them.
+const max_waiting = 200
+
 data Invitation { name: UserName, email: Text, role: Role }
 
 Invitation is backend.Change {
@@ -70,10 +73,18 @@ Invitation is backend.Change {
 
     if @role is not :member { roles.check_at_least(staff.role, :admin) }
     member = password_reset.invite(edit tx, @email, members.as_staff(staff), database)
+    check_may_send(db, tx.user_id, member.id)
     account.check_name_is_free(db, tx.members, member.id, @name)
     db.names.put(member.id, @name)
     give_role(staff, edit db, edit tx, member.id, @role)
     db.invitations.put(member.id, Sent { sender_id: tx.user_id })
+  }
+}
+
+fn check_may_send(db: State, sender_id: Str, invited_id: Str) {
+  if db.invitations.get(invited_id)?.sender_id == sender_id { return }
+  if db.invitations.count_by(it => it.sender, sender_id) >= max_waiting {
+    fail calls.invalid("You already have {max_waiting} invitations waiting. Withdraw one first.")
   }
 }
 

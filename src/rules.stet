@@ -38,6 +38,15 @@ pub fn only_own_invitations(before: State, after: State, user_id: Str, rank: Int
   )
 }
 
+// This has the ticket's own number. Someone who had more before there was a limit keeps them.
+pub fn invitations_are_limited(before: State, after: State) -> Bool {
+  after.invitations.all_new_values(
+    before.invitations,
+    sent => sent.sender_id,
+    id => after.invitations.count_by(it => it.sender, id) <= 200,
+  )
+}
+
 pub fn senders_are_kept(before: State, after: State, accounts: Members) -> Bool {
   after.invitations.all_changes(
     before.invitations,

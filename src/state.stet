@@ -168,6 +168,12 @@ pub State is saved_state.Stored {
     )
     proved require own_invitations
 
+    within_limit = tx.keeps_rule(
+      "nobody who has 200 invitations waiting gets another",
+      rules.invitations_are_limited(before, after),
+    )
+    proved require within_limit
+
     tx.guard_rule(
       "an invitation's sender is kept until it's accepted or withdrawn",
       rules.senders_are_kept(before, after, tx.members),

@@ -87,6 +87,15 @@ test "an invitation is only saved under the chair who sends it" {
   expect broken_rule("cleo", db => db.invitations.put("fay", by_cleo)).contains(rule)
 }
 
+test "nobody who has 200 invitations waiting gets another" {
+  count = each(200, 201)
+  refusal = broken_rule("cleo", :chair, db => {
+    for i in 0..count { db.invitations.put("guest {i}", Sent { sender_id: "cleo" }) }
+  })
+
+  expect if count == 200 { refusal == "" } else { refusal.contains("200 invitations") }
+}
+
 test "an invitation's sender is kept until it's accepted or withdrawn" {
   var tx = saved_state.fake_tx("eve", Moment.epoch(), Role.admin.rank()), before = State {}
   fay = members.add_account(edit tx, "fay", members.no_password(), database)
