@@ -12,6 +12,11 @@ pub type UserName = rows.UserName
 
 pub fn name_of(db: State, user_id: Str) -> Text { db.names.get(user_id) else "" }
 
+// The name on someone's talks, tips and advice. A newcomer may have taken a member's name.
+pub fn signature_of(db: State, user_id: Str) -> Text {
+  if db.former_members.has(user_id) { "A former member" } else { name_of(db, user_id) }
+}
+
 export query my_name(user: User, db: State) -> UserName {
   db.names.get(user.id) else panic("every account is saved with a name")
 }

@@ -8,16 +8,16 @@ import ./scenes { new_club }  // so that stet eval has it
 pub fn play(scene: fn()) { scenarios.run(main, settings: scene_settings(), scene) }
 
 // The same, on what `save_old_data` saves. The scene is passed the code of each invitation.
-pub fn play_on_old_data(people: [(Text, Text)], scene: fn([Text])) {
-  scenarios.run(() => upgrade_from(people), autostart: false, settings: scene_settings(), () => {
+pub fn play_on_old_data(people: [(Text, Text)], has_talks: Bool = false, scene: fn([Text])) {
+  scenarios.run(() => upgrade_from(people, has_talks), autostart: false, settings: scene_settings(), () => {
     since = scenarios.checkpoint()
     scenarios.start([])
     scene(people.map(((address, _)) => mailed_code(address, since)))
   })
 }
 
-fn upgrade_from(people: [(Text, Text)]) -> u8 {
-  save_old_data(people) catch e { panic("{e}") }
+fn upgrade_from(people: [(Text, Text)], has_talks: Bool) -> u8 {
+  save_old_data(people, has_talks) catch e { panic("{e}") }
   main()
 }
 

@@ -1,7 +1,8 @@
-// Data from before names were kept apart and senders were recorded, which the app can't make now.
+// Data that earlier releases saved, and that the app can't make now.
 import calls
 import server/members
 import server/password_reset
+import server/private_rows { Private }
 import server/saved_state
 import server/scenarios { checkpoint }
 import server/store
@@ -12,12 +13,28 @@ import ./invitations { accept }
 import ./main { play_on_old_data }
 import ./names { rename }
 import ./people { id_of, invited }
+import ./reports
 import ./roles { Role }
+import ./rows { Card, Habit, Line }
 import ./state { store_options }
+import ./talks
 
 with scenarios
 
-type OldState { names: store.Table<Text, Text> = store.Table() }
+data OldTalk {
+  speaker_id: Text,
+  title: Text,
+  habit_ids: List<Text>,
+  opened_at: Moment,
+  is_open: Bool = true,
+}
+
+type OldState {
+  names: store.Table<Text, Text> = store.Table(),
+  habits: store.Table<Text, Habit> = store.Table(),
+  talks: store.Table<Text, OldTalk> = store.Table(),
+  cards: store.Table<(Text, Text), Private<Card>> = store.Table(),
+}
 
 OldState is store.Tables
 
@@ -31,7 +48,8 @@ OldState is saved_state.Stored {
 const old_database = saved_state.Database<OldState>.new()
 
 // Saves the first admin, who has invited each of these addresses as a member, under that name.
-pub fn save_old_data(people: [(Text, Text)]) {
+// With `has_talks`, the first three are Ann, Bo and Di in `add_talks`.
+pub fn save_old_data(people: [(Text, Text)], has_talks: Bool) {
   with saved_state.Store = old_database.open(store_options) {
     members.add_admin_from_env_with(
       "ADMIN_EMAIL",
@@ -40,17 +58,58 @@ pub fn save_old_data(people: [(Text, Text)]) {
       Role.admin.rank(),
       (draft, admin) => {
         draft.state.names.insert(admin.id, "Admin")
+        var ids = List<Text>()
         for (address, name) in people {
           (email, by_app) = ("{address}@example.com", members.allowed_by_app())
           person = password_reset.invite(edit draft.tx, email, by_app, old_database)
           members.set_role(edit draft.tx, person.id, Role.member.rank(), by_app, old_database)
           draft.state.names.insert(person.id, name)
+          ids.push(person.id)
+        }
+
+        if has_talks {
+          add_talks(edit draft.state, edit draft.tx, ids[0], ids[1], ids[2])
         }
       },
     )
 
     old_database.close()
   }
+}
+
+// Ann has a streak of 2 for rushing, by Bo's cards, and an open talk with no cards. Di has given a
+// toast. Bo and Di have since been made newcomers again.
+fn add_talks(edit db: OldState, edit tx: saved_state.Tx, ann_id: Str, bo_id: Str, di_id: Str) {
+  habit_id = tx.new_id()
+  db.habits.insert(habit_id, Habit { owner_id: ann_id, name: "Rushing", hint: "" })
+  talk = OldTalk { speaker_id: ann_id, title: "Bees", habit_ids: [habit_id], opened_at: tx.now }
+  card = Card { lines: [Line { habit_id, mark: :absent, tip: "" }], advice: "Give up." }
+  for _ in 0..2 {
+    id = tx.new_id()
+    db.talks.insert(id, OldTalk { ..talk, is_open: false })
+    db.cards.insert((id, bo_id), Private(bo_id, card))
+  }
+
+  db.talks.insert(tx.new_id(), talk)
+  db.talks.insert(tx.new_id(), OldTalk { ..talk, speaker_id: di_id, habit_ids: [], is_open: false })
+  for id in [bo_id, di_id] {
+    members.set_role(edit tx, id, Role.newcomer.rank(), members.allowed_by_app(), old_database)
+  }
+}
+
+const old_club: List<(Text, Text)> = [("ann", "ann"), ("bo", "bo"), ("di", "di")]
+
+test "those whom an earlier release made newcomers again are former members too" {
+  play_on_old_data(old_club, has_talks: true, codes => {
+    expect codes.all(code => accept(code))
+    (ann, admin) = (signed_in("ann"), signed_in("admin"))
+    expect ann.send(Server.reports.mine(none)).reports[0].advice[0].author == "A former member"
+    expect ann.send(Server.talks.all()).map(talk => talk.speaker)
+      == ["ann", "ann", "ann", "A former member"]
+
+    admin.send(Server.people.let_in(id_of(admin, "bo")))
+    expect ann.send(Server.reports.mine(none)).reports[0].advice[0].author == "bo"
+  })
 }
 
 test "two members who already share a name can do all that they could before" {

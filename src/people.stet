@@ -9,12 +9,13 @@ import fields
 import server/backend { After, Staff, Tx }
 import server/members
 import server/password_reset
+import server/rules
 import ./account
 import ./account { UserName }
 import ./account_mail
 import ./roles
 import ./roles { Role }
-import ./rows { Sent }
+import ./rows { FormerMember, Sent }
 import ./state { database, State }
 
 // If the role went to whoever joined first, a stranger could take over a new server. If no admin
@@ -27,6 +28,25 @@ pub fn add_first_admin() {
     Role.admin.rank(),
     (draft, admin) => { draft.state.names.insert(admin.id, "Admin") },
   )
+}
+
+// Earlier releases kept no record of who had been made a newcomer again. Only those who gave a talk
+// or handed in a card have anything that's signed.
+pub fn record_former_members() {
+  db = database.state()
+  var signers = Set<Text>()
+  for row in db.talks.all_by(it => it.speaker) { signers.add(row.walk_key()) }
+  for row in db.cards.all() { signers.add(row.key().1) }
+  missed = database.members().list().items.filter(person => {
+    person.role == Role.newcomer.rank()
+      and signers.has(person.id)
+      and not db.former_members.has(person.id)
+  })
+
+  if missed.is_empty() { return }
+  database.change(rules.no_caller(), (state, _) => {
+    for person in missed { state.former_members.put(person.id, FormerMember {}) }
+  })
 }
 
 pub data Person {
@@ -93,6 +113,7 @@ export mutation withdraw(staff: Staff, edit db: State, edit tx: Tx, id: Text) {
   members.withdraw_invitation(edit tx, id, members.as_staff(staff), database)
   db.names.remove(id)
   db.invitations.remove(id)
+  db.former_members.remove(id)
 }
 
 // This leaves any other role alone, so a press on an old screen can't demote anyone.
@@ -144,7 +165,12 @@ export mutation set_disabled(
 fn give_role(staff: Staff, edit db: State, edit tx: Tx, id: Str, role: Role) {
   spec is_lower = (old tx).members.get(id) is some(person) and role.rank() < person.role
   claim if succeeds and is_lower { lost_just_their_invitations(old db, db, id) }
-  claim if not is_lower { identical(db, old db) }
+  claim if not is_lower {
+    identical(db, State { ..old db, former_members: db.former_members })
+  }
+
+  claim if succeeds and role is not :newcomer { db.former_members.row(id) is none }
+  claim if succeeds and role is :newcomer and is_lower { db.former_members.row(id) is not none }
 
   // Anyone else holds their name already, so this only refuses a newcomer.
   is_taken = db.names.get(id) is some(name) and account.is_name_taken(db, tx.members, id, name)
@@ -155,6 +181,11 @@ fn give_role(staff: Staff, edit db: State, edit tx: Tx, id: Str, role: Role) {
   is_demotion = tx.members.get(id) is some(known) and role.rank() < known.role
   members.set_role(edit tx, id, role.rank(), members.as_staff(staff), database)
   if is_demotion { withdraw_all_from(staff, edit db, edit tx, id) }
+  if role is not :newcomer {
+    db.former_members.remove(id)
+  } else if is_demotion {
+    db.former_members.put(id, FormerMember {})
+  }
 }
 
 fn disable(staff: Staff, edit db: State, edit tx: Tx, id: Str) {

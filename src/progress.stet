@@ -102,7 +102,7 @@ pub fn remarks(db: State, cards: [(Text, Card)], field: fn(Card) -> Text) -> Lis
 
   cards
     .map(((listener_id, card)) => Remark {
-      author: account.name_of(db, listener_id),
+      author: account.signature_of(db, listener_id),
       text: field(card),
     })
     .filter(remark => not remark.text.is_blank())

@@ -11,6 +11,9 @@ pub fn name_key(name: Str) -> Text { unicode.name_key(unicode.words(name).join("
 // An invitation, which belongs to whoever sent it last.
 pub data Sent { sender_id: Text }
 
+// Someone whom an admin has made a newcomer again.
+pub data FormerMember {}
+
 // ## Habits
 
 pub type HabitName = Text

@@ -30,6 +30,14 @@ pub fn only_admins_give_roles(given: [NewRole], rank: Int) -> Bool {
     or given.all(it => it.role == Role.member.rank() and rank >= Role.chair.rank())
 }
 
+pub fn former_members_are_newcomers(before: State, after: State, accounts: Members) -> Bool {
+  after.former_members.all_changes(before.former_members, (id, _, former) => {
+    (former is not none) == (accounts.get(id)?.role == Role.newcomer.rank())
+  })
+    and accounts.new_roles()
+      .all(it => it.role == Role.newcomer.rank() or not after.former_members.has(it.id))
+}
+
 pub fn only_own_invitations(before: State, after: State, user_id: Str, rank: Int) -> Bool {
   after.invitations.all_new_values(
     before.invitations,

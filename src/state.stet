@@ -5,7 +5,7 @@ import server/private_rows { Private }
 import server/saved_state
 import server/store
 import ./roles { Role }
-import ./rows { Card, Habit, name_key, Sent, Slot, Talk, UserName }
+import ./rows { Card, FormerMember, Habit, name_key, Sent, Slot, Talk, UserName }
 import ./rules
 import ./soundness
 
@@ -26,6 +26,9 @@ pub type State {
 
   // Those that are waiting, by the invited account's id. Any from before this table have no row.
   pub invitations: store.Table<Text, Sent, store.InMemory, SentIndexes> = store.Table(),
+
+  // By user id. A query that follows each save can't read the accounts, so it goes by this.
+  pub former_members: store.Table<Text, FormerMember> = store.Table(),
 }
 
 pub State is store.Tables
@@ -142,7 +145,15 @@ pub State is saved_state.Stored {
   // nothing is saved. `proved require` has `stet prove` show that no change can break it.
   fn rules(before: State, after: State, edit tx: saved_state.Tx) {
     // A new table won't compile until it's listed here, as a reminder to give it a rule.
-    State { names: _, habits: _, lineup: _, talks: _, cards: _, invitations: _ } = after
+    State {
+      names: _,
+      habits: _,
+      lineup: _,
+      talks: _,
+      cards: _,
+      invitations: _,
+      former_members: _,
+    } = after
 
     own_name = tx.keeps_rule(
       "only a chair can set someone else's name",
@@ -160,6 +171,11 @@ pub State is saved_state.Stored {
     tx.guard_rule(
       "a chair only makes members, and any other role comes from an admin",
       rules.only_admins_give_roles(tx.members.new_roles(), tx.role),
+    )
+
+    tx.guard_rule(
+      "a former member is a newcomer",
+      rules.former_members_are_newcomers(before, after, tx.members),
     )
 
     own_invitations = tx.keeps_rule(

@@ -80,6 +80,19 @@ test "a chair only makes members, and any other role comes from an admin" {
   expect (tx.broken_rule is none) == ((giver, given) is (:admin, _) | (:chair, :member))
 }
 
+test "a former member is a newcomer" {
+  (role, was_former, is_former) = (each(Role.all), each(true, false), each(true, false))
+  var tx = saved_state.fake_tx("eve", Moment.epoch(), Role.admin.rank())
+  var before = State {}, after = State {}
+  bo = members.add_account(edit tx, "bo", members.no_password(), database)
+  members.set_role(edit tx, bo.id, role.rank(), members.allowed_by_app(), database)
+  if was_former { before.former_members.put(bo.id, FormerMember {}) }
+  if is_former { after.former_members.put(bo.id, FormerMember {}) }
+  saved_state.run_rules(before, after, edit tx)
+  expect (tx.broken_rule is none)
+    == if role is :newcomer { is_former or not was_former } else { not is_former }
+}
+
 test "an invitation is only saved under the chair who sends it" {
   (rule, by_cleo) = ("the chair who sends it", Sent { sender_id: "cleo" })
   expect broken_rule("cleo", :chair, db => db.invitations.put("fay", by_cleo)) == ""

@@ -50,7 +50,7 @@ pub fn summary(db: State, me: Member, id: Str) -> TalkSummary {
   TalkSummary {
     id,
     title: talk.title,
-    speaker: account.name_of(db, talk.speaker_id),
+    speaker: account.signature_of(db, talk.speaker_id),
     habits: talk.habit_ids.map(habit_id => db.carded_habit(habit_id).name),
     opened_at: talk.opened_at,
     is_open: talk.is_open,
