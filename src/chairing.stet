@@ -4,8 +4,9 @@ import server/backend { Staff, Tx }
 import ./access
 import ./account
 import ./lineup { Place }
+import ./meetings
 import ./results { is_cure_due }
-import ./rows { Habit, name_key, Talk, Title }
+import ./rows { Habit, Meeting, name_key, Talk, Title }
 import ./soundness
 import ./state { Cards, database, Habits, practiced_ids, State, Talks }
 
@@ -26,6 +27,30 @@ export query speakers(_: Staff) -> List<Speaker> {
   found.sorted_by(speaker => name_key(speaker.label))
 }
 
+// ## The meeting
+
+export mutation start_meeting(_: Staff, edit db: State, edit tx: Tx) {
+  if db.meeting is not none { fail calls.invalid("A meeting is already on.") }
+  db.meeting = Meeting { began_at: tx.now }
+  meetings.enter(edit db, tx.members, tx.user_id)
+}
+
+// It's told when the meeting began, so that a press on an old screen can't end a later one.
+export mutation end_meeting(_: Staff, edit db: State, began_at: Seen<Moment>) {
+  meeting = db.meeting else fail calls.invalid("That meeting has already ended.")
+  began_at.check_unchanged(meeting.began_at, message: "That meeting has ended, and another is on.")
+  db.meeting = none
+  db.room.clear()
+}
+
+export mutation check_in(_: Staff, edit db: State, edit tx: Tx, member_id: Text) {
+  meetings.enter(edit db, tx.members, member_id)
+}
+
+export mutation check_out(_: Staff, edit db: State, member_id: Text) { db.room.remove(member_id) }
+
+// ## Talks
+
 // Returns the talk's id.
 export mutation open(
   _: Staff,
@@ -45,6 +70,8 @@ export mutation open(
   if db.talks.find(it => it.open_for, speaker_id) is not none {
     fail calls.invalid("They already have an open talk. Close that one first.")
   }
+
+  if db.meeting is not none { meetings.enter(edit db, tx.members, speaker_id) }
 
   id = tx.new_id()
   habit_ids = practiced_ids(db.habits, speaker_id)

@@ -170,7 +170,7 @@ fn give_role(staff: Staff, edit db: State, edit tx: Tx, id: Str, role: Role) {
   }
 
   claim if succeeds and role is not :newcomer { db.former_members.row(id) is none }
-  claim if succeeds and role is :newcomer and is_lower { db.former_members.row(id) is not none }
+  claim if succeeds and role is :newcomer and is_lower { db.former_members.row(id) is not none and db.room.row(id) is none }
 
   // Anyone else holds their name already, so this only refuses a newcomer.
   is_taken = db.names.get(id) is some(name) and account.is_name_taken(db, tx.members, id, name)
@@ -185,14 +185,17 @@ fn give_role(staff: Staff, edit db: State, edit tx: Tx, id: Str, role: Role) {
     db.former_members.remove(id)
   } else if is_demotion {
     db.former_members.put(id, FormerMember {})
+    db.room.remove(id)
   }
 }
 
 fn disable(staff: Staff, edit db: State, edit tx: Tx, id: Str) {
   claim if succeeds { lost_just_their_invitations(old db, db, id) }
+  claim if succeeds { db.room.row(id) is none }
 
   members.disable(edit tx, id, members.as_staff(staff), database)
   withdraw_all_from(staff, edit db, edit tx, id)
+  db.room.remove(id)
 }
 
 fn withdraw_all_from(staff: Staff, edit db: State, edit tx: Tx, sender_id: Str) {

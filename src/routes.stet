@@ -8,6 +8,7 @@ import ./chairing
 import ./club
 import ./habits
 import ./lineup
+import ./meetings
 import ./people
 import ./reports
 import ./reset
@@ -29,6 +30,7 @@ pub fn add(edit router: backend.Router) {
   club.add_routes(edit router)
   habits.add_routes(edit router)
   lineup.add_routes(edit router)
+  meetings.add_routes(edit router)
   people.add_routes(edit router)
   reports.add_routes(edit router)
   reset.add_routes(edit router)

@@ -30,6 +30,13 @@ pub fn Habit.is_cured(self) -> Bool { @status is :cured(_) }
 
 pub fn Habit.is_called(self, name: Str) -> Bool { name_key(@name) == name_key(name) }
 
+// ## Meetings
+
+pub data Meeting { began_at: Moment }
+
+// Someone's word that they're in the room, or a chair's.
+pub data CheckIn {}
+
 // ## Talks
 
 pub type Title = Text

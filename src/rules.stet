@@ -122,6 +122,32 @@ pub fn three_habits_at_most(before: State, after: State) -> Bool {
   )
 }
 
+// ## Meetings
+
+pub fn meetings_are_chaired(before: State, after: State, rank: Int) -> Bool {
+  after.meeting == before.meeting
+    or (rank >= Role.chair.rank() and (before.meeting is none or after.meeting is none))
+}
+
+pub fn only_own_check_in(before: State, after: State, user_id: Str, rank: Int) -> Bool {
+  after.room.all_changes(before.room, (id, _, _) => id == user_id or rank >= Role.chair.rank())
+}
+
+// people.stet claims that they leave it when they're disabled or made newcomers.
+pub fn only_members_check_in(before: State, after: State, accounts: Members) -> Bool {
+  after.room.all_changes(before.room, (id, _, check_in) => {
+    if check_in is none { return true }
+    person = accounts.get(id) else return false
+    person.role > Role.newcomer.rank() and not person.invited and not person.disabled
+  })
+}
+
+pub fn room_is_empty_between_meetings(before: State, after: State) -> Bool {
+  if after.meeting is not none { return true }
+  if before.meeting is not none { return after.room.size() == 0 }
+  after.room.all_changes(before.room, (_, _, check_in) => check_in is none)
+}
+
 // ## Talks
 
 pub fn only_own_slot(before: State, after: State, user_id: Str, rank: Int) -> Bool {

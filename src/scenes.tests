@@ -1,11 +1,12 @@
 // The small club that the scenes are played in.
-import calls { Edit, ExportCall }
+import calls { Edit, ExportCall, Seen }
 import tasks
 import server/scenarios { Reply, set_disk_fault, TestClient }
 import ../share/streaks { Mark }
 import ./cards { Answer, Answers }
 import ./chairing
 import ./habits
+import ./meetings
 import ./people { invited }
 
 // Cleo chairs, Ann speaks, and Bo and Di listen. `rushing` and `notes` are the ids of Ann's habits.
@@ -17,16 +18,34 @@ pub data Club {
   cleo_id: Text,
   ann_id: Text,
   bo_id: Text,
+  di_id: Text,
   rushing: Text,
   notes: Text,
 }
 
 pub fn new_club() -> Club {
   ((cleo, cleo_id), (ann, ann_id)) = (invited("cleo", :chair), invited("ann"))
-  ((bo, bo_id), (di, _)) = (invited("bo"), invited("di"))
+  ((bo, bo_id), (di, di_id)) = (invited("bo"), invited("di"))
   rushing = ann.send(Server.habits.choose("Rushing", "I forget to pause."))
   notes = ann.send(Server.habits.choose("Staring at notes", ""))
-  Club { cleo, ann, bo, di, cleo_id, ann_id, bo_id, rushing, notes }
+  Club { cleo, ann, bo, di, cleo_id, ann_id, bo_id, di_id, rushing, notes }
+}
+
+// Has Cleo start a meeting, and these members check in.
+pub fn Club.meet(self, arrivals: [TestClient]) {
+  @cleo.send(Server.chairing.start_meeting())
+  for member in arrivals { member.send(Server.meetings.check_in()) }
+}
+
+// The call that ends the meeting that's on now.
+pub fn Club.ending(self) -> ExportCall<()> {
+  meeting = @cleo.send(Server.meetings.current()) else panic("no meeting is on")
+  Server.chairing.end_meeting(Seen.of(meeting.began_at))
+}
+
+// The names of those who are in the room.
+pub fn Club.room(self) -> List<Text> {
+  @ann.send(Server.meetings.current())?.room.map(attendee => attendee.name) else []
 }
 
 // Opens a talk for Ann, and returns its id.

@@ -5,7 +5,7 @@ import server/private_rows { Private }
 import server/saved_state
 import server/store
 import ./roles { Role }
-import ./rows { Card, FormerMember, Habit, name_key, Sent, Slot, Talk, UserName }
+import ./rows { Card, CheckIn, FormerMember, Habit, Meeting, name_key, Sent, Slot, Talk, UserName }
 import ./rules
 import ./soundness
 
@@ -29,6 +29,9 @@ pub type State {
 
   // By user id. A query that follows each save can't read the accounts, so it goes by this.
   pub former_members: store.Table<Text, FormerMember> = store.Table(),
+
+  pub meeting: Meeting? = none,                          // the one that's on
+  pub room: store.Table<Text, CheckIn> = store.Table(),  // by user id
 }
 
 pub State is store.Tables
@@ -153,6 +156,8 @@ pub State is saved_state.Stored {
       cards: _,
       invitations: _,
       former_members: _,
+      meeting: _,
+      room: _,
     } = after
 
     own_name = tx.keeps_rule(
@@ -237,6 +242,23 @@ pub State is saved_state.Stored {
     )
     proved require own_slot
 
+    meetings_chaired = tx.keeps_rule(
+      "only a chair starts or ends a meeting, and there's one at a time",
+      rules.meetings_are_chaired(before, after, tx.role),
+    )
+    proved require meetings_chaired
+
+    own_check_in = tx.keeps_rule(
+      "only a chair checks someone else in or out",
+      rules.only_own_check_in(before, after, tx.user_id, tx.role),
+    )
+    proved require own_check_in
+
+    tx.guard_rule(
+      "no newcomer, invited or disabled person is checked in",
+      rules.only_members_check_in(before, after, tx.members),
+    )
+
     chaired = tx.keeps_rule(
       "only a chair opens, closes or cancels a talk",
       rules.talks_are_chaired(before, after, tx.role),
@@ -310,5 +332,11 @@ pub State is saved_state.Stored {
       rules.one_open_talk_each(before, after),
     )
     proved require one_open_talk
+
+    empty_room = checks.keeps_rule(
+      "the room is empty between meetings",
+      rules.room_is_empty_between_meetings(before, after),
+    )
+    proved require empty_room
   }
 }

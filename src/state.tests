@@ -1,5 +1,6 @@
 // These tests break each rule on purpose. The mutations never do, so nothing else would notice if a
 // rule were weakened or removed.
+import system
 
 // Ann is practicing two habits, and has cured a third. Her talks "0" and "1" are closed, and "2" is
 // open. They all list only her rushing, which Bo has marked absent each time. Di has given a toast.
@@ -40,7 +41,10 @@ fn close_and_cure(edit db: State) {
 
 // Returns the name of the rule that stops `user_id` from making this edit, or "" if none does.
 fn broken_rule(user_id: Str, role: Role = :member, make_edit: fn(edit State)) -> Text {
-  before = sample_state()
+  broken_from(sample_state(), user_id, role, make_edit)
+}
+
+fn broken_from(before: State, user_id: Str, role: Role, make_edit: fn(edit State)) -> Text {
   var after = copy before, tx = saved_state.fake_tx(user_id, Moment.epoch(), role.rank())
   make_edit(edit after)
   saved_state.run_rules(before, after, edit tx)
@@ -258,4 +262,74 @@ test "only a chair changes someone else's place in the line-up" {
   slot = Slot { title: "Bees", joined_at: Moment.epoch() }
   expect broken_rule("ann", db => db.lineup.put("ann", slot)) == ""
   expect broken_rule("bo", db => db.lineup.put("ann", slot)).contains("line-up")
+}
+
+// ## Meetings
+
+const meeting = Meeting { began_at: Moment.epoch() }
+
+// A meeting is on, with Ann, Bo and Cleo in the room.
+fn meeting_state() -> State {
+  var sample = sample_state()
+  sample.meeting = meeting
+  for id in ["ann", "bo", "cleo"] { sample.room.put(id, CheckIn {}) }
+  sample
+}
+
+fn broken_in_meeting(user_id: Str, role: Role = :member, make_edit: fn(edit State)) -> Text {
+  broken_from(meeting_state(), user_id, role, make_edit)
+}
+
+fn end_meeting(edit db: State) {
+  db.meeting = none
+  db.room.clear()
+}
+
+test "only a chair starts or ends a meeting, and there's one at a time" {
+  (rule, another) = ("starts or ends", Meeting { began_at: Moment.epoch() + 1h })
+  expect broken_rule("cleo", :chair, db => { db.meeting = meeting }) == ""
+  expect broken_rule("bo", db => { db.meeting = meeting }).contains(rule)
+  expect broken_in_meeting("cleo", :chair, db => end_meeting(edit db)) == ""
+  expect broken_in_meeting("bo", db => end_meeting(edit db)).contains(rule)
+  expect broken_in_meeting("cleo", :chair, db => { db.meeting = another }).contains(rule)
+}
+
+test "only a chair checks someone else in or out" {
+  rule = "someone else in or out"
+  expect broken_in_meeting("bo", db => db.room.remove("bo")) == ""
+  expect broken_in_meeting("cleo", :chair, db => db.room.remove("bo")) == ""
+  expect broken_in_meeting("ann", db => db.room.remove("bo")).contains(rule)
+  expect broken_in_meeting("ann", db => db.room.put("di", CheckIn {})).contains(rule)
+}
+
+// Hashing one needs an open store.
+fn a_password() -> members.PasswordHash {
+  with Fs, Disk, FileInfo, FileControl = system.FakeDisk.new() {
+    with saved_state.Store = database.open(store_options) {
+      members.hash_password("a-password", database)
+    }
+  }
+}
+
+test "only a member of the club is checked in, and only during a meeting" {
+  (role, has_accepted, is_disabled) = (each(Role.all), each(true, false), each(true, false))
+  var tx = saved_state.fake_tx("eve", Moment.epoch(), Role.admin.rank())
+  password = if has_accepted { a_password() } else { members.no_password() }
+
+  di = members.add_account(edit tx, "di", password, database)
+  members.set_role(edit tx, di.id, role.rank(), members.allowed_by_app(), database)
+  if is_disabled {
+    members.disable(edit tx, di.id, members.allowed_by_app(), database)
+  }
+
+  before = State { meeting: each(some(meeting), none) }
+  var after = copy before
+  after.room.put(di.id, CheckIn {})
+  saved_state.run_rules(before, after, edit tx)
+  expect (tx.broken_rule is none)
+    == (role is not :newcomer and has_accepted and not is_disabled and before.meeting is not none)
+}
+
+test "ending a meeting empties the room" {
+  expect broken_in_meeting("cleo", :chair, db => { db.meeting = none }).contains("room is empty")
 }
