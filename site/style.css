@@ -84,13 +84,23 @@ fieldset[name=code] { display: contents }
 .cure { display: flex; align-items: center; gap: .6rem }
 .cure small { display: block }
 .invitation { max-width: none; margin-block-start: 2rem }
-.newcomer {
+.newcomer, .meeting-bar {
   display: flex;
   flex-wrap: wrap;
   align-items: center;
   justify-content: space-between;
   gap: .5rem;
 }
+
+.attendees {
+  display: grid;
+  grid-template-columns: repeat(auto-fill, minmax(10rem, 1fr));
+  gap: .5rem 1rem;
+  padding: 0;
+  list-style: none;
+}
+.attendees li { display: flex; align-items: center; justify-content: space-between; margin: 0 }
+.attendees button { flex: none }
 
 /* An open talk stands in a spotlight. */
 .stage {

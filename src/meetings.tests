@@ -1,4 +1,5 @@
-import server/scenarios { kill, start, wait }
+import test_tabs { css }
+import server/scenarios { becomes_true, kill, start, wait }
 import ./account { joined, signed_in }
 import ./chairing
 import ./main { play }
@@ -130,5 +131,39 @@ test "of two chairs who start a meeting at once, one is obeyed and is alone in t
     replies = race(2, i => chairs[i].post_call(Server.chairing.start_meeting()))
     expect replies.count(reply => reply.contains("already on")) == 1
     expect club.room() == [if replies[0].status() == 200 { "cleo" } else { "Admin" }]
+  })
+}
+
+// ## Through the page
+
+test "a chair runs a meeting, and everyone's screen follows who is in the room" with test_tabs {
+  play(() => {
+    club = new_club()
+    (chair, member) = (club.cleo.open_tab("/"), club.bo.open_tab("/"))
+    names = css(".room .name")
+    expect not member.is_visible("Start a meeting") and not member.is_visible("I'm here")
+    chair.click("Start a meeting")
+    wait(1s)
+    expect member.texts(css(".meeting-bar p")) == ["This meeting began on Mar 1, 2027, 9:00 AM."]
+    member.click("I'm here")
+    wait(1s)
+    chair.click("Check someone in")
+    chair.type("Member", "di")
+    chair.click(test_tabs.role(:option, "di"))
+    chair.click("Check them in")
+    expect becomes_true(1s, () => member.texts(names) == ["bo", "cleo", "di"])
+    expect member.is_visible("In the room (3)")
+    expect member.count(css(".room button")) == 0 and not member.is_visible("End meeting")
+
+    wait(1s)
+    member.click("Check out")
+    wait(1s)
+    chair.click("Check di out")
+    expect chair.texts(names) == ["cleo"] and member.is_visible("I'm here")
+
+    chair.click("End meeting")
+    chair.click("End it")
+    expect becomes_true(1s, () => member.count(css(".room, .meeting-bar")) == 0)
+    expect chair.is_visible("Start a meeting")
   })
 }

@@ -15,10 +15,6 @@ pub view OpenTalkButton() {
 }
 
 view OpenTalkDialog(on.close) {
-  var search = ""
-  live speakers = Server.chairing.speakers()
-  live options = @speakers.map(all => matching(all, @search))
-
   <dialog.Dialog aria-label="New talk" on.close={on.close()}>
     <form
       on.submit={
@@ -28,19 +24,7 @@ view OpenTalkDialog(on.close) {
       }
     >
       <h2>"Who is speaking?"</h2>
-      <div>
-        <label>
-          "Speaker"
-          <combobox.SearchableSelect
-            name="speaker_id"
-            options={@options}
-            mode={:auto_highlight}
-            no_options="No member has that name."
-            on.search={@search = value}
-            required
-          />
-        </label>
-      </div>
+      <MemberField label="Speaker" name="speaker_id"/>
       <Field label="Title" name="title" autocomplete="off" required/>
       <footer>
         <button type="button" on.click={on.close()}>"Cancel"</button>
@@ -48,6 +32,27 @@ view OpenTalkDialog(on.close) {
       </footer>
     </form>
   </dialog.Dialog>
+}
+
+// Chooses any member of the club, and gives its form their id.
+pub view MemberField(label: Str, name: HtmlName) {
+  var search = ""
+  live speakers = Server.chairing.speakers()
+  live options = @speakers.map(all => matching(all, @search))
+
+  <div>
+    <label>
+      {label}
+      <combobox.SearchableSelect
+        name={name}
+        options={@options}
+        mode={:auto_highlight}
+        no_options="No member has that name."
+        on.search={@search = value}
+        required
+      />
+    </label>
+  </div>
 }
 
 fn matching(speakers: [chairing.Speaker], search: Str) -> List<combobox.Option> {

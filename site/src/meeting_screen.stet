@@ -4,6 +4,7 @@ import ../../src/account
 import ../../src/club
 import ../../src/habits { OwnHabit }
 import ../../src/lineup
+import ../../src/meetings
 import ../../src/talks { TalkSummary }
 import ./chair_controls { ChairButtons, OpenTalkButton }
 import ./layout { Shell }
@@ -11,9 +12,11 @@ import ./lineup_section { Lineup }
 import ./newcomers { Newcomers }
 import ./progress_parts { StreakMeter }
 import ./recent_cures { RecentCures }
+import ./room { MeetingBar, Room }
 import ./talk_parts { Byline, HabitChips }
 
 view MeetingScreen() at "/" in Shell {
+  live meeting = await Server.meetings.current()
   live open_talks = await Server.talks.open_now()
   live places = await Server.lineup.list()
   live my_habits = await Server.habits.mine()
@@ -26,6 +29,7 @@ view MeetingScreen() at "/" in Shell {
     <h1>"On stage"</h1>
     if @is_chair { <OpenTalkButton/> }
   </header>
+  <MeetingBar meeting={@meeting} is_chair={@is_chair}/>
   if @is_chair { <Newcomers/> }
   for talk in @open_talks { <Stage talk={talk} is_chair={@is_chair}/> }
   if @open_talks.is_empty() {
@@ -41,6 +45,7 @@ view MeetingScreen() at "/" in Shell {
       latest={@my_latest}
     />
   </div>
+  if @meeting is some(meeting) { <Room people={meeting.room} is_chair={@is_chair}/> }
   <RecentCures cures={@cures}/>
 }
 
