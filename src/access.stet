@@ -64,6 +64,11 @@ pub fn talk(db: State, _me: Member, id: Str) -> Talk {
 
 pub fn is_speaker(me: Member, given: Talk) -> Bool { given.speaker_id == me.id }
 
+// Anyone but its speaker may mark a talk that belongs to no meeting.
+pub fn is_listener(me: Member, given: Talk) -> Bool {
+  not is_speaker(me, given) and given.listener_ids?.has(me.id) != false
+}
+
 // A hint can be reworded later, so a closed talk would give away words that were never on a card.
 pub fn may_see_hints(me: Member, given: Talk) -> Bool { given.is_open or is_speaker(me, given) }
 
@@ -74,7 +79,8 @@ pub fn may_remove_place(me: Member, speaker_id: Str) -> Bool { me.is_chair or sp
 // The rules would all hold if every card were refused, so this claims exactly when one is allowed.
 pub fn talk_to_mark(db: State, me: Member, id: Str) -> Talk {
   claim succeeds
-    == (db.talks.get(id) is some(saved) and saved.is_open and saved.speaker_id != me.id)
+    == (db.talks.get(id) is some(saved) and saved.is_open and saved.speaker_id != me.id
+      and if saved.listener_ids is some(ids) { ids.has(me.id) })
 
   found = talk(db, me, id)
   if is_speaker(me, found) { fail calls.forbidden("You can't mark your own talk.") }
@@ -82,6 +88,10 @@ pub fn talk_to_mark(db: State, me: Member, id: Str) -> Talk {
     fail calls.forbidden(
       "The chair has closed this talk, so it's too late to hand in or change a card."
     )
+  }
+
+  if not is_listener(me, found) {
+    fail calls.forbidden("You aren't one of this talk's listeners. Ask a chair to add you.")
   }
 
   found

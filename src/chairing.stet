@@ -39,6 +39,10 @@ export mutation start_meeting(_: Staff, edit db: State, edit tx: Tx) {
 export mutation end_meeting(_: Staff, edit db: State, began_at: Seen<Moment>) {
   meeting = db.meeting else fail calls.invalid("That meeting has already ended.")
   began_at.check_unchanged(meeting.began_at, message: "That meeting has ended, and another is on.")
+  if db.talks.all_by(it => it.open_for).values().any(talk => talk.listener_ids is not none) {
+    fail calls.invalid("One of this meeting's talks is still open. Close or cancel it first.")
+  }
+
   db.meeting = none
   db.room.clear()
 }
@@ -71,11 +75,15 @@ export mutation open(
     fail calls.invalid("They already have an open talk. Close that one first.")
   }
 
-  if db.meeting is not none { meetings.enter(edit db, tx.members, speaker_id) }
+  var listener_ids: List<Text>? = none
+  if db.meeting is not none {
+    meetings.enter(edit db, tx.members, speaker_id)
+    listener_ids = db.room.all().keys().filter(id => id != speaker_id)
+  }
 
   id = tx.new_id()
   habit_ids = practiced_ids(db.habits, speaker_id)
-  db.talks.insert(id, Talk { speaker_id, title, habit_ids, opened_at: tx.now })
+  db.talks.insert(id, Talk { speaker_id, title, habit_ids, opened_at: tx.now, listener_ids })
   id
 }
 
@@ -83,6 +91,20 @@ export mutation open(
 export mutation call_up(chair: Staff, edit db: State, edit tx: Tx, seen: Seen<Place>) -> Text {
   lineup.remove_unchanged(edit db, seen)
   open(chair, edit db, edit tx, seen.value.speaker_id, seen.value.title)
+}
+
+// For someone who checked in after the talk was opened.
+export mutation add_listener(_: Staff, edit db: State, talk_id: Text, member_id: Text) {
+  talk = open_talk(db, talk_id)
+  ids = talk.listener_ids
+    else fail calls.invalid("That talk belongs to no meeting, so any member can mark it.")
+  if member_id == talk.speaker_id { fail calls.invalid("A speaker can't be their own listener.") }
+  if ids.has(member_id) { return }
+  if not db.room.has(member_id) {
+    fail calls.invalid("They aren't in the room. Check them in first.")
+  }
+
+  db.talks.put(talk_id, Talk { ..talk, listener_ids: ids + [member_id] })
 }
 
 export mutation close(_: Staff, edit db: State, id: Text) {

@@ -49,6 +49,9 @@ pub data Talk {
   habit_ids: List<Text>,  // what the speaker was practicing when it was opened
   opened_at: Moment,
   is_open: Bool = true,
+
+  // Only a meeting's talk has these. While it's open, that's the meeting that's on.
+  listener_ids: List<Text>? = none,
 }
 
 // A talk that a member would like to give.

@@ -184,7 +184,10 @@ pub fn new_talks_come_last(before: State, after: State) -> Bool {
 pub fn talks_are_fixed(before: State, after: State) -> Bool {
   after.talks.all_changes(before.talks, (_, old_talk, new_talk) => {
     talk = old_talk else return true
-    talk.is_open and (new_talk is none or new_talk == Talk { ..talk, is_open: false })
+    if not talk.is_open { return false }
+    changed = new_talk else return true
+    changed == Talk { ..talk, is_open: false }
+      or changed == Talk { ..talk, listener_ids: changed.listener_ids }
   })
 }
 
@@ -195,7 +198,44 @@ pub fn marked_talks_stay(before: State, after: State) -> Bool {
   )
 }
 
+// ## Listeners
+
+pub fn talks_open_with_the_room(before: State, after: State) -> Bool {
+  after.talks.all_changes(before.talks, (_, old_talk, new_talk) => {
+    (none, some(talk)) = (old_talk, new_talk) else return true
+    ids = talk.listener_ids else return after.meeting is none
+    after.meeting is not none
+      and after.room.has(talk.speaker_id)
+      and ids == after.room.all().keys().filter(id => id != talk.speaker_id)
+  })
+}
+
+pub fn listeners_only_join_from_the_room(before: State, after: State) -> Bool {
+  after.talks.all_changes(before.talks, (_, old_talk, new_talk) => {
+    (some(was), some(talk)) = (old_talk, new_talk) else return true
+    if talk.listener_ids == was.listener_ids { return true }
+    (some(earlier), some(ids)) = (was.listener_ids, talk.listener_ids) else return false
+    ids.size > earlier.size
+      and ids[..earlier.size] == earlier
+      and ids[earlier.size..]
+        .all(id => after.room.has(id) and id != talk.speaker_id and not earlier.has(id))
+  })
+}
+
+pub fn meetings_outlast_their_talks(before: State, after: State) -> Bool {
+  before.meeting is none
+    or after.meeting is not none
+    or after.talks.all_by(it => it.open_for).values().all(talk => talk.listener_ids is none)
+}
+
 // ## Cards
+
+pub fn only_listeners_mark(before: State, after: State) -> Bool {
+  after.cards.all_changes(before.cards, ((talk_id, listener_id), _, _) => {
+    ids = after.talks.get(talk_id)?.listener_ids else return true
+    ids.has(listener_id)
+  })
+}
 
 pub fn nobody_marks_own_talk(before: State, after: State) -> Bool {
   after.cards.all_changes(before.cards, ((talk_id, listener_id), _, _) => {

@@ -8,6 +8,7 @@ import ./chairing
 import ./habits
 import ./meetings
 import ./people { invited }
+import ./talks
 
 // Cleo chairs, Ann speaks, and Bo and Di listen. `rushing` and `notes` are the ids of Ann's habits.
 pub data Club {
@@ -79,6 +80,17 @@ pub fn Club.card(
   answers.lines[0].tip = tip
   answers.advice = advice
   @first_card(talk, answers)
+}
+
+// The same for a talk that has no habits.
+pub fn advice_card(talk: Str) -> ExportCall<Answers> {
+  Server.cards.hand_in(talk, Edit.of(Answers { lines: [] }, Answers { lines: [], advice: "Smile." }))
+}
+
+// How many cards a talk has, and how many listeners.
+pub fn Club.counts(self, talk: Str) -> (Int, Int?) {
+  shown = @ann.send(Server.talks.one(talk))
+  (shown.card_count, shown.listener_count)
 }
 
 // Has Ann give a whole talk, in which Bo, Di and Cleo, in that order, give these marks for rushing.

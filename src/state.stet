@@ -278,10 +278,34 @@ pub State is saved_state.Stored {
     )
 
     talks_are_fixed = tx.keeps_rule(
-      "a talk only changes by being closed, and then stays for good",
+      "a talk only changes by being closed or gaining listeners, and once closed stays for good",
       rules.talks_are_fixed(before, after),
     )
     proved require talks_are_fixed
+
+    right_listeners = tx.keeps_rule(
+      "a meeting's talk opens with everyone else in the room as its listeners",
+      rules.talks_open_with_the_room(before, after),
+    )
+    proved require right_listeners
+
+    listeners_stay = tx.keeps_rule(
+      "nobody stops being a listener, and a new one is in the room and isn't the speaker",
+      rules.listeners_only_join_from_the_room(before, after),
+    )
+    proved require listeners_stay
+
+    talks_end_first = tx.keeps_rule(
+      "a meeting isn't ended while one of its talks is open",
+      rules.meetings_outlast_their_talks(before, after),
+    )
+    proved require talks_end_first
+
+    from_listeners = tx.keeps_rule(
+      "only its listeners mark a meeting's talk",
+      rules.only_listeners_mark(before, after),
+    )
+    proved require from_listeners
 
     not_own_talk =
       tx.keeps_rule("nobody marks their own talk", rules.nobody_marks_own_talk(before, after))

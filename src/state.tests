@@ -333,3 +333,76 @@ test "only a member of the club is checked in, and only during a meeting" {
 test "ending a meeting empties the room" {
   expect broken_in_meeting("cleo", :chair, db => { db.meeting = none }).contains("room is empty")
 }
+
+// ## Listeners
+
+// Bo's talk "3", which was opened before Cleo came.
+const heard_talk = Talk { ..open_talk, speaker_id: "bo", habit_ids: [], listener_ids: ["ann"] }
+
+fn broken_in_talk(user_id: Str, role: Role = :member, make_edit: fn(edit State)) -> Text {
+  var before = meeting_state()
+  before.talks.put("3", heard_talk)
+  broken_from(before, user_id, role, make_edit)
+}
+
+fn heard_by(listener_ids: List<Text>?) -> Talk { Talk { ..heard_talk, listener_ids } }
+
+fn advice_by(listener_id: Str) -> Private<Card> {
+  Private(listener_id, Card { lines: [], advice: "Smile." })
+}
+
+test "a meeting's talk opens with everyone else in the room as its listeners" {
+  (rule, right) = ("everyone else in the room", heard_by(["ann", "cleo"]))
+  expect broken_in_meeting("cleo", :chair, db => db.talks.put("3", right)) == ""
+  wrong: List<Talk> = [
+    heard_by(none),
+    heard_by(["ann"]),
+    heard_by(["ann", "bo", "cleo"]),
+    heard_by(["ann", "cleo", "di"]),
+    Talk { ..heard_by(["ann", "bo", "cleo"]), speaker_id: "ed" },
+  ]
+  for talk in wrong {
+    expect broken_in_meeting("cleo", :chair, db => db.talks.put("3", talk)).contains(rule)
+  }
+
+  expect broken_rule("cleo", :chair, db => db.talks.put("3", heard_by([]))).contains(rule)
+}
+
+test "nobody stops being a listener, and a new one is in the room and isn't the speaker" {
+  (rule, joined) = ("stops being a listener", heard_by(["ann", "cleo"]))
+  expect broken_in_talk("cleo", :chair, db => db.talks.put("3", joined)) == ""
+  expect broken_in_talk("cleo", db => db.talks.put("3", joined)).contains("only a chair")
+  wrong: List<Talk> = [
+    heard_by(none),
+    heard_by([]),
+    heard_by(["cleo"]),
+    heard_by(["ann", "ann"]),
+    heard_by(["ann", "bo"]),
+    heard_by(["ann", "di"]),
+  ]
+  for talk in wrong {
+    expect broken_in_talk("cleo", :chair, db => db.talks.put("3", talk)).contains(rule)
+  }
+
+  // A talk that belongs to no meeting can't join one.
+  adopted = Talk { ..open_talk, listener_ids: ["bo"] }
+  expect broken_in_talk("cleo", :chair, db => db.talks.put("2", adopted)).contains(rule)
+}
+
+test "a closed talk gains no listeners" {
+  var before = meeting_state()
+  before.talks.put("3", Talk { ..heard_talk, is_open: false })
+  joined = Talk { ..heard_by(["ann", "cleo"]), is_open: false }
+  expect broken_from(before, "cleo", :chair, db => db.talks.put("3", joined))
+    .contains("once closed stays")
+}
+
+test "a meeting isn't ended while one of its talks is open" {
+  expect broken_in_talk("cleo", :chair, db => end_meeting(edit db)).contains("isn't ended")
+}
+
+test "only its listeners mark a meeting's talk" {
+  expect broken_in_talk("ann", db => db.cards.put(("3", "ann"), advice_by("ann"))) == ""
+  expect broken_in_talk("cleo", :chair, db => db.cards.put(("3", "cleo"), advice_by("cleo")))
+    .contains("only its listeners")
+}

@@ -14,6 +14,7 @@ pub data TalkSummary {
   is_open: Bool,
   is_mine: Bool,
   card_count: Int,
+  listener_count: Int?,  // none unless it's a meeting's talk
   has_my_card: Bool,
 }
 
@@ -56,6 +57,7 @@ pub fn summary(db: State, me: Member, id: Str) -> TalkSummary {
     is_open: talk.is_open,
     is_mine: access.is_speaker(me, talk),
     card_count: db.cards.count_under(id),
+    listener_count: talk.listener_ids?.size,
     has_my_card: access.own_card(db, me, id) is not none,
   }
 }
