@@ -101,6 +101,7 @@ fieldset[name=code] { display: contents }
 }
 .attendees li { display: flex; align-items: center; justify-content: space-between; margin: 0 }
 .attendees button { flex: none }
+.latecomers button { max-width: 100%; height: auto; white-space: normal; overflow-wrap: anywhere }
 
 /* An open talk stands in a spotlight. */
 .stage {

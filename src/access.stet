@@ -72,6 +72,8 @@ pub fn is_listener(me: Member, given: Talk) -> Bool {
 // A hint can be reworded later, so a closed talk would give away words that were never on a card.
 pub fn may_see_hints(me: Member, given: Talk) -> Bool { given.is_open or is_speaker(me, given) }
 
+pub fn may_add_listeners(me: Member, given: Talk) -> Bool { me.is_chair and given.is_open }
+
 pub fn may_remove_place(me: Member, speaker_id: Str) -> Bool { me.is_chair or speaker_id == me.id }
 
 // ## Cards

@@ -1,10 +1,12 @@
 // Who may mark a meeting's talk.
-import server/scenarios
+import test_tabs { css }
+import server/scenarios { becomes_true, wait }
 import ./account { signed_in }
 import ./chairing
 import ./main { play }
 import ./meetings
 import ./people { invited }
+import ./progress { column }
 import ./scenes { advice_card, new_club, race }
 import ./talks
 
@@ -132,5 +134,59 @@ test "of two listeners who are added as a talk closes, just those who were accep
     too_late = replies[..2].count(reply => reply.contains("already been closed"))
     expect replies.count(reply => reply.status() == 200) == 3 - too_late
     expect club.counts(talk) == (0, some(3 - too_late))
+  })
+}
+
+// ## Through the page
+
+test "someone who comes late is told to ask a chair, and gets a form once they're added"
+    with test_tabs {
+  play(() => {
+    club = new_club()
+    club.meet([club.bo])
+    talk = club.open()
+    (stage, card) = (club.di.open_tab("/"), club.di.open_tab("/talks/{talk}"))
+    chair = club.cleo.open_tab(if each(true, false) { "/" } else { "/talks/{talk}" })
+    expect chair.count(css(".latecomers")) == 0
+    stage.click("I'm here")
+    wait(1s)
+    for tab in [stage, card] {
+      expect tab.screen().contains("ask a chair to add you") and tab.count(css(".latecomers")) == 0
+      expect not tab.is_visible("Fill in your card") and tab.count(css(".card-form")) == 0
+    }
+
+    expect chair.texts(css(".latecomers button")) == ["Add di"]
+    chair.click("Add di to Bees")
+    expect becomes_true(1s, () => stage.is_visible("Fill in your card"))
+    expect becomes_true(1s, () => card.is_visible("Hand in my card"))
+    expect chair.count(css(".latecomers")) == 0 and chair.is_visible("0 cards from 3 listeners")
+  })
+}
+
+test "wherever a meeting's talk shows its number of cards, it shows its listeners too"
+    with test_tabs {
+  play(() => {
+    club = new_club()
+    _ = club.give_talk([:absent])
+    club.meet([])
+    _ = club.give_talk([])
+    for member in [club.bo, club.di] { member.send(Server.meetings.check_in()) }
+    closed = club.give_talk([:absent, :absent])
+    open = club.open()
+    _ = club.bo.send(club.card(open, :absent, :absent))
+
+    tab = club.ann.open_tab("/")
+    expect tab.texts(css(".card-count")) == ["1 card from 3 listeners"]
+    tab.visit("/talks/{closed}")
+    expect tab.texts(css(".card-count")) == ["2 cards from 3 listeners"]
+    tab.visit("/talks")
+    expect column(tab, 4)
+      == "1 card from 3 listeners, 2 cards from 3 listeners, 0 cards from 1 listener, 1"
+    tab.visit("/advice")
+    expect tab.texts(css(".talk-advice h2 + p")) == [
+      "Mar 1, 2027 · 2 cards from 3 listeners",
+      "Mar 1, 2027 · 0 cards from 1 listener",
+      "Mar 1, 2027 · 1 card",
+    ]
   })
 }

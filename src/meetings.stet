@@ -1,5 +1,6 @@
 // The meeting that's on, and who is in the room. What only chairs do is in chairing.stet.
 import calls
+import fields
 import extra/text_order
 import server/backend { Tx, User }
 import server/members { Members }
@@ -10,6 +11,8 @@ import ./state { State }
 
 pub data Attendee { key id: Text, name: Text }
 pub data CurrentMeeting { began_at: Moment, room: List<Attendee>, am_here: Bool }
+
+pub Attendee is fields.Fields
 
 export query current(user: User, db: State) -> CurrentMeeting? {
   me = access.member(user)

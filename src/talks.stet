@@ -3,6 +3,8 @@ import fields
 import server/backend { User }
 import ./access { Member }
 import ./account
+import ./meetings { Attendee }
+import ./rows { Talk }
 import ./state { State }
 
 pub data TalkSummary {
@@ -15,7 +17,9 @@ pub data TalkSummary {
   is_mine: Bool,
   card_count: Int,
   listener_count: Int?,  // none unless it's a meeting's talk
+  am_listener: Bool,
   has_my_card: Bool,
+  latecomers: List<Attendee>,  // those whom the user could add as listeners
 }
 
 pub TalkSummary is fields.Fields
@@ -58,6 +62,14 @@ pub fn summary(db: State, me: Member, id: Str) -> TalkSummary {
     is_mine: access.is_speaker(me, talk),
     card_count: db.cards.count_under(id),
     listener_count: talk.listener_ids?.size,
+    am_listener: access.is_listener(me, talk),
     has_my_card: access.own_card(db, me, id) is not none,
+    latecomers: if access.may_add_listeners(me, talk) { latecomers(db, talk) } else { [] },
   }
+}
+
+fn latecomers(db: State, talk: Talk) -> List<Attendee> {
+  listener_ids = Set.of(talk.listener_ids else return [])
+  ids = db.room.all().keys().filter(id => id != talk.speaker_id and not listener_ids.has(id))
+  meetings.attendees(db, ids)
 }

@@ -4,6 +4,7 @@ import locale
 import ../../src/reports { Report }
 import ./layout { Shell }
 import ./progress_parts { Quote, VerdictBadge }
+import ./talk_parts { card_count }
 
 view AdviceScreen(before: Text? = none) at "/advice" in Shell {
   live page = await Server.reports.mine(before)
@@ -35,7 +36,7 @@ view TalkAdvice(report: Report) {
     <div>
       <h2><a href="/talks/{report.talk.id}">{report.talk.title}</a></h2>
       <p class="muted">
-        "{locale.moment_date(report.talk.opened_at)} · {report.talk.card_count.with_noun("card", "cards")}"
+        "{locale.moment_date(report.talk.opened_at)} · {card_count(report.talk)}"
       </p>
       for outcome in report.outcomes {
         <p class="outcome">{outcome.name}<VerdictBadge tally={outcome.round.tally}/></p>

@@ -99,3 +99,20 @@ pub view ChairButtons(talk: TalkSummary) {
     </button>
   </div>
 }
+
+pub view Latecomers(talk: TalkSummary) {
+  if talk.latecomers.is_empty() { return }
+
+  <div class="row latecomers">
+    <span class="muted">"Came in after it was opened:"</span>
+    for person in talk.latecomers {
+      <button
+        class="small"
+        aria-label="Add {person.name} to {talk.title}"
+        on.click={await Server.chairing.add_listener(talk.id, person.id)}
+      >
+        <Icon name={icons.plus}/>"Add {person.name}"
+      </button>
+    }
+  </div>
+}

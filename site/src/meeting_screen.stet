@@ -6,14 +6,14 @@ import ../../src/habits { OwnHabit }
 import ../../src/lineup
 import ../../src/meetings
 import ../../src/talks { TalkSummary }
-import ./chair_controls { ChairButtons, OpenTalkButton }
+import ./chair_controls { ChairButtons, Latecomers, OpenTalkButton }
 import ./layout { Shell }
 import ./lineup_section { Lineup }
 import ./newcomers { Newcomers }
 import ./progress_parts { StreakMeter }
 import ./recent_cures { RecentCures }
 import ./room { MeetingBar, Room }
-import ./talk_parts { Byline, HabitChips }
+import ./talk_parts { Byline, HabitChips, not_a_listener }
 
 view MeetingScreen() at "/" in Shell {
   live meeting = await Server.meetings.current()
@@ -82,6 +82,8 @@ view Stage(talk: TalkSummary, is_chair: Bool) {
     <footer class="row">
       if talk.is_mine {
         <a href="/talks/{talk.id}">"This one is yours. Good luck!"</a>
+      } else if not talk.am_listener {
+        <p>{not_a_listener}</p>
       } else if talk.has_my_card {
         <a class="button" href="/talks/{talk.id}">
           <Icon name={icons.check}/>"Handed in. Review your card"
@@ -93,5 +95,6 @@ view Stage(talk: TalkSummary, is_chair: Bool) {
       }
       if is_chair { <ChairButtons talk={talk}/> }
     </footer>
+    <Latecomers talk={talk}/>
   </article>
 }

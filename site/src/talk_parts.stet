@@ -14,9 +14,19 @@ pub view Byline(talk: TalkSummary) {
     } else {
       <span class="muted">{locale.moment_date(talk.opened_at)}</span>
     }
-    <span class="muted card-count">{talk.card_count.with_noun("card", "cards")}</span>
+    <span class="muted card-count">{card_count(talk)}</span>
   </p>
 }
+
+pub fn card_count(talk: TalkSummary) -> Text {
+  cards = talk.card_count.with_noun("card", "cards")
+  listener_count = talk.listener_count else return cards
+  "{cards} from {listener_count.with_noun("listener", "listeners")}"
+}
+
+// What someone who came late is told in place of a card.
+pub const not_a_listener =
+  "You weren't checked in when this talk was opened. To hand in a card, ask a chair to add you."
 
 pub view HabitChips(names: List<Text>) {
   <ul class="chips" aria-label="Habits">

@@ -5,10 +5,10 @@ import ../../src/cards
 import ../../src/reports
 import ../../src/talks
 import ./card_form { CardForm, FinalCard }
-import ./chair_controls { ChairButtons }
+import ./chair_controls { ChairButtons, Latecomers }
 import ./layout { Shell }
 import ./report { SpeakerReport }
-import ./talk_parts { Byline }
+import ./talk_parts { Byline, not_a_listener }
 
 view TalkScreen(id: Text) at "/talks/{id}" in Shell {
   live talk = await Server.talks.one(id)
@@ -33,9 +33,12 @@ view TalkScreen(id: Text) at "/talks/{id}" in Shell {
         "The floor is yours. You'll see your marks and advice here once the chair closes the talk."
       </p>
     </div>
-  } else if @talk.is_open {
+  } else if not @talk.is_open {
+    <FinalCard card={@card}/>
+  } else if @talk.am_listener {
     <CardForm talk={@talk} card={@card}/>
   } else {
-    <FinalCard card={@card}/>
+    <p class="alert warning">{not_a_listener}</p>
   }
+  <Latecomers talk={@talk}/>
 }
