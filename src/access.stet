@@ -106,6 +106,19 @@ pub fn own_card(db: State, me: Member, talk_id: Str) -> Card? {
   stored.read(private_rows.read_as(me.id))
 }
 
+pub fn has_passed(db: State, me: Member, talk_id: Str) -> Bool { db.passes.has((talk_id, me.id)) }
+
+// The listeners whom an open talk of a meeting waits for. A speaker who knew those could tell whose
+// cards are in, so this is none for them, as it is for anyone but a chair.
+pub fn awaited_ids(db: State, me: Member, talk_id: Str) -> List<Text>? {
+  found = talk(db, me, talk_id)
+  if not me.is_chair or is_speaker(me, found) or not found.is_open { return none }
+  ids = try found.listener_ids
+  ids.filter(id => {
+    db.room.has(id) and not db.cards.has((talk_id, id)) and not db.passes.has((talk_id, id))
+  })
+}
+
 // Everyone's cards for a talk, each with its listener's id.
 pub fn cards_received(db: State, me: Member, talk_id: Str) -> List<(Text, Card)> {
   claim succeeds

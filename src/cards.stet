@@ -5,7 +5,7 @@ import server/private_rows { Private }
 import ../share/streaks { Mark }
 import ./access
 import ./brief
-import ./rows { Advice, Card, Line, Talk, Tip }
+import ./rows { Advice, Card, Line, Pass, Talk, Tip }
 import ./state { State }
 
 // A card as it's filled in, when a habit may still lack its mark.
@@ -66,6 +66,7 @@ export mutation hand_in(
   talk = access.talk_to_mark(db, me, talk_id)
   answers = change.over(answers_on(talk, access.own_card(db, me, talk_id)))
   db.cards.put((talk_id, me.id), Private(me.id, completed(talk, answers)))
+  db.passes.remove((talk_id, me.id))
   answers
 }
 
@@ -77,6 +78,17 @@ export mutation take_back(user: User, edit db: State, talk_id: Text, seen: Seen<
   card = access.own_card(db, me, talk_id) else return
   seen.check_unchanged(answers_on(talk, card))
   db.cards.remove((talk_id, me.id))
+}
+
+// Tells the chairs not to wait for a card.
+export mutation pass(user: User, edit db: State, talk_id: Text) {
+  me = access.member(user)
+  if access.talk_to_mark(db, me, talk_id).listener_ids is none {
+    fail calls.invalid("That talk belongs to no meeting, so it isn't waiting for your card.")
+  }
+
+  if db.cards.has((talk_id, me.id)) { fail calls.invalid("Your card is already in.") }
+  db.passes.put((talk_id, me.id), Pass {})
 }
 
 // These are blank if there's no card yet.

@@ -116,6 +116,7 @@ export mutation close(_: Staff, edit db: State, id: Text) {
 
   talk = open_talk(db, id)
   db.talks.put(id, Talk { ..talk, is_open: false })
+  _ = db.passes.remove_range(:under(id))
   declare_cures(edit db.habits, db.talks, db.cards, talk)
   prove every habit_id in talk.habit_ids {
     not is_cure_due(db.habits, db.talks, db.cards, habit_id)
@@ -154,6 +155,7 @@ export mutation cancel(_: Staff, edit db: State, id: Text) {
   }
 
   db.talks.remove(id)
+  _ = db.passes.remove_range(:under(id))
 }
 
 fn open_talk(db: State, id: Str) -> Talk {

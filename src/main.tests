@@ -16,8 +16,9 @@ pub fn play_on_old_data(people: [(Text, Text)], has_talks: Bool = false, scene: 
   })
 }
 
+// To restart without saving the old data again, a scene calls `start(["upgraded"])`.
 fn upgrade_from(people: [(Text, Text)], has_talks: Bool) -> u8 {
-  save_old_data(people, has_talks) catch e { panic("{e}") }
+  if not Env.args().has("upgraded") { save_old_data(people, has_talks) catch e { panic("{e}") } }
   main()
 }
 

@@ -4,13 +4,15 @@ import server/members
 import server/password_reset
 import server/private_rows { Private }
 import server/saved_state
-import server/scenarios { checkpoint }
+import server/scenarios { checkpoint, kill, start }
 import server/store
 import ./account { mailed_code, signed_in }
-import ./cards { Answers }
+import ./cards { Answer, Answers }
 import ./chairing
+import ./habits
 import ./invitations { accept }
 import ./main { play_on_old_data }
+import ./meetings
 import ./names { rename }
 import ./people { id_of, invited }
 import ./reports
@@ -18,6 +20,7 @@ import ./roles { Role }
 import ./rows { Card, Habit, Line }
 import ./state { store_options }
 import ./talks
+import ./waiting { awaited }
 
 with scenarios
 
@@ -109,6 +112,42 @@ test "those whom an earlier release made newcomers again are former members too"
 
     admin.send(Server.people.let_in(id_of(admin, "bo")))
     expect ann.send(Server.reports.mine(none)).reports[0].advice[0].author == "bo"
+  })
+}
+
+test "a talk from before there were meetings goes on as it did, while one comes and goes" {
+  play_on_old_data(old_club, has_talks: true, codes => {
+    expect codes.all(code => accept(code))
+    (ann, (cleo, _), (ed, _)) = (signed_in("ann"), invited("cleo", :chair), invited("ed"))
+    (old_talk, habit) = (ann.send(Server.talks.open_now())[0], ann.send(Server.habits.mine())[0])
+    expect habit.latest?.streak == 2
+
+    cleo.send(Server.chairing.start_meeting())
+    blank = Answers { lines: [Answer { habit_id: habit.id }] }
+    marked = Answers { lines: [Answer { habit_id: habit.id, mark: :absent }] }
+    _ = ed.send(Server.cards.hand_in(old_talk.id, calls.Edit.of(blank, marked)))
+    shown = ed.send(Server.talks.one(old_talk.id))
+    expect shown.card_count == 1 and shown.listener_count is none
+
+    bo_id = id_of(cleo, "bo")
+    cleo.send(Server.people.let_in(bo_id))
+    talk = cleo.send(Server.chairing.open(bo_id, "Tides"))
+    cleo.send(Server.cards.pass(talk))
+    kill()
+    start(["upgraded"])
+    meeting = ed.send(Server.meetings.current()) else panic("the meeting is still on")
+    expect meeting.room.map(person => person.name) == ["bo", "cleo"] and awaited(cleo, talk) == ""
+
+    ending = Server.chairing.end_meeting(calls.Seen.of(meeting.began_at))
+    expect cleo.send(ending) fails e and e.message.contains("still open")
+    cleo.send(Server.chairing.cancel(talk))
+    cleo.send(ending)
+    expect ed.send(Server.meetings.check_in()) fails e and e.message == "No meeting is on."
+    cleo.send(Server.chairing.close(old_talk.id))
+    expect ann.send(Server.habits.mine())[0].status is :cured(_)
+
+    signed_in("admin").send(Server.chairing.start_meeting())
+    expect ed.send(Server.meetings.current())?.room.map(person => person.name) == ["Admin"]
   })
 }
 

@@ -67,6 +67,9 @@ pub data Line { habit_id: Text, mark: Mark, tip: Tip }
 // One listener's card for one talk. `advice` is about the talk as a whole.
 pub data Card { lines: List<Line>, advice: Advice }
 
+// A listener's word that no card is coming.
+pub data Pass {}
+
 pub fn Card.line_for(self, habit_id: Str) -> Line? {
   @lines.first_where(line => line.habit_id == habit_id)
 }

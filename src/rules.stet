@@ -228,6 +228,26 @@ pub fn meetings_outlast_their_talks(before: State, after: State) -> Bool {
     or after.talks.all_by(it => it.open_for).values().all(talk => talk.listener_ids is none)
 }
 
+// ## Passes
+
+pub fn only_own_passes(before: State, after: State, user_id: Str) -> Bool {
+  after.passes.all_changes(before.passes, ((talk_id, listener_id), _, pass) => {
+    if pass is none { return true }
+    talk = after.talks.get(talk_id) else return false
+    listener_id == user_id
+      and talk.is_open
+      and talk.listener_ids?.has(listener_id) == true
+      and not after.cards.has((talk_id, listener_id))
+  })
+}
+
+pub fn passes_end_with_a_card(before: State, after: State) -> Bool {
+  after.cards.all_changes(before.cards, (key, _, card) => card is none or not after.passes.has(key))
+    and after.passes.all_changes(before.passes, (key, _, pass) => {
+      pass is not none or after.cards.has(key) or after.talks.get(key.0)?.is_open != true
+    })
+}
+
 // ## Cards
 
 pub fn only_listeners_mark(before: State, after: State) -> Bool {

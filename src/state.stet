@@ -5,7 +5,9 @@ import server/private_rows { Private }
 import server/saved_state
 import server/store
 import ./roles { Role }
-import ./rows { Card, CheckIn, FormerMember, Habit, Meeting, name_key, Sent, Slot, Talk, UserName }
+import ./rows {
+  Card, CheckIn, FormerMember, Habit, Meeting, name_key, Pass, Sent, Slot, Talk, UserName,
+}
 import ./rules
 import ./soundness
 
@@ -32,6 +34,9 @@ pub type State {
 
   pub meeting: Meeting? = none,                          // the one that's on
   pub room: store.Table<Text, CheckIn> = store.Table(),  // by user id
+
+  // By talk and listener. They go when their talk is closed or canceled.
+  pub passes: store.Table<(Text, Text), Pass> = store.Table(),
 }
 
 pub State is store.Tables
@@ -158,6 +163,7 @@ pub State is saved_state.Stored {
       former_members: _,
       meeting: _,
       room: _,
+      passes: _,
     } = after
 
     own_name = tx.keeps_rule(
@@ -306,6 +312,18 @@ pub State is saved_state.Stored {
       rules.only_listeners_mark(before, after),
     )
     proved require from_listeners
+
+    own_pass = tx.keeps_rule(
+      "a pass comes from a listener who has no card in, while their talk is open",
+      rules.only_own_passes(before, after, tx.user_id),
+    )
+    proved require own_pass
+
+    passes_end = tx.keeps_rule(
+      "a pass ends with its listener's card, and otherwise lasts while its talk is open",
+      rules.passes_end_with_a_card(before, after),
+    )
+    proved require passes_end
 
     not_own_talk =
       tx.keeps_rule("nobody marks their own talk", rules.nobody_marks_own_talk(before, after))

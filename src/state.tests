@@ -406,3 +406,38 @@ test "only its listeners mark a meeting's talk" {
   expect broken_in_talk("cleo", :chair, db => db.cards.put(("3", "cleo"), advice_by("cleo")))
     .contains("only its listeners")
 }
+
+// ## Passes
+
+test "a pass comes from a listener who has no card in, while their talk is open" {
+  rule = "a pass comes from"
+  expect broken_in_talk("ann", db => db.passes.put(("3", "ann"), Pass {})) == ""
+  expect broken_in_talk("cleo", :chair, db => db.passes.put(("3", "ann"), Pass {})).contains(rule)
+  for (talk_id, id) in [("3", "bo"), ("3", "cleo"), ("2", "cleo"), ("missing", "ann")] {
+    expect broken_in_talk(id, db => db.passes.put((talk_id, id), Pass {})).contains(rule)
+  }
+
+  var before = meeting_state()
+  before.talks.put("3", Talk { ..heard_talk, is_open: each(true, false) })
+  if before.talks.get("3")?.is_open == true { before.cards.put(("3", "ann"), advice_by("ann")) }
+  expect broken_from(before, "ann", :member, db => db.passes.put(("3", "ann"), Pass {}))
+    .contains(rule)
+}
+
+test "a pass ends with its listener's card, and otherwise lasts while its talk is open" {
+  rule = "a pass ends with"
+  key: (Text, Text) = ("3", "ann")
+  var before = meeting_state()
+  before.talks.put("3", heard_talk)
+  before.passes.put(key, Pass {})
+  expect broken_from(before, "ann", :member, db => db.cards.put(key, advice_by("ann")))
+    .contains(rule)
+  expect broken_from(before, "cleo", :chair, db => db.passes.remove(key)).contains(rule)
+
+  replaced = broken_from(before, "ann", :member, db => {
+    db.cards.put(key, advice_by("ann"))
+    db.passes.remove(key)
+  })
+
+  expect replaced == ""
+}

@@ -19,6 +19,8 @@ pub data TalkSummary {
   listener_count: Int?,  // none unless it's a meeting's talk
   am_listener: Bool,
   has_my_card: Bool,
+  has_my_pass: Bool,
+  waiting_for: List<Attendee>?,  // none unless the user may know
   latecomers: List<Attendee>,  // those whom the user could add as listeners
 }
 
@@ -64,6 +66,8 @@ pub fn summary(db: State, me: Member, id: Str) -> TalkSummary {
     listener_count: talk.listener_ids?.size,
     am_listener: access.is_listener(me, talk),
     has_my_card: access.own_card(db, me, id) is not none,
+    has_my_pass: access.has_passed(db, me, id),
+    waiting_for: access.awaited_ids(db, me, id).map(ids => meetings.attendees(db, ids)),
     latecomers: if access.may_add_listeners(me, talk) { latecomers(db, talk) } else { [] },
   }
 }

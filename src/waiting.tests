@@ -1,0 +1,124 @@
+// Passes, and whose cards are still to come.
+import calls { Edit, Seen }
+import server/scenarios { TestClient }
+import ./account { signed_in }
+import ./cards
+import ./chairing
+import ./habits
+import ./lineup
+import ./main { play }
+import ./meetings
+import ./people { invited }
+import ./reports
+import ./scenes { new_club, race }
+import ./talks
+
+with scenarios
+
+// The names that this reader is sent, or "hidden".
+pub fn awaited(reader: TestClient, talk: Str) -> Text {
+  people = reader.send(Server.talks.one(talk)).waiting_for else return "hidden"
+  people.map(person => person.name).join(", ")
+}
+
+test "a talk waits for each listener who is in the room, and has neither a card nor a pass" {
+  play(() => {
+    (club, (ed, _)) = (new_club(), invited("ed"))
+    club.meet([club.bo, club.bo])
+    club.cleo.send(Server.chairing.check_in(club.di_id))
+    club.ann.send(Server.lineup.join("Bees"))
+    place = Seen.of(club.cleo.send(Server.lineup.list())[0].place)
+    talk = club.cleo.send(Server.chairing.call_up(place))
+    expect club.room() == ["ann", "bo", "cleo", "di"]
+    expect club.counts(talk) == (0, some(3)) and awaited(club.cleo, talk) == "bo, cleo, di"
+
+    (card, passing) = (club.card(talk, :absent, :present), Server.cards.pass(talk))
+    for outsider in [copy ed, copy club.ann] {
+      expect outsider.send(card) fails e and e.kind is :forbidden
+      expect outsider.send(passing) fails e and e.kind is :forbidden
+    }
+
+    _ = club.bo.send(card)
+    club.di.send(passing)
+    expect club.counts(talk) == (1, some(3)) and awaited(club.cleo, talk) == "cleo"
+    expect club.bo.send(passing) fails e and e.message == "Your card is already in."
+
+    club.di.send(Server.cards.take_back(talk, Seen.of(club.di.send(card))))
+    expect awaited(club.cleo, talk) == "cleo, di"
+    club.di.send(Server.meetings.check_out())
+    expect awaited(club.cleo, talk) == "cleo"
+    _ = club.di.send(card)
+    club.cleo.send(passing)
+    expect awaited(club.cleo, talk) == "" and club.ann.send(Server.talks.one(talk)).is_open
+
+    club.close(talk)
+    round = club.ann.send(Server.habits.one(club.rushing)).rounds[0]
+    expect club.counts(talk) == (2, some(3)) and awaited(club.cleo, talk) == "hidden"
+    expect (round.tally.absent, round.tally.not_noticed, round.streak) == (2, 0, 1)
+    expect club.cleo.send(passing) fails e and e.message.contains("has closed")
+  })
+}
+
+test "a listener who is disabled still counts, but isn't waited for until they check in again" {
+  play(() => {
+    club = new_club()
+    _ = club.give_talk([:absent])
+    club.meet([club.bo, club.di])
+    talk = club.open()
+    _ = club.bo.send(club.card(talk, :present, :present))
+    for id in [club.bo_id, club.di_id] { club.cleo.send(Server.people.set_disabled(id, true)) }
+    expect club.room() == ["ann", "cleo"]
+    expect club.counts(talk) == (1, some(3)) and awaited(club.cleo, talk) == "cleo"
+
+    club.cleo.send(Server.people.set_disabled(club.di_id, false))
+    expect awaited(club.cleo, talk) == "cleo"
+    signed_in("di").send(Server.meetings.check_in())
+    expect awaited(club.cleo, talk) == "cleo, di"
+
+    club.close(talk)
+    round = club.ann.send(Server.habits.one(club.rushing)).rounds[1]
+    expect round.tally.present == 1 and round.streak == 0
+  })
+}
+
+test "a pass is for one talk, outlasts checking out, and doesn't stop a cancel" {
+  play(() => {
+    club = new_club()
+    club.meet([club.di])
+    (first, second) = (club.open(), club.cleo.send(Server.chairing.open(club.bo_id, "Tides")))
+    for _ in 0..2 { club.di.send(Server.cards.pass(first)) }
+    for call in [Server.meetings.check_out(), Server.meetings.check_in()] { club.di.send(call) }
+    expect awaited(club.cleo, first) == "cleo" and awaited(club.cleo, second) == "ann, cleo, di"
+
+    club.di.send(Server.cards.pass(second))
+    club.cleo.send(Server.chairing.cancel(first))
+    expect awaited(club.cleo, second) == "ann, cleo"
+  })
+}
+
+test "a talk that belongs to no meeting waits for nobody, and takes no pass" {
+  play(() => {
+    club = new_club()
+    talk = club.open()
+    club.meet([club.bo])
+    expect club.bo.send(Server.cards.pass(talk)) fails e and e.message.contains("no meeting")
+    expect awaited(club.cleo, talk) == "hidden"
+  })
+}
+
+test "a card that's handed in as its listener passes elsewhere is in, and leaves no pass behind" {
+  play(() => {
+    club = new_club()
+    club.meet([club.di])
+    talk = club.open()
+    replies = race(2, i => match i {
+      0 => club.di.post_call(Server.cards.pass(talk))
+      else => club.di.post_call(club.card(talk, :absent, :absent))
+    })
+
+    expect replies[0].status() == 200 or replies[0].contains("already in")
+    expect replies[1].status() == 200 and club.counts(talk) == (1, some(2))
+    club.di.send(Server.cards.take_back(talk, Seen.of(club.answers(:absent, :absent))))
+    expect awaited(club.cleo, talk) == "cleo, di"
+  })
+}
