@@ -101,6 +101,9 @@ fieldset[name=code] { display: contents }
 }
 .attendees li { display: flex; align-items: center; justify-content: space-between; margin: 0 }
 .attendees button { flex: none }
+.waiting { max-width: none }
+.closing p { margin-block: 0 }
+.passed { align-self: center; margin-block: 0 }
 .latecomers button { max-width: 100%; height: auto; white-space: normal; overflow-wrap: anywhere }
 
 /* An open talk stands in a spotlight. */

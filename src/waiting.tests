@@ -1,8 +1,9 @@
 // Passes, and whose cards are still to come.
 import calls { Edit, Seen }
-import server/scenarios { TestClient }
+import test_tabs { css }
+import server/scenarios { becomes_true, TestClient, wait }
 import ./account { signed_in }
-import ./cards
+import ./cards { mark_both_habits }
 import ./chairing
 import ./habits
 import ./lineup
@@ -120,5 +121,83 @@ test "a card that's handed in as its listener passes elsewhere is in, and leaves
     expect replies[1].status() == 200 and club.counts(talk) == (1, some(2))
     club.di.send(Server.cards.take_back(talk, Seen.of(club.answers(:absent, :absent))))
     expect awaited(club.cleo, talk) == "cleo, di"
+  })
+}
+
+// ## Through the page
+
+test "a chair sees who is still writing, on the talk and as she confirms its close" with test_tabs {
+  play(() => {
+    club = new_club()
+    club.meet([club.di, club.bo])
+    talk = club.open()
+    address = if each(true, false) { "/" } else { "/talks/{talk}" }
+    (chair, listener) = (club.cleo.open_tab(address), club.di.open_tab(address))
+    expect chair.texts(css(".waiting")) == ["Waiting for bo, cleo, and di"]
+    expect listener.count(css(".waiting")) == 0
+    chair.click("No card from me")
+    chair.click("Close talk: Bees")
+    expect chair.texts(css("dialog .waiting")) == ["Waiting for bo and di"]
+
+    wait(1s)
+    listener.click("No card from me")
+    expect listener.is_visible("You've passed. You can still hand in a card.")
+    expect becomes_true(1s, () => chair.texts(css("dialog .waiting")) == ["Waiting for bo"])
+    _ = club.bo.send(club.card(talk, :absent, :absent))
+    expect becomes_true(1s, () => chair.texts(css("dialog .waiting")) == ["Everyone is done"])
+    expect chair.is_visible("It has 1 card from 3 listeners.")
+
+    wait(1m)
+    chair.click("Not yet")
+    expect chair.texts(css(".waiting")) == ["Everyone is done"]
+    chair.click("Close talk: Bees")
+    chair.click("Close it")
+    expect chair.count(css("dialog, .waiting")) == 0
+    expect not club.ann.send(Server.talks.one(talk)).is_open
+  })
+}
+
+test "a chair can close a talk that's still waiting, and sees only the numbers if it's her own"
+    with test_tabs {
+  play(() => {
+    club = new_club()
+    club.meet([club.bo, club.di])
+    talk = club.cleo.send(Server.chairing.open(club.cleo_id, "Gavels"))
+    is_done = each(true, false)
+    if is_done {
+      for member in [club.bo, club.di] { member.send(Server.cards.pass(talk)) }
+    }
+
+    tab = club.cleo.open_tab(if each(true, false) { "/" } else { "/talks/{talk}" })
+    tab.click("Close talk: Gavels")
+    expect tab.is_visible("It has 0 cards from 2 listeners.") and tab.count(css(".waiting")) == 0
+    tab.click("Close it")
+    expect not club.ann.send(Server.talks.one(talk)).is_open
+  })
+}
+
+test "a listener who has passed can change their mind, and keeps what they'd written"
+    with test_tabs {
+  play(() => {
+    club = new_club()
+    club.meet([club.bo])
+    talk = club.open()
+    tab = club.bo.open_tab("/talks/{talk}")
+    mark_both_habits(tab)
+    tab.click("No card from me")
+    expect tab.count(css(".passed")) == 1 and club.counts(talk) == (0, some(2))
+    tab.click("Hand in my card")
+    expect tab.is_visible("1 card from 2 listeners") and tab.count(css(".passed")) == 0
+    expect not tab.is_visible("No card from me")
+  })
+}
+
+test "a talk that belongs to no meeting offers no pass" with test_tabs {
+  play(() => {
+    club = new_club()
+    for address in ["/", "/talks/{club.open()}"] {
+      tab = club.cleo.open_tab(address)
+      expect tab.is_visible("0 cards") and not tab.is_visible("No card from me")
+    }
   })
 }

@@ -3,9 +3,12 @@ import calls { Edit }
 import test_tabs { css }
 import server/scenarios { TestClient }
 import ./account { joined }
+import ./chairing
 import ./habits
 import ./lineup
 import ./main { play }
+import ./meetings
+import ./people { invited }
 import ./scenes { new_club }
 
 with scenarios, test_tabs
@@ -50,6 +53,49 @@ test "each screen fits a phone when every text is one word, as long as its type 
     expect_to_fit(club.ann, ["/account", "/talks/{closed}", "/advice"])
     expect_to_fit(club.bo, ["/talks/{open}", "/talks/{closed}"])
     expect_to_fit(club.cleo, ["/", "/talks", "/club", "/people"])
+  })
+}
+
+test "a meeting's screens fit a phone when every name is one word, as long as its type allows" {
+  set_time_limit(2m)
+  play(() => {
+    club = new_club()
+    for (client, name, last) in [(copy club.bo, "bo", "M"), (copy club.di, "di", "W")] {
+      _ = client.send(Server.account.rename(Edit.of(name, word(99) + last)))
+    }
+
+    club.meet([club.bo])
+    talk = club.open(title: word(100))
+    club.di.send(Server.meetings.check_in())
+    for reader in [club.cleo, club.bo, club.di] {
+      expect_to_fit(reader, ["/", "/talks", "/talks/{talk}"])
+    }
+
+    tab = club.cleo.open_tab("/")
+    tab.resize(390, 800)
+    tab.click("Close talk: {word(100)}")
+    expect not tab.overflows_horizontally(css("dialog"))
+  })
+}
+
+test "on a phone, with 40 in the room, the card comes before any list of people" {
+  set_time_limit(2m)
+  play(() => {
+    club = new_club()
+    club.meet([club.bo, club.di] + List.filled_by(36, i => invited("member{i}").0))
+    talk = club.open()
+    expect club.room().size == 40
+    for reader in [club.bo, club.cleo] {
+      tab = reader.open_tab("/")
+      tab.resize(390, 800)
+      button = tab.bounding_box("Fill in your card")
+      expect button.y + button.height < 700.0  // above the bar at the bottom, with no scrolling
+      expect tab.bounding_boxes(css(".room, .waiting")).all(list => list.y > button.y)
+    }
+
+    chair = club.cleo.open_tab("/talks/{talk}")
+    chair.resize(390, 800)
+    expect chair.bounding_box(css(".waiting")).y > chair.bounding_box("Hand in my card").y
   })
 }
 

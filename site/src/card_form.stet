@@ -69,12 +69,25 @@ pub view CardForm(talk: TalkSummary, card: OwnCard) {
         >
           "Take back"
         </button>
+      } else {
+        <PassButton talk={talk}/>
       }
       <button class="primary">
         if card.is_handed_in { "Update my card" } else { "Hand in my card" }
       </button>
     </footer>
   </form>
+}
+
+// For a listener who has no card in. Only a meeting's talk waits for one.
+pub view PassButton(talk: TalkSummary) {
+  if talk.has_my_pass {
+    <p class="muted passed" role="status">"You've passed. You can still hand in a card."</p>
+  } else if talk.listener_count is not none {
+    <button type="button" class="ghost" on.click={await Server.cards.pass(talk.id)}>
+      "No card from me"
+    </button>
+  }
 }
 
 // The radio buttons' name keeps the arrow keys within one habit.

@@ -1,11 +1,13 @@
 // The buttons that only a chair is shown.
 import icons { Icon }
+import locale
 import text_search
 import widgets/combobox
 import widgets/dialog
 import ../../src/chairing
 import ../../src/talks { TalkSummary }
 import ./layout { Field }
+import ./talk_parts { card_count }
 
 pub view OpenTalkButton() {
   var is_asking = false
@@ -61,20 +63,8 @@ fn matching(speakers: [chairing.Speaker], search: Str) -> List<combobox.Option> 
     .map(speaker => combobox.Option { value: speaker.id, label: speaker.label })
 }
 
-pub view ChairButtons(talk: TalkSummary) {
-  fn close() {
-    detail =
-      "No more cards will be taken, and {talk.speaker} will see the results. This can't be undone."
-    if await dialog.confirm(
-      "Close “{talk.title}”?",
-      detail: detail,
-      accept: "Close it",
-      decline: "Not yet",
-    ) {
-      await Server.chairing.close(talk.id)
-    }
-  }
-
+// The caller draws a CloseDialog while `is_closing`, outside the stage and its colors.
+pub view ChairButtons(talk: TalkSummary, edit is_closing: Bool) {
   fn cancel() {
     detail = "It will be removed, as if it had never been opened."
     if await dialog.confirm(
@@ -94,10 +84,45 @@ pub view ChairButtons(talk: TalkSummary) {
         "Cancel talk"
       </button>
     }
-    <button aria-label="Close talk: {talk.title}" on.click={await close()}>
+    <button aria-label="Close talk: {talk.title}" on.click={@is_closing = true}>
       <Icon name={icons.gavel}/>"Close talk"
     </button>
   </div>
+}
+
+// This isn't a `dialog.confirm`, whose words stay as they were while cards come in.
+pub view CloseDialog(talk: TalkSummary, on.close) {
+  <dialog.AlertDialog class="closing" aria-label="Close “{talk.title}”?" on.close={on.close()}>
+    <form
+      on.submit={
+        await Server.chairing.close(talk.id)
+        on.close()
+      }
+    >
+      <h2>"Close “{talk.title}”?"</h2>
+      <p>
+        "No more cards will be taken, and {talk.speaker} will see the results. This can't be undone."
+      </p>
+      if talk.listener_count is not none { <p class="card-count">"It has {card_count(talk)}."</p> }
+      <WaitingFor talk={talk}/>
+      <footer>
+        <button type="button" on.click={on.close()}>"Not yet"</button>
+        <button class="primary">"Close it"</button>
+      </footer>
+    </form>
+  </dialog.AlertDialog>
+}
+
+pub view WaitingFor(talk: TalkSummary) {
+  people = talk.waiting_for else return
+
+  <p class="waiting">
+    if people.is_empty() {
+      <strong>"Everyone is done"</strong>
+    } else {
+      <strong>"Waiting for "</strong> {locale.list(people.map(person => person.name))}
+    }
+  </p>
 }
 
 pub view Latecomers(talk: TalkSummary) {

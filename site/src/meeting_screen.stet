@@ -6,7 +6,8 @@ import ../../src/habits { OwnHabit }
 import ../../src/lineup
 import ../../src/meetings
 import ../../src/talks { TalkSummary }
-import ./chair_controls { ChairButtons, Latecomers, OpenTalkButton }
+import ./card_form { PassButton }
+import ./chair_controls { ChairButtons, CloseDialog, Latecomers, OpenTalkButton, WaitingFor }
 import ./layout { Shell }
 import ./lineup_section { Lineup }
 import ./newcomers { Newcomers }
@@ -75,6 +76,8 @@ view Reminder(practicing: List<OwnHabit>, latest: TalkSummary?) {
 }
 
 view Stage(talk: TalkSummary, is_chair: Bool) {
+  var is_closing = false
+
   <article class="stage dark">
     <Byline talk={talk}/>
     <h2>{talk.title}</h2>
@@ -92,9 +95,12 @@ view Stage(talk: TalkSummary, is_chair: Bool) {
         <a class="button primary" href="/talks/{talk.id}">
           <Icon name={icons.pencil_line}/>"Fill in your card"
         </a>
+        <PassButton talk={talk}/>
       }
-      if is_chair { <ChairButtons talk={talk}/> }
+      if is_chair { <ChairButtons talk={talk} is_closing={edit @is_closing}/> }
     </footer>
+    <WaitingFor talk={talk}/>
     <Latecomers talk={talk}/>
   </article>
+  if @is_closing and is_chair { <CloseDialog talk={talk} on.close={@is_closing = false}/> }
 }

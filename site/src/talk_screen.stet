@@ -5,7 +5,7 @@ import ../../src/cards
 import ../../src/reports
 import ../../src/talks
 import ./card_form { CardForm, FinalCard }
-import ./chair_controls { ChairButtons, Latecomers }
+import ./chair_controls { ChairButtons, CloseDialog, Latecomers, WaitingFor }
 import ./layout { Shell }
 import ./report { SpeakerReport }
 import ./talk_parts { Byline, not_a_listener }
@@ -15,6 +15,8 @@ view TalkScreen(id: Text) at "/talks/{id}" in Shell {
   live card = await Server.cards.mine(id)
   live report = await Server.reports.for_talk(id)
   live is_chair = await Server.account.is_chair()
+  live may_close = @is_chair and @talk.is_open
+  var is_closing = false
 
   <title>{@talk.title}</title>
   <header>
@@ -22,7 +24,7 @@ view TalkScreen(id: Text) at "/talks/{id}" in Shell {
       <h1>{@talk.title}</h1>
       <Byline talk={@talk}/>
     </hgroup>
-    if @is_chair and @talk.is_open { <ChairButtons talk={@talk}/> }
+    if @may_close { <ChairButtons talk={@talk} is_closing={edit @is_closing}/> }
   </header>
   if @report is some(report) {
     <SpeakerReport report={report}/>
@@ -40,5 +42,7 @@ view TalkScreen(id: Text) at "/talks/{id}" in Shell {
   } else {
     <p class="alert warning">{not_a_listener}</p>
   }
+  <WaitingFor talk={@talk}/>
   <Latecomers talk={@talk}/>
+  if @is_closing and @may_close { <CloseDialog talk={@talk} on.close={@is_closing = false}/> }
 }
