@@ -9,8 +9,10 @@ import ./cards { Answer, Answers }
 import ./chairing
 import ./habits
 import ./main { play }
+import ./meetings
 import ./people { invited }
 import ./reports
+import ./talks
 
 // With so few of each, the steps often meet.
 type Who = ann | bo | di
@@ -28,9 +30,16 @@ type Step =
   | close(Speaker)
   | cancel(Speaker)
   | give_talk(Speaker, second_mark: Mark)  // Without this, few meetings would reach a cure.
+  | start_meeting
+  | end_meeting
+  | check_in(Who, by_chair: Bool)
+  | check_out(Who, by_chair: Bool)
+  | leave_club_and_return(Who)
+  | add_listener(Speaker, listener: Who)
+  | pass(Speaker, listener: Who)
   | restart
 
-type Meeting = List<Step> where it.size <= 40
+type Steps = List<Step> where it.size <= 40
 
 type Status = practicing | set_aside | cured
 
@@ -48,6 +57,8 @@ data ModelTalk {
   habit_ids: List<Text>,
   is_open: Bool = true,
   cards: List<Answers?> = [none, none, none],
+  listeners: Set<Text>? = none,  // by name, for a meeting's talk
+  passes: Set<Text> = Set(),
 }
 
 data ModelMember {
@@ -57,9 +68,11 @@ data ModelMember {
   talks: List<ModelTalk> = [],
 }
 
-data Model { chair: TestClient, members: List<ModelMember> }
+// `room` has names, and is none between meetings.
+data Model { chair: TestClient, members: List<ModelMember>, room: Set<Text>? = none }
 
-test "the server agrees with a plain model of the club" (meeting: Meeting) with scenarios {
+test "the server agrees with a plain model of the club" (begins_in_meeting: Bool, steps: Steps)
+    with scenarios {
   set_time_limit(5m)
   play(() => {
     members = Who.all.map(who => {
@@ -69,9 +82,16 @@ test "the server agrees with a plain model of the club" (meeting: Meeting) with 
 
     var model = Model { chair: signed_in("admin"), members }
     warm_up: List<Step> = [:choose(0, 0), :choose(0, 1), :choose(1, 0), :give_talk(0, :absent)]
-    for step in warm_up + meeting {
+    gathering: List<Step> = if begins_in_meeting {
+      [:start_meeting, :check_in(:bo, false), :open(0), :check_in(:di, true)]
+    } else {
+      []
+    }
+
+    for step in warm_up + gathering + steps {
       model.play_step(step)
       for member in model.members { member.compare() }
+      model.compare_meeting()
     }
   })
 }
@@ -88,7 +108,7 @@ fn Model.play_step(edit self, step: Step) {
     :set_aside(owner, habit) => @members[owner].set_aside(habit)
     :resume(owner, habit) => @members[owner].resume(habit)
     :remove(owner, habit) => @members[owner].remove(habit)
-    :open(speaker) => @members[speaker].open(@chair)
+    :open(speaker) => @members[speaker].open(@chair, edit @room)
     :hand_in(speaker, listener, (first, second, third)) => {
       client = copy @members[Int(listener)].client
       @members[speaker].receive_card(listener, client, [first, second, third])
@@ -100,9 +120,24 @@ fn Model.play_step(edit self, step: Step) {
     :close(speaker) => @members[speaker].close(@chair)
     :cancel(speaker) => @members[speaker].cancel(@chair)
     :give_talk(speaker, second_mark) => {
+      @play_step(:check_in(:di, false))
       @play_step(:open(speaker))
+      @play_step(:add_listener(speaker, :di))
       @play_step(:hand_in(speaker, :di, (:absent, second_mark, :absent)))
       @play_step(:close(speaker))
+    }
+    :start_meeting => @start_meeting()
+    :end_meeting => @end_meeting()
+    :check_in(who, by_chair) => @check_in(who, by_chair)
+    :check_out(who, by_chair) => @check_out(who, by_chair)
+    :leave_club_and_return(who) => @leave_club_and_return(who)
+    :add_listener(speaker, listener) => {
+      (id, is_here) = (copy @members[Int(listener)].id, @room?.has(listener.name) == true)
+      @members[speaker].add_listener(@chair, listener, id, is_here)
+    }
+    :pass(speaker, listener) => {
+      client = copy @members[Int(listener)].client
+      @members[speaker].receive_pass(listener, client)
     }
     :restart => {
       kill()
@@ -152,13 +187,94 @@ fn ModelMember.remove(edit self, index: Int) {
   }
 }
 
+// ## Meetings
+
+fn Model.start_meeting(edit self) {
+  if is_accepted(@chair.post_call(Server.chairing.start_meeting()), @room is none) {
+    @room = Set.of([Text("Admin")])
+  }
+}
+
+fn Model.end_meeting(edit self) {
+  began_at = @chair.send(Server.meetings.current())?.began_at else Moment.epoch()
+  is_busy = @members.any(it => it.talks.any(talk => talk.is_open and talk.listeners is not none))
+  reply = @chair.post_call(Server.chairing.end_meeting(Seen.of(began_at)))
+  if is_accepted(reply, @room is not none and not is_busy) { @room = none }
+}
+
+fn Model.check_in(edit self, who: Who, by_chair: Bool) {
+  member = @members[Int(who)]
+  reply = if by_chair {
+    @chair.post_call(Server.chairing.check_in(member.id))
+  } else {
+    member.client.post_call(Server.meetings.check_in())
+  }
+
+  _ = is_accepted(reply, @room is not none)
+  if edit @room is some(room) { room.add(who.name) }
+}
+
+fn Model.check_out(edit self, who: Who, by_chair: Bool) {
+  member = @members[Int(who)]
+  if by_chair {
+    @chair.send(Server.chairing.check_out(member.id))
+  } else {
+    member.client.send(Server.meetings.check_out())
+  }
+
+  if edit @room is some(room) { _ = room.swap_remove(who.name) }
+}
+
+fn Model.leave_club_and_return(edit self, who: Who) {
+  @chair.send(Server.people.set_role(@members[Int(who)].id, :newcomer))
+  @chair.send(Server.people.let_in(@members[Int(who)].id))
+  if edit @room is some(room) { _ = room.swap_remove(who.name) }
+}
+
 // ## Talks
 // Each step is about the speaker's latest talk, even if that's closed.
 
-fn ModelMember.open(edit self, chair: TestClient) {
+fn ModelMember.open(edit self, chair: TestClient, edit room: Set<Text>?) {
   reply = chair.post_call(Server.chairing.open(@id, "Bees"))
-  if is_accepted(reply, not @talks.any(talk => talk.is_open)) {
-    @talks.push(ModelTalk { id: reply.text_at(""), habit_ids: @practiced().map(habit => habit.id) })
+  if not is_accepted(reply, not @talks.any(talk => talk.is_open)) { return }
+  var talk = ModelTalk { id: reply.text_at(""), habit_ids: @practiced().map(habit => habit.id) }
+  if edit room is some(present) {
+    _ = present.swap_remove(@client.name)
+    talk.listeners = copy present
+    present.add(@client.name)
+  }
+
+  @talks.push(talk)
+}
+
+fn ModelTalk.takes_cards_from(self, listener: Who, speaker: TestClient) -> Bool {
+  @is_open
+    and if @listeners is some(names) {
+      names.has(listener.name)
+    } else {
+      listener.name != speaker.name
+    }
+}
+
+fn ModelMember.add_listener(edit self, chair: TestClient, listener: Who, id: Str, is_here: Bool) {
+  if @talks.is_empty() { return }
+  edit talk = @talks[@talks.size - 1]
+  is_fair = talk.is_open
+    and talk.listeners is some(known)
+    and (known.has(listener.name) or (is_here and id != @id))
+  if is_accepted(chair.post_call(Server.chairing.add_listener(talk.id, id)), is_fair) {
+    if edit talk.listeners is some(names) { names.add(listener.name) }
+  }
+}
+
+fn ModelMember.receive_pass(edit self, listener: Who, client: TestClient) {
+  if @talks.is_empty() { return }
+  edit talk = @talks[@talks.size - 1]
+  is_fair = talk.is_open
+    and talk.listeners?.has(listener.name) == true
+    and talk.cards[Int(listener)] is none
+  if is_accepted(client.post_call(Server.cards.pass(talk.id)), is_fair) {
+    talk.passes.add(listener.name)
   }
 }
 
@@ -179,8 +295,9 @@ fn ModelMember.receive_card(edit self, listener: Who, client: TestClient, marks:
   answers = Answers { lines, advice: words }
   reply =
     client.post_call(Server.cards.hand_in(talk.id, Edit.of(talk.answers_of(listener), answers)))
-  if is_accepted(reply, talk.is_open and client.name != @client.name) {
+  if is_accepted(reply, talk.takes_cards_from(listener, @client)) {
     talk.cards[Int(listener)] = answers
+    _ = talk.passes.swap_remove(listener.name)
   }
 }
 
@@ -188,7 +305,7 @@ fn ModelMember.lose_card(edit self, listener: Who, client: TestClient) {
   if @talks.is_empty() { return }
   edit talk = @talks[@talks.size - 1]
   reply = client.post_call(Server.cards.take_back(talk.id, Seen.of(talk.answers_of(listener))))
-  if is_accepted(reply, talk.is_open and client.name != @client.name) {
+  if is_accepted(reply, talk.takes_cards_from(listener, @client)) {
     talk.cards[Int(listener)] = none
   }
 }
@@ -224,6 +341,40 @@ fn ModelMember.close(edit self, chair: TestClient) {
 }
 
 // ## Reading back
+
+const everyone: List<Text> = ["Admin", "ann", "bo", "di"]
+
+fn names_of(people: [meetings.Attendee]) -> List<Text> { people.map(person => person.name) }
+
+fn Model.compare_meeting(self) {
+  present = everyone.filter(name => @room?.has(name) == true)
+  expect @chair.send(Server.meetings.current()).map(shown => names_of(shown.room))
+    == @room.map(_ => copy present)
+
+  for speaker in @members {
+    talk = speaker.talks.last() else continue
+    shown = @chair.send(Server.talks.one(talk.id))
+    expect shown.card_count == talk.cards.count(card => card is not none)
+    expect shown.listener_count == talk.listeners?.size
+    if talk.is_open and talk.listeners is some(listeners) {
+      writers = Who.all.filter(who => talk.cards[Int(who)] is not none).map(who => Text(who.name))
+      expect shown.waiting_for.map(people => names_of(people)) == present.filter(
+        name => listeners.has(name) and not writers.has(name) and not talk.passes.has(name)
+      )
+      expect names_of(shown.latecomers)
+        == present.filter(name => not listeners.has(name) and name != speaker.client.name)
+    } else {
+      expect shown.waiting_for is none and shown.latecomers.is_empty()
+    }
+
+    for who in Who.all {
+      own = @members[Int(who)].client.send(Server.talks.one(talk.id))
+      expect own.waiting_for is none and own.latecomers.is_empty()
+      expect own.has_my_pass == (talk.is_open and talk.passes.has(who.name))
+      expect (own.is_open and own.am_listener) == talk.takes_cards_from(who, speaker.client)
+    }
+  }
+}
 
 fn ModelMember.compare(self) {
   shown = @client.send(Server.habits.mine()).map(habit => ModelHabit {
