@@ -81,7 +81,9 @@ pub fn may_remove_place(me: Member, speaker_id: Str) -> Bool { me.is_chair or sp
 // The rules would all hold if every card were refused, so this claims exactly when one is allowed.
 pub fn talk_to_mark(db: State, me: Member, id: Str) -> Talk {
   claim succeeds
-    == (db.talks.get(id) is some(saved) and saved.is_open and saved.speaker_id != me.id
+    == (db.talks.get(id) is some(saved)
+      and saved.is_open
+      and saved.speaker_id != me.id
       and if saved.listener_ids is some(ids) { ids.has(me.id) })
 
   found = talk(db, me, id)

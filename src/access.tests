@@ -7,10 +7,12 @@ import ./chairing
 import ./habits
 import ./lineup
 import ./main { play }
+import ./meetings
 import ./people { admitted, id_of, invited }
 import ./reports
-import ./scenes { new_club }
+import ./scenes { advice_card, new_club }
 import ./talks
+import ./waiting { awaited }
 
 // Whatever the club is meant to share.
 const shared_by_members: List<access_test.Exception> = [
@@ -18,6 +20,7 @@ const shared_by_members: List<access_test.Exception> = [
   :shared("/_calls/reset/*"),
   :shared("/_calls/club/*"),
   :shared("/_calls/lineup/list"),
+  :shared("/_calls/meetings/current"),
   :shared("/_calls/talks/*"),
   :shared_input("/_calls/cards/*", "talk_id"),
   :shared_input("/_calls/reports/for_talk", "talk_id"),
@@ -30,7 +33,7 @@ const shared_by_members: List<access_test.Exception> = [
 // each export by itself.
 test "each route keeps users apart" with scenarios {
   set_time_limit(5m)
-  access_test.run(play, set_up_users, shared_by_members)
+  access_test.run(play_in_meeting, set_up_users, shared_by_members)
 }
 
 // That test lets staff see anything, so in this one the users are chairs.
@@ -42,7 +45,7 @@ test "each route keeps chairs apart, and turns away one who has been disabled" w
     // The test finds no request that works for a chair, so the next one tries this by hand.
     :untested("/_calls/cards/take_back"),
   ]
-  access_test.run(play, set_up_chairs, shared_by_members + for_chairs)
+  access_test.run(play_in_meeting, set_up_chairs, shared_by_members + for_chairs)
 }
 
 test "a chair can only take back their own card, and only while they're in the club"
@@ -66,12 +69,13 @@ test "a chair can only take back their own card, and only while they're in the c
   })
 }
 
-// The tests above let a `:shared` route send anything. The next three play a scene twice, changing
+// The tests above let a `:shared` route send anything. The next four play a scene twice, changing
 // only a secret, and fail if any route then sends an outsider something different.
 test "only chairs can tell what a member's email address is" with scenarios {
   set_time_limit(5m)
   two_worlds.run(play, worlds => {
-    (admin, (bo, _)) = (signed_in("admin"), invited("bo"))
+    (admin, (bo, bo_id)) = (signed_in("admin"), invited("bo"))
+    hold_meeting(admin, (bo, bo_id))
     give_advice(bo, admin.send(Server.chairing.open(id_of(admin, "admin"), "Hello")), "Smile.")
     join_and_leave_lineup(bo, "Tides")
     expect bo.send(Server.chairing.call_up(line_up(bo, "Moons"))) fails e and e.kind is :forbidden
@@ -93,6 +97,7 @@ test "what's on a card is hidden from everyone but its speaker, and from them un
   (is_closed, has_admin) = each((false, false), (false, true), (true, true))
   two_worlds.run(play, worlds => {
     (club, admin) = (new_club(), signed_in("admin"))
+    hold_meeting(admin, (club.di, club.di_id))
     talk = club.open()
     for listener in [club.di, admin] { give_advice(listener, talk, "Smile.") }
     join_and_leave_lineup(club.di, "Tides")
@@ -116,6 +121,7 @@ test "what to watch for is hidden from everyone else while no open talk has its 
   status = each("practicing", "set aside", "cured")
   two_worlds.run(play, worlds => {
     club = new_club()
+    hold_meeting(club.cleo, (club.bo, club.bo_id), chair_name: "cleo")
     reword = Server.habits.set_hint(club.rushing, calls.Edit.of("I forget to pause.", "Too fast"))
     confide = Server.habits.set_hint(club.rushing, calls.Edit.of("I forget to pause.", "Panic"))
 
@@ -141,6 +147,52 @@ test "what to watch for is hidden from everyone else while no open talk has its 
   })
 }
 
+test "whose card or pass is in is hidden from a chair who is speaking, and from other members"
+    with scenarios {
+  set_time_limit(5m)
+
+  // Each of these is compared with Bo's card being in, and no pass.
+  (is_by_bo, has_pass) = each((true, true), (false, false), (false, true))
+
+  // Her close would rightly show Cleo who had written to her.
+  two_worlds.run(play, except: ["POST /_calls/chairing/close"], worlds => {
+    (club, admin) = (new_club(), signed_in("admin"))
+    hold_meeting(club.cleo, (club.ann, club.ann_id), chair_name: "cleo")
+    club.cleo.send(Server.people.invite("guest", "guest@example.com", :member))
+    club.cleo.send(Server.people.withdraw(id_of(club.cleo, "guest")))
+    join_and_leave_lineup(club.ann, "Tides")
+    club.cleo.send(
+      Server.chairing.cancel(club.cleo.send(Server.chairing.call_up(line_up(club.ann, "Moons"))))
+    )
+    club.meet([admin, club.bo, club.di])
+    talk = club.cleo.send(Server.chairing.open(club.cleo_id, "Gavels"))
+    (writer, other) = if is_by_bo {
+      (copy club.bo, copy club.di)
+    } else {
+      (copy club.di, copy club.bo)
+    }
+
+    _ = worlds.secretly_either(
+      owner: admin,
+      outsiders: [club.cleo, club.ann],
+      () => {
+        reply = club.bo.post_call(advice_card(talk))
+        expect awaited(admin, talk) == "Admin, di"
+        reply
+      },
+      () => {
+        if has_pass { other.send(Server.cards.pass(talk)) }
+        writer.post_call(advice_card(talk))
+      },
+    )
+
+    for call in [Server.chairing.check_out(club.bo_id), Server.chairing.check_in(club.bo_id)] {
+      club.cleo.send(call)
+      expect awaited(club.cleo, talk) == "hidden"
+    }
+  })
+}
+
 // List what a lower role may use after `except`, so that a route that's added later is refused too.
 const only_for_admins = """
   /_calls/people/* except /_calls/people/list /_calls/people/invite /_calls/people/withdraw
@@ -155,6 +207,13 @@ const only_when_signed_in = """
   /_calls/* except /_calls/account/join /_calls/account/sign_in /_calls/reset/* /_calls/session
   /_calls/sign_out
   """
+
+fn play_in_meeting(scene: fn()) {
+  play(() => {
+    signed_in("admin").send(Server.chairing.start_meeting())
+    scene()
+  })
+}
 
 // Each of these is called for two users, on one server. If a test can't make an export work, it
 // prints a line to add here, and a release waits for that.
@@ -207,13 +266,31 @@ fn swap_talks(name: Str, admin: TestClient, first: (TestClient, Text), second: (
   }
 
   talk = admin.send(Server.chairing.open(friend_id, "{name}'s talk"))
+  user.send(Server.meetings.check_in())
+  admin.send(Server.chairing.add_listener(talk, user_id))
   give_advice(user, talk, "{name}'s advice")
   own_talk = admin.send(Server.chairing.open(user_id, "{name}'s toast"))
   give_advice(friend, own_talk, "Slow down, {name}.")
   admin.send(Server.chairing.close(own_talk))
   expect user.send(Server.reports.for_talk(own_talk)) is not none
   user.send(Server.cards.take_back(talk, calls.Seen.of(user.send(Server.cards.mine(talk)).answers)))
+  user.send(Server.cards.pass(talk))
+  join_and_leave_lineup(user, "{name}'s draft")
   _ = line_up(user, "{name}'s encore")
+}
+
+// Shows the tests a call to each route that only works in a meeting, and then ends it.
+fn hold_meeting(chair: TestClient, guest: (TestClient, Text), chair_name: Str = "admin") {
+  (member, member_id) = guest
+  chair.send(Server.chairing.start_meeting())
+  talk = chair.send(Server.chairing.open(id_of(chair, chair_name), "Welcome"))
+  member.send(Server.meetings.check_in())
+  chair.send(Server.chairing.check_in(member_id))
+  chair.send(Server.chairing.add_listener(talk, member_id))
+  member.send(Server.cards.pass(talk))
+  chair.send(Server.chairing.cancel(talk))
+  meeting = member.send(Server.meetings.current()) else panic("it has just been started")
+  chair.send(Server.chairing.end_meeting(calls.Seen.of(meeting.began_at)))
 }
 
 // Hands in a card that has these words in every field.
