@@ -113,6 +113,14 @@ pub fn has_passed(db: State, me: Member, talk_id: Str) -> Bool { db.passes.has((
 // The listeners whom an open talk of a meeting waits for. A speaker who knew those could tell whose
 // cards are in, so this is none for them, as it is for anyone but a chair.
 pub fn awaited_ids(db: State, me: Member, talk_id: Str) -> List<Text>? {
+  claim if succeeds {
+    (result is not none) == brief.may_know_who_is_done(db, me.id, me.is_chair, talk_id)
+  }
+
+  claim if succeeds and result is some(awaited) {
+    every id: Text { awaited.has(id) == brief.waits_for(db, talk_id, id) }
+  }
+
   found = talk(db, me, talk_id)
   if not me.is_chair or is_speaker(me, found) or not found.is_open { return none }
   ids = try found.listener_ids

@@ -160,6 +160,7 @@ test "whose card or pass is in is hidden from a chair who is speaking, and from 
     hold_meeting(club.cleo, (club.ann, club.ann_id), chair_name: "cleo")
     club.cleo.send(Server.people.invite("guest", "guest@example.com", :member))
     club.cleo.send(Server.people.withdraw(id_of(club.cleo, "guest")))
+    _ = club.ann.send(Server.habits.set_hint(club.notes, calls.Edit.of("", "I look down.")))
     join_and_leave_lineup(club.ann, "Tides")
     club.cleo.send(
       Server.chairing.cancel(club.cleo.send(Server.chairing.call_up(line_up(club.ann, "Moons"))))

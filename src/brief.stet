@@ -3,7 +3,7 @@
 import server/private_rows { Private }
 import ../share/streaks { Mark, streak_by_the_brief, Tally }
 import ./rows { Card, Talk }
-import ./state { Cards, Talks }
+import ./state { Cards, State, Talks }
 
 // ## One talk
 
@@ -53,6 +53,27 @@ pub spec fn advice(cards: Cards, talk_id: Str) -> [Text] {
   cards_of(cards, talk_id)
     .map(stored => opened(stored)?.advice else "")
     .filter(text => not text.is_blank())
+}
+
+// ## A meeting's talk
+
+pub spec fn is_listener(talks: Talks, talk_id: Str, id: Str) -> Bool {
+  talks.row(talk_id)?.listener_ids is some(ids) and ids.has(id)
+}
+
+pub spec fn waits_for(db: State, talk_id: Str, id: Str) -> Bool {
+  is_listener(db.talks, talk_id, id)
+    and db.room.row(id) is not none
+    and db.cards.row((talk_id, id)) is none
+    and db.passes.row((talk_id, id)) is none
+}
+
+pub spec fn may_know_who_is_done(db: State, user_id: Str, is_chair: Bool, talk_id: Str) -> Bool {
+  is_chair
+    and db.talks.row(talk_id) is some(talk)
+    and talk.is_open
+    and talk.listener_ids is not none
+    and talk.speaker_id != user_id
 }
 
 // ## A habit's history

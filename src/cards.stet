@@ -5,6 +5,7 @@ import server/private_rows { Private }
 import ../share/streaks { Mark }
 import ./access
 import ./brief
+import ./roles { Role }
 import ./rows { Advice, Card, Line, Pass, Talk, Tip }
 import ./state { State }
 
@@ -82,6 +83,18 @@ export mutation take_back(user: User, edit db: State, talk_id: Text, seen: Seen<
 
 // Tells the chairs not to wait for a card.
 export mutation pass(user: User, edit db: State, talk_id: Text) {
+  claim succeeds
+    == (user.role >= Role.member.rank()
+      and (old db).talks.row(talk_id) is some(saved)
+      and saved.is_open
+      and saved.speaker_id != user.id
+      and brief.is_listener((old db).talks, talk_id, user.id)
+      and (old db).cards.row((talk_id, user.id)) is none)
+  claim if succeeds { db.passes.row((talk_id, user.id)) is not none }
+
+  // It isn't a card, so it can't sway a streak or stop a cancel.
+  claim identical(db, State { ..old db, passes: db.passes })
+
   me = access.member(user)
   if access.talk_to_mark(db, me, talk_id).listener_ids is none {
     fail calls.invalid("That talk belongs to no meeting, so it isn't waiting for your card.")

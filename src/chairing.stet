@@ -3,6 +3,7 @@ import calls { Seen }
 import server/backend { Staff, Tx }
 import ./access
 import ./account
+import ./brief
 import ./lineup { Place }
 import ./meetings
 import ./results { is_cure_due }
@@ -95,6 +96,14 @@ export mutation call_up(chair: Staff, edit db: State, edit tx: Tx, seen: Seen<Pl
 
 // For someone who checked in after the talk was opened.
 export mutation add_listener(_: Staff, edit db: State, talk_id: Text, member_id: Text) {
+  claim succeeds
+    == ((old db).talks.row(talk_id) is some(saved)
+      and saved.is_open
+      and saved.speaker_id != member_id
+      and saved.listener_ids is some(earlier)
+      and (earlier.has(member_id) or (old db).room.row(member_id) is not none))
+  claim if succeeds { brief.is_listener(db.talks, talk_id, member_id) }
+
   talk = open_talk(db, talk_id)
   ids = talk.listener_ids
     else fail calls.invalid("That talk belongs to no meeting, so any member can mark it.")

@@ -3,7 +3,6 @@ import test_tabs { css }
 import server/scenarios { becomes_true, kill, start }
 import ./account { signed_in }
 import ./chairing
-import ./habits
 import ./main { play }
 import ./names { rename }
 import ./people { id_of }

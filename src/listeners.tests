@@ -8,7 +8,6 @@ import ./meetings
 import ./people { invited }
 import ./progress { column }
 import ./scenes { advice_card, new_club, race }
-import ./talks
 
 with scenarios
 

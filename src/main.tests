@@ -9,16 +9,24 @@ pub fn play(scene: fn()) { scenarios.run(main, settings: scene_settings(), scene
 
 // The same, on what `save_old_data` saves. The scene is passed the code of each invitation.
 pub fn play_on_old_data(people: [(Text, Text)], has_talks: Bool = false, scene: fn([Text])) {
-  scenarios.run(() => upgrade_from(people, has_talks), autostart: false, settings: scene_settings(), () => {
-    since = scenarios.checkpoint()
-    scenarios.start([])
-    scene(people.map(((address, _)) => mailed_code(address, since)))
-  })
+  scenarios.run(
+    () => upgrade_from(people, has_talks),
+    autostart: false,
+    settings: scene_settings(),
+    () => {
+      since = scenarios.checkpoint()
+      scenarios.start([])
+      scene(people.map(((address, _)) => mailed_code(address, since)))
+    },
+  )
 }
 
 // To restart without saving the old data again, a scene calls `start(["upgraded"])`.
 fn upgrade_from(people: [(Text, Text)], has_talks: Bool) -> u8 {
-  if not Env.args().has("upgraded") { save_old_data(people, has_talks) catch e { panic("{e}") } }
+  if not Env.args().has("upgraded") {
+    save_old_data(people, has_talks) catch e { panic("{e}") }
+  }
+
   main()
 }
 

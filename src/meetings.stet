@@ -42,6 +42,8 @@ pub fn enter(edit db: State, accounts: Members, id: Str) {
 
 // In alphabetical order.
 pub fn attendees(db: State, ids: [Text]) -> List<Attendee> {
+  claim every id: Text { result.any(attendee => attendee.id == id) == ids.has(id) }
+
   var found = ids.map(id => Attendee { id, name: account.name_of(db, id) })
   text_order.sort_by(edit found, attendee => attendee.name)
   found

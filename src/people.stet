@@ -93,10 +93,10 @@ Invitation is backend.Change {
 
     if @role is not :member { roles.check_at_least(staff.role, :admin) }
     member = password_reset.invite(edit tx, @email, members.as_staff(staff), database)
-    check_may_send(db, tx.user_id, member.id)
     account.check_name_is_free(db, tx.members, member.id, @name)
     db.names.put(member.id, @name)
     give_role(staff, edit db, edit tx, member.id, @role)
+    check_may_send(db, tx.user_id, member.id)
     db.invitations.put(member.id, Sent { sender_id: tx.user_id })
   }
 }
@@ -170,7 +170,9 @@ fn give_role(staff: Staff, edit db: State, edit tx: Tx, id: Str, role: Role) {
   }
 
   claim if succeeds and role is not :newcomer { db.former_members.row(id) is none }
-  claim if succeeds and role is :newcomer and is_lower { db.former_members.row(id) is not none and db.room.row(id) is none }
+  claim if succeeds and role is :newcomer and is_lower {
+    db.former_members.row(id) is not none and db.room.row(id) is none
+  }
 
   // Anyone else holds their name already, so this only refuses a newcomer.
   is_taken = db.names.get(id) is some(name) and account.is_name_taken(db, tx.members, id, name)

@@ -5,8 +5,10 @@ import server/backend { User }
 import server/private_rows { Private }
 import ./access
 import ./lemmas
-import ./rows { Card }
+import ./roles { Role }
+import ./rows { Card, Pass }
 import ./state { State }
+import ./talks
 
 // Other marks, tips and advice to put on a card that has been handed in.
 pub data Rewrite { talk_id: Text, listener_id: Text, card: Card }
@@ -57,6 +59,46 @@ fn rewritten_if_hidden(db: State, user_id: Str, rewrite: Rewrite) -> State {
       and not talk.is_open)
   if db.cards.get(key) is some(stored) and not may_see {
     other.cards.put(key, Private(stored.owner, rewrite.card))
+  }
+
+  other
+}
+
+// ## Who has handed in or passed
+// Any two ways for the other listeners to have done so, with as many cards, are a series of these.
+pub type Swap = hands_over(card_of: Text, to: Text) | passes(Text) | has_not_passed(Text)
+
+// All that a member is sent about a talk's listeners is in its summary.
+pub fn summary_tells_nobody_who_is_done(
+  db: State,
+  user: User,
+  swap: Swap,
+  talk_id: Text,
+) -> ProofOnly<Bool> fails nothing {
+  claim result
+
+  other = swapped_if_hidden(db, user, swap, talk_id)
+  first = outcome(() => talks.summary(db, access.member(user), talk_id))
+  second = outcome(() => talks.summary(other, access.member(user), talk_id))
+  proof_only(identical(first, second))
+}
+
+fn swapped_if_hidden(db: State, user: User, swap: Swap, talk_id: Str) -> State {
+  var other = copy db
+  if user.role >= Role.chair.rank() and db.talks.get(talk_id)?.speaker_id != user.id {
+    return other
+  }
+
+  match swap {
+    :hands_over(from, to) if from != user.id and to != user.id => {
+      if db.cards.get((talk_id, from)) is some(stored) and not db.cards.has((talk_id, to)) {
+        other.cards.remove((talk_id, from))
+        other.cards.put((talk_id, to), stored)
+      }
+    }
+    :passes(id) if id != user.id => other.passes.put((talk_id, id), Pass {})
+    :has_not_passed(id) if id != user.id => other.passes.remove((talk_id, id))
+    else => {}
   }
 
   other

@@ -217,8 +217,9 @@ pub fn listeners_only_join_from_the_room(before: State, after: State) -> Bool {
     (some(earlier), some(ids)) = (was.listener_ids, talk.listener_ids) else return false
     ids.size > earlier.size
       and ids[..earlier.size] == earlier
-      and ids[earlier.size..]
-        .all(id => after.room.has(id) and id != talk.speaker_id and not earlier.has(id))
+      and ids[earlier.size..].all(
+        id => after.room.has(id) and id != talk.speaker_id and not earlier.has(id)
+      )
   })
 }
 

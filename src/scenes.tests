@@ -84,7 +84,10 @@ pub fn Club.card(
 
 // The same for a talk that has no habits.
 pub fn advice_card(talk: Str) -> ExportCall<Answers> {
-  Server.cards.hand_in(talk, Edit.of(Answers { lines: [] }, Answers { lines: [], advice: "Smile." }))
+  Server.cards.hand_in(
+    talk,
+    Edit.of(Answers { lines: [] }, Answers { lines: [], advice: "Smile." }),
+  )
 }
 
 // How many cards a talk has, and how many listeners.

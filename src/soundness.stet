@@ -97,9 +97,26 @@ spec fn closes_talk_with(before: State, after: State, habit_id: Str) -> Bool {
   }
 }
 
+// ## Listeners
+
+// The rules on listeners and cards add up to this.
+pub spec fn has_cards_only_from_listeners(db: State) -> Bool {
+  (every id: Text {
+    if db.talks.row(id) is some(talk) { not brief.is_listener(db.talks, id, talk.speaker_id) }
+  })
+    and every key: (Text, Text) {
+      if db.cards.row(key) is not none {
+        db.talks.row(key.0) is some(talk)
+          and (talk.listener_ids is none or brief.is_listener(db.talks, key.0, key.1))
+      }
+    }
+}
+
 // ## The induction
 
-pub proof fn new_club_is_sound() { claim is_sound(State {}) }
+pub proof fn new_club_is_sound() {
+  claim is_sound(State {}) and has_cards_only_from_listeners(State {})
+}
 
 pub proof fn fair_change_keeps_cures(before: State, after: State) {
   claim if is_sound(before) and is_fair_change(before, after) { cures_match_streaks(after) }

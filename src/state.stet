@@ -358,6 +358,9 @@ pub State is saved_state.Stored {
       proved require every id: Text { soundness.is_fair_to_talk(before, after, id) }
       proof soundness.fair_change_keeps_cures(before, after)
       proved require if soundness.is_sound(before) { soundness.is_sound(after) }
+      proved require if soundness.has_cards_only_from_listeners(before) {
+        soundness.has_cards_only_from_listeners(after)
+      }
     }
   }
 

@@ -3,7 +3,9 @@ import fields
 import server/backend { User }
 import ./access { Member }
 import ./account
+import ./brief
 import ./meetings { Attendee }
+import ./roles { Role }
 import ./rows { Talk }
 import ./state { State }
 
@@ -21,7 +23,7 @@ pub data TalkSummary {
   has_my_card: Bool,
   has_my_pass: Bool,
   waiting_for: List<Attendee>?,  // none unless the user may know
-  latecomers: List<Attendee>,  // those whom the user could add as listeners
+  latecomers: List<Attendee>,    // those whom the user could add as listeners
 }
 
 pub TalkSummary is fields.Fields
@@ -33,13 +35,33 @@ export query all(user: User, db: State) -> List<TalkSummary> {
 
 // The talks that are taking cards, newest first.
 export query open_now(user: User, db: State) -> List<TalkSummary> {
+  claim if succeeds {
+    every shown in result { is_true_to_the_rows(shown, db, user) }
+  }
+
   me = access.member(user)
   ids = db.talks.all_by(it => it.open_for).keys()
   ids.sorted().reversed().map(id => summary(db, me, id))
 }
 
 export query one(user: User, db: State, id: Text) -> TalkSummary {
+  claim if succeeds { result.id == id and is_true_to_the_rows(result, db, user) }
+
   summary(db, access.member(user), id)
+}
+
+// Whether a talk has the right numbers, and says whom it waits for just if this user may know.
+spec fn is_true_to_the_rows(shown: TalkSummary, db: State, user: User) -> Bool {
+  is_chair = user.role >= Role.chair.rank()
+  shown.card_count == db.cards.count_in(:under(shown.id))
+    and shown.listener_count == db.talks.row(shown.id)?.listener_ids?.size
+    and (shown.waiting_for is not none)
+      == brief.may_know_who_is_done(db, user.id, is_chair, shown.id)
+    and if shown.waiting_for is some(people) {
+      every id: Text {
+        people.any(person => person.id == id) == brief.waits_for(db, shown.id, id)
+      }
+    }
 }
 
 // The last of the user's own talks to be closed.

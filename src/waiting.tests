@@ -10,7 +10,6 @@ import ./lineup
 import ./main { play }
 import ./meetings
 import ./people { invited }
-import ./reports
 import ./scenes { new_club, race }
 import ./talks
 

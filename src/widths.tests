@@ -3,7 +3,6 @@ import calls { Edit }
 import test_tabs { css }
 import server/scenarios { TestClient }
 import ./account { joined }
-import ./chairing
 import ./habits
 import ./lineup
 import ./main { play }

@@ -35,9 +35,7 @@ view TalkAdvice(report: Report) {
   <section class="talk-advice">
     <div>
       <h2><a href="/talks/{report.talk.id}">{report.talk.title}</a></h2>
-      <p class="muted">
-        "{locale.moment_date(report.talk.opened_at)} · {card_count(report.talk)}"
-      </p>
+      <p class="muted">"{locale.moment_date(report.talk.opened_at)} · {card_count(report.talk)}"</p>
       for outcome in report.outcomes {
         <p class="outcome">{outcome.name}<VerdictBadge tally={outcome.round.tally}/></p>
       }

@@ -97,10 +97,14 @@ view Stage(talk: TalkSummary, is_chair: Bool) {
         </a>
         <PassButton talk={talk}/>
       }
-      if is_chair { <ChairButtons talk={talk} is_closing={edit @is_closing}/> }
+      if is_chair {
+        <ChairButtons talk={talk} is_closing={edit @is_closing}/>
+      }
     </footer>
     <WaitingFor talk={talk}/>
     <Latecomers talk={talk}/>
   </article>
-  if @is_closing and is_chair { <CloseDialog talk={talk} on.close={@is_closing = false}/> }
+  if @is_closing and is_chair {
+    <CloseDialog talk={talk} on.close={@is_closing = false}/>
+  }
 }

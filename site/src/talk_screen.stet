@@ -24,7 +24,9 @@ view TalkScreen(id: Text) at "/talks/{id}" in Shell {
       <h1>{@talk.title}</h1>
       <Byline talk={@talk}/>
     </hgroup>
-    if @may_close { <ChairButtons talk={@talk} is_closing={edit @is_closing}/> }
+    if @may_close {
+      <ChairButtons talk={@talk} is_closing={edit @is_closing}/>
+    }
   </header>
   if @report is some(report) {
     <SpeakerReport report={report}/>
@@ -44,5 +46,7 @@ view TalkScreen(id: Text) at "/talks/{id}" in Shell {
   }
   <WaitingFor talk={@talk}/>
   <Latecomers talk={@talk}/>
-  if @is_closing and @may_close { <CloseDialog talk={@talk} on.close={@is_closing = false}/> }
+  if @is_closing and @may_close {
+    <CloseDialog talk={@talk} on.close={@is_closing = false}/>
+  }
 }
