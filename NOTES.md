@@ -83,6 +83,7 @@ Each says what the app does today.
 - Chairs see whom a talk waits for in alphabetical order, or "Everyone is done", both on the talk and as they confirm its close. That includes a talk with no listeners. For their own talk they see neither.
 - A pass lasts through checking out and in again, and only a card ends it. A listener who has checked out can still pass.
 - Someone who isn't a listener gets no form, and is told to ask a chair.
+- The room is listed below the open talks and the line-up, and whom a talk waits for is listed below its own card or button.
 - Members who share a name look the same in the room, and among those whom a talk waits for.
 - An End meeting that was meant for an earlier meeting is refused.
 - A talk stays open until a chair closes it. Several speakers' talks can be open at once, so that cards can be finished while the next speaker starts.

@@ -2,6 +2,8 @@
 
 Feedback cards for a speaking club. Each member chooses up to three habits to break. The chair opens a talk, and listeners mark each habit as present, absent or not noticed, and add their advice. After three clean talks running, the habit is declared cured. Speakers see their streaks, a report on each talk, and all the advice that they've been given. NOTES.md has the rules.
 
+A chair can start a meeting, and members check in with "I'm here". A talk that's opened in it only takes cards from those who were in the room, and from anyone whom a chair adds. Chairs see whose cards are still to come before they close it, and a listener can pass with "No card from me". **The app takes people's word for being there.** Someone who stayed home can still check in, though everyone will see their name in the room. With no meeting on, any member but the speaker can mark a talk.
+
 ## Starting it
 It's written in Stet. The tests and `stet run` need Node 22.15 or later, and src/widths.tests needs Chromium.
 
@@ -9,7 +11,7 @@ It's written in Stet. The tests and `stet run` need Node 22.15 or later, and src
 
 Open http://127.0.0.1:8081 and sign in as that admin, who can chair too. Others create an account and wait to be let in, or are invited from People, in the account menu. `stet run` prints the mail that it would send. The server also starts with no settings, but then there's nobody to let anyone in. Admins give out roles, and can demote or disable each other.
 
-Demoting or disabling someone withdraws the invitations that they sent and that haven't been accepted. Accepted ones and other people's are untouched. So are any sent before the app recorded senders, so when you remove someone, look in People for those. Sending one again makes it yours.
+Demoting or disabling someone withdraws the invitations that they sent and that haven't been accepted. Accepted ones and other people's are untouched. So are any sent before the app recorded senders, so when you remove someone, look in People for those. Sending one again makes it yours, and you can have 200 waiting.
 
 Nobody can take a member's name, whatever its case or spacing. Names that only look alike aren't compared, so "Cleo" and "C1eo" can both be in the club, as can a name that's spelled with another alphabet's letters. Members who shared a name before this was checked still do.
 
@@ -29,6 +31,12 @@ These are also checked before each save (src/state.stet).
 - A card is only added, changed or taken back while its talk is open, and marks just that talk's habits.
 - Only a chair or an admin opens, closes or cancels a talk, or changes someone else's name or their place in the line-up.
 - An invitation is only recorded under the chair or admin who makes that change.
+- No change gives an invitation to a sender who would then have more than 200 recorded.
+- Only a chair or an admin starts or ends a meeting, or checks someone else in or out. There's one meeting at a time, it isn't ended while one of its talks is open, and the room is empty between meetings.
+- A talk that's opened during a meeting has its speaker in the room, and everyone else there as its listeners. Any other talk never has listeners.
+- Nobody stops being a listener. A new one is added by a chair or an admin while the talk is open, is in the room, and isn't its speaker.
+- Only its listeners mark a meeting's talk. So after any number of changes, it has no card from anyone else, and its speaker isn't one of them (src/soundness.stet).
+- A pass only comes from a listener themselves, while the talk is open and they have no card in. Their card ends it, and nothing else does while the talk is open.
 - A speaker has one open talk at most.
 - A talk opens with the habits that its speaker is practicing. A closed talk never changes, and one that has cards isn't canceled.
 - Nobody practices more than three habits. All that anyone else can do to your habit is declare it cured.
@@ -45,9 +53,12 @@ src/brief.stet says what the saved rows add up to, without using the code that a
 
 ### Of single calls
 - A card that's accepted is saved with the marks, tips and advice that its listener sent, and they're sent the same back.
-- The three checks on a card pass just when its listener has been let in, its talk is open and someone else's, and it marks each habit, or has advice if there are none. That it's then accepted, unless another device has changed it, is only tested.
+- The three checks on a card pass just when its listener has been let in, its talk is open and someone else's, they're among its listeners if it's a meeting's, and it marks each habit, or has advice if there are none. That it's then accepted, unless another device has changed it, is only tested.
 - A listener's card names each of its talk's habits. It says what to watch for while the talk is open, and after that only to the speaker.
-- A chair can close any open talk, and cancel any open one that has no cards.
+- A chair can close any open talk, and cancel any open one that has no cards, whoever it waits for and whoever has passed.
+- A chair can add anyone in the room to a meeting's open talk, except its speaker. Any of its listeners who has been let in and has no card in can pass, which changes nothing but the passes.
+- The meeting screen and a talk's own screen are sent its true numbers of cards and listeners. They're sent whom it waits for just when it's a meeting's open talk and the reader is a chair or an admin who isn't its speaker. Those are just its listeners who are in the room with neither a card nor a pass. Their names and their order are only tested.
+- Someone who is disabled, or is demoted to a newcomer, is out of the room after that call. The second is recorded as a former member, until they're given another role. That their name is then hidden is only tested.
 - Setting a role in People, or inviting someone as anything but a member, only works for an admin. Newcomers, members, chairs and admins rank in that order.
 - Once someone is demoted or disabled, no invitation is recorded as theirs, and other people's records are as they were. The compiler checks that the app has just one way to change a role, and one to disable an account. That each invitation is recorded, and that withdrawing one ends its link, is only tested.
 - The check on a name finds it taken just when an account that isn't a newcomer's has it, and the asker isn't such an account. How case and spacing are ignored is only tested.
@@ -56,24 +67,28 @@ src/brief.stet says what the saved rows add up to, without using the code that a
 - The compiler checks that a query has only two ways to look inside a card: one for a listener's own, and one for a speaker's. Only the close and the rules above have another.
 - Changing what's on a card makes no difference to what either way returns or how it refuses, except for its listener, and for its speaker once the talk is closed (src/privacy.stet). That doesn't cover timing. A cure is public, and shows that three talks were clean.
 - Both ways go by the rows that they're handed. That no query hands them a changed copy, in which a talk is closed or has another speaker, is only tested.
+- Moving a card from one of a talk's other listeners to another, or adding or removing another's pass, makes no difference to that talk's summary, except for a chair or an admin who isn't its speaker. That no other reply gives it away is only tested.
 
 ## What's only checked at run time
 - That a new talk's id comes after those of its speaker's other talks. With one open talk at a time, that's what puts a history in the order that the talks were given.
 - That whichever call gives a role, a chair only makes members, and any other role comes from an admin.
 - That no rename or invitation gives a member a name that another has.
+- That nobody is checked in while they're a newcomer, invited or disabled.
+- That only a newcomer is recorded as a former member, and that the record stays while they are one.
 - That an invitation's record only goes once it has been accepted or withdrawn.
 
 ## What's only tested
-- Everything that the page does with a reply, including each table and chart, and that the members' screens fit a phone.
+- Everything that the page does with a reply, including each table and chart, that it keeps up without a reload, and that the members' screens fit a phone, even with 40 in the room.
 - That the page sends what a listener entered on a card, after any mix of clicks, keys and reloads.
 - The rest of each reply, such as tips, writers' names, titles, dates, the pages of the Advice screen, and the club's lists.
-- That a fair call is accepted, beyond those above. src/model.tests plays generated meetings on the server and on a plain model, and src/people_model.tests does the same for changes to accounts.
-- That visitors and disabled accounts are kept out, that newcomers see nothing of the club, and that accounts work (src/access.tests). The test of chairs can't drive `cards.take_back`, so a scene does.
+- That a fair call is accepted, beyond those above. src/model.tests plays generated talks and meetings on the server and on a plain model, and src/people_model.tests does the same for changes to accounts.
+- That visitors and disabled accounts are kept out, that newcomers see nothing of the club, and that accounts work (src/access.tests). Those tests can't drive `cards.take_back` for a chair or for someone who has left, so a scene does.
 - That a newcomer whose name is taken isn't let in or given a role, and that neither they nor a visitor can tell which names are.
-- That data from before senders were recorded and names were kept apart still works (src/old_data.tests).
+- That starting a meeting checks that chair in, that being enabled or let in checks nobody in, and that an invitation which is over the limit mails nothing.
+- That data from before there were meetings, or before senders were recorded and names were kept apart, still works (src/old_data.tests).
 - That no two habits in practice share a name, and that a place in the line-up goes when its speaker leaves the club.
-- That no route's whole reply gives away what's on a card, a member's email address, or what to watch for in a habit that's on no open talk. A scene is played twice with different ones.
-- Races, each in several dozen orders or more under `--thorough` (src/races.tests has most), and old screens, lost replies, crashes and restarts (src/mishaps.tests).
+- That no route's whole reply gives away what's on a card, whose card or pass is in, a member's email address, or what to watch for in a habit that's on no open talk. A scene is played twice with different ones.
+- Races, each in several dozen orders or more under `--thorough` (src/races.tests has many), and old screens, lost replies, crashes and restarts (src/mishaps.tests).
 
 ## Stet's parts
 The page uses the starter's look, extra/data_table for all three tables, icons, avatar, drafts for the card, and the widgets dialog, toasts, menus, tooltips, combobox and relative_time. It leaves out widgets/tabs, since each section has its own address and is reached by a link. Stet has no part for charts, so the two drawings are plain SVG.
@@ -88,4 +103,4 @@ For a hosting service, run `stet release --verify --target x86_64-linux-gnu` and
 - ADMIN_EMAIL and ADMIN_PASSWORD add an admin. Use an address that's yours, since its mail can reset the password. If no admin can sign in, a new address adds another.
 - SMTP is the mail relay's HOST:PORT, and SMTP_LOGIN is user:password@HOST if it needs a login. MAIL_FROM is the sender's address, and SITE_URL is where a mail's links lead.
 
-A release from before senders were recorded won't start while an invitation that has one is waiting, so withdraw those before going back to it.
+When it starts, the server records anyone whom an earlier release made a newcomer again, so that their advice is signed "A former member" too. A release from before meetings won't start on data that has a meeting, a meeting's talk or a former member, so take a backup before you upgrade. One from before senders were recorded won't start while an invitation that has one is waiting, so withdraw those before going back to it.
