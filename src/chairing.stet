@@ -123,6 +123,8 @@ export mutation close(_: Staff, edit db: State, id: Text) {
     every other: Text { soundness.is_fair_to_talk(old db, db, other) }
   }
 
+  claim if succeeds and soundness.is_sound(old db) { soundness.talks_list_own_habits(db) }
+
   talk = open_talk(db, id)
   db.talks.put(id, Talk { ..talk, is_open: false })
   _ = db.passes.remove_range(:under(id))
@@ -142,6 +144,7 @@ fn declare_cures(edit habits: Habits, talks: Talks, cards: Cards, closed: Talk) 
     invariant every other: Text {
       habits.row(other) == (old habits).row(other)
         or ((old habits).row(other) is some(was)
+          and closed.habit_ids.has(other)
           and is_cure_due(old habits, talks, cards, other)
           and habits.row(other) == Habit { ..was, status: :cured(closed.opened_at) })
     }

@@ -9,9 +9,11 @@ import ./account { joined, mailed_code, signed_in }
 import ./habits
 import ./invitations { accept, send_invitation }
 import ./main { play }
+import ./meetings
 import ./people { id_of, invited }
 import ./reports
 import ./scenes { new_club, race }
+import ./chairing
 
 with scenarios
 
@@ -145,6 +147,8 @@ test "a visitor or a newcomer can't tell whether a name is taken" {
   set_time_limit(5m)
   two_worlds.run(play, worlds => {
     ((bo, _), newcomer) = (invited("bo"), joined("mal"))
+    signed_in("admin").send(Server.chairing.start_meeting())
+    bo.send(Server.meetings.check_in())
     _ = worlds.secretly_either(
       owner: bo,
       outsiders: [newcomer, anonymous()],

@@ -71,6 +71,11 @@ fn report(db: State, me: Member, talk_id: Str) -> Report? {
     Outcome { habit_id, name: db.carded_habit(habit_id).name, round }
   })
 
+  prove talk.id == talk_id and every outcome in outcomes {
+    outcome.round.talk_id == talk_id
+      and progress.is_round_of(outcome.round, db, me.id, outcome.habit_id)
+  }
+
   Report { talk, outcomes, advice: advice_on(db, me, talk_id) }
 }
 

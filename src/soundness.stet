@@ -32,7 +32,7 @@ spec fn has_one_open_talk_each(db: State) -> Bool {
 }
 
 // An open talk never lists a habit that's cured, so no later slip can contradict a cure.
-spec fn talks_list_own_habits(db: State) -> Bool {
+pub spec fn talks_list_own_habits(db: State) -> Bool {
   every id: Text {
     if db.talks.row(id) is some(talk) { lists_own_habits(talk, db) }
   }
