@@ -3,16 +3,15 @@
 ## Open questions
 Each says what the app does today.
 
-- **May a chair add listeners to their own talk?** Yes, since they may be the only chair there. So besides the two numbers, they see who is in the room and isn't a listener yet. That says nothing of cards or passes.
-- **Should a meeting that nobody ends run out?** It doesn't. If it's still on a week later, last week's room are the listeners of the next talk, even if they've stayed home. The screen shows the day that it began.
-- **May a member call themselves "A former member"?** Yes, like any name that's free. Their advice then looks like that of someone who is a newcomer again.
+- **Should a card count as given while its talk is still open?** It counts from the close, for every reader, as the talk itself does for its speaker. The ticket doesn't say when. If a number went up as a card came in, the Club screen would tell the speaker and every member who had handed in, which only chairs who aren't the speaker may know.
+- **May everyone work out who gave a closed talk's cards?** They can, by comparing the Club screen before and after the close. It shows nothing that's on a card. But if a talk with one card brings a cure, that listener must have marked the habit absent.
 
 ## Rules that must always hold
 
 ### Who may see and do what
 - A **visitor** can only join, sign in or reset a password.
 - A **newcomer** has joined, and sees nothing of the club until a chair lets them in. Otherwise a speaker could mark their own talk from a second account.
-- A **member** chooses their own habits, joins the line-up, and hands in cards for other people's talks. They see the club's talks, how many cards and listeners each has, who is in the room, and which habits everyone is practicing or has cured.
+- A **member** chooses their own habits, joins the line-up, and hands in cards for other people's talks. They see the club's talks, how many cards and listeners each has, who is in the room, how many talks and cards each member has given, and which habits everyone is practicing or has cured.
 - A **chair** is a member who also starts and ends meetings, opens and closes talks, and invites, lets in or disables members.
 - A chair may enable a member whom an admin disabled.
 - Chairs are trusted not to let in a second account of their own. The app knows accounts, and not people.
@@ -34,6 +33,7 @@ Each says what the app does today.
 - Visitors and newcomers may choose any name, and learn nothing about which are taken. A newcomer whose name is taken isn't let in or given a role until they change it, which they can do while they wait.
 - Members who already share a name keep it, and can do all that they could before. An admin whom the server's settings add is never refused, and is called Admin even if someone else is.
 - While someone is a newcomer again, their talks, tips and advice show "A former member" in place of their name.
+- A member may call themselves "A former member", like any name that's free.
 
 ### Habits
 - Nobody practices more than three habits at once.
@@ -43,6 +43,7 @@ Each says what the app does today.
 
 ### Meetings and the room
 - Only a chair starts or ends a meeting, and there's one at a time.
+- A meeting lasts until a chair ends it.
 - A talk belongs to the meeting that's on when it's opened, from the line-up or not. Any other talk has no listeners, and takes a card from any member but its speaker.
 - A meeting isn't ended while one of its talks is open. Ending it empties the room, and nobody checks in until the next.
 - Members check themselves in and out, and chairs can do either for any member. Repeating either changes nothing.
@@ -51,6 +52,7 @@ Each says what the app does today.
 
 ### Listeners and passes
 - A meeting's talk opens with everyone in the room as its listeners, except its speaker. Checking in later doesn't make you one, but while it's open a chair can add anyone who is in the room.
+- A chair may add listeners to their own talk, so they see who is in the room and isn't a listener yet.
 - A meeting's talk only ever has cards from its listeners. Its speaker is never one of them, and they never change once it's closed.
 - Nobody stops being a listener. After checking out, they can still hand in a card until the close.
 - Wherever such a talk's number of cards is shown, so is its number of listeners.
@@ -67,6 +69,12 @@ Each says what the app does today.
 - A card marks each of the talk's habits once: present, absent or not noticed.
 - Once a talk is closed, no card is added, changed or taken back, and the talk is never reopened.
 - A talk that has cards is never canceled.
+
+### Cards given
+- A member's number of cards given is the number of closed talks that have their card, in a meeting or not. What's on the card, and how often it was changed, make no difference.
+- A talk adds one at most to a member's number, and nothing to its own speaker's.
+- A card that was taken back, a pass and a half-written card add nothing.
+- A number stays through a change of name, and through its member or a talk's speaker leaving the club.
 
 ### Streaks
 - Streaks and cures come from the cards alone.
