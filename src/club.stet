@@ -11,34 +11,43 @@ pub data Profile {
   key id: Text,
   name: Text,
   talks_given: Int,
-  practicing: List<Text> = [],
-  cures: List<Cure> = [],
+  practicing: List<Text>,
+  cures: List<Cure>,
 }
 
 export query profiles(user: User) -> List<Profile> {
-  me = access.member(user)
-  club = database.members().list().items.filter(person => access.is_in_club(person))
-  club.map(person => profile_of(database.state(), me, person.id)).sorted_by(it => name_key(it.name))
+  (me, db) = (access.member(user), database.state())
+  member_ids(db).map(id => profile_of(db, me, id))
 }
 
 const recent_count = 6
 
 // Newest first.
 export query recent_cures(user: User) -> List<Cure> {
-  cures = profiles(user).flat_map(profile => profile.cures).sorted_by(cure => cure.at).reversed()
+  (me, db) = (access.member(user), database.state())
+  cures = member_ids(db).flat_map(id => cures_of(db, me, id)).sorted_by(cure => cure.at).reversed()
   cures[..min(recent_count, cures.size)]
 }
 
-fn profile_of(db: State, me: Member, id: Str) -> Profile {
-  talks_given = db.talks.count_by(it => it.speaker, id) - db.talks.count_by(it => it.open_for, id)
-  var profile = Profile { id, name: account.name_of(db, id), talks_given }
-  for habit in access.habits_of(db, me, id) {
-    if habit.status is :cured(at) {
-      profile.cures.push(Cure { speaker: profile.name, habit: habit.name, at })
-    } else {
-      profile.practicing.push(habit.name)
-    }
-  }
+// In the order of their names.
+fn member_ids(db: State) -> List<Text> {
+  club = database.members().list().items.filter(person => access.is_in_club(person))
+  club.map(person => person.id).sorted_by(id => name_key(account.name_of(db, id)))
+}
 
-  profile
+fn profile_of(db: State, me: Member, id: Str) -> Profile {
+  Profile {
+    id,
+    name: account.name_of(db, id),
+    talks_given: db.talks.count_by(it => it.speaker, id) - db.talks.count_by(it => it.open_for, id),
+    practicing: access.habits_of(db, me, id).filter(it => not it.is_cured()).map(it => it.name),
+    cures: cures_of(db, me, id),
+  }
+}
+
+fn cures_of(db: State, me: Member, id: Str) -> List<Cure> {
+  access.habits_of(db, me, id).filter_map(habit => {
+    :cured(at) = habit.status else return none
+    Cure { speaker: account.name_of(db, id), habit: habit.name, at }
+  })
 }
