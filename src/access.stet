@@ -129,6 +129,14 @@ pub fn awaited_ids(db: State, me: Member, talk_id: Str) -> List<Text>? {
   })
 }
 
+// A card counts once its talk is closed. Any sooner, and the number would tell everyone whose cards
+// are in. Taking away the few open talks' cards saves going through years of closed ones.
+pub fn cards_given(db: State, _me: Member, listener_id: Str) -> Int {
+  open_ids = db.talks.all_by(it => it.open_for).keys()
+  db.cards.count_by(it => it.listener, listener_id)
+    - open_ids.count(talk_id => db.cards.has((talk_id, listener_id)))
+}
+
 // Everyone's cards for a talk, each with its listener's id.
 pub fn cards_received(db: State, me: Member, talk_id: Str) -> List<(Text, Card)> {
   claim succeeds

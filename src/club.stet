@@ -1,4 +1,4 @@
-// What the members know about each other's habits.
+// What the members know about each other's habits, talks and cards.
 import server/backend { User }
 import ./access { Member }
 import ./account
@@ -11,6 +11,7 @@ pub data Profile {
   key id: Text,
   name: Text,
   talks_given: Int,
+  cards_given: Int,
   practicing: List<Text>,
   cures: List<Cure>,
 }
@@ -40,6 +41,7 @@ fn profile_of(db: State, me: Member, id: Str) -> Profile {
     id,
     name: account.name_of(db, id),
     talks_given: db.talks.count_by(it => it.speaker, id) - db.talks.count_by(it => it.open_for, id),
+    cards_given: access.cards_given(db, me, id),
     practicing: access.habits_of(db, me, id).filter(it => not it.is_cured()).map(it => it.name),
     cures: cures_of(db, me, id),
   }

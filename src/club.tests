@@ -24,8 +24,7 @@ test "the club's screen leaves out newcomers, open talks and habits that are set
     tab = club.di.open_tab("/club")
     expect tab.texts(css(".stats dd")) == ["5", "3", "2", "1"]
     expect tab.texts(css(".profiles .name")) == ["Admin", "ann", "bo", "cleo", "di"]
-    expect tab.texts(css(".profiles .end"))
-      == ["0 talks", "3 talks", "0 talks", "0 talks", "0 talks"]
+    expect tab.texts(css(".talks-given")) == ["0 talks", "3 talks", "0 talks", "0 talks", "0 talks"]
     expect tab.texts(css(".profiles .badge")) == ["Staring at notes", "Monotone"]
     expect tab.texts(css(".profiles > :nth-child(2) .cure strong")) == ["Rushing"]
   })

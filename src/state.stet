@@ -14,7 +14,7 @@ import ./soundness
 pub type Names = store.Table<Text, UserName, store.InMemory, NameIndexes>
 pub type Habits = store.Table<Text, Habit, store.InMemory, HabitIndexes>
 pub type Talks = store.Table<Text, Talk, store.InMemory, TalkIndexes>
-pub type Cards = store.Table<(Text, Text), Private<Card>>
+pub type Cards = store.Table<(Text, Text), Private<Card>, store.InMemory, CardIndexes>
 
 pub type State {
   // By user id. Members are shown these, and not each other's email addresses.
@@ -78,6 +78,13 @@ pub TalkIndexes is store.Indexes<Text, Talk> {
     // A speaker has one open talk at most, so their talks close in the order of their ids.
     if talk.is_open { @open_for.add_unique(talk.speaker_id) }
   }
+}
+
+// This has the cards of open talks too, so a query counts by `access.cards_given`.
+pub data CardIndexes { listener: store.Index<Text> }
+
+pub CardIndexes is store.Indexes<(Text, Text), Private<Card>> {
+  fn add_keys(edit self, key: (Text, Text), _card: Private<Card>) { @listener.add(key.1) }
 }
 
 // The mutations and the rules share the next three functions and their indexes, so each claims what

@@ -55,6 +55,23 @@ test "each screen fits a phone when every text is one word, as long as its type 
   })
 }
 
+test "on a phone, both of a member's numbers are in view beside the longest name" {
+  set_time_limit(2m)
+  play(() => {
+    club = new_club()
+    _ = club.bo.send(Server.account.rename(Edit.of("bo", word(100))))
+    _ = club.give_talk([:absent])
+
+    (tab, width) = (club.ann.open_tab("/club"), each(320, 390))
+    tab.resize(width, 800)
+    expect tab.texts(css(".profiles > :last-child :is(.name, .end)"))
+      == [word(100), "0 talks · 1 card given"]
+    expect not tab.overflows_horizontally(css("html, main, .profiles > li"))
+    numbers = tab.bounding_box(css(".profiles > :last-child .end"))
+    expect numbers.x >= 0.0 and numbers.x + numbers.width <= F64(width)
+  })
+}
+
 test "a meeting's screens fit a phone when every name is one word, as long as its type allows" {
   set_time_limit(2m)
   play(() => {

@@ -30,7 +30,11 @@ view ProfileCard(profile: Profile) {
   <li class="card stack">
     <p class="row">
       <strong><Named name={profile.name}/></strong>
-      <small class="end muted">{profile.talks_given.with_noun("talk", "talks")}</small>
+      <small class="end muted">
+        <span class="talks-given">{profile.talks_given.with_noun("talk", "talks")}</span>
+        " · "
+        <span class="cards-given">{profile.cards_given.with_noun("card given", "cards given")}</span>
+      </small>
     </p>
     <HabitChips names={profile.practicing}/>
     if profile.practicing.is_empty() { <p class="muted">"Not practicing anything just now."</p> }
