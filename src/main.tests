@@ -1,16 +1,16 @@
 // Scenes run the real main on a simulated network, disk and clock.
 import server/scenarios
 import ./account { mailed_code }
-import ./old_data { save_old_data }
+import ./old_data { save_old_data, save_unindexed_cards }
 import ./scenes { new_club }  // so that stet eval has it
 
 // Starts the server and runs a scene.
 pub fn play(scene: fn()) { scenarios.run(main, settings: scene_settings(), scene) }
 
 // The same, on what `save_old_data` saves. The scene is passed the code of each invitation.
-pub fn play_on_old_data(people: [(Text, Text)], has_talks: Bool = false, scene: fn([Text])) {
+pub fn play_on_old_data(people: [(Text, Text)], has_talks: Bool = false, has_unindexed_cards: Bool = false, scene: fn([Text])) {
   scenarios.run(
-    () => upgrade_from(people, has_talks),
+    () => upgrade_from(people, has_talks, has_unindexed_cards),
     autostart: false,
     settings: scene_settings(),
     () => {
@@ -22,9 +22,10 @@ pub fn play_on_old_data(people: [(Text, Text)], has_talks: Bool = false, scene: 
 }
 
 // To restart without saving the old data again, a scene calls `start(["upgraded"])`.
-fn upgrade_from(people: [(Text, Text)], has_talks: Bool) -> u8 {
+fn upgrade_from(people: [(Text, Text)], has_talks: Bool, has_unindexed_cards: Bool) -> u8 {
   if not Env.args().has("upgraded") {
     save_old_data(people, has_talks) catch e { panic("{e}") }
+    if has_unindexed_cards { save_unindexed_cards() catch e { panic("{e}") } }
   }
 
   main()

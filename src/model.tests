@@ -7,6 +7,7 @@ import ../share/streaks { Mark }
 import ./account { signed_in }
 import ./cards { Answer, Answers }
 import ./chairing
+import ./club
 import ./habits
 import ./main { play }
 import ./meetings
@@ -92,6 +93,7 @@ test "the server agrees with a plain model of the club" (begins_in_meeting: Bool
       model.play_step(step)
       for member in model.members { member.compare() }
       model.compare_meeting()
+      model.compare_cards_given()
     }
   })
 }
@@ -373,6 +375,14 @@ fn Model.compare_meeting(self) {
       expect own.has_my_pass == (talk.is_open and talk.passes.has(who.name))
       expect (own.is_open and own.am_listener) == talk.takes_cards_from(who, speaker.client)
     }
+  }
+}
+
+fn Model.compare_cards_given(self) {
+  closed = @members.flat_map(speaker => speaker.talks.filter(talk => not talk.is_open))
+  given = Who.all.map(who => closed.count(talk => talk.cards[Int(who)] is not none))
+  for reader in [copy @chair] + @members.map(member => member.client) {
+    expect reader.send(Server.club.profiles()).map(profile => profile.cards_given) == [0] + given
   }
 }
 

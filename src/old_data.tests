@@ -3,11 +3,13 @@ import calls
 import server/members
 import server/password_reset
 import server/private_rows { Private }
+import server/rules
 import server/saved_state
 import server/scenarios { checkpoint, kill, start }
 import server/store
 import ./account { mailed_code, signed_in }
 import ./cards { Answer, Answers }
+import ./cards_given { cards_given }
 import ./chairing
 import ./habits
 import ./invitations { accept }
@@ -17,7 +19,7 @@ import ./names { rename }
 import ./people { id_of, invited }
 import ./reports
 import ./roles { Role }
-import ./rows { Card, Habit, Line }
+import ./rows { Card, Habit, Line, Talk }
 import ./state { store_options }
 import ./talks
 import ./waiting { awaited }
@@ -175,5 +177,59 @@ test "an old invitation outlasts whoever sent it, and can be sent again under a 
     eve.send(Server.people.set_disabled(id_of(eve, "admin"), true))
     eve.send(Server.people.invite("Sam", "two@example.com", :member))
     expect accept(codes[0]) and accept(mailed_code("two", since))
+  })
+}
+
+// ## From a release that had meetings, and no index of cards by listener
+
+type UnindexedState {
+  names: store.Table<Text, Text> = store.Table(),
+  habits: store.Table<Text, Habit> = store.Table(),
+  talks: store.Table<Text, Talk> = store.Table(),
+  cards: store.Table<(Text, Text), Private<Card>> = store.Table(),
+}
+
+UnindexedState is store.Tables
+
+UnindexedState is saved_state.Stored {
+  keeps_members = true
+  keeps_jobs = true
+
+  fn rules(_before: UnindexedState, _after: UnindexedState, edit _tx: saved_state.Tx) {}
+}
+
+const unindexed_database = saved_state.Database<UnindexedState>.new()
+
+// Adds four talks by Ann, each with a card from Bo. One was a meeting's, and the last is still
+// open.
+pub fn save_unindexed_cards() {
+  with saved_state.Store = unindexed_database.open(store_options) {
+    unindexed_database.change(rules.no_caller(), (db, tx) => {
+      ids = Map.of(db.names.all().to_list(), ((id, name)) => (name, id))
+      (some(ann_id), some(bo_id)) = (ids.get("ann"), ids.get("bo")) else panic("they're invited")
+      open = Talk { speaker_id: ann_id, title: "Bees", habit_ids: [], opened_at: tx.now }
+      closed = Talk { ..open, is_open: false }
+      for talk in [closed, closed, Talk { ..closed, listener_ids: [bo_id] }, open] {
+        id = tx.new_id()
+        db.talks.insert(id, talk)
+        db.cards.insert((id, bo_id), Private(bo_id, Card { lines: [], advice: "Smile." }))
+      }
+    })
+
+    unindexed_database.close()
+  }
+}
+
+test "cards that an earlier release saved count at the first start, and once after a restart" {
+  play_on_old_data(old_club, has_unindexed_cards: true, codes => {
+    expect codes.all(code => accept(code))
+    admin = signed_in("admin")
+    expect cards_given(admin) == "Admin 0, ann 0, bo 3, di 0"
+    kill()
+    start(["upgraded"])
+    expect cards_given(admin) == "Admin 0, ann 0, bo 3, di 0"
+
+    admin.send(Server.chairing.close(admin.send(Server.talks.open_now())[0].id))
+    expect cards_given(admin) == "Admin 0, ann 0, bo 4, di 0"
   })
 }
