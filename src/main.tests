@@ -8,7 +8,12 @@ import ./scenes { new_club }  // so that stet eval has it
 pub fn play(scene: fn()) { scenarios.run(main, settings: scene_settings(), scene) }
 
 // The same, on what `save_old_data` saves. The scene is passed the code of each invitation.
-pub fn play_on_old_data(people: [(Text, Text)], has_talks: Bool = false, has_unindexed_cards: Bool = false, scene: fn([Text])) {
+pub fn play_on_old_data(
+  people: [(Text, Text)],
+  has_talks: Bool = false,
+  has_unindexed_cards: Bool = false,
+  scene: fn([Text]),
+) {
   scenarios.run(
     () => upgrade_from(people, has_talks, has_unindexed_cards),
     autostart: false,
@@ -25,7 +30,9 @@ pub fn play_on_old_data(people: [(Text, Text)], has_talks: Bool = false, has_uni
 fn upgrade_from(people: [(Text, Text)], has_talks: Bool, has_unindexed_cards: Bool) -> u8 {
   if not Env.args().has("upgraded") {
     save_old_data(people, has_talks) catch e { panic("{e}") }
-    if has_unindexed_cards { save_unindexed_cards() catch e { panic("{e}") } }
+    if has_unindexed_cards {
+      save_unindexed_cards() catch e { panic("{e}") }
+    }
   }
 
   main()

@@ -33,7 +33,9 @@ view ProfileCard(profile: Profile) {
       <small class="end muted">
         <span class="talks-given">{profile.talks_given.with_noun("talk", "talks")}</span>
         " · "
-        <span class="cards-given">{profile.cards_given.with_noun("card given", "cards given")}</span>
+        <span class="cards-given">
+          {profile.cards_given.with_noun("card given", "cards given")}
+        </span>
       </small>
     </p>
     <HabitChips names={profile.practicing}/>
