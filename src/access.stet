@@ -5,9 +5,11 @@ import server/backend { User }
 import server/members
 import server/private_rows
 import ./brief
+import ./lemmas
 import ./results
 import ./roles { Role }
 import ./rows { Card, Habit, Talk }
+import ./soundness
 import ./state { ever_chosen, State }
 
 // Someone who belongs to the club. Only this module can make one, so nothing that takes one can be
@@ -131,10 +133,32 @@ pub fn awaited_ids(db: State, me: Member, talk_id: Str) -> List<Text>? {
 
 // A card counts once its talk is closed. Any sooner, and the number would tell everyone whose cards
 // are in. Taking away the few open talks' cards saves going through years of closed ones.
-pub fn cards_given(db: State, _me: Member, listener_id: Str) -> Int {
-  open_ids = db.talks.all_by(it => it.open_for).keys()
-  db.cards.count_by(it => it.listener, listener_id)
-    - open_ids.count(talk_id => db.cards.has((talk_id, listener_id)))
+pub fn cards_given(db: State, _me: Member, listener_id: Text) -> Int {
+  claim if soundness.has_countable_cards(db) { result == brief.cards_given(db, listener_id) }
+
+  // Nobody gets credit for their own talk, for an open one, or twice for one.
+  claim if soundness.has_countable_cards(db) {
+    0 <= result <= brief.talks_closed_for_others(db.talks, listener_id)
+  }
+
+  open_ids = Set.of(db.talks.all_by(it => it.open_for).keys())
+  on_any_talk = db.cards.count_by(it => it.listener, listener_id)
+  on_open_talks = open_ids.count(talk_id => db.cards.has((talk_id, listener_id)))
+
+  spec keys = db.cards.rows_with(it => it.listener, listener_id).keys()
+  prove every key: (Text, Text) {
+    keys.has(key) == (db.cards.row(key) is not none and key.1 == listener_id)
+  }
+
+  proof if soundness.has_countable_cards(db) {
+    lemmas.each_card_is_another_talk(keys, db, listener_id)
+    lemmas.open_and_closed_add_up(open_ids.keys(), db, listener_id)
+    lemmas.own_talks_add_nothing(db, listener_id)
+    prove on_any_talk == keys.size
+    prove on_open_talks == open_ids.keys().count(id => db.cards.row((id, listener_id)) is not none)
+  }
+
+  on_any_talk - on_open_talks
 }
 
 // Everyone's cards for a talk, each with its listener's id.

@@ -76,6 +76,18 @@ pub spec fn may_know_who_is_done(db: State, user_id: Str, is_chair: Bool, talk_i
     and talk.speaker_id != user_id
 }
 
+// ## A member's cards
+
+// It counts talks, so none can add more than one.
+pub spec fn cards_given(db: State, listener_id: Str) -> Int {
+  db.talks.entries()
+    .count(((id, talk)) => not talk.is_open and db.cards.row((id, listener_id)) is not none)
+}
+
+pub spec fn talks_closed_for_others(talks: Talks, member_id: Str) -> Int {
+  talks.entries().count(((_, talk)) => not talk.is_open and talk.speaker_id != member_id)
+}
+
 // ## A habit's history
 
 pub spec fn counts_toward(talk: Talk, speaker_id: Str, habit_id: Str) -> Bool {

@@ -2,7 +2,9 @@
 import server/backend { User }
 import ./access { Member }
 import ./account
+import ./brief
 import ./rows { name_key }
+import ./soundness
 import ./state { database, State }
 
 pub data Cure { speaker: Text, habit: Text, at: Moment }
@@ -37,6 +39,9 @@ fn member_ids(db: State) -> List<Text> {
 }
 
 fn profile_of(db: State, me: Member, id: Str) -> Profile {
+  claim result.id == id
+  claim if soundness.has_countable_cards(db) { result.cards_given == brief.cards_given(db, id) }
+
   Profile {
     id,
     name: account.name_of(db, id),

@@ -2,7 +2,8 @@
 import ../share/streaks { Mark }
 import ./brief
 import ./rows { Card }
-import ./state { Cards, Talks }
+import ./soundness
+import ./state { Cards, State, Talks }
 
 // ## Walks
 
@@ -43,6 +44,27 @@ pub proof fn are_filtered_keys<K: Ordered + Exact, V: Exact>(
   filter_is(whole, row => is_wanted(row.0))
   prove ascends(wanted)
   same_members_sorted(keys, wanted.map(row => row.0), (a, b) => a < b)
+}
+
+// A list that has the key of each wanted row once, in any order, is as long as their count.
+pub proof fn counts_wanted_rows<K: Ordered + Exact, V: Exact>(
+  keys: [K],
+  whole: [(K, V)],
+  is_wanted: fn((K, V)) -> Bool,
+) {
+  require keys.all_distinct(key => key), ascends(whole)
+  require every key in keys {
+    any row in whole { identical(row.0, key) and is_wanted(row) }
+  }
+
+  require every row in whole { not is_wanted(row) or keys.has(row.0) }
+  claim keys.size == whole.count(is_wanted)
+
+  wanted = whole.filter(is_wanted)
+  filter_is(whole, is_wanted)
+  prove ascends(wanted)
+  pigeonhole(wanted, row => row.0, keys)
+  pigeonhole(keys, key => key, wanted.map(row => row.0))
 }
 
 pub proof fn same_rows_same_filter<K: Ordered + Exact, V: Exact>(
@@ -96,4 +118,48 @@ pub proof fn each_tally_is_another_talk(
       ((id, talk)) => brief.counts_toward(talk, speaker_id, habit_id)
         and brief.marks(cards, id, habit_id, :absent) > 0
     )
+}
+
+// ## Counting cards
+
+// `keys` are those of all of one listener's cards.
+pub proof fn each_card_is_another_talk(keys: [(Text, Text)], db: State, listener_id: Text) {
+  require soundness.has_cards_only_for_others(db), keys.all_distinct(key => key)
+  require every key: (Text, Text) {
+    keys.has(key) == (db.cards.row(key) is not none and key.1 == listener_id)
+  }
+
+  claim keys.size
+    == db.talks.entries().count(((id, _)) => db.cards.row((id, listener_id)) is not none)
+
+  counts_wanted_rows(
+    keys.map(key => key.0),
+    db.talks.entries(),
+    ((id, _)) => db.cards.row((id, listener_id)) is not none,
+  )
+}
+
+pub proof fn open_and_closed_add_up(open_ids: [Text], db: State, listener_id: Text) {
+  require open_ids.all_distinct(id => id)
+  require every id: Text { open_ids.has(id) == (db.talks.row(id)?.is_open == true) }
+  claim open_ids.count(id => db.cards.row((id, listener_id)) is not none)
+      + brief.cards_given(db, listener_id)
+    == db.talks.entries().count(((id, _)) => db.cards.row((id, listener_id)) is not none)
+
+  marked = open_ids.filter(id => db.cards.row((id, listener_id)) is not none)
+  filter_is(open_ids, id => db.cards.row((id, listener_id)) is not none)
+  prove every id in marked {
+    db.talks.row(id) is some(talk) and talk.is_open and db.talks.entries().has((id, talk))
+  }
+
+  counts_wanted_rows(
+    marked,
+    db.talks.entries(),
+    ((id, talk)) => talk.is_open and db.cards.row((id, listener_id)) is not none,
+  )
+}
+
+pub proof fn own_talks_add_nothing(db: State, member_id: Text) {
+  require soundness.has_cards_only_for_others(db)
+  claim 0 <= brief.cards_given(db, member_id) <= brief.talks_closed_for_others(db.talks, member_id)
 }

@@ -7,6 +7,7 @@ import ./access
 import ./lemmas
 import ./roles { Role }
 import ./rows { Card, Pass }
+import ./soundness
 import ./state { State }
 import ./talks
 
@@ -102,6 +103,29 @@ fn swapped_if_hidden(db: State, user: User, swap: Swap, talk_id: Str) -> State {
   }
 
   other
+}
+
+// Whatever is done to open talks' cards, the Club screen's numbers stay the same for every reader.
+pub fn cards_given_tell_nobody_who_is_done(
+  db: State,
+  other: State,
+  user: User,
+  listener_id: Text,
+) -> ProofOnly<Bool> fails nothing {
+  claim if differ_only_on_open_talks(db, other) { result }
+
+  first = outcome(() => access.cards_given(db, access.member(user), listener_id))
+  second = outcome(() => access.cards_given(other, access.member(user), listener_id))
+  proof_only(identical(first, second))
+}
+
+spec fn differ_only_on_open_talks(db: State, other: State) -> Bool {
+  identical(db.talks, other.talks)
+    and soundness.has_countable_cards(db)
+    and soundness.has_countable_cards(other)
+    and every key: (Text, Text) {
+      db.talks.row(key.0)?.is_open == true or identical(db.cards.row(key), other.cards.row(key))
+    }
 }
 
 // A refusal could give a card away too.

@@ -112,10 +112,27 @@ pub spec fn has_cards_only_from_listeners(db: State) -> Bool {
     }
 }
 
+// ## Cards given
+
+// The rules on talks and cards add up to this, in a meeting or not.
+pub spec fn has_cards_only_for_others(db: State) -> Bool {
+  every key: (Text, Text) {
+    if db.cards.row(key) is not none {
+      db.talks.row(key.0) is some(talk) and talk.speaker_id != key.1
+    }
+  }
+}
+
+// The limit is that of a list, which is far more rows than fit in memory.
+pub spec fn has_countable_cards(db: State) -> Bool {
+  has_cards_only_for_others(db) and db.cards.size() <= Size.max_items()
+}
+
 // ## The induction
 
 pub proof fn new_club_is_sound() {
   claim is_sound(State {}) and has_cards_only_from_listeners(State {})
+  claim has_cards_only_for_others(State {})
 }
 
 pub proof fn fair_change_keeps_cures(before: State, after: State) {

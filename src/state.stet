@@ -368,6 +368,10 @@ pub State is saved_state.Stored {
       proved require if soundness.has_cards_only_from_listeners(before) {
         soundness.has_cards_only_from_listeners(after)
       }
+
+      proved require if soundness.has_cards_only_for_others(before) {
+        soundness.has_cards_only_for_others(after)
+      }
     }
   }
 
