@@ -4,8 +4,10 @@ Feedback cards for a speaking club. Each member chooses up to three habits to br
 
 A chair can start a meeting, and members check in with "I'm here". A talk that's opened in it only takes cards from those who were in the room, and from anyone whom a chair adds. Chairs see whose cards are still to come before they close it, and a listener can pass with "No card from me". **The app takes people's word for being there.** Someone who stayed home can still check in, though everyone will see their name in the room. With no meeting on, any member but the speaker can mark a talk.
 
+The Club screen shows how many talks and how many cards each member has given. Both count from when the talk is closed, so the numbers don't say whose cards are in while it's open.
+
 ## Starting it
-It's written in Stet. The tests and `stet run` need Node 22.15 or later, and src/widths.tests needs Chromium.
+It's written in Stet. The tests and `stet run` need Node 22.15 or later, src/widths.tests needs Chromium, and test/years_of_talks.py needs Python 3.
 
     ADMIN_EMAIL=you@example.com ADMIN_PASSWORD=a-long-password stet run --watch
 
@@ -16,7 +18,7 @@ Demoting or disabling someone withdraws the invitations that they sent and that 
 Nobody can take a member's name, whatever its case or spacing. Names that only look alike aren't compared, so "Cleo" and "C1eo" can both be in the club, as can a name that's spelled with another alphabet's letters. Members who shared a name before this was checked still do.
 
     stet prove --thorough           # proves the claims
-    stet test --thorough --scripts  # runs the tests, and opens the built page in Chromium
+    stet test --thorough --scripts  # runs the tests, and then tries the built server and page
     stet accept                     # records the saved types, after they change
 
 In src/, start with rows.stet for the data, state.stet for its rules, and access.stet for who may see what. share/streaks.stet says how marks become a cure. The page starts in site/src/app.stet.
@@ -50,6 +52,12 @@ src/brief.stet says what the saved rows add up to, without using the code that a
 - After any number of changes, a habit is saved as cured just when its streak has reached three (src/soundness.stet). That proof starts from an empty store, so it doesn't cover rows that another release saved or an upgrade converted.
 - A member is sent all of their own habits, each with its saved status and that same streak. A habit's own screen is sent each talk in its history, with its counts of marks and the streak that it left.
 - A talk's report has those figures for each of its habits, and the words of all the advice that isn't blank. Asking for it gives it just to the talk's speaker, once it's closed.
+
+### Cards given
+These hold if every saved card is for someone else's talk. That's proved after any number of changes from an empty store (src/soundness.stet), so cards that another release saved are only tested.
+- The number of cards in a member's profile is the number of closed talks that have a card of theirs. So a talk adds one at most, and nothing to its own speaker's.
+- No change to the cards of open talks makes a difference to anyone's number, whoever reads it (src/privacy.stet).
+- Which profiles the Club screen is sent, and their order, are only tested.
 
 ### Of single calls
 - A card that's accepted is saved with the marks, tips and advice that its listener sent, and they're sent the same back.
@@ -86,8 +94,10 @@ src/brief.stet says what the saved rows add up to, without using the code that a
 - That a newcomer whose name is taken isn't let in or given a role, and that neither they nor a visitor can tell which names are.
 - That starting a meeting checks that chair in, that being enabled or let in checks nobody in, and that an invitation which is over the limit mails nothing.
 - That data from before there were meetings, or before senders were recorded and names were kept apart, still works (src/old_data.tests).
+- That a number of cards given lasts through a new name, leaving the club, an upgrade and a restart.
+- That with 1,000 talks and 15,000 cards, the built server answers for the Club screen and the meeting screen in under a tenth of a second (test/years_of_talks.py).
 - That no two habits in practice share a name, and that a place in the line-up goes when its speaker leaves the club.
-- That no route's whole reply gives away what's on a card, whose card or pass is in, a member's email address, or what to watch for in a habit that's on no open talk. A scene is played twice with different ones.
+- That no route's whole reply gives away what's on a card, whose card or pass is in for an open talk, a member's email address, or what to watch for in a habit that's on no open talk. A scene is played twice with different ones.
 - Races, each in several dozen orders or more under `--thorough` (src/races.tests has many), and old screens, lost replies, crashes and restarts (src/mishaps.tests).
 
 ## Stet's parts
