@@ -4,7 +4,7 @@ Feedback cards for a speaking club. Each member chooses up to three habits to br
 
 A chair can start a meeting, and members check in with "I'm here". A talk that's opened in it only takes cards from those who were in the room, and from anyone whom a chair adds. Chairs see whose cards are still to come before they close it, and a listener can pass with "No card from me". **The app takes people's word for being there.** Someone who stayed home can still check in, though everyone will see their name in the room. With no meeting on, any member but the speaker can mark a talk.
 
-The Club screen shows how many talks and how many cards each member has given. Both count from when the talk is closed, so the numbers don't say whose cards are in while it's open.
+The Club screen shows how many talks and how many cards each member has given. Both count from when the talk is closed, so the numbers don't say whose cards are in while it's open. Anyone who compares them before and after the close can tell whose were.
 
 ## Starting it
 It's written in Stet. The tests and `stet run` need Node 22.15 or later, src/widths.tests needs Chromium, and test/years_of_talks.py needs Python 3.
@@ -15,7 +15,7 @@ Open http://127.0.0.1:8081 and sign in as that admin, who can chair too. Others 
 
 Demoting or disabling someone withdraws the invitations that they sent and that haven't been accepted. Accepted ones and other people's are untouched. So are any sent before the app recorded senders, so when you remove someone, look in People for those. Sending one again makes it yours, and you can have 200 waiting.
 
-Nobody can take a member's name, whatever its case or spacing. Names that only look alike aren't compared, so "Cleo" and "C1eo" can both be in the club, as can a name that's spelled with another alphabet's letters. Members who shared a name before this was checked still do.
+Nobody can take a member's name, whatever its case or spacing. Names that only look alike aren't compared, so "Cleo" and "C1eo" can both be in the club. So can a name that's spelled with another alphabet's letters, or has an invisible character such as a zero-width space, and those can look exactly the same. Members who shared a name before this was checked still do.
 
     stet prove --thorough           # proves the claims
     stet test --thorough --scripts  # runs the tests, and then tries the built server and page
@@ -24,58 +24,63 @@ Nobody can take a member's name, whatever its case or spacing. Names that only l
 In src/, start with rows.stet for the data, state.stet for its rules, and access.stet for who may see what. share/streaks.stet says how marks become a cure. The page starts in site/src/app.stet.
 
 ## What's proved
-The proofs trust Stet's store, and its sign-in for who is calling and what role they have. They're about calls that don't panic, and they stop at the server's reply.
+These limits apply throughout.
+- The proofs trust Stet's store, and its sign-in for who is calling and what role they have.
+- They stop at the server's reply, so nothing about the page is proved.
+- They're about calls that don't panic. Where a call is proved to work, it's only tested that the checks at run time (below) then let it be saved.
+- A rule marked † is proved for a club that began empty on this release (src/soundness.stet). For data that an earlier release saved, it's at most tested.
 
 ### Of every change that the server can make
-These are also checked before each save (src/state.stet).
+Each change is also checked before it's saved (src/state.stet).
 - No account marks its own talk, or writes or removes another's card.
 - Only an account that has been let in changes a card, a habit or the line-up. Nothing can tell whether two accounts that were let in belong to one person.
 - A card is only added, changed or taken back while its talk is open, and marks just that talk's habits.
 - Only a chair or an admin opens, closes or cancels a talk, or changes someone else's name or their place in the line-up.
-- An invitation is only recorded under the chair or admin who makes that change.
-- No change gives an invitation to a sender who would then have more than 200 recorded.
+- An invitation is only recorded as coming from the chair or admin who is sending it, and never takes them over 200.
 - Only a chair or an admin starts or ends a meeting, or checks someone else in or out. There's one meeting at a time, it isn't ended while one of its talks is open, and the room is empty between meetings.
 - A talk that's opened during a meeting has its speaker in the room, and everyone else there as its listeners. Any other talk never has listeners.
 - Nobody stops being a listener. A new one is added by a chair or an admin while the talk is open, is in the room, and isn't its speaker.
-- Only its listeners mark a meeting's talk. So after any number of changes, it has no card from anyone else, and its speaker isn't one of them (src/soundness.stet).
+- Only its listeners mark a meeting's talk. So it never has a card from anyone else, and its speaker is never one of them.†
 - A pass only comes from a listener themselves, while the talk is open and they have no card in. Their card ends it, and nothing else does while the talk is open.
 - A speaker has one open talk at most.
 - A talk opens with the habits that its speaker is practicing. A closed talk never changes, and one that has cards isn't canceled.
 - Nobody practices more than three habits. All that anyone else can do to your habit is declare it cured.
 - A habit keeps its name and its cure, and isn't removed once it has been on a card.
-- A habit is only cured if its history earns that, and closing a talk cures each of its habits whose history does.
+- A habit is only cured after three clean talks running, and closing the third always cures it.
 
 ### From cards to a cure
-src/brief.stet says what the saved rows add up to, without using the code that adds them up.
+The code is proved to agree with src/brief.stet, which says separately what the saved cards add up to.
 - A habit's history has each of its speaker's closed talks that listed it, once, in the order of their ids. Each of a talk's cards is counted once, under the mark that it gave that habit.
-- The verdicts, the streak and the cure follow the brief. No cure is earned without absent marks in three of the speaker's own closed talks, or just after a slip or a tie.
-- After any number of changes, a habit is saved as cured just when its streak has reached three (src/soundness.stet). That proof starts from an empty store, so it doesn't cover rows that another release saved or an upgrade converted.
+- A talk is clean when its absent marks outnumber its present ones. One with neither leaves the streak untouched, and any other ends it.
+- A cure needs absent marks in three of the speaker's own closed talks, and never comes straight after a slip or a tie.
+- A habit is saved as cured just when its streak has reached three.†
 - A member is sent all of their own habits, each with its saved status and that same streak. A habit's own screen is sent each talk in its history, with its counts of marks and the streak that it left.
-- A talk's report has those figures for each of its habits, and the words of all the advice that isn't blank. Asking for it gives it just to the talk's speaker, once it's closed.
+- A talk's report has those figures for each of its habits, and the words of all the advice that isn't blank. On a talk's screen, only its speaker is sent the report, and only once the talk is closed.
 
 ### Cards given
-These hold if every saved card is for someone else's talk. That's proved after any number of changes from an empty store (src/soundness.stet), so cards that another release saved are only tested.
-- The number of cards in a member's profile is the number of closed talks that have a card of theirs. So a talk adds one at most, and nothing to its own speaker's.
-- No change to the cards of open talks makes a difference to anyone's number, whoever reads it (src/privacy.stet).
-- Which profiles the Club screen is sent, and their order, are only tested.
+- A member's number of cards given is the number of closed talks that have a card of theirs. So a talk adds one at most, and nothing to its own speaker's.†
+- No change to the cards of open talks makes a difference to anyone's number, whoever reads it (src/privacy.stet).†
+- Those are about working out one member's number. That the Club screen is sent it for each member, in order, is only tested. So is the number of talks beside it.
 
 ### Of single calls
-- A card that's accepted is saved with the marks, tips and advice that its listener sent, and they're sent the same back.
-- The three checks on a card pass just when its listener has been let in, its talk is open and someone else's, they're among its listeners if it's a meeting's, and it marks each habit, or has advice if there are none. That it's then accepted, unless another device has changed it, is only tested.
+- A card that's accepted is saved with the marks, tips and advice that its listener sent. That they see the same when they open it again is only tested.
+- Any member is allowed to mark someone else's open talk, as long as they're one of its listeners if it's a meeting's. A card counts as complete just when it marks each habit, or has advice if there are none. That such a card is then accepted, unless another device has changed it, is only tested.
 - A listener's card names each of its talk's habits. It says what to watch for while the talk is open, and after that only to the speaker.
 - A chair can close any open talk, and cancel any open one that has no cards, whoever it waits for and whoever has passed.
 - A chair can add anyone in the room to a meeting's open talk, except its speaker. Any of its listeners who has been let in and has no card in can pass, which changes nothing but the passes.
-- The meeting screen and a talk's own screen are sent its true numbers of cards and listeners. They're sent whom it waits for just when it's a meeting's open talk and the reader is a chair or an admin who isn't its speaker. Those are just its listeners who are in the room with neither a card nor a pass. Their names and their order are only tested.
-- Someone who is disabled, or is demoted to a newcomer, is out of the room after that call. The second is recorded as a former member, until they're given another role. That their name is then hidden is only tested.
+- A talk on the meeting screen, or on its own, has its true numbers of cards and listeners. That the meeting screen gets every open talk is only tested.
+- On those screens, a meeting's open talk says whom it waits for to every chair and admin but its speaker, and to nobody else. It waits for just its listeners who are in the room with neither a card nor a pass. Their names and their order are only tested.
+- Disabling someone, or making them a newcomer again, takes them out of the room. Making them a newcomer also records them as a former member, and giving them another role ends that. That a former member's name is hidden is only tested.
 - Setting a role in People, or inviting someone as anything but a member, only works for an admin. Newcomers, members, chairs and admins rank in that order.
 - Once someone is demoted or disabled, no invitation is recorded as theirs, and other people's records are as they were. The compiler checks that the app has just one way to change a role, and one to disable an account. That each invitation is recorded, and that withdrawing one ends its link, is only tested.
-- The check on a name finds it taken just when an account that isn't a newcomer's has it, and the asker isn't such an account. How case and spacing are ignored is only tested.
+- A name counts as taken just when someone who isn't a newcomer has it, except that a member's own name is never taken for them. That a taken name is refused is checked at run time, and how case and spacing are ignored is only tested.
 
 ### Keeping cards private
-- The compiler checks that a query has only two ways to look inside a card: one for a listener's own, and one for a speaker's. Only the close and the rules above have another.
-- Changing what's on a card makes no difference to what either way returns or how it refuses, except for its listener, and for its speaker once the talk is closed (src/privacy.stet). That doesn't cover timing. A cure is public, and shows that three talks were clean.
-- Both ways go by the rows that they're handed. That no query hands them a changed copy, in which a talk is closed or has another speaker, is only tested.
-- Moving a card from one of a talk's other listeners to another, or adding or removing another's pass, makes no difference to that talk's summary, except for a chair or an admin who isn't its speaker. That no other reply gives it away is only tested.
+- The server has only two ways to read a card for a screen: a listener's own card, and a speaker's cards for their talk. The compiler checks that nothing else looks inside one, apart from closing a talk and the checks before a save.
+- Neither way tells anyone what's on a card, even by how it refuses, except its listener, and its speaker once the talk is closed (src/privacy.stet). That doesn't cover timing.
+- A talk's summary, which has its numbers and whom it waits for, doesn't say which of the other listeners have handed in or passed, except to a chair or an admin who isn't its speaker.
+- That no reply gives these away by other means is only tested. It could, if the code kept a copy of a card's words, or read cards as though their talk were closed or someone else's.
+- **Marks aren't anonymous once a talk is closed.** The Club screen's numbers then show who gave its cards, so if those all agree, the speaker knows each listener's mark. And a cure is public, which shows everyone that three talks were clean.
 
 ## What's only checked at run time
 - That a new talk's id comes after those of its speaker's other talks. With one open talk at a time, that's what puts a history in the order that the talks were given.
