@@ -1,10 +1,7 @@
 # Notes
 
 ## Open questions
-Each says what the app does today.
-
-- **Should a card count as given while its talk is still open?** It counts from the close, for every reader, as the talk itself does for its speaker. The ticket doesn't say when. If a number went up as a card came in, the Club screen would tell the speaker and every member who had handed in, which only chairs who aren't the speaker may know.
-- **May everyone work out who gave a closed talk's cards?** They can, by comparing the Club screen before and after the close. It shows nothing that's on a card. But if a talk with one card brings a cure, that listener must have marked the habit absent.
+There are none.
 
 ## Rules that must always hold
 
@@ -72,6 +69,8 @@ Each says what the app does today.
 
 ### Cards given
 - A member's number of cards given is the number of closed talks that have their card, in a meeting or not. What's on the card, and how often it was changed, make no difference.
+- A card counts as given once its talk is closed, for every reader. Any sooner, and the Club screen would show whose cards are in.
+- Members may work out who gave a closed talk's cards, by comparing the Club screen before and after the close.
 - A talk adds one at most to a member's number, and nothing to its own speaker's.
 - A card that was taken back, a pass and a half-written card add nothing.
 - A number stays through a change of name, and through its member or a talk's speaker leaving the club.
