@@ -48,6 +48,26 @@ test "a listener can't put someone else's name to their advice" {
   })
 }
 
+test "a Turkish or Greek name can't be taken by changing its case" {
+  play(() => {
+    club = new_club()
+    expect rename(club.ann, "İpek").status() == 200 and rename(club.di, "Işık").status() == 200
+    expect rename(club.cleo, "Νίκος").status() == 200
+    expect rename(club.bo, each("ipek", "IPEK", "IŞIK", "ΝΙΚΟΣ")).contains(in_use)
+    expect rename(club.ann, "İPEK").status() == 200
+    expect rename(club.di, "José").status() == 200 and rename(club.bo, "Jose").status() == 200
+  })
+}
+
+test "habits' names are compared just as people's are" {
+  play(() => {
+    ann = invited("ann").0
+    _ = ann.send(Server.habits.choose("Hızlı", ""))
+    expect ann.send(Server.habits.choose("HIZLI", "")) fails e
+      and e.message == "You're already practicing that."
+  })
+}
+
 test "an invitation under a name that's taken adds nobody, and mails nothing" {
   play(() => {
     (club, since) = (new_club(), checkpoint())
