@@ -1,0 +1,64 @@
+// Which names count as the same. The claims about names go by `name_key`, so they can't judge it.
+
+// Each is a different letter, with ways of writing it that were worked out by hand.
+table Letter    | spellings: Str {
+  i             | "i ı İ I i\u{307} I\u{307}"
+  i_acute       | "í Í i\u{301} ı\u{301} İ\u{301}"
+  i_dot_below   | "ị Ị ı\u{323} İ\u{323}"
+  e             | "e E"
+  e_acute       | "é É e\u{301}"
+  z             | "z Z"
+  z_dot         | "ż Ż z\u{307}"
+  s_cedilla     | "ş Ş s\u{327}"
+  iota          | "ι Ι ί Ί ϊ Ϊ ΐ ἶ ι\u{301}"
+  omega         | "ω Ω ώ Ώ ὧ \u{2126}"
+  sigma         | "σ ς Σ"
+  cyrillic_i    | "и И"
+  cyrillic_jot  | "й Й и\u{306}"
+  persian_alef  | "ا"
+  persian_madda | "آ ا\u{653}"
+}
+
+// `style` chooses among the letter's spellings.
+data Keystroke { letter: Letter, style: u8 }
+
+fn typed(keys: [Keystroke]) -> Text {
+  var name = ""
+  for key in keys {
+    spellings = key.letter.spellings.split(' ').list()
+    name.add(spellings[Int(key.style) % spellings.size])
+  }
+
+  name
+}
+
+test "a name is the same however each of its letters is written" (letters: List<(Letter, u8, u8)>) {
+  one = typed(letters.map(((letter, style, _)) => Keystroke { letter, style }))
+  other = typed(letters.map(((letter, _, style)) => Keystroke { letter, style }))
+  expect name_key(one) == name_key(other)
+}
+
+test "another letter makes another name, whatever is around it" (
+  before: List<Keystroke>,
+  after: List<Keystroke>,
+  style: u8,
+) {
+  keys = Letter.all.map(letter => name_key(typed(before + [Keystroke { letter, style }] + after)))
+  expect Set.of(keys).size == Letter.all.size
+}
+
+fn every_char() -> List<Char> {
+  List.filled_by(0x110000, code => Char.of(code)).filter_map(c => c)
+}
+
+test "no letter in Unicode makes another name in capitals, whether Turkish, Greek or neither" {
+  set_time_limit(2m)
+  missed = every_char().filter(c => unicode.is_lower(c)).filter(c => {
+    small = unicode.nfd("{c}")
+    turkish = small.replace("i", "İ")
+    greek = if unicode.script(c) is :greek { small.replace("\u{301}", "") } else { copy small }
+    [small, turkish, greek].any(form => name_key(unicode.upper(form)) != name_key("{c}"))
+  })
+
+  expect missed.is_empty()
+}
