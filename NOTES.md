@@ -25,7 +25,7 @@ There are none.
 
 ### Names
 - Nothing that anyone does in the app gives two members the same name, even if they act at the same moment.
-- A name is taken when another account that isn't a newcomer's has it, ignoring case and spacing. Invited and disabled accounts count. Nobody's own name is taken.
+- A name is taken when another account that isn't a newcomer's has it, as README.md compares names. Invited and disabled accounts count. Nobody's own name is taken.
 - A taken name is refused in an invitation, which then adds nobody and mails nothing, and when a member, chair or admin renames themselves.
 - Visitors and newcomers may choose any name, and learn nothing about which are taken. A newcomer whose name is taken isn't let in or given a role until they change it, which they can do while they wait.
 - Members who already share a name keep it, and can do all that they could before. An admin whom the server's settings add is never refused, and is called Admin even if someone else is.
@@ -96,7 +96,7 @@ There are none.
 - A talk stays open until a chair closes it. Several speakers' talks can be open at once, so that cards can be finished while the next speaker starts.
 - A member who has no habits can still speak. Cards for that talk have only advice, which can't be blank.
 - A habit that's chosen during a talk waits for the next one. One that's set aside during a talk is still marked in it, and can be cured by it.
-- Nobody practices two habits with the same name, ignoring case and spacing.
+- Nobody chooses or resumes a habit while they practice another of that name. Habits' names are compared just as people's are, and two that were in practice before they counted as the same stay so.
 - Choosing a habit again, whether it was cured or set aside, starts a new one from nothing. Resume is what keeps a streak.
 - A talk, and any cure that it brings, is dated by when it was opened.
 - The line-up and the tables of talks are sorted by the server's clock, so setting that back can misorder them. It doesn't affect streaks.

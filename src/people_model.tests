@@ -22,8 +22,8 @@ table Name  | typed: Str   | plain: Str {
   hal       | "hal"        | "hal"
   jo        | "Jo K"       | "jo k"
   wide_jo   | "jo\u{a0} k" | "jo k"
-  ipek | "İpek" | "ipek"
-  loud_ipek | "IPEK" | "ipek"
+  ipek      | "İpek"       | "ipek"
+  loud_ipek | "IPEK"       | "ipek"
   admin     | "Admin"      | "admin"
 }
 

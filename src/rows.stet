@@ -6,7 +6,27 @@ pub type UserName = Text
   where not it.is_blank() and it.char_count() <= 100, "Enter a name of up to 100 characters."
 
 // For comparing and sorting names. It takes any run of spaces for one, as a page does.
-pub fn name_key(name: Str) -> Text { unicode.name_key(unicode.words(name).join(" ")) }
+pub fn name_key(name: Str) -> Text {
+  fold_turkish_and_greek(unicode.name_key(unicode.words(name).join(" ")))
+}
+
+const dot_above = '\u{307}'
+
+// Turkish pairs i with İ and ı with I, and Greek drops its accents in capitals. A name's language
+// isn't known, so every name loses those differences.
+fn fold_turkish_and_greek(lowercase: Str) -> Text {
+  var folded = "", letter: Char = ' '
+  for c in unicode.nfd(lowercase).chars {
+    if unicode.mark_category(c) is none {
+      letter = if c == 'ı' { 'i' } else { c }
+      folded.push_char(letter)
+    } else if unicode.script(letter) is not :greek and not (letter == 'i' and c == dot_above) {
+      folded.push_char(c)
+    }
+  }
+
+  unicode.nfc(folded)
+}
 
 // An invitation, which belongs to whoever sent it last.
 pub data Sent { sender_id: Text }
