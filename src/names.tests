@@ -59,11 +59,39 @@ test "a Turkish or Greek name can't be taken by changing its case" {
   })
 }
 
+test "invisible characters don't make a name another one" {
+  play(() => {
+    (club, name) = (new_club(), each("Cleo\u{200b}", "Cl\u{ad}eo"))
+    expect rename(club.bo, name).contains(in_use)
+    expect club.bo.send(Server.account.my_name()) == "bo"
+
+    since = checkpoint()
+    expect club.cleo.post_call(Server.people.invite(name, "new@example.com", :member))
+      .contains(in_use)
+    expect consistently(20s, () => since.outgoing_calls("MAIL").is_empty())
+
+    anonymous().send(Server.account.join(name, "new@example.com", "a-password", none))
+    code = mailed_code("new", since)
+    anonymous().send(Server.account.join(name, "new@example.com", "a-password", code))
+    id = id_of(club.cleo, "new")
+    expect club.cleo.post_call(Server.people.let_in(id)).contains(rename_first)
+    expect rename(signed_in("new"), "Clea").status() == 200
+    club.cleo.send(Server.people.let_in(id))
+  })
+}
+
+test "a name is saved with the invisible characters that it was typed with" {
+  play(() => {
+    (bo, name) = (invited("bo").0, "علی\u{200c}رضا")
+    expect rename(bo, name).status() == 200 and bo.send(Server.account.my_name()) == name
+  })
+}
+
 test "habits' names are compared just as people's are" {
   play(() => {
     ann = invited("ann").0
     _ = ann.send(Server.habits.choose("Hızlı", ""))
-    expect ann.send(Server.habits.choose("HIZLI", "")) fails e
+    expect ann.send(Server.habits.choose(each("HIZLI", "Hızlı\u{200b}"), "")) fails e
       and e.message == "You're already practicing that."
   })
 }
