@@ -12,19 +12,20 @@ import ./roles { Role }
 type Who = eve | cleo | fay | gus | hal
 type Actor = admin | eve | cleo | fay
 
-// `plain` is the name with its case and spacing ignored, worked out by hand.
-table Name  | typed: Str   | plain: Str {
-  eve       | "eve"        | "eve"
-  cleo      | "cleo"       | "cleo"
-  loud_cleo | " cLEO "     | "cleo"
-  fay       | "fay"        | "fay"
-  gus       | "gus"        | "gus"
-  hal       | "hal"        | "hal"
-  jo        | "Jo K"       | "jo k"
-  wide_jo   | "jo\u{a0} k" | "jo k"
-  ipek      | "İpek"       | "ipek"
-  loud_ipek | "IPEK"       | "ipek"
-  admin     | "Admin"      | "admin"
+// `plain` is the name with its case, spacing and invisible characters ignored, worked out by hand.
+table Name  | typed: Str            | plain: Str {
+  eve       | "eve"                 | "eve"
+  cleo      | "cleo"                | "cleo"
+  loud_cleo | " cLEO "              | "cleo"
+  sly_cleo  | "Cl\u{ad}eo \u{200b}" | "cleo"
+  fay       | "fay"                 | "fay"
+  gus       | "gus"                 | "gus"
+  hal       | "hal"                 | "hal"
+  jo        | "Jo K"                | "jo k"
+  wide_jo   | "jo\u{a0} k"          | "jo k"
+  ipek      | "İpek"                | "ipek"
+  loud_ipek | "IPEK"                | "ipek"
+  admin     | "Admin"               | "admin"
 }
 
 type Step =

@@ -62,3 +62,13 @@ test "no letter in Unicode makes another name in capitals, whether Turkish, Gree
 
   expect missed.is_empty()
 }
+
+test "no invisible character makes another name, wherever it's put" {
+  set_time_limit(2m)
+
+  // The gaps are at both ends, between spaces, and between a letter and its accent.
+  pieces = ["", " ", "E", "\u{301}", "l", " ", " ", "I", "\u{307}", "ι", "\u{301}", " ", ""]
+  for hidden in every_char().filter(c => unicode.is_default_ignorable(c)) {
+    expect name_key(pieces.join("{hidden}")) == name_key("él iι")
+  }
+}
