@@ -20,6 +20,7 @@ import ./people { id_of, invited }
 import ./reports
 import ./roles { Role }
 import ./rows { Card, Habit, Line, Talk }
+import ./scenes { advice_card }
 import ./state { store_options }
 import ./talks
 import ./waiting { awaited }
@@ -168,6 +169,38 @@ test "two members who already share a name can do all that they could before" {
     expect rename(sams[0], "SAM").status() == 200
     for is_disabled in [true, false] { admin.send(Server.people.set_disabled(id, is_disabled)) }
     expect signed_in("one").send(Server.account.my_name()) == "SAM"
+  })
+}
+
+const old_namesakes: List<(Text, Text)> = [
+  ("cleo", "Cleo"),
+  ("sly", "Cleo\u{200b}"),
+  ("ipek", "İpek"),
+  ("small", "ipek"),
+  ("ghost", "\u{200e}"),
+]
+
+test "members whose names now count as the same, or can't be seen, keep them and carry on" {
+  play_on_old_data(old_namesakes, codes => {
+    expect codes.all(code => accept(code))
+    (admin, (bo, bo_id)) = (signed_in("admin"), invited("bo"))
+    expect rename(bo, "IPEK").contains("That name is in use.")
+
+    talk = admin.send(Server.chairing.open(bo_id, "Hello"))
+    for (address, name) in old_namesakes {
+      (member, id) = (signed_in(address), id_of(admin, address))
+      admin.send(Server.people.set_role(id, :chair))
+      _ = member.send(advice_card(talk))
+      own_talk = admin.send(Server.chairing.open(id, "Tides"))
+      expect bo.send(Server.talks.one(own_talk)).speaker == name
+      admin.send(Server.chairing.close(own_talk))
+    }
+
+    expect bo.send(Server.talks.one(talk)).card_count == 5
+    expect rename(signed_in("small"), "IPEK").status() == 200
+    for (address, _) in old_namesakes {
+      expect rename(signed_in(address), "{address} K").status() == 200
+    }
   })
 }
 

@@ -5,9 +5,11 @@ import ../share/streaks { Mark }
 pub type UserName = Text
   where not it.is_blank() and it.char_count() <= 100, "Enter a name of up to 100 characters."
 
-// For comparing and sorting names. It takes any run of spaces for one, as a page does.
+// For comparing and sorting names. As a page does, it leaves out invisible characters, and takes
+// any run of spaces for one.
 pub fn name_key(name: Str) -> Text {
-  fold_turkish_and_greek(unicode.name_key(unicode.words(name).join(" ")))
+  visible = unicode.split_where(name, c => unicode.is_default_ignorable(c)).join("")
+  fold_turkish_and_greek(unicode.name_key(unicode.words(visible).join(" ")))
 }
 
 const dot_above = '\u{307}'
