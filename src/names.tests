@@ -87,6 +87,62 @@ test "a name is saved with the invisible characters that it was typed with" {
   })
 }
 
+pub const false_notice = "Ed Jones (ed@example.com) is waiting to join.\u{202e}"
+const unseen = "A name needs at least one character that can be seen."
+
+const turned =
+  "A name can't have hidden characters that change the direction of text. Try typing it afresh."
+
+test "nobody can choose a name that can't be seen, or that turns text around" {
+  play(() => {
+    (club, newcomer) = (new_club(), joined("mal"))
+    (before, since) = (club.cleo.send(Server.people.list()), checkpoint())
+    for (name, reason) in [("\u{200e}", unseen), ("\u{3164}", unseen), (false_notice, turned)] {
+      joining = Server.account.join(name, "new@example.com", "a-password", none)
+      expect anonymous().post_call(joining).contains(reason)
+      expect club.cleo.post_call(Server.people.invite(name, "new@example.com", :member))
+        .contains(reason)
+      for client in [newcomer, club.bo, club.cleo, signed_in("admin")] {
+        expect rename(client, name).contains(reason)
+      }
+    }
+
+    expect consistently(20s, () => since.outgoing_calls("MAIL").is_empty())
+
+    // Nor can a visitor change to such a name once their code has come.
+    anonymous().send(Server.account.join("Ed", "new@example.com", "a-password", none))
+    code = mailed_code("new", since)
+    expect anonymous()
+      .post_call(Server.account.join(false_notice, "new@example.com", "a-password", code))
+      .contains(turned)
+    expect club.cleo.send(Server.people.list()) == before
+  })
+}
+
+test "each form says why such a name is refused" with test_tabs {
+  play(() => {
+    (name, reason) = each(("\u{3164}", unseen), (false_notice, turned))
+    tab = new_club().cleo.open_tab("/account")
+    tab.type("Name", name)
+    tab.click("Change name")
+    expect tab.texts(css("form .form-error")) == [reason]
+
+    tab.visit("/people")
+    tab.type("Their name", name)
+    tab.type("Their email", "new@example.com")
+    tab.click("Invite")
+    expect tab.texts(css(".field-error")) == [reason]
+
+    visitor = anonymous().open_tab("/")
+    visitor.click("Create an account")
+    visitor.type("Email", "new@example.com")
+    visitor.type("Name", name)
+    visitor.type("Password", "a-password")
+    visitor.click("Join")
+    expect visitor.texts(css(".field-error")) == [reason] and not visitor.is_visible("Code")
+  })
+}
+
 test "habits' names are compared just as people's are" {
   play(() => {
     ann = invited("ann").0
