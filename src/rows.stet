@@ -2,8 +2,20 @@
 import unicode
 import ../share/streaks { Mark }
 
+// State.rules asks more of a new name. That isn't here, since old names have to be read.
 pub type UserName = Text
   where not it.is_blank() and it.char_count() <= 100, "Enter a name of up to 100 characters."
+
+const blank_braille = '\u{2800}'
+
+pub fn shows_something(name: Str) -> Bool {
+  name.chars.any(c => {
+    not (c.is_space()
+      or unicode.is_default_ignorable(c)
+      or unicode.category(c) is :control
+      or c == blank_braille)
+  })
+}
 
 // For comparing and sorting names. As a page does, it leaves out invisible characters, and takes
 // any run of spaces for one.

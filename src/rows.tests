@@ -1,4 +1,6 @@
-// Which names count as the same. The claims about names go by `name_key`, so they can't judge it.
+// Which names count as the same, and which can be read. The claims about names go by these
+// functions, so they can't judge them.
+import ../share/direction
 
 // Each is a different letter, with ways of writing it that were worked out by hand.
 table Letter    | spellings: Str {
@@ -71,4 +73,21 @@ test "no invisible character makes another name, wherever it's put" {
   for hidden in every_char().filter(c => unicode.is_default_ignorable(c)) {
     expect name_key(pieces.join("{hidden}")) == name_key("él iι")
   }
+}
+
+test "no space or invisible character shows anything, and every other letter and digit does" {
+  set_time_limit(2m)
+  for c in every_char() {
+    if c.is_space() or unicode.is_default_ignorable(c) {
+      expect not shows_something("\u{200e}{c} ")
+    } else if unicode.is_letter(c) or unicode.is_digit(c) {
+      expect shows_something("\u{200e}{c} ")
+    }
+  }
+}
+
+test "just the nine embeddings, overrides and isolates count as changing the direction of text" {
+  set_time_limit(2m)
+  expect every_char().filter(c => direction.has_controls("A{c}b")).map(c => Int(c).hex(4))
+    == ["202a", "202b", "202c", "202d", "202e", "2066", "2067", "2068", "2069"]
 }

@@ -2,15 +2,23 @@
 // State before a change with the State after it, and looks only at the rows that changed.
 import server/members { Members, NewRole }
 import server/private_rows
+import ../share/direction
 import ./results { has_earned_cure, is_cure_due }
 import ./roles { Role }
-import ./rows { Habit, name_key, Talk }
+import ./rows { Habit, name_key, shows_something, Talk }
 import ./state { has_been_on_card, holder_ids, practiced_ids, State }
 
 // ## People
 
 pub fn only_own_name(before: State, after: State, user_id: Str, rank: Int) -> Bool {
   after.names.all_changes(before.names, (id, _, _) => id == user_id or rank >= Role.chair.rank())
+}
+
+pub fn new_names_are_legible(before: State, after: State) -> Bool {
+  after.names.all_changes(before.names, (_, old_name, new_name) => {
+    name = new_name else return true
+    old_name == new_name or (shows_something(name) and not direction.has_controls(name))
+  })
 }
 
 pub fn new_names_are_free(before: State, after: State, accounts: Members, user_id: Str) -> Bool {

@@ -179,6 +179,12 @@ pub State is saved_state.Stored {
     )
     proved require own_name
 
+    legible = tx.keeps_rule(
+      "a new name can be seen, and doesn't change the direction of text",
+      rules.new_names_are_legible(before, after),
+    )
+    proved require legible
+
     // A proof doesn't follow what's done to an account, here or in `senders_are_kept`.
     tx.guard_rule(
       "nobody but a newcomer takes a name that's in use",

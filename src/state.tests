@@ -57,6 +57,19 @@ test "only a chair can set someone else's name" {
   expect broken_rule("bo", :chair, db => db.names.put("ann", "Ann")) == ""
 }
 
+test "a new name can be seen, and doesn't change the direction of text" {
+  (role, rule) = (each(Role.all), "a new name can be seen")
+  name = each("\u{200e}", "\u{3164} \u{ad}", "\u{1}", "\u{2800}", "Ann\u{202e}", "\u{2067}Ann")
+  expect broken_rule("ann", role, db => db.names.put("ann", name)).contains(rule)
+  expect broken_rule("ann", role, db => db.names.put("ann", "Ann\u{200e}")) == ""
+
+  // One that's already saved stays, until it's changed for a better one.
+  var before = sample_state()
+  before.names.put("ann", name)
+  expect broken_from(before, "bo", role, db => db.names.put("bo", "Bo")) == ""
+  expect broken_from(before, "ann", role, db => db.names.put("ann", "Ann")) == ""
+}
+
 test "nobody but a newcomer takes a name that's in use" {
   (holder, taker) = (each(Role.all), each(Role.all))
   var tx = saved_state.fake_tx("eve", Moment.epoch(), Role.admin.rank()), before = State {}
