@@ -36,6 +36,7 @@ Each change is also checked before it's saved (src/state.stet).
 - Only an account that has been let in changes a card, a habit or the line-up. Nothing can tell whether two accounts that were let in belong to one person.
 - A card is only added, changed or taken back while its talk is open, and marks just that talk's habits.
 - Only a chair or an admin opens, closes or cancels a talk, or changes someone else's name or their place in the line-up.
+- No name is added or changed to one that has nothing visible, or a character that turns text around (U+202A to U+202E, U+2066 to U+2069). Which characters those are is only tested, on all of Unicode.
 - An invitation is only recorded as coming from the chair or admin who is sending it, and never takes them over 200.
 - Only a chair or an admin starts or ends a meeting, or checks someone else in or out. There's one meeting at a time, it isn't ended while one of its talks is open, and the room is empty between meetings.
 - A talk that's opened during a meeting has its speaker in the room, and everyone else there as its listeners. Any other talk never has listeners.

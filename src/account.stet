@@ -2,6 +2,7 @@
 import calls { Edit }
 import server/backend { Password, Session, Tx, User }
 import server/members { Members }
+import ../share/direction
 import ../share/joining { anyone_may_join }
 import ./account_mail
 import ./roles { Role }
@@ -19,6 +20,21 @@ pub fn signature_of(db: State, user_id: Str) -> Text {
 
 export query my_name(user: User, db: State) -> UserName {
   db.names.get(user.id) else panic("every account is saved with a name")
+}
+
+pub fn check_name_is_legible(name: Str) {
+  claim succeeds == (rows.shows_something(name) and not direction.has_controls(name))
+
+  if not rows.shows_something(name) {
+    fail calls.invalid("A name needs at least one character that can be seen.", field: "name")
+  }
+
+  if direction.has_controls(name) {
+    fail calls.invalid(
+      "A name can't have hidden characters that change the direction of text. Try typing it afresh.",
+      field: "name",
+    )
+  }
 }
 
 // Nobody's own name is taken, even if they've shared it since before names were kept apart.
@@ -39,6 +55,7 @@ pub fn check_name_is_free(db: State, accounts: Members, id: Str, name: Str) {
 
 export mutation rename(user: User, edit db: State, edit tx: Tx, name: Edit<UserName>) -> UserName {
   new_name = name.over(my_name(user, db))
+  check_name_is_legible(new_name)
 
   // A newcomer mustn't learn which names are taken. `user.role` is from when the call arrived, and
   // they may have been let in since.
@@ -65,6 +82,7 @@ export mutation join(
   safe to repeat
 
   if not anyone_may_join { fail calls.forbidden("You need an invitation to join.") }
+  check_name_is_legible(name)
   account_mail.check_can_send()
   backend.sign_up_with_code(edit session, email, password, code, database, (draft, user) => {
     draft.state.names.insert(user.id, name)

@@ -92,6 +92,7 @@ Invitation is backend.Change {
     claim if succeeds { @role is :member or staff.role >= Role.admin.rank() }
 
     if @role is not :member { roles.check_at_least(staff.role, :admin) }
+    account.check_name_is_legible(@name)
     member = password_reset.invite(edit tx, @email, members.as_staff(staff), database)
     account.check_name_is_free(db, tx.members, member.id, @name)
     db.names.put(member.id, @name)
