@@ -1,5 +1,6 @@
 // Data that earlier releases saved, and that the app can't make now.
 import calls
+import test_tabs { css }
 import server/members
 import server/password_reset
 import server/private_rows { Private }
@@ -15,7 +16,7 @@ import ./habits
 import ./invitations { accept }
 import ./main { play_on_old_data }
 import ./meetings
-import ./names { rename }
+import ./names { false_notice, rename }
 import ./people { id_of, invited }
 import ./reports
 import ./roles { Role }
@@ -201,6 +202,17 @@ test "members whose names now count as the same, or can't be seen, keep them and
     for (address, _) in old_namesakes {
       expect rename(signed_in(address), "{address} K").status() == 200
     }
+  })
+}
+
+test "a saved name doesn't turn the address in the Let in notice backward" with test_tabs {
+  play_on_old_data([("mallory", false_notice)], codes => {
+    expect accept(codes[0])
+    (admin, (cleo, _)) = (signed_in("admin"), invited("cleo", :chair))
+    admin.send(Server.people.set_role(id_of(admin, "mallory"), :newcomer))
+    expect cleo.open_tab(each("/", "/people")).texts(css(".newcomer p"))
+      == ["Ed Jones (ed@example.com) is waiting to join. (mallory@example.com) is waiting to join."]
+    expect signed_in("mallory").send(Server.account.my_name()) == false_notice
   })
 }
 
