@@ -216,6 +216,36 @@ test "a saved name doesn't turn the address in the Let in notice backward" with 
   })
 }
 
+// Unicode's embeddings, overrides and isolates. Each lasts to the end of its line, and a stray
+// U+2069 even gets out of a <bdi>.
+const turning = "\u{202a}\u{202b}\u{202c}\u{202d}\u{202e}\u{2066}\u{2067}\u{2068}\u{2069}"
+
+type Turn = Int where 0 <= it < 9
+type Turns = List<Turn> where it.size <= 40
+
+test "wherever a chair is shown an address, no saved name can turn it" (before: Turns, after: Turns)
+    with test_tabs {
+  set_time_limit(5m)
+  controls = turning.chars.map(c => "{c}")
+  name = before.map(i => controls[i]).join("") + "Sam" + after.map(i => controls[i]).join("")
+  play_on_old_data([("one", "Sam"), ("two", name), ("mallory", name)], codes => {
+    expect codes.all(code => accept(code))
+    admin = signed_in("admin")
+    admin.send(Server.people.set_role(id_of(admin, "mallory"), :newcomer))
+    tab = admin.open_tab("/people")
+    var lines = tab.texts(css("p, td"))
+    tab.click("Meeting")
+    tab.click("Open a talk")
+    tab.type("Speaker", "Sam")
+    lines += tab.texts(css("p, [role=option]"))
+
+    // Four in the table, two notices, and the two speakers who share a name.
+    lines.retain(line => line.contains("@example.com"))
+    expect lines.size == 8
+    expect lines.filter(line => controls.any(control => line.contains(control))).is_empty()
+  })
+}
+
 test "an old invitation outlasts whoever sent it, and can be sent again under a shared name" {
   play_on_old_data([("one", "Sam"), ("two", "Sam")], codes => {
     ((eve, _), since) = (invited("eve", :admin), checkpoint())
