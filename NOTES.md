@@ -28,6 +28,7 @@ There are none.
 - A name is taken when another account that isn't a newcomer's has it, as README.md compares names. Invited and disabled accounts count. Nobody's own name is taken.
 - A taken name is refused in an invitation, which then adds nobody and mails nothing, and when a member, chair or admin renames themselves.
 - Whoever types it, a name is refused, with the reason, if it has nothing visible, or any of U+202A to U+202E and U+2066 to U+2069. Spaces, control characters and the blank Braille pattern aren't visible either. Names that are already saved stay.
+- No name turns an address backward, in the Let in notice or in the list of speakers. Those nine characters are left out there.
 - Visitors and newcomers may choose a name that's taken, and learn nothing about which are. A newcomer whose name is taken isn't let in or given a role until they change it, which they can do while they wait.
 - Members who already have such names keep them, and can do all that they could before. Each may respell theirs in any way that counts as the same, even as the other has it. An admin whom the server's settings add is never refused, and is called Admin even if someone else is.
 - While someone is a newcomer again, their talks, tips and advice show "A former member" in place of their name.

@@ -3,3 +3,8 @@
 fn is_control(c: Char) -> Bool { c is '\u{202a}'..='\u{202e}' | '\u{2066}'..='\u{2069}' }
 
 pub fn has_controls(text: Str) -> Bool { text.chars.any(c => is_control(c)) }
+
+// For a name from old data that's put before other text. A <bdi> wouldn't do, since U+2069 ends it.
+pub fn without_controls(text: Str) -> Text {
+  text.chars.filter(c => not is_control(c)).map(c => "{c}").join("")
+}

@@ -1,6 +1,7 @@
 // What a chair does in a meeting.
 import calls { Seen }
 import server/backend { Staff, Tx }
+import ../share/direction
 import ./access
 import ./account
 import ./brief
@@ -21,7 +22,12 @@ export query speakers(_: Staff) -> List<Speaker> {
   var found = List<Speaker>()
   for i, person in club {
     is_shared = keys.count(key => key == keys[i]) > 1
-    label = if is_shared { "{names[i]} ({person.name})" } else { names[i] }
+    label = if is_shared {
+      "{direction.without_controls(names[i])} ({person.name})"
+    } else {
+      names[i]
+    }
+
     found.push(Speaker { id: person.id, label })
   }
 

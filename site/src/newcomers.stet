@@ -1,4 +1,5 @@
 // Both sides of the club's door.
+import ../../share/direction
 import ../../src/people
 
 // What a newcomer sees in place of any screen.
@@ -17,7 +18,12 @@ pub view Newcomers() {
 
   for person in @everyone else [] if person.role is :newcomer and not person.is_disabled {
     <div class="alert warning newcomer">
-      <p>"{person.name} ({person.email}) is waiting to join."</p>
+      <p>
+        "{direction.without_controls(person.name)} ("
+        // Otherwise a right-to-left name would carry off any digits that begin the address.
+        <bdi dir="ltr">{person.email}</bdi>
+        ") is waiting to join."
+      </p>
       <div class="row">
         <button
           class="ghost"
