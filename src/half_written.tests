@@ -1,9 +1,13 @@
 // A half-written card is its listener's alone, and only their own Sign out erases it.
 import test_tabs { BrowserTab, open_tab }
-import server/scenarios { wait }
-import ./account { sign_in_by_form, signed_in }
+import server/scenarios { anonymous, checkpoint, move_clock, wait }
+import ./account { mailed_code, sign_in_by_form, signed_in }
 import ./main { play }
+import ./people
+import ./reset
 import ./scenes { new_club }
+import ./habits
+import ./chairing
 
 with scenarios, test_tabs
 
@@ -31,6 +35,7 @@ fn expect_to_hand_it_in(tab: BrowserTab) {
 }
 
 test "a half-written card is back after its listener's sign-in has run out" {
+  set_time_limit(2m)
   play(() => {
     (talk, first) = (new_club().open(), bo_signs_in())
     first.close()
@@ -55,4 +60,159 @@ test "a half-written card is back after its listener changes their password on a
     sign_in_by_form(tab, "bo", "another-password")
     expect_to_hand_it_in(tab)
   })
+}
+
+fn sign_out(tab: BrowserTab) {
+  tab.click("Account menu")
+  tab.click("Sign out")
+}
+
+fn expect_blank(tab: BrowserTab, talk: Str) {
+  tab.visit("/talks/{talk}")
+  wait(5s)  // Stet puts back a moment later what it takes to have been lost in a crash.
+  expect not tab.is_checked("Rushing: Absent") and tab.value(advice) == ""
+  expect not tab.screen().contains("A fine ending.")
+}
+
+test "Sign out erases all of a listener's cards, and the next person isn't shown one that's kept" {
+  set_time_limit(2m)
+  play(() => {
+    club = new_club()
+    _ = club.cleo.send(Server.habits.choose("Rushing", ""))
+    talks = [club.open(), club.cleo.send(Server.chairing.open(club.cleo_id, "Gavels"))]
+    tab = bo_signs_in()
+    for talk in talks { half_write(tab, talk) }
+    tab.click("Club")
+    sign_out(tab)
+    sign_in_by_form(tab, "bo", "a-password")
+    for talk in talks { expect_blank(tab, talk) }
+
+    half_write(tab, talks[0])
+    tab.close()
+    wait(sign_in_lasts)
+    next = open_tab("/talks/{talks[0]}")
+    sign_in_by_form(next, "di", "a-password")
+    expect_blank(next, talks[0])
+    for address in ["/", "/habits", "/advice", "/talks", "/club", "/account"] {
+      next.visit(address)
+      expect not next.screen().contains("A fine ending.")
+    }
+  })
+}
+
+test "Sign out erases a card that's open in any tab, even one that's on its way" {
+  set_time_limit(2m)
+  play(() => {
+    (talk, writing) = (new_club().open(), bo_signs_in())
+    half_write(writing, talk)
+    leaving = if each(true, false) { writing } else { open_tab(each("/club", "/talks/{talk}")) }
+
+    // It lacks a mark, so it's refused if it does arrive.
+    if each(true, false) {
+      writing.set_network(each(:offline, :late_request(5s), :lost_reply(1)))
+      writing.click("Hand in my card")
+    }
+
+    sign_out(leaving)
+    wait(1m)
+    writing.set_network(:ok)
+    wait(1m)
+    leaving.visit("/")
+    sign_in_by_form(leaving, "bo", "a-password")
+    for tab in [leaving, writing] { expect_blank(tab, talk) }
+    expect leaving.stored_keys(:unsent).is_empty()
+  })
+}
+
+test "Sign out in the waiting room erases a former member's card" {
+  play(() => {
+    club = new_club()
+    (talk, tab, admin) = (club.open(), bo_signs_in(), signed_in("admin"))
+    half_write(tab, talk)
+    admin.send(Server.people.set_role(club.bo_id, :newcomer))
+    tab.visit("/")
+    tab.click("Sign out")
+    admin.send(Server.people.let_in(club.bo_id))
+    sign_in_by_form(tab, "bo", "a-password")
+    expect_blank(tab, talk)
+  })
+}
+
+// ## Whatever happens on a device that two listeners share
+
+// The ways for a sign-in to end.
+type Ending = signs_out | runs_out | new_password | reset_here | disabled_for_a_while
+
+// What's done with the tab before the next person signs in.
+type Handover = left_open | reloaded | closed
+
+test "however a sign-in ends, only Sign out erases a card, and nobody else is shown it" {
+  set_time_limit(2m)
+  play(() => {
+    club = new_club()
+    (talk, first, ending) = (club.open(), bo_signs_in(), each(Ending.all))
+    half_write(first, talk)
+    end_sign_in(first, club.bo_id, ending)
+    tab = hand_over(first, each(Handover.all))
+    expect not tab.screen().contains("A fine ending.")
+
+    if each(false, true) {
+      sign_in_by_form(tab, "di", "a-password")
+      expect not tab.screen().contains("A fine ending.")
+      expect_blank(tab, talk)
+      tab.type(advice, "Louder.")
+      sign_out(tab)
+    }
+
+    sign_in_by_form(
+      tab,
+      "bo",
+      if ending is :new_password { "another-password" } else { "a-password" },
+    )
+    if ending is :signs_out { return expect_blank(tab, talk) }
+    tab.visit("/talks/{talk}")
+    expect_to_hand_it_in(tab)
+  })
+}
+
+fn end_sign_in(tab: BrowserTab, bo_id: Str, ending: Ending) {
+  match ending {
+    :signs_out => sign_out(tab)
+    :runs_out => move_clock(sign_in_lasts)
+    :new_password =>
+      signed_in("bo").send(Server.account.change_password("a-password", "another-password"))
+    :reset_here => {
+      wait(10m)  // No other link is mailed so soon after his invitation.
+      since = checkpoint()
+      anonymous().send(Server.reset.send_link("bo@example.com"))
+      tab.visit("/reset#{mailed_code("bo", since)}")
+      tab.type("Password", "a-password")
+      tab.click("Set password")
+      tab.click("Sign in with it")
+    }
+    :disabled_for_a_while => {
+      admin = signed_in("admin")
+      for is_disabled in [true, false] {
+        admin.send(Server.people.set_disabled(bo_id, is_disabled))
+      }
+    }
+  }
+}
+
+fn hand_over(tab: BrowserTab, handover: Handover) -> BrowserTab {
+  match handover {
+    :left_open => {
+      tab.hide()
+      tab.show()
+      wait(15s)
+    }
+    :reloaded => tab.reload()
+    :closed => {
+      address = tab.address()
+      tab.close()
+      return open_tab(address)
+    }
+  }
+
+  tab
 }
