@@ -65,6 +65,7 @@ There are none.
 - A talk's card lists the habits that its speaker was practicing when it was opened.
 - Nobody marks their own talk.
 - A listener has one card for a talk, which nobody else can write or change.
+- A half-written card is only ever shown to its listener, and an expired sign-in doesn't lose it.
 - A card marks each of the talk's habits once: present, absent or not noticed.
 - Once a talk is closed, no card is added, changed or taken back, and the talk is never reopened.
 - A talk that has cards is never canceled.
@@ -87,7 +88,7 @@ There are none.
 
 ## Other rules that a user would notice
 - A listener can change or take back their card until the talk is closed. Every habit needs a mark, and tips and advice are optional.
-- A half-written card is kept on the listener's device until they hand it in, discard it, take their card back or sign out. If its talk is closed or canceled first, it doesn't count, but they can still read it at the talk's address.
+- A half-written card is kept on the listener's device until they hand it in, discard it, take their card back or press Sign out there, which erases all of theirs. It outlasts any other end to their sign-in, such as a new password or "Sign in with it" after a reset, and other people's use of the device. If its talk is closed or canceled first, it doesn't count, but they can still read it at the talk's address.
 - Tips and advice are shown under their writer's current name. Marks are shown only as counts, but aren't anonymous, since with few cards a speaker can work out who gave which.
 - Chairs see whom a talk waits for in alphabetical order, or "Everyone is done", both on the talk and as they confirm its close. That includes a talk with no listeners. For their own talk they see neither.
 - A pass lasts through checking out and in again, and only a card ends it. A listener who has checked out can still pass.

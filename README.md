@@ -94,6 +94,7 @@ The code is proved to agree with src/brief.stet, which says separately what the 
 ## What's only tested
 - Everything that the page does with a reply, including each table and chart, that it keeps up without a reload, and that the members' screens fit a phone, even with 40 in the room.
 - That the page sends what a listener entered on a card, after any mix of clicks, keys and reloads.
+- That a half-written card outlasts a sign-in that just ends, that Sign out erases it, and that nobody else is shown it (src/half_written.tests). Until it's erased, it's in the browser's storage, unencrypted, so press Sign out on a shared device.
 - The rest of each reply, such as tips, writers' names, titles, dates, the pages of the Advice screen, and the club's lists.
 - That a fair call is accepted, beyond those above. src/model.tests plays generated talks and meetings on the server and on a plain model, and src/people_model.tests does the same for changes to accounts.
 - That visitors and disabled accounts are kept out, that newcomers see nothing of the club, and that accounts work (src/access.tests). Those tests can't drive `cards.take_back` for a chair or for someone who has left, so a scene does.

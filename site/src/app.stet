@@ -2,7 +2,6 @@
 // import that file here.
 import calls { CallError }
 import drafts
-import site
 import ./layout { Layout, Lobby }
 import ./account_screen
 import ./advice_screen
@@ -16,9 +15,6 @@ import ./reset_screens
 import ./sign_in { SignInForm }
 import ./talk_screen
 import ./talks_screen
-
-// A half-written card is private, and a club may pass one device around.
-const config = site.Config { erase_unsent_at_sign_out: true }
 
 // This takes a screen's place if there's no such address, or if a query that the screen awaits is
 // refused.

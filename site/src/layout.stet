@@ -9,6 +9,7 @@ import widgets/toasts
 import widgets/tooltips
 import ../../src/account
 import ./sign_in { SignInAgain }
+import ./signing_out { sign_out }
 
 // Goes around every screen.
 pub view Layout(children: view()) {
@@ -47,7 +48,7 @@ pub view Shell(children: view()) in Layout {
         }
         <menus.MenuLink href="/account">"Your account"</menus.MenuLink>
         if @is_chair { <menus.MenuLink href="/people">"People"</menus.MenuLink> }
-        <menus.MenuItem on.click={Server.sign_out("/")}>"Sign out"</menus.MenuItem>
+        <menus.MenuItem on.click={sign_out()}>"Sign out"</menus.MenuItem>
       </menus.Menu>
     </header>
     <main class="flow">

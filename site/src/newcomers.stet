@@ -1,6 +1,7 @@
 // Both sides of the club's door.
 import ../../share/direction
 import ../../src/people
+import ./signing_out { sign_out }
 
 // What a newcomer sees in place of any screen.
 pub view WaitingRoom() {
@@ -8,7 +9,7 @@ pub view WaitingRoom() {
     <h1>"You're on the list"</h1>
     <p>"Ask a chair to let you in. This page will move on as soon as they have."</p>
     <a href="/account">"Change your name"</a>
-    <button on.click={Server.sign_out("/")}>"Sign out"</button>
+    <button on.click={sign_out()}>"Sign out"</button>
   </div>
 }
 
