@@ -158,6 +158,20 @@ test "a closed talk tells nobody but its speaker what to watch for" with test_ta
   })
 }
 
+test "a card that has habits says that marks aren't anonymous" with test_tabs {
+  play(() => {
+    club = new_club()
+    expect club.bo.open_tab("/talks/{club.open()}").texts(css(".card-form > p.muted")) == [
+      "Once the talk is closed, ann sees everyone's marks added up, and your words under your name. Marks aren't anonymous: ann may be able to work out yours.",
+    ]
+
+    no_habits = club.cleo.send(Server.chairing.open(club.di_id, "Hello"))
+    expect club.bo.open_tab("/talks/{no_habits}").texts(css(".card-form > p.muted")) == [
+      "Once the talk is closed, di sees everyone's marks added up, and your words under your name.",
+    ]
+  })
+}
+
 test "a habit that has no mark is pointed out" with test_tabs {
   play(() => {
     club = new_club()
