@@ -172,6 +172,29 @@ test "a card that has habits says that marks aren't anonymous" with test_tabs {
   })
 }
 
+test "wherever a listener can give or change a mark, and only there, they're warned"
+    with test_tabs {
+  play(() => {
+    (club, habit_count) = (new_club(), each(0, 1, 3))
+    ids = List.filled_by(habit_count, i => club.di.send(Server.habits.choose("Habit {i}", "")))
+    if each(false, true) { club.meet([club.bo]) }
+    talk = club.cleo.send(Server.chairing.open(club.di_id, "Tides"))
+
+    // The card goes by the habits that its talk was opened with.
+    for id in ids { club.di.send(Server.habits.set_aside(id)) }
+    _ = club.di.send(Server.habits.choose("Swaying", ""))
+    tab = club.bo.open_tab("/talks/{talk}")
+    warning = "Marks aren't anonymous: di may be able to work out yours."
+    expect tab.screen().contains(warning) == (habit_count > 0)
+
+    for i in 0..habit_count { tab.click("Habit {i}: Present") }
+    tab.type("Advice on the whole talk", "Smile.")
+    tab.click("Hand in my card")
+    tab.click("Handed in. Review your card")
+    expect tab.screen().contains(warning) == (habit_count > 0)
+  })
+}
+
 test "a habit that has no mark is pointed out" with test_tabs {
   play(() => {
     club = new_club()
