@@ -28,7 +28,7 @@ There are none.
 - A name is taken when another account that isn't a newcomer's has it, as README.md compares names. Invited and disabled accounts count. Nobody's own name is taken.
 - A taken name is refused in an invitation, which then adds nobody and mails nothing, and when a member, chair or admin renames themselves.
 - Whoever types it, a name is refused, with the reason, if it has nothing visible, or any of U+202A to U+202E and U+2066 to U+2069. Spaces, control characters and the blank Braille pattern aren't visible either. Names that are already saved stay.
-- No name turns an address backward, in the Let in notice or in the list of speakers. Those nine characters are left out there.
+- No name turns an address backward, in the Let in notice or in the list of speakers. Those nine characters are left out there, and from what a card says its speaker will see.
 - Visitors and newcomers may choose a name that's taken, and learn nothing about which are. A newcomer whose name is taken isn't let in or given a role until they change it, which they can do while they wait.
 - Members who already have such names keep them, and can do all that they could before. Each may respell theirs in any way that counts as the same, even as the other has it. An admin whom the server's settings add is never refused, and is called Admin even if someone else is.
 - While someone is a newcomer again, their talks, tips and advice show "A former member" in place of their name.
@@ -89,7 +89,7 @@ There are none.
 ## Other rules that a user would notice
 - A listener can change or take back their card until the talk is closed. Every habit needs a mark, and tips and advice are optional.
 - A half-written card is kept on the listener's device until they hand it in, discard it, take their card back or press Sign out there, which erases all of theirs. It outlasts any other end to their sign-in, such as a new password or "Sign in with it" after a reset, and other people's use of the device. If its talk is closed or canceled first, it doesn't count, but they can still read it at the talk's address.
-- Tips and advice are shown under their writer's current name. Marks are shown only as counts, but aren't anonymous, since with few cards a speaker can work out who gave which.
+- Tips and advice are shown under their writer's current name. Marks are shown only as counts, but aren't anonymous, since with few cards a speaker can work out who gave which. A card that has habits says so, above its buttons.
 - Chairs see whom a talk waits for in alphabetical order, or "Everyone is done", both on the talk and as they confirm its close. That includes a talk with no listeners. For their own talk they see neither.
 - A pass lasts through checking out and in again, and only a card ends it. A listener who has checked out can still pass.
 - Someone who isn't a listener gets no form, and is told to ask a chair.

@@ -216,6 +216,18 @@ test "a saved name doesn't turn the address in the Let in notice backward" with 
   })
 }
 
+test "a speaker's saved name doesn't turn their card's warning backward" with test_tabs {
+  play_on_old_data([("ann", "Ann\u{202e}")], codes => {
+    expect accept(codes[0])
+    _ = signed_in("ann").send(Server.habits.choose("Rushing", ""))
+    admin = signed_in("admin")
+    talk = admin.send(Server.chairing.open(id_of(admin, "ann"), "Bees"))
+    expect admin.open_tab("/talks/{talk}").texts(css(".card-form > p.muted")) == [
+      "Once the talk is closed, Ann sees everyone's marks added up, and your words under your name. Marks aren't anonymous: Ann may be able to work out yours.",
+    ]
+  })
+}
+
 // Unicode's embeddings, overrides and isolates. Each lasts to the end of its line, and a stray
 // U+2069 even gets out of a <bdi>.
 const turning = "\u{202a}\u{202b}\u{202c}\u{202d}\u{202e}\u{2066}\u{2067}\u{2068}\u{2069}"

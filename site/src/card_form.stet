@@ -6,6 +6,7 @@ import icons { Icon }
 import router
 import widgets/dialog
 import widgets/toasts
+import ../../share/direction
 import ../../share/streaks { Mark }
 import ../../src/cards { Answer, OwnCard, Question }
 import ../../src/talks { TalkSummary }
@@ -51,7 +52,11 @@ pub view CardForm(talk: TalkSummary, card: OwnCard) {
       </label>
     </div>
     <p class="muted">
-      "Once the talk is closed, {talk.speaker} sees everyone's marks added up, and your words under your name."
+      speaker = direction.without_controls(talk.speaker)
+      "Once the talk is closed, {speaker} sees everyone's marks added up, and your words under your name."
+      if not card.questions.is_empty() {
+        " Marks aren't anonymous: {speaker} may be able to work out yours."
+      }
     </p>
     <drafts.Autosave name="card"/>
     <footer>
