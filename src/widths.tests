@@ -1,12 +1,13 @@
 // These measure the page, so they run in Chromium.
 import calls { Edit }
-import test_tabs { css }
+import test_tabs { BrowserTab, css }
 import server/scenarios { TestClient }
 import ./account { joined }
 import ./habits
 import ./lineup
 import ./main { play }
 import ./meetings
+import ./names { rename }
 import ./people { invited }
 import ./scenes { new_club }
 
@@ -112,6 +113,36 @@ test "on a phone, with 40 in the room, the card comes before any list of people"
     chair = club.cleo.open_tab("/talks/{talk}")
     chair.resize(390, 800)
     expect chair.bounding_box(css(".waiting")).y > chair.bounding_box("Hand in my card").y
+  })
+}
+
+test "a member's own long name doesn't make the page too wide" {
+  set_time_limit(2m)
+  play(() => {
+    club = new_club()
+    expect rename(club.cleo, each("María del Carmen Fernández García", word(100))).status() == 200
+    tab = club.cleo.open_tab("/")
+    for address in ["/", "/club", "/talks/{club.open()}"] {
+      tab.visit(address)
+      expect misfits(tab, [320, 768, 769, 820, 844, 1_024, 1_280]) == []
+    }
+  })
+}
+
+// The widths at which the page scrolls sideways, or a section or the account menu isn't in view.
+fn misfits(tab: BrowserTab, widths: [Int]) -> List<Int> {
+  widths.filter(width => {
+    tab.resize(width, 390)
+    controls = tab.bounding_boxes(css(".shell > header :is(nav a, .account)"))
+    tab.overflows_horizontally(css("html, main, .shell > header, .shell > header nav"))
+      or controls.size != 6
+      or controls.any(box => {
+        box.width < 24.0
+          or box.x < 0.0
+          or box.x + box.width > F64(width)
+          or box.y < 0.0
+          or box.y + box.height > 390.0
+      })
   })
 }
 
