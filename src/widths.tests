@@ -2,7 +2,7 @@
 import calls { Edit }
 import test_tabs { BrowserTab, css }
 import server/scenarios { TestClient }
-import ./account { joined }
+import ./account { joined, signed_in }
 import ./habits
 import ./lineup
 import ./main { play }
@@ -10,6 +10,7 @@ import ./meetings
 import ./names { rename }
 import ./people { invited }
 import ./scenes { new_club }
+import ./chairing
 
 with scenarios, test_tabs
 
@@ -125,6 +126,31 @@ test "a member's own long name doesn't make the page too wide" {
     for address in ["/", "/club", "/talks/{club.open()}"] {
       tab.visit(address)
       expect misfits(tab, [320, 768, 769, 820, 844, 1_024, 1_280]) == []
+    }
+  })
+}
+
+test "every screen fits from 320 to 1,280 pixels, whatever the reader's name" {
+  set_time_limit(5m)
+  play(() => {
+    club = new_club()
+    name = each("Al", word(100), "Wm ".repeat(33), "\u{fdfd}".repeat(100))
+    expect rename(club.ann, name).status() == 200
+    signed_in("admin").send(Server.people.set_role(club.ann_id, :chair))
+    _ = joined("mal")
+    club.meet([club.bo, club.di])
+    (closed, own) = (club.give_talk([:absent]), club.open())
+    others = club.cleo.send(Server.chairing.open(club.bo_id, "Tides"))
+    club.ann.send(Server.lineup.join("Hives"))
+
+    // The header and the columns change shape at 768.
+    widths = List.filled_by(16, i => 320 + 64 * i) + [767, 769]
+    tab = club.ann.open_tab("/")
+    screens: List<Text> = ["/", "/habits", "/advice", "/talks", "/club", "/account", "/people"]
+    talks = [closed, own, others].map(id => "/talks/{id}")
+    for address in screens + talks + ["/habits/{club.rushing}"] {
+      tab.visit(address)
+      expect (address, misfits(tab, widths)) == (address, [])
     }
   })
 }
