@@ -108,5 +108,6 @@ There are none.
 - Turning a newcomer away disables their account, which People can undo. They can't be let in until it has.
 - An invitation that has expired still holds its name and its address, and counts toward its sender's 200, until it's withdrawn.
 - Someone who has 200 invitations waiting can't send another person's again, since that would make it theirs.
+- Every screen fits any width from 320 to 1,280 pixels, with the five sections and the account menu in view. The header shortens a long name, and on a narrow screen shows just the initials.
 - The meeting screen announces the six latest cures.
 - The limits, in characters, are 50 for a habit, 160 for what to watch for, 100 for a title or a person's name, 300 for a tip and 1,000 for advice.

@@ -92,7 +92,7 @@ The code is proved to agree with src/brief.stet, which says separately what the 
 - That an invitation's record only goes once it has been accepted or withdrawn.
 
 ## What's only tested
-- Everything that the page does with a reply, including each table and chart, that it keeps up without a reload, and that the members' screens fit a phone, even with 40 in the room.
+- Everything that the page does with a reply, including each table and chart, that it keeps up without a reload, and that the members' screens fit a phone, even with 40 in the room. They're measured at 18 widths from 320 to 1,280 pixels, with the widest names.
 - That the page sends what a listener entered on a card, after any mix of clicks, keys and reloads.
 - That a half-written card outlasts a sign-in that just ends, that Sign out erases it, and that nobody else is shown it (src/half_written.tests). Until it's erased, it's in the browser's storage, unencrypted, so press Sign out on a shared device.
 - The rest of each reply, such as tips, writers' names, titles, dates, the pages of the Advice screen, and the club's lists.

@@ -18,6 +18,11 @@ h1, h2, h3, p, li, blockquote, figcaption { overflow-wrap: anywhere }
 /* The frame, and signing in */
 .brand { font-family: var(--font-heading); font-size: 1.15rem }
 .account { margin-inline-start: auto }
+.account .name { max-width: 10rem; overflow: hidden; text-overflow: ellipsis; white-space: nowrap }
+@media (max-width: 62rem) {
+  .shell > header { column-gap: .5rem }
+  .account .name { display: none }
+}
 .lobby { padding-block-start: 10vh; max-width: 28rem }
 .lobby > .brand {
   display: flex;

@@ -44,7 +44,7 @@ pub view Shell(children: view()) in Layout {
       </nav>
       <menus.Menu class="ghost account" aria-label="Account menu">
         view label() {
-          <Avatar name={@name}/><span class="wide-only">{@name}</span>
+          <Avatar name={@name}/><span class="name">{@name}</span>
         }
         <menus.MenuLink href="/account">"Your account"</menus.MenuLink>
         if @is_chair { <menus.MenuLink href="/people">"People"</menus.MenuLink> }
