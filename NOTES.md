@@ -1,7 +1,9 @@
 # Notes
 
 ## Open questions
-There are none.
+Each says what the app does today.
+
+- **Should a newcomer whose saved name would now be refused have to change it before they're let in?** They don't, since saved names stay. So a name that shows nothing, or that turns text around, can still come into the club from data that an earlier release saved. Outside the Let in notice and a card's warning, it can turn the rest of its line, and "oelC" after U+202E reads as "Cleo".
 
 ## Rules that must always hold
 

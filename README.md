@@ -74,7 +74,7 @@ The code is proved to agree with src/brief.stet, which says separately what the 
 - Disabling someone, or making them a newcomer again, takes them out of the room. Making them a newcomer also records them as a former member, and giving them another role ends that. That a former member's name is hidden is only tested.
 - Setting a role in People, or inviting someone as anything but a member, only works for an admin. Newcomers, members, chairs and admins rank in that order.
 - Once someone is demoted or disabled, no invitation is recorded as theirs, and other people's records are as they were. The compiler checks that the app has just one way to change a role, and one to disable an account. That each invitation is recorded, and that withdrawing one ends its link, is only tested.
-- A name counts as taken just when someone who isn't a newcomer has it, except that a member's own name is never taken for them. That a taken name is refused is checked at run time, and how case and spacing are ignored is only tested.
+- A name counts as taken just when someone who isn't a newcomer has it, except that a member's own name is never taken for them. That a taken name is refused is checked at run time, and which names count as the same is only tested (src/rows.tests).
 
 ### Keeping cards private
 - The server has only two ways to read a card for a screen: a listener's own card, and a speaker's cards for their talk. The compiler checks that nothing else looks inside one, apart from closing a talk and the checks before a save.
@@ -101,6 +101,7 @@ The code is proved to agree with src/brief.stet, which says separately what the 
 - That a newcomer whose name is taken isn't let in or given a role, and that neither they nor a visitor can tell which names are.
 - That starting a meeting checks that chair in, that being enabled or let in checks nobody in, and that an invitation which is over the limit mails nothing.
 - That data from before there were meetings, or before senders were recorded and names were kept apart, still works (src/old_data.tests).
+- That names which were saved before today's rules for them stay and can be changed, and that none turns an address backward.
 - That a number of cards given lasts through a new name, leaving the club, an upgrade and a restart.
 - That with 1,000 talks and 15,000 cards, the built server answers for the Club screen and the meeting screen in under a tenth of a second (test/years_of_talks.py).
 - That no two habits in practice share a name, and that a place in the line-up goes when its speaker leaves the club.
