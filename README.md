@@ -15,7 +15,9 @@ Open http://127.0.0.1:8081 and sign in as that admin, who can chair too. Others 
 
 Demoting or disabling someone withdraws the invitations that they sent and that haven't been accepted. Accepted ones and other people's are untouched. So are any sent before the app recorded senders, so when you remove someone, look in People for those. Sending one again makes it yours, and you can have 200 waiting.
 
-Nobody can take a member's name by changing its case or spacing, or by adding invisible characters (Unicode's default ignorable ones, such as a zero-width space). The app can't know a name's language, so i, ı, İ and I count as one letter, and accents on Greek letters are ignored. Other accents count, so "José" and "Jose" are two names. Habits' names are compared in the same way, and every name is saved as it was typed. **Other lookalikes aren't caught.** "Cleo" and "C1eo" can both be in the club, and so can a name that's spelled with another alphabet's letters, which can look exactly the same. Members who shared a name before it counted as the same still do.
+Nobody can take a member's name by changing its case or spacing, or by adding invisible characters (Unicode's default ignorable ones, such as a zero-width space). The app can't know a name's language, so i, ı, İ and I count as one letter, and accents on Greek letters are ignored. Other accents count, so "José" and "Jose" are two names. Habits' names are compared in the same way, and every name is saved as it was typed. **Other lookalikes aren't caught.** "Cleo" and "C1eo" can both be in the club, and so can a name that's spelled with another alphabet's letters, which can look exactly the same. Saved names stay. Members who shared a name before it counted as the same still do, and a newcomer from an earlier release can be let in with a name that shows nothing or turns text around.
+
+Chairs are trusted not to let in a second account of their own. No screen makes a member a newcomer again, though an admin can by calling `people.set_role`. In data from before 5a494b0, such a person may still have a place in the line-up, which a chair can remove.
 
     stet prove --thorough           # proves the claims
     stet test --thorough --scripts  # runs the tests, and then tries the built server and page
