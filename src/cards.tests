@@ -206,6 +206,24 @@ test "a habit that has no mark is pointed out" with test_tabs {
   })
 }
 
+test "advice that's too long is refused, and the card stays in the form" with test_tabs {
+  play(() => {
+    (club, advice) = (new_club(), "Advice on the whole talk")
+    talk = club.open()
+    tab = club.bo.open_tab("/talks/{talk}")
+    mark_both_habits(tab)
+    tab.type(advice, "a".repeat(1_001))
+    tab.click("Hand in my card")
+    expect tab.is_visible("Keep your advice to 1,000 characters.") and club.counts(talk).0 == 0
+    expect tab.is_checked("Rushing: Absent") and tab.is_checked("Staring at notes: Present")
+    expect tab.value(advice) == "a".repeat(1_001)
+
+    tab.type(advice, "a".repeat(1_000))
+    tab.click("Hand in my card")
+    expect club.counts(talk).0 == 1
+  })
+}
+
 test "an arrow key goes round one habit's marks, and leaves the next habit's alone" with test_tabs {
   play(() => {
     club = new_club()

@@ -76,6 +76,28 @@ test "the newest cure is announced first" with test_tabs {
   })
 }
 
+test "the meeting screen announces the six latest cures, and the club's screen has them all"
+    with test_tabs {
+  play(() => {
+    club = new_club()
+    for number in 1..=7 {
+      habit_id = club.di.send(Server.habits.choose("Habit {number}", ""))
+      blank = Answers { lines: [Answer { habit_id }] }
+      marked = Answers { lines: [Answer { habit_id, mark: :absent }] }
+      for _ in 0..3 {
+        talk = club.cleo.send(Server.chairing.open(club.di_id, "Tides"))
+        _ = club.bo.send(Server.cards.hand_in(talk, calls.Edit.of(blank, marked)))
+        club.close(talk)
+      }
+    }
+
+    tab = club.ann.open_tab("/")
+    expect tab.texts(css(".cure strong")) == List.filled_by(6, i => "di cured “Habit {7 - i}”")
+    tab.visit("/club")
+    expect tab.texts(css(".cure strong")) == List.filled_by(7, i => "Habit {i + 1}")
+  })
+}
+
 test "nobody's screen reads the habits that another member has set aside" {
   (db, me) = (state_with_a_hoarder(), access.fake_member("bo"))
   profile = tasks.isolated(limits: too_little_for_a_hoard, () => profile_of(db, me, "ann"))

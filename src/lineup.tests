@@ -29,6 +29,27 @@ test "members line up in the order that they came, and the chair calls one" with
   })
 }
 
+test "Open a talk doesn't use a place up, and canceling doesn't give one back" with test_tabs {
+  play(() => {
+    club = new_club()
+    club.ann.send(Server.lineup.join("Bees"))
+    chair = club.cleo.open_tab("/")
+    chair.click("Open a talk")
+    chair.type("Speaker", "ann")
+    chair.click(test_tabs.role(:option, "ann"))
+    chair.type("Title", "Toast")
+    chair.click("Open for cards")
+    chair.click("Close talk: Toast")
+    chair.click("Close it")
+    expect chair.texts(css(".lineup li div > *")) == ["Bees", "ann"]
+
+    chair.click("Open Bees")
+    chair.click("Cancel talk: Bees")
+    chair.click("Remove it")
+    expect chair.count(css(".stage, .lineup li")) == 0
+  })
+}
+
 test "a member can leave the line-up, but can't remove another or open their own talk" {
   play(() => {
     club = new_club()

@@ -169,6 +169,25 @@ test "an invitation under a name that's taken adds nobody, and mails nothing" {
   })
 }
 
+test "an invitation that has expired holds its name until it's withdrawn" {
+  play(() => {
+    club = new_club()
+    code = send_invitation(club.cleo, "fay")
+    scenarios.move_clock(8 * 24h)
+    expect not accept(code) and rename(club.bo, "Fay").contains(in_use)
+    club.cleo.send(Server.people.withdraw(id_of(club.cleo, "fay")))
+    expect rename(club.bo, "Fay").status() == 200
+  })
+}
+
+test "a member may be called A former member, which is then taken like any other name" {
+  play(() => {
+    club = new_club()
+    expect rename(club.bo, "A former member").status() == 200
+    expect rename(club.di, "a former member").contains(in_use)
+  })
+}
+
 test "a newcomer whose name is taken has to change it before they're let in or given a role" {
   play(() => {
     (_, (cleo, _), admin) = (invited("sam"), invited("cleo", :chair), signed_in("admin"))

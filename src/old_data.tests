@@ -216,6 +216,19 @@ test "a saved name doesn't turn the address in the Let in notice backward" with 
   })
 }
 
+test "a newcomer whose saved name would now be refused is let in without changing it" {
+  play_on_old_data([("mallory", "\u{202e}oelC")], codes => {
+    expect accept(codes[0])
+    (admin, (cleo, _)) = (signed_in("admin"), invited("cleo", :chair))
+    id = id_of(admin, "mallory")
+    admin.send(Server.people.set_role(id, :newcomer))
+    cleo.send(Server.people.let_in(id))
+    mallory = signed_in("mallory")
+    expect mallory.send(Server.habits.mine()).is_empty()
+    expect mallory.send(Server.account.my_name()) == "\u{202e}oelC"
+  })
+}
+
 test "a speaker's saved name doesn't turn their card's warning backward" with test_tabs {
   play_on_old_data([("ann", "Ann\u{202e}")], codes => {
     expect accept(codes[0])

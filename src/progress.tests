@@ -60,6 +60,18 @@ test "a habit's screen follows it through every talk to its cure" with test_tabs
   })
 }
 
+test "a cure is dated by when its talk was opened, however late that's closed" with test_tabs {
+  play(() => {
+    club = new_club()
+    for _ in 0..2 { _ = club.give_talk([:absent]) }
+    talk = club.open()
+    wait(72h)
+    _ = club.bo.send(club.card(talk, :absent, :present))
+    club.close(talk)
+    expect club.ann.open_tab("/habits").is_visible("Cured on Mar 1, 2027, after 3 talks")
+  })
+}
+
 test "a stubborn habit's chart has its last ten talks, and its newest tips come first"
     with test_tabs {
   play(() => {

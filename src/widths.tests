@@ -130,6 +130,19 @@ test "a member's own long name doesn't make the page too wide" {
   })
 }
 
+test "the header leaves a name out up to 992 pixels, and from there shortens a long one" {
+  set_time_limit(2m)
+  play(() => {
+    (bo, name) = (new_club().bo, css(".account .name"))
+    expect rename(bo, word(100)).status() == 200
+    tab = bo.open_tab("/")
+    expect misfits(tab, [992]) == [] and not tab.is_visible(name)
+    expect tab.texts(css(".account .avatar")) == ["W"]
+    expect misfits(tab, [993]) == [] and tab.is_visible(name)
+    expect tab.overflows_horizontally(name)  // It's longer than its box, which cuts it short.
+  })
+}
+
 test "every screen fits from 320 to 1,280 pixels, whatever the reader's name" {
   set_time_limit(5m)
   play(() => {
