@@ -2,7 +2,9 @@ import test_tabs { css }
 import server/scenarios { becomes_true, kill, start, wait }
 import ./account { joined, signed_in }
 import ./chairing
+import ./club
 import ./main { play }
+import ./names { rename }
 import ./people { id_of, invited }
 import ./scenes { new_club, race }
 
@@ -69,6 +71,16 @@ test "the room is in alphabetical order, whatever the case or the accents" {
     _ = zoe.send(Server.account.rename(calls.Edit.of("zoe", "Zoe")))
     club.meet([zoe, emile, club.bo])
     expect club.room() == ["bo", "cleo", "Émile", "Zoe"]
+  })
+}
+
+test "unlike the room, the club and the list of speakers have accented letters after z" {
+  play(() => {
+    club = new_club()
+    expect rename(club.ann, "Émile").status() == 200 and rename(club.di, "Zoe").status() == 200
+    expected: List<Text> = ["Admin", "bo", "cleo", "Zoe", "Émile"]
+    expect club.bo.send(Server.club.profiles()).map(profile => profile.name) == expected
+    expect club.cleo.send(Server.chairing.speakers()).map(speaker => speaker.label) == expected
   })
 }
 

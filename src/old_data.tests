@@ -14,13 +14,14 @@ import ./cards_given { cards_given }
 import ./chairing
 import ./habits
 import ./invitations { accept }
+import ./lineup
 import ./main { play_on_old_data }
 import ./meetings
 import ./names { false_notice, rename }
 import ./people { id_of, invited }
 import ./reports
 import ./roles { Role }
-import ./rows { Card, Habit, Line, Talk }
+import ./rows { Card, Habit, Line, Slot, Talk }
 import ./scenes { advice_card }
 import ./state { store_options }
 import ./talks
@@ -39,6 +40,7 @@ data OldTalk {
 type OldState {
   names: store.Table<Text, Text> = store.Table(),
   habits: store.Table<Text, Habit> = store.Table(),
+  lineup: store.Table<Text, Slot> = store.Table(),
   talks: store.Table<Text, OldTalk> = store.Table(),
   cards: store.Table<(Text, Text), Private<Card>> = store.Table(),
 }
@@ -85,7 +87,7 @@ pub fn save_old_data(people: [(Text, Text)], has_talks: Bool) {
 }
 
 // Ann has a streak of 2 for rushing, by Bo's cards, and an open talk with no cards. Di has given a
-// toast. Bo and Di have since been made newcomers again.
+// toast, and is in the line-up. Bo and Di have since been made newcomers again.
 fn add_talks(edit db: OldState, edit tx: saved_state.Tx, ann_id: Str, bo_id: Str, di_id: Str) {
   habit_id = tx.new_id()
   db.habits.insert(habit_id, Habit { owner_id: ann_id, name: "Rushing", hint: "" })
@@ -99,6 +101,7 @@ fn add_talks(edit db: OldState, edit tx: saved_state.Tx, ann_id: Str, bo_id: Str
 
   db.talks.insert(tx.new_id(), talk)
   db.talks.insert(tx.new_id(), OldTalk { ..talk, speaker_id: di_id, habit_ids: [], is_open: false })
+  db.lineup.insert(di_id, Slot { title: "Tides", joined_at: tx.now })
   for id in [bo_id, di_id] {
     members.set_role(edit tx, id, Role.newcomer.rank(), members.allowed_by_app(), old_database)
   }
@@ -116,6 +119,26 @@ test "those whom an earlier release made newcomers again are former members too"
 
     admin.send(Server.people.let_in(id_of(admin, "bo")))
     expect ann.send(Server.reports.mine(none)).reports[0].advice[0].author == "bo"
+  })
+}
+
+test "a place that an earlier release left to a newcomer can be removed, but not by Turn away" {
+  play_on_old_data(old_club, has_talks: true, codes => {
+    expect codes.all(code => accept(code))
+    admin = signed_in("admin")
+    place = calls.Seen.of(admin.send(Server.lineup.list())[0].place)
+    di_id = id_of(admin, "di")
+    admin.send(Server.people.turn_away(di_id))
+    expect admin.send(Server.lineup.list()).size == 1
+
+    admin.send(
+      each(
+        Server.lineup.remove(place),
+        Server.people.set_disabled(di_id, true),
+        Server.people.set_role(di_id, :newcomer),
+      )
+    )
+    expect admin.send(Server.lineup.list()).is_empty()
   })
 }
 
@@ -285,6 +308,7 @@ test "an old invitation outlasts whoever sent it, and can be sent again under a 
 type UnindexedState {
   names: store.Table<Text, Text> = store.Table(),
   habits: store.Table<Text, Habit> = store.Table(),
+  lineup: store.Table<Text, Slot> = store.Table(),
   talks: store.Table<Text, Talk> = store.Table(),
   cards: store.Table<(Text, Text), Private<Card>> = store.Table(),
 }
