@@ -76,7 +76,7 @@ The code is proved to agree with src/brief.stet, which says separately what the 
 - Disabling someone, or making them a newcomer again, takes them out of the room. Making them a newcomer also records them as a former member, and giving them another role ends that. That a former member's name is hidden is only tested.
 - Setting a role in People, or inviting someone as anything but a member, only works for an admin. Newcomers, members, chairs and admins rank in that order.
 - Once someone is demoted or disabled, no invitation is recorded as theirs, and other people's records are as they were. The compiler checks that the app has just one way to change a role, and one to disable an account. That each invitation is recorded, and that withdrawing one ends its link, is only tested.
-- A name counts as taken just when someone who isn't a newcomer has it, except that a member's own name is never taken for them. That a taken name is refused is checked at run time, and which names count as the same is only tested (src/rows.tests).
+- A name counts as taken just when someone who isn't a newcomer has it, except that a member's own name is never taken for them. That a taken name is refused is checked at run time, and which names count as the same is only tested (src/spelling.tests).
 
 ### Keeping cards private
 - The server has only two ways to read a card for a screen: a listener's own card, and a speaker's cards for their talk. The compiler checks that nothing else looks inside one, apart from closing a talk and the checks before a save.

@@ -3,12 +3,12 @@ import calls { Seen }
 import server/backend { Staff, Tx }
 import ../share/direction
 import ./access
-import ./account
 import ./brief
 import ./lineup { Place }
 import ./meetings
+import ./names
 import ./results { is_cure_due }
-import ./rows { Habit, Meeting, name_key, Talk, Title }
+import ./rows { Habit, Meeting, Talk, Title }
 import ./soundness
 import ./state { Cards, database, Habits, practiced_ids, State, Talks }
 
@@ -17,21 +17,21 @@ pub data Speaker { key id: Text, label: Text }
 // Everyone who can be given a talk. Members who share a name are told apart by their addresses.
 export query speakers(_: Staff) -> List<Speaker> {
   club = database.members().list().items.filter(person => access.is_in_club(person))
-  names = club.map(person => account.name_of(database.state(), person.id))
-  keys = names.map(name => name_key(name))
+  saved_names = club.map(person => names.name_of(database.state(), person.id))
+  keys = saved_names.map(name => names.name_key(name))
   var found = List<Speaker>()
   for i, person in club {
     is_shared = keys.count(key => key == keys[i]) > 1
     label = if is_shared {
-      "{direction.without_controls(names[i])} ({person.name})"
+      "{direction.without_turns(saved_names[i])} ({person.name})"
     } else {
-      names[i]
+      saved_names[i]
     }
 
     found.push(Speaker { id: person.id, label })
   }
 
-  found.sorted_by(speaker => name_key(speaker.label))
+  names.sorted_by_key(found, speaker => speaker.label)
 }
 
 // ## The meeting

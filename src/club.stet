@@ -1,9 +1,8 @@
 // What the members know about each other's habits, talks and cards.
 import server/backend { User }
 import ./access { Member }
-import ./account
 import ./brief
-import ./rows { name_key }
+import ./names
 import ./soundness
 import ./state { database, State }
 
@@ -32,10 +31,9 @@ export query recent_cures(user: User) -> List<Cure> {
   cures[..min(recent_count, cures.size)]
 }
 
-// In the order of their names.
 fn member_ids(db: State) -> List<Text> {
   club = database.members().list().items.filter(person => access.is_in_club(person))
-  club.map(person => person.id).sorted_by(id => name_key(account.name_of(db, id)))
+  names.sorted_by_key(club.map(person => person.id), id => names.name_of(db, id))
 }
 
 fn profile_of(db: State, me: Member, id: Str) -> Profile {
@@ -44,7 +42,7 @@ fn profile_of(db: State, me: Member, id: Str) -> Profile {
 
   Profile {
     id,
-    name: account.name_of(db, id),
+    name: names.name_of(db, id),
     talks_given: db.talks.count_by(it => it.speaker, id) - db.talks.count_by(it => it.open_for, id),
     cards_given: access.cards_given(db, me, id),
     practicing: access.habits_of(db, me, id).filter(it => not it.is_cured()).map(it => it.name),
@@ -55,6 +53,6 @@ fn profile_of(db: State, me: Member, id: Str) -> Profile {
 fn cures_of(db: State, me: Member, id: Str) -> List<Cure> {
   access.habits_of(db, me, id).filter_map(habit => {
     :cured(at) = habit.status else return none
-    Cure { speaker: account.name_of(db, id), habit: habit.name, at }
+    Cure { speaker: names.name_of(db, id), habit: habit.name, at }
   })
 }

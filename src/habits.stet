@@ -4,6 +4,7 @@ import server/backend { Tx, User }
 import ../share/limits { max_habits }
 import ./access { Member }
 import ./brief
+import ./names { name_key }
 import ./progress { Round }
 import ./roles { Role }
 import ./rows { Habit, HabitName, HabitStatus, Hint }
@@ -137,7 +138,7 @@ fn check_room_for(db: State, me: Member, name: Str) {
   }
 
   practiced = db.habits.all_with_key(it => it.practiced_by, me.id).values()
-  if practiced.any(habit => habit.is_called(name)) {
+  if practiced.any(habit => name_key(habit.name) == name_key(name)) {
     fail calls.invalid("You're already practicing that.")
   }
 }

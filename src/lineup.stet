@@ -2,7 +2,7 @@
 import calls { Seen }
 import server/backend { Tx, User }
 import ./access
-import ./account
+import ./names
 import ./roles { Role }
 import ./rows { Slot, Title }
 import ./state { State }
@@ -17,7 +17,7 @@ export query list(user: User, db: State) -> List<ListedPlace> {
   me = access.member(user)
   places = db.lineup.all().map(row => ListedPlace {
     place: shown(row.key(), row.value()),
-    speaker: account.name_of(db, row.key()),
+    speaker: names.name_of(db, row.key()),
     is_mine: row.key() == me.id,
     may_remove: access.may_remove_place(me, row.key()),
   })

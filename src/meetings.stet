@@ -1,11 +1,10 @@
 // The meeting that's on, and who is in the room. What only chairs do is in chairing.stet.
 import calls
 import fields
-import extra/text_order
 import server/backend { Tx, User }
 import server/members { Members }
 import ./access
-import ./account
+import ./names
 import ./rows { CheckIn }
 import ./state { State }
 
@@ -40,11 +39,10 @@ pub fn enter(edit db: State, accounts: Members, id: Str) {
   db.room.put(id, CheckIn {})
 }
 
-// In alphabetical order.
 pub fn attendees(db: State, ids: [Text]) -> List<Attendee> {
   claim every id: Text { result.any(attendee => attendee.id == id) == ids.has(id) }
 
-  var found = ids.map(id => Attendee { id, name: account.name_of(db, id) })
-  text_order.sort_by(edit found, attendee => attendee.name)
+  var found = ids.map(id => Attendee { id, name: names.name_of(db, id) })
+  names.sort_alphabetically(edit found, attendee => attendee.name)
   found
 }

@@ -10,9 +10,9 @@ import server/backend { After, Staff, Tx }
 import server/members
 import server/password_reset
 import server/rules
-import ./account
 import ./account { UserName }
 import ./account_mail
+import ./names
 import ./roles
 import ./roles { Role }
 import ./rows { FormerMember, Sent }
@@ -64,7 +64,7 @@ pub Person is fields.Fields
 export query list(staff: Staff) -> List<Person> {
   database.members().list().items.map(member => Person {
     id: member.id,
-    name: account.name_of(database.state(), member.id),
+    name: names.name_of(database.state(), member.id),
     email: member.name,
     role: roles.with_rank(member.role),
     is_invited: member.invited,
@@ -92,9 +92,9 @@ Invitation is backend.Change {
     claim if succeeds { @role is :member or staff.role >= Role.admin.rank() }
 
     if @role is not :member { roles.check_at_least(staff.role, :admin) }
-    account.check_name_is_legible(@name)
+    names.check_is_legible(@name)
     member = password_reset.invite(edit tx, @email, members.as_staff(staff), database)
-    account.check_name_is_free(db, tx.members, member.id, @name)
+    names.check_is_free(db, tx.members, member.id, @name)
     db.names.put(member.id, @name)
     give_role(staff, edit db, edit tx, member.id, @role)
     check_may_send(db, tx.user_id, member.id)
@@ -176,7 +176,7 @@ fn give_role(staff: Staff, edit db: State, edit tx: Tx, id: Str, role: Role) {
   }
 
   // Anyone else holds their name already, so this only refuses a newcomer.
-  is_taken = db.names.get(id) is some(name) and account.is_name_taken(db, tx.members, id, name)
+  is_taken = db.names.get(id) is some(name) and names.is_taken(db, tx.members, id, name)
   if is_taken and role is not :newcomer {
     fail calls.invalid("That name is in use, so this newcomer has to change their name first.")
   }

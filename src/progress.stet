@@ -3,9 +3,9 @@ import fields
 import ../share/streaks
 import ../share/streaks { Tally }
 import ./access { Member }
-import ./account
 import ./brief
 import ./lemmas
+import ./names
 import ./results
 import ./rows { Card }
 import ./state { State }
@@ -102,7 +102,7 @@ pub fn remarks(db: State, cards: [(Text, Card)], field: fn(Card) -> Text) -> Lis
 
   cards
     .map(((listener_id, card)) => Remark {
-      author: account.signature_of(db, listener_id),
+      author: names.signature_of(db, listener_id),
       text: field(card),
     })
     .filter(remark => not remark.text.is_blank())

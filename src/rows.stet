@@ -1,46 +1,11 @@
 // The rows that the server saves. A form shows the message that follows each `where`.
-import unicode
 import ../share/streaks { Mark }
 
-// State.rules asks more of a new name. That isn't here, since old names have to be read.
+// ## People
+
+// names.stet asks more of a new name. That isn't here, since old names have to be read.
 pub type UserName = Text
   where not it.is_blank() and it.char_count() <= 100, "Enter a name of up to 100 characters."
-
-const blank_braille = '\u{2800}'
-
-pub fn shows_something(name: Str) -> Bool {
-  name.chars.any(c => {
-    not (c.is_space()
-      or unicode.is_default_ignorable(c)
-      or unicode.category(c) is :control
-      or c == blank_braille)
-  })
-}
-
-// For comparing and sorting names. As a page does, it leaves out invisible characters, and takes
-// any run of spaces for one.
-pub fn name_key(name: Str) -> Text {
-  visible = unicode.split_where(name, c => unicode.is_default_ignorable(c)).join("")
-  fold_turkish_and_greek(unicode.name_key(unicode.words(visible).join(" ")))
-}
-
-const dot_above = '\u{307}'
-
-// Turkish pairs i with İ and ı with I, and Greek drops its accents in capitals. A name's language
-// isn't known, so every name loses those differences.
-fn fold_turkish_and_greek(lowercase: Str) -> Text {
-  var folded = "", letter: Char = ' '
-  for c in unicode.nfd(lowercase).chars {
-    if unicode.mark_category(c) is none {
-      letter = if c == 'ı' { 'i' } else { c }
-      folded.push_char(letter)
-    } else if unicode.script(letter) is not :greek and not (letter == 'i' and c == dot_above) {
-      folded.push_char(c)
-    }
-  }
-
-  unicode.nfc(folded)
-}
 
 // An invitation, which belongs to whoever sent it last.
 pub data Sent { sender_id: Text }
@@ -61,8 +26,6 @@ pub type HabitStatus = practicing | set_aside | cured(at: Moment)
 pub data Habit { owner_id: Text, name: HabitName, hint: Hint, status: HabitStatus = :practicing }
 
 pub fn Habit.is_cured(self) -> Bool { @status is :cured(_) }
-
-pub fn Habit.is_called(self, name: Str) -> Bool { name_key(@name) == name_key(name) }
 
 // ## Meetings
 

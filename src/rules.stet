@@ -3,10 +3,11 @@
 import server/members { Members, NewRole }
 import server/private_rows
 import ../share/direction
+import ./names { holder_ids, name_key, shows_something }
 import ./results { has_earned_cure, is_cure_due }
 import ./roles { Role }
-import ./rows { Habit, name_key, shows_something, Talk }
-import ./state { has_been_on_card, holder_ids, practiced_ids, State }
+import ./rows { Habit, Talk }
+import ./state { has_been_on_card, practiced_ids, State }
 
 // ## People
 
@@ -17,7 +18,7 @@ pub fn only_own_name(before: State, after: State, user_id: Str, rank: Int) -> Bo
 pub fn new_names_are_legible(before: State, after: State) -> Bool {
   after.names.all_changes(before.names, (_, old_name, new_name) => {
     name = new_name else return true
-    old_name == new_name or (shows_something(name) and not direction.has_controls(name))
+    old_name == new_name or (shows_something(name) and not direction.has_turns(name))
   })
 }
 

@@ -1,13 +1,12 @@
 // What the server saves, and the rules that it follows. Rows are held in memory, and each change is
 // synced to a log on disk before the reply is sent.
-import server/members { Members }
+import server/members
 import server/private_rows { Private }
 import server/saved_state
 import server/store
+import ./names { name_key }
 import ./roles { Role }
-import ./rows {
-  Card, CheckIn, FormerMember, Habit, Meeting, name_key, Pass, Sent, Slot, Talk, UserName,
-}
+import ./rows { Card, CheckIn, FormerMember, Habit, Meeting, Pass, Sent, Slot, Talk, UserName }
 import ./rules
 import ./soundness
 
@@ -87,23 +86,8 @@ pub CardIndexes is store.Indexes<(Text, Text), Private<Card>> {
   fn add_keys(edit self, key: (Text, Text), _card: Private<Card>) { @listener.add(key.1) }
 }
 
-// The mutations and the rules share the next three functions and their indexes, so each claims what
+// The mutations and the rules share the next two functions and their indexes, so each claims what
 // it finds in terms of the rows alone.
-pub fn holder_ids(names: Names, accounts: Members, name: Str) -> List<Text> {
-  claim every id: Text { result.has(id) == holds(names, accounts, id, name) }
-
-  ids = names.all_with_key(it => it.called, name_key(name)).keys()
-  ids.filter(id => accounts.get(id) is some(person) and person.role > Role.newcomer.rank())
-}
-
-// A newcomer doesn't hold their name. An invited or a disabled account does.
-pub spec fn holds(names: Names, accounts: Members, id: Str, name: Str) -> Bool {
-  names.row(id) is some(saved)
-    and name_key(saved) == name_key(name)
-    and accounts.get(id) is some(person)
-    and person.role >= Role.member.rank()
-}
-
 pub fn practiced_ids(habits: Habits, owner_id: Str) -> List<Text> {
   claim every id: Text {
     result.has(id)

@@ -2,9 +2,9 @@
 import fields
 import server/backend { User }
 import ./access { Member }
-import ./account
 import ./brief
 import ./meetings { Attendee }
+import ./names
 import ./roles { Role }
 import ./rows { Talk }
 import ./state { State }
@@ -79,7 +79,7 @@ pub fn summary(db: State, me: Member, id: Str) -> TalkSummary {
   TalkSummary {
     id,
     title: talk.title,
-    speaker: account.signature_of(db, talk.speaker_id),
+    speaker: names.signature_of(db, talk.speaker_id),
     habits: talk.habit_ids.map(habit_id => db.carded_habit(habit_id).name),
     opened_at: talk.opened_at,
     is_open: talk.is_open,

@@ -52,7 +52,7 @@ pub view CardForm(talk: TalkSummary, card: OwnCard) {
       </label>
     </div>
     <p class="muted">
-      speaker = direction.without_controls(talk.speaker)
+      speaker = direction.without_turns(talk.speaker)
       "Once the talk is closed, {speaker} sees everyone's marks added up, and your words under your name."
       if not card.questions.is_empty() {
         " Marks aren't anonymous: {speaker} may be able to work out yours."

@@ -20,7 +20,7 @@ pub view Newcomers() {
   for person in @everyone else [] if person.role is :newcomer and not person.is_disabled {
     <div class="alert warning newcomer">
       <p>
-        "{direction.without_controls(person.name)} ("
+        "{direction.without_turns(person.name)} ("
         // Otherwise a right-to-left name would carry off any digits that begin the address.
         <bdi dir="ltr">{person.email}</bdi>
         ") is waiting to join."

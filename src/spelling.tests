@@ -1,6 +1,8 @@
 // Which names count as the same, and which can be read. The claims about names go by these
 // functions, so they can't judge them.
+import unicode
 import ../share/direction
+import ./names { name_key, shows_something }
 
 // Each is a different letter, with ways of writing it that were worked out by hand.
 table Letter    | spellings: Str {
@@ -88,6 +90,6 @@ test "no space or invisible character shows anything, and every other letter and
 
 test "just the nine embeddings, overrides and isolates count as changing the direction of text" {
   set_time_limit(2m)
-  expect every_char().filter(c => direction.has_controls("A{c}b")).map(c => Int(c).hex(4))
+  expect every_char().filter(c => direction.has_turns("A{c}b")).map(c => Int(c).hex(4))
     == ["202a", "202b", "202c", "202d", "202e", "2066", "2067", "2068", "2069"]
 }
