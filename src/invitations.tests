@@ -5,7 +5,6 @@ import ./main { play }
 import ./habits
 import ./people { id_of, invited }
 import ./reset
-import ./roles { Role }
 import ./scenes { race }
 
 with scenarios

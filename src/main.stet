@@ -17,10 +17,12 @@ import server/saved_state
 import ./access
 import ./chairing
 import ./habits
+import ./invitations
 import ./people
 import ./privacy  // so that it's proved
 import ./results
 import ./routes
+import ./startup
 import ./state { database }
 
 // Nothing else can look inside a saved card.
@@ -41,7 +43,7 @@ claim never uses state.ever_chosen except [habits.mine]
 // invitations, each of which has a sender.
 claim never uses members.set_role except [people.give_role]
 claim never uses members.disable except [people.disable]
-claim never uses password_reset.invite except [people.Invitation.save]
+claim never uses password_reset.invite except [invitations.Invitation.save]
 
 fn main() {
   system.private_file_modes()  // so that this machine's other users can't read what it saves
@@ -52,8 +54,8 @@ fn main() {
   with saved_state.Store = database.open(state.store_options) {
     // After a deploy, a returning visitor then downloads only what has changed in the scripts.
     earlier_pages.remember(edit page, database.upload_folder().path)
-    people.add_first_admin()
-    people.record_former_members()
+    startup.add_first_admin()
+    startup.record_former_members()
 
     // Up to four cores serve requests. They share what's provided above, and each has its own
     // copy of anything that's created inside this call (stet doc SERVICE.cores).

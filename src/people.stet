@@ -8,46 +8,14 @@ import calls
 import fields
 import server/backend { After, Staff, Tx }
 import server/members
-import server/password_reset
-import server/rules
 import ./account { UserName }
 import ./account_mail
+import ./invitations { Invitation }
 import ./names
 import ./roles
 import ./roles { Role }
-import ./rows { FormerMember, Sent }
+import ./rows { FormerMember }
 import ./state { database, State }
-
-// If the role went to whoever joined first, a stranger could take over a new server. If no admin
-// can sign in, a new ADMIN_EMAIL adds another, who can then disable the old ones.
-pub fn add_first_admin() {
-  members.add_admin_from_env_with(
-    "ADMIN_EMAIL",
-    "ADMIN_PASSWORD",
-    database,
-    Role.admin.rank(),
-    (draft, admin) => { draft.state.names.insert(admin.id, "Admin") },
-  )
-}
-
-// Earlier releases kept no record of who had been made a newcomer again. Only those who gave a talk
-// or handed in a card have anything that's signed.
-pub fn record_former_members() {
-  db = database.state()
-  var signers = Set<Text>()
-  for row in db.talks.all_by(it => it.speaker) { signers.add(row.walk_key()) }
-  for row in db.cards.all() { signers.add(row.key().1) }
-  missed = database.members().list().items.filter(person => {
-    person.role == Role.newcomer.rank()
-      and signers.has(person.id)
-      and not db.former_members.has(person.id)
-  })
-
-  if missed.is_empty() { return }
-  database.change(rules.no_caller(), (state, _) => {
-    for person in missed { state.former_members.put(person.id, FormerMember {}) }
-  })
-}
 
 pub data Person {
   key id: Text,
@@ -82,39 +50,8 @@ export mutation invite(_: Staff, name: UserName, email: Text, role: Role) -> Aft
   After(Invitation { name, email, role })
 }
 
-// All of a sender's invitations have to be withdrawn in the change that removes them.
-const max_waiting = 200
-
-data Invitation { name: UserName, email: Text, role: Role }
-
-Invitation is backend.Change {
-  fn save(self, staff: Staff, edit db: State, edit tx: Tx) {
-    claim if succeeds { @role is :member or staff.role >= Role.admin.rank() }
-
-    if @role is not :member { roles.check_at_least(staff.role, :admin) }
-    names.check_is_legible(@name)
-    member = password_reset.invite(edit tx, @email, members.as_staff(staff), database)
-    names.check_is_free(db, tx.members, member.id, @name)
-    db.names.put(member.id, @name)
-    give_role(staff, edit db, edit tx, member.id, @role)
-    check_may_send(db, tx.user_id, member.id)
-    db.invitations.put(member.id, Sent { sender_id: tx.user_id })
-  }
-}
-
-fn check_may_send(db: State, sender_id: Str, invited_id: Str) {
-  if db.invitations.get(invited_id)?.sender_id == sender_id { return }
-  if db.invitations.count_by(it => it.sender, sender_id) >= max_waiting {
-    fail calls.invalid("You already have {max_waiting} invitations waiting. Withdraw one first.")
-  }
-}
-
-// Removes someone who hasn't accepted, which ends their link and frees their address.
 export mutation withdraw(staff: Staff, edit db: State, edit tx: Tx, id: Text) {
-  members.withdraw_invitation(edit tx, id, members.as_staff(staff), database)
-  db.names.remove(id)
-  db.invitations.remove(id)
-  db.former_members.remove(id)
+  invitations.withdraw(staff, edit db, edit tx, id)
 }
 
 // This leaves any other role alone, so a press on an old screen can't demote anyone.
@@ -163,9 +100,9 @@ export mutation set_disabled(
 
 // A rule can't tell what role an account had before, or who has just been disabled. So main.stet
 // has all such changes go through the next two functions.
-fn give_role(staff: Staff, edit db: State, edit tx: Tx, id: Str, role: Role) {
+pub fn give_role(staff: Staff, edit db: State, edit tx: Tx, id: Str, role: Role) {
   spec is_lower = (old tx).members.get(id) is some(person) and role.rank() < person.role
-  claim if succeeds and is_lower { lost_just_their_invitations(old db, db, id) }
+  claim if succeeds and is_lower { invitations.lost_just_their_invitations(old db, db, id) }
   claim if not is_lower {
     identical(db, State { ..old db, former_members: db.former_members })
   }
@@ -183,7 +120,7 @@ fn give_role(staff: Staff, edit db: State, edit tx: Tx, id: Str, role: Role) {
 
   is_demotion = tx.members.get(id) is some(known) and role.rank() < known.role
   members.set_role(edit tx, id, role.rank(), members.as_staff(staff), database)
-  if is_demotion { withdraw_all_from(staff, edit db, edit tx, id) }
+  if is_demotion { invitations.withdraw_all_from(staff, edit db, edit tx, id) }
   if role is not :newcomer {
     db.former_members.remove(id)
   } else if is_demotion {
@@ -193,31 +130,10 @@ fn give_role(staff: Staff, edit db: State, edit tx: Tx, id: Str, role: Role) {
 }
 
 fn disable(staff: Staff, edit db: State, edit tx: Tx, id: Str) {
-  claim if succeeds { lost_just_their_invitations(old db, db, id) }
+  claim if succeeds { invitations.lost_just_their_invitations(old db, db, id) }
   claim if succeeds { db.room.row(id) is none }
 
   members.disable(edit tx, id, members.as_staff(staff), database)
-  withdraw_all_from(staff, edit db, edit tx, id)
+  invitations.withdraw_all_from(staff, edit db, edit tx, id)
   db.room.remove(id)
-}
-
-fn withdraw_all_from(staff: Staff, edit db: State, edit tx: Tx, sender_id: Str) {
-  claim if succeeds { lost_just_their_invitations(old db, db, sender_id) }
-
-  ids = db.invitations.all_with_key(it => it.sender, sender_id).keys()
-  for done, id in ids {
-    invariant every other: Text {
-      db.invitations.row(other)
-        == if ids[..done].has(other) { none } else { (old db).invitations.row(other) }
-    }
-
-    withdraw(staff, edit db, edit tx, id)
-  }
-}
-
-spec fn lost_just_their_invitations(before: State, after: State, sender_id: Str) -> Bool {
-  every id: Text {
-    was = before.invitations.row(id)
-    after.invitations.row(id) == if was?.sender_id == sender_id { none } else { was }
-  }
 }
