@@ -5,9 +5,9 @@ import server/backend { Staff, Tx }
 import server/members
 import server/password_reset
 import ./names
-import ./people
 import ./roles { Role }
 import ./rows { Sent, UserName }
+import ./standing
 import ./state { database, State }
 
 // All of a sender's invitations have to be withdrawn in the change that removes them.
@@ -24,7 +24,7 @@ pub Invitation is backend.Change {
     member = password_reset.invite(edit tx, @email, members.as_staff(staff), database)
     names.check_is_free(db, tx.members, member.id, @name)
     db.names.put(member.id, @name)
-    people.give_role(staff, edit db, edit tx, member.id, @role)
+    standing.give_role(staff, edit db, edit tx, member.id, @role)
     check_may_send(db, tx.user_id, member.id)
     db.invitations.put(member.id, Sent { sender_id: tx.user_id })
   }

@@ -18,10 +18,10 @@ import ./access
 import ./chairing
 import ./habits
 import ./invitations
-import ./people
 import ./privacy  // so that it's proved
 import ./results
 import ./routes
+import ./standing
 import ./startup
 import ./state { database }
 
@@ -41,8 +41,8 @@ claim never uses state.ever_chosen except [habits.mine]
 
 // Nobody is let in under a name that's taken, or is demoted or disabled without losing their
 // invitations, each of which has a sender.
-claim never uses members.set_role except [people.give_role]
-claim never uses members.disable except [people.disable]
+claim never uses members.set_role except [standing.give_role]
+claim never uses members.disable except [standing.disable]
 claim never uses password_reset.invite except [invitations.Invitation.save]
 
 fn main() {

@@ -119,3 +119,11 @@ pub fn check_is_free(db: State, accounts: Members, id: Str, name: Str) {
     fail calls.invalid("That name is in use. Try adding an initial.", field: "name")
   }
 }
+
+// For someone who is to be a member, a chair or an admin. Anyone else holds their name already, so
+// this only refuses a newcomer.
+pub fn check_may_hold(db: State, accounts: Members, id: Str) {
+  if db.names.get(id) is some(name) and is_taken(db, accounts, id, name) {
+    fail calls.invalid("That name is in use, so this newcomer has to change their name first.")
+  }
+}

@@ -1,6 +1,6 @@
 // What chairs and admins do to other people's accounts. Each can change those of a lower rank, and
 // admins can also demote or disable each other. Nobody can change their own, so an admin is always
-// left.
+// left. These are the calls, and what follows from them is in invitations.stet and standing.stet.
 //
 // Nothing here sets a password or an address, since whoever can do that can sign in as anyone, and
 // read what's private to them. People choose their own passwords, by a link that's mailed to them.
@@ -14,7 +14,7 @@ import ./invitations { Invitation }
 import ./names
 import ./roles
 import ./roles { Role }
-import ./rows { FormerMember }
+import ./standing
 import ./state { database, State }
 
 pub data Person {
@@ -62,7 +62,7 @@ export mutation let_in(staff: Staff, edit db: State, edit tx: Tx, id: Text) {
     fail calls.invalid("They've been turned away. To undo that, enable them in People.")
   }
 
-  give_role(staff, edit db, edit tx, id, :member)
+  standing.give_role(staff, edit db, edit tx, id, :member)
 }
 
 export mutation turn_away(staff: Staff, edit db: State, edit tx: Tx, id: Text) {
@@ -71,15 +71,15 @@ export mutation turn_away(staff: Staff, edit db: State, edit tx: Tx, id: Text) {
     fail calls.invalid("They've already been let in.")
   }
 
-  disable(staff, edit db, edit tx, id)
+  // Only old data leaves a newcomer a place in the line-up, and that's for a chair to remove.
+  standing.disable(staff, edit db, edit tx, id, keeps_place: true)
 }
 
 export mutation set_role(staff: Staff, edit db: State, edit tx: Tx, id: Text, role: Role) {
   claim if succeeds { staff.role >= Role.admin.rank() }
 
   roles.check_at_least(staff.role, :admin)
-  give_role(staff, edit db, edit tx, id, role)
-  if role is :newcomer { db.lineup.remove(id) }
+  standing.give_role(staff, edit db, edit tx, id, role)
 }
 
 // For someone who has left. They're signed out and can't sign in, and their talks and cards stay.
@@ -91,49 +91,8 @@ export mutation set_disabled(
   is_disabled: Bool,
 ) {
   if is_disabled {
-    disable(staff, edit db, edit tx, id)
-    db.lineup.remove(id)
+    standing.disable(staff, edit db, edit tx, id)
   } else {
     members.enable(edit tx, id, members.as_staff(staff), database)
   }
-}
-
-// A rule can't tell what role an account had before, or who has just been disabled. So main.stet
-// has all such changes go through the next two functions.
-pub fn give_role(staff: Staff, edit db: State, edit tx: Tx, id: Str, role: Role) {
-  spec is_lower = (old tx).members.get(id) is some(person) and role.rank() < person.role
-  claim if succeeds and is_lower { invitations.lost_just_their_invitations(old db, db, id) }
-  claim if not is_lower {
-    identical(db, State { ..old db, former_members: db.former_members })
-  }
-
-  claim if succeeds and role is not :newcomer { db.former_members.row(id) is none }
-  claim if succeeds and role is :newcomer and is_lower {
-    db.former_members.row(id) is not none and db.room.row(id) is none
-  }
-
-  // Anyone else holds their name already, so this only refuses a newcomer.
-  is_taken = db.names.get(id) is some(name) and names.is_taken(db, tx.members, id, name)
-  if is_taken and role is not :newcomer {
-    fail calls.invalid("That name is in use, so this newcomer has to change their name first.")
-  }
-
-  is_demotion = tx.members.get(id) is some(known) and role.rank() < known.role
-  members.set_role(edit tx, id, role.rank(), members.as_staff(staff), database)
-  if is_demotion { invitations.withdraw_all_from(staff, edit db, edit tx, id) }
-  if role is not :newcomer {
-    db.former_members.remove(id)
-  } else if is_demotion {
-    db.former_members.put(id, FormerMember {})
-    db.room.remove(id)
-  }
-}
-
-fn disable(staff: Staff, edit db: State, edit tx: Tx, id: Str) {
-  claim if succeeds { invitations.lost_just_their_invitations(old db, db, id) }
-  claim if succeeds { db.room.row(id) is none }
-
-  members.disable(edit tx, id, members.as_staff(staff), database)
-  invitations.withdraw_all_from(staff, edit db, edit tx, id)
-  db.room.remove(id)
 }

@@ -142,7 +142,7 @@ pub fn only_own_check_in(before: State, after: State, user_id: Str, rank: Int) -
   after.room.all_changes(before.room, (id, _, _) => id == user_id or rank >= Role.chair.rank())
 }
 
-// people.stet claims that they leave it when they're disabled or made newcomers.
+// standing.stet claims that they leave it when they're disabled or made newcomers.
 pub fn only_members_check_in(before: State, after: State, accounts: Members) -> Bool {
   after.room.all_changes(before.room, (id, _, check_in) => {
     if check_in is none { return true }
