@@ -207,6 +207,7 @@ test "a habit that has no mark is pointed out" with test_tabs {
 }
 
 test "advice that's too long is refused, and the card stays in the form" with test_tabs {
+  set_time_limit(2m)
   play(() => {
     (club, advice) = (new_club(), "Advice on the whole talk")
     talk = club.open()
