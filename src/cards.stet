@@ -96,7 +96,7 @@ export mutation pass(user: User, edit db: State, talk_id: Text) {
   claim identical(db, State { ..old db, passes: db.passes })
 
   me = access.member(user)
-  if access.talk_to_mark(db, me, talk_id).listener_ids is none {
+  if not access.talk_to_mark(db, me, talk_id).belongs_to_meeting() {
     fail calls.invalid("That talk belongs to no meeting, so it isn't waiting for your card.")
   }
 

@@ -46,7 +46,7 @@ export mutation start_meeting(_: Staff, edit db: State, edit tx: Tx) {
 export mutation end_meeting(_: Staff, edit db: State, began_at: Seen<Moment>) {
   meeting = db.meeting else fail calls.invalid("That meeting has already ended.")
   began_at.check_unchanged(meeting.began_at, message: "That meeting has ended, and another is on.")
-  if db.talks.all_by(it => it.open_for).values().any(talk => talk.listener_ids is not none) {
+  if db.talks.all_by(it => it.open_for).values().any(talk => talk.belongs_to_meeting()) {
     fail calls.invalid("One of this meeting's talks is still open. Close or cancel it first.")
   }
 

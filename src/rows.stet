@@ -51,6 +51,9 @@ pub data Talk {
   listener_ids: List<Text>? = none,
 }
 
+// Whether it was opened during a meeting, even one that had nobody else in the room.
+pub fn Talk.belongs_to_meeting(self) -> Bool { @listener_ids is not none }
+
 // A talk that a member would like to give.
 pub data Slot { title: Title, joined_at: Moment }
 

@@ -10,6 +10,7 @@ import ../../share/direction
 import ../../share/streaks { Mark }
 import ../../src/cards { Answer, OwnCard, Question }
 import ../../src/talks { TalkSummary }
+import ./talk_parts { belongs_to_meeting }
 
 table label_of(mark: Mark) -> Str {
   :present     => "Present"
@@ -88,7 +89,7 @@ pub view CardForm(talk: TalkSummary, card: OwnCard) {
 pub view PassButton(talk: TalkSummary) {
   if talk.has_my_pass {
     <p class="muted passed" role="status">"You've passed. You can still hand in a card."</p>
-  } else if talk.listener_count is not none {
+  } else if belongs_to_meeting(talk) {
     <button type="button" class="ghost" on.click={await Server.cards.pass(talk.id)}>
       "No card from me"
     </button>

@@ -7,7 +7,7 @@ import widgets/dialog
 import ../../src/chairing
 import ../../src/talks { TalkSummary }
 import ./layout { Field }
-import ./talk_parts { card_count }
+import ./talk_parts { belongs_to_meeting, card_count }
 
 pub view OpenTalkButton() {
   var is_asking = false
@@ -103,7 +103,7 @@ pub view CloseDialog(talk: TalkSummary, on.close) {
       <p>
         "No more cards will be taken, and {talk.speaker} will see the results. This can't be undone."
       </p>
-      if talk.listener_count is not none { <p class="card-count">"It has {card_count(talk)}."</p> }
+      if belongs_to_meeting(talk) { <p class="card-count">"It has {card_count(talk)}."</p> }
       <WaitingFor talk={talk}/>
       <footer>
         <button type="button" on.click={on.close()}>"Not yet"</button>

@@ -18,6 +18,9 @@ pub view Byline(talk: TalkSummary) {
   </p>
 }
 
+// Only a meeting's talk has listeners, though it may have 0.
+pub fn belongs_to_meeting(talk: TalkSummary) -> Bool { talk.listener_count is not none }
+
 pub fn card_count(talk: TalkSummary) -> Text {
   cards = talk.card_count.with_noun("card", "cards")
   listener_count = talk.listener_count else return cards

@@ -3,7 +3,7 @@ import locale
 import extra/data_table { DataTable }
 import ../../src/talks
 import ./layout { Named, Shell }
-import ./talk_parts { card_count }
+import ./talk_parts { belongs_to_meeting, card_count }
 
 view TalksScreen() at "/talks" in Shell {
   live all_talks = await Server.talks.all()
@@ -26,7 +26,7 @@ view TalksScreen() at "/talks" in Shell {
         }
         "speaker" => <Named name={talk.speaker}/>
         "opened_at" => "{locale.moment_date(talk.opened_at)}"
-        "card_count" if talk.listener_count is not none => "{card_count(talk)}"
+        "card_count" if belongs_to_meeting(talk) => "{card_count(talk)}"
         else => "{@table.cell_text(talk, field)}"
       }
     }
