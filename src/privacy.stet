@@ -1,6 +1,10 @@
-// Proves that what's on a card makes no difference to anyone but its listener, and its speaker once
-// the talk is closed. The claims in main.stet leave a query two ways to look inside a card, and
-// each has a proof here. Nothing calls this code.
+// Proves that three secrets make no difference to what's sent to those who mayn't know them:
+// - What's on a card, for anyone but its listener, and its speaker once the talk is closed.
+// - Who else has handed in or passed, in a talk's summary, for anyone but a chair who isn't its
+//   speaker.
+// - The cards of open talks, in the numbers of cards given, for everyone.
+//
+// Each proof asks the same thing of two States that differ only in that. Nothing calls this code.
 import server/backend { User }
 import server/private_rows { Private }
 import ./access
@@ -10,6 +14,9 @@ import ./rows { Card, Pass }
 import ./soundness
 import ./state { State }
 import ./talks
+
+// ## What's on a card
+// The claims in main.stet leave a query two ways to look inside one, and each has a proof here.
 
 // Other marks, tips and advice to put on a card that has been handed in.
 pub data Rewrite { talk_id: Text, listener_id: Text, card: Card }
@@ -105,6 +112,8 @@ fn swapped_if_hidden(db: State, user: User, swap: Swap, talk_id: Str) -> State {
   other
 }
 
+// ## Cards given
+
 // Whatever is done to open talks' cards, the Club screen's numbers stay the same for every reader.
 pub fn cards_given_tell_nobody_who_is_done(
   db: State,
@@ -127,6 +136,8 @@ spec fn differ_only_on_open_talks(db: State, other: State) -> Bool {
       db.talks.row(key.0)?.is_open == true or identical(db.cards.row(key), other.cards.row(key))
     }
 }
+
+// ## Comparing two replies
 
 // A refusal could give a card away too.
 type Outcome<T, E> = replied(T) | refused(E)

@@ -55,7 +55,8 @@ pub fn only_own_invitations(before: State, after: State, user_id: Str, rank: Int
   )
 }
 
-// This has the ticket's own number. Someone who had more before there was a limit keeps them.
+// This has its own number, so that a slip in `invitations.max_waiting` can't change the rule too.
+// Someone who had more before there was a limit keeps them.
 pub fn invitations_are_limited(before: State, after: State) -> Bool {
   after.invitations.all_new_values(
     before.invitations,
@@ -131,6 +132,12 @@ pub fn three_habits_at_most(before: State, after: State) -> Bool {
   )
 }
 
+// ## The line-up
+
+pub fn only_own_slot(before: State, after: State, user_id: Str, rank: Int) -> Bool {
+  after.lineup.all_changes(before.lineup, (id, _, _) => id == user_id or rank >= Role.chair.rank())
+}
+
 // ## Meetings
 
 pub fn meetings_are_chaired(before: State, after: State, rank: Int) -> Bool {
@@ -158,10 +165,6 @@ pub fn room_is_empty_between_meetings(before: State, after: State) -> Bool {
 }
 
 // ## Talks
-
-pub fn only_own_slot(before: State, after: State, user_id: Str, rank: Int) -> Bool {
-  after.lineup.all_changes(before.lineup, (id, _, _) => id == user_id or rank >= Role.chair.rank())
-}
 
 pub fn talks_are_chaired(before: State, after: State, rank: Int) -> Bool {
   after.talks.all_changes(before.talks, (_, _, _) => rank >= Role.chair.rank())
@@ -200,13 +203,6 @@ pub fn talks_are_fixed(before: State, after: State) -> Bool {
   })
 }
 
-pub fn marked_talks_stay(before: State, after: State) -> Bool {
-  after.talks.all_changes(
-    before.talks,
-    (id, _, talk) => talk is not none or after.cards.count_under(id) == 0,
-  )
-}
-
 // ## Listeners
 
 pub fn talks_open_with_the_room(before: State, after: State) -> Bool {
@@ -238,6 +234,13 @@ pub fn meetings_outlast_their_talks(before: State, after: State) -> Bool {
     or after.talks.all_by(it => it.open_for).values().all(talk => talk.listener_ids is none)
 }
 
+pub fn only_listeners_mark(before: State, after: State) -> Bool {
+  after.cards.all_changes(before.cards, ((talk_id, listener_id), _, _) => {
+    ids = after.talks.get(talk_id)?.listener_ids else return true
+    ids.has(listener_id)
+  })
+}
+
 // ## Passes
 
 pub fn only_own_passes(before: State, after: State, user_id: Str) -> Bool {
@@ -259,13 +262,6 @@ pub fn passes_end_with_a_card(before: State, after: State) -> Bool {
 }
 
 // ## Cards
-
-pub fn only_listeners_mark(before: State, after: State) -> Bool {
-  after.cards.all_changes(before.cards, ((talk_id, listener_id), _, _) => {
-    ids = after.talks.get(talk_id)?.listener_ids else return true
-    ids.has(listener_id)
-  })
-}
 
 pub fn nobody_marks_own_talk(before: State, after: State) -> Bool {
   after.cards.all_changes(before.cards, ((talk_id, listener_id), _, _) => {
@@ -292,4 +288,11 @@ pub fn cards_are_complete(before: State, after: State) -> Bool {
     card = stored.read(private_rows.read_as(stored.owner)) else return false
     after.talks.get(talk_id)?.habit_ids == card.lines.map(line => line.habit_id)
   })
+}
+
+pub fn marked_talks_stay(before: State, after: State) -> Bool {
+  after.talks.all_changes(
+    before.talks,
+    (id, _, talk) => talk is not none or after.cards.count_under(id) == 0,
+  )
 }

@@ -1,9 +1,16 @@
-// The rules in state.stet are each about one change. This proves what they add up to: after any
-// number of changes, a habit is saved as cured just when its streak has reached three.
+// The rules in state.stet are each about one change. This proves what they add up to, after any
+// number of changes to a club that began empty:
+// - A habit is saved as cured just when its streak has reached three.
+// - A meeting's talk only has cards from its listeners, and its speaker isn't one of them.
+// - Every card is for someone else's talk, which the numbers of cards given rely on.
+//
+// `new_club_is_sound` starts the induction, and the end of `State.rules` has its step.
 import ./brief
 import ./lemmas
 import ./rows { Talk }
 import ./state { State }
+
+// ## Cures
 
 pub spec fn is_sound(db: State) -> Bool {
   cures_match_streaks(db) and has_one_open_talk_each(db) and talks_list_own_habits(db)

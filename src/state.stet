@@ -141,7 +141,8 @@ pub State is saved_state.Stored {
   staff_role = Role.chair.rank()  // The lowest rank for an export that takes `Staff`.
 
   // This runs after every change, whichever mutation, job or sign-up made it. If a rule is broken,
-  // nothing is saved. `proved require` has `stet prove` show that no change can break it.
+  // nothing is saved. `proved require` has `stet prove` show that no change can break it. Each
+  // rule's test is under the same heading in rules.stet.
   fn rules(before: State, after: State, edit tx: saved_state.Tx) {
     // A new table won't compile until it's listed here, as a reminder to give it a rule.
     State {
@@ -156,6 +157,8 @@ pub State is saved_state.Stored {
       room: _,
       passes: _,
     } = after
+
+    // ## People
 
     own_name = tx.keeps_rule(
       "only a chair can set someone else's name",
@@ -209,6 +212,8 @@ pub State is saved_state.Stored {
     )
     proved require let_in
 
+    // ## Habits
+
     own_habits = tx.keeps_rule(
       "only its owner chooses, edits or removes a habit",
       rules.only_own_habits(before, after, tx.user_id),
@@ -239,11 +244,15 @@ pub State is saved_state.Stored {
     )
     proved require declared
 
+    // ## The line-up
+
     own_slot = tx.keeps_rule(
       "only a chair changes someone else's place in the line-up",
       rules.only_own_slot(before, after, tx.user_id, tx.role),
     )
     proved require own_slot
+
+    // ## Meetings
 
     meetings_chaired = tx.keeps_rule(
       "only a chair starts or ends a meeting, and there's one at a time",
@@ -261,6 +270,8 @@ pub State is saved_state.Stored {
       "no newcomer, invited or disabled person is checked in",
       rules.only_members_check_in(before, after, tx.members),
     )
+
+    // ## Talks
 
     chaired = tx.keeps_rule(
       "only a chair opens, closes or cancels a talk",
@@ -286,6 +297,8 @@ pub State is saved_state.Stored {
     )
     proved require talks_are_fixed
 
+    // ## Listeners
+
     right_listeners = tx.keeps_rule(
       "a meeting's talk opens with everyone else in the room as its listeners",
       rules.talks_open_with_the_room(before, after),
@@ -310,6 +323,8 @@ pub State is saved_state.Stored {
     )
     proved require from_listeners
 
+    // ## Passes
+
     own_pass = tx.keeps_rule(
       "a pass comes from a listener who has no card in, while their talk is open",
       rules.only_own_passes(before, after, tx.user_id),
@@ -321,6 +336,8 @@ pub State is saved_state.Stored {
       rules.passes_end_with_a_card(before, after),
     )
     proved require passes_end
+
+    // ## Cards
 
     not_own_talk =
       tx.keeps_rule("nobody marks their own talk", rules.nobody_marks_own_talk(before, after))
@@ -347,6 +364,8 @@ pub State is saved_state.Stored {
     cards_stay =
       tx.keeps_rule("a talk that has cards isn't canceled", rules.marked_talks_stay(before, after))
     proved require cards_stay
+
+    // ## What the rules add up to
 
     // These never run. Only a test that breaks a rule on purpose may skip them (package.stet).
     if not tx.skips_proof {
