@@ -1,18 +1,17 @@
 import server/access_test { Customer }
 import server/scenarios { TestClient, anonymous }
 import server/two_worlds
-import ./account { joined, signed_in }
 import ./cards { Answers }
 import ./chairing
 import ./habits
 import ./lineup
 import ./main { play }
 import ./meetings
-import ./people { admitted, id_of, invited }
 import ./reports
-import ./scenes { advice_card, new_club }
+import ./scene_people { admitted, id_of, invited, joined, signed_in }
+import ./scenes { advice_card, awaited, new_club }
 import ./talks
-import ./waiting { awaited }
+import ./people
 
 // Whatever the club is meant to share.
 const shared_by_members: List<access_test.Exception> = [

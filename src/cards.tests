@@ -1,9 +1,10 @@
-import test_tabs { BrowserTab, css }
-import server/scenarios { anonymous, becomes_true }
-import ./account { joined }
+import test_tabs { css }
+import server/scenarios { anonymous }
 import ./chairing
 import ./habits
 import ./main { play }
+import ./scene_pages { mark_both_habits }
+import ./scene_people { joined }
 import ./scenes { new_club }
 
 with scenarios
@@ -94,11 +95,6 @@ test "a talk can't be canceled while it has a card" {
 }
 
 // ## Through the page
-
-pub fn mark_both_habits(tab: BrowserTab) {
-  tab.click("Rushing: Absent")
-  tab.click("Staring at notes: Present")
-}
 
 test "a listener fills in a card, corrects it, and can read it after the talk" with test_tabs {
   play(() => {

@@ -1,22 +1,16 @@
 // How many cards each member has given, on the Club screen.
 import calls { Edit, Seen }
 import test_tabs { css }
-import server/scenarios { becomes_true, TestClient }
-import ./account { signed_in }
+import server/scenarios { becomes_true }
 import ./cards
 import ./chairing
 import ./club
 import ./main { play }
-import ./names { rename }
-import ./people { invited }
-import ./scenes { advice_card, new_club, race }
+import ./scene_people { invited, rename, signed_in }
+import ./scenes { advice_card, cards_given, new_club, race }
+import ./people
 
 with scenarios
-
-// The numbers that this reader is sent, as in "ann 0, bo 2".
-pub fn cards_given(reader: TestClient) -> Text {
-  reader.send(Server.club.profiles()).map(it => "{it.name} {it.cards_given}").join(", ")
-}
 
 test "each member's cards are shown beside their talks, and leave the order and totals alone"
     with test_tabs {

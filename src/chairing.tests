@@ -1,13 +1,11 @@
-import tasks
 import test_tabs { css }
 import server/scenarios { becomes_true }
-import ./account { joined }
 import ./habits
-import ./invitations { accept }
 import ./main { play, play_on_old_data }
-import ./people { id_of, invited }
+import ./scene_people { accept, id_of, invited, joined, signed_in }
 import ./scenes { new_club, race }
 import ./talks
+import ./people
 
 with scenarios
 
@@ -33,7 +31,7 @@ test "a member can't open, close or cancel a talk, even their own" {
 
 test "a chair who is disabled or demoted can't go on chairing from the screen that they had" {
   play(() => {
-    (club, admin, is_disabled) = (new_club(), account.signed_in("admin"), each(true, false))
+    (club, admin, is_disabled) = (new_club(), signed_in("admin"), each(true, false))
     talk = club.open()
     club.bo.send(Server.lineup.join("Tides"))
     place = Seen.of(club.cleo.send(Server.lineup.list())[0].place)
@@ -103,7 +101,7 @@ test "speakers whose names differ only in their spacing are told apart" {
 test "two chairs who call the same speaker at once open one talk" {
   play(() => {
     club = new_club()
-    chairs = [club.cleo, account.signed_in("admin")]
+    chairs = [club.cleo, signed_in("admin")]
     replies = race(2, i => chairs[i].post_call(Server.chairing.open(club.ann_id, "Bees")))
     expect replies.count(reply => reply.contains("already have an open talk")) == 1
     expect club.bo.send(Server.talks.open_now()).size == 1

@@ -2,13 +2,14 @@ import calls
 import tasks
 import test_tabs { css }
 import server/scenarios { wait }
-import ./account { joined }
 import ./cards { Answer, Answers }
 import ./chairing
-import ./habits { state_with_a_hoarder, too_little_for_a_hoard }
+import ./hoard { state_with_a_hoarder, too_little_for_a_hoard }
 import ./main { play }
-import ./progress { column }
+import ./scene_pages { column }
+import ./scene_people { joined }
 import ./scenes { new_club }
+import ./habits
 
 with scenarios
 

@@ -1,14 +1,13 @@
 // Someone who is a newcomer again may take any name, so theirs isn't shown.
 import test_tabs { css }
 import server/scenarios { becomes_true, kill, start }
-import ./account { signed_in }
 import ./chairing
 import ./main { play }
-import ./names { rename }
-import ./people { id_of }
 import ./reports
+import ./scene_people { id_of, rename, signed_in }
 import ./scenes { new_club }
 import ./talks
+import ./people
 
 with scenarios
 

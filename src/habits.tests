@@ -1,8 +1,9 @@
 import tasks
 import test_tabs { css }
 import server/scenarios
+import ./hoard { state_with_a_hoarder, too_little_for_a_hoard }
 import ./main { play }
-import ./people { admitted }
+import ./scene_people { admitted }
 import ./scenes { new_club, race }
 import ./talks
 
@@ -136,24 +137,6 @@ test "a cured habit can't be changed, but can be started again" with test_tabs {
     expect tab.count(css(".pip.earned")) == 0 and tab.texts(css(".cured a")) == ["Rushing"]
   })
 }
-
-// Nothing limits how many habits a member sets aside. Ann's take up over 3 MB.
-pub fn state_with_a_hoarder() -> State {
-  var db = State {}
-  for i in 0..20_000 {
-    db.habits.put("{i}", Habit {
-      owner_id: "ann",
-      name: "Um",
-      hint: "x".repeat(160),
-      status: :set_aside,
-    })
-  }
-
-  db
-}
-
-// Memory stands in for time, which depends on the machine.
-pub const too_little_for_a_hoard = tasks.Limits { memory: 1 << 20 }
 
 test "other writers don't wait while a member's set-aside habits are read" {
   (db, me) = (state_with_a_hoarder(), access.fake_member("ann"))

@@ -1,13 +1,15 @@
 // A half-written card is its listener's alone, and only their own Sign out erases it.
 import test_tabs { BrowserTab, open_tab }
 import server/scenarios { anonymous, checkpoint, move_clock, wait }
-import ./account { mailed_code, sign_in_by_form, signed_in }
 import ./main { play }
 import ./people
 import ./reset
+import ./scene_pages { sign_in_by_form }
+import ./scene_people { mailed_code, signed_in }
 import ./scenes { new_club }
 import ./habits
 import ./chairing
+import ./account
 
 with scenarios, test_tabs
 

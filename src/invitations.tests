@@ -1,27 +1,14 @@
 // An invitation lasts only as long as its sender's standing.
 import server/scenarios { TestClient, anonymous, checkpoint, consistently, kill, start }
-import ./account { joined, mailed_code, signed_in }
 import ./main { play }
 import ./habits
-import ./people { id_of, invited }
 import ./reset
+import ./scene_people { accept, id_of, invited, joined, mailed_code, send_invitation, signed_in }
 import ./scenes { race }
+import ./people
+import ./account
 
 with scenarios
-
-// Returns the code in the link that's mailed.
-pub fn send_invitation(sender: TestClient, name: Str, role: Role = :member) -> Text {
-  since = checkpoint()
-  sender.send(Server.people.invite(name, "{name}@example.com", role))
-  mailed_code(name, since)
-}
-
-// Follows a link, and returns whether it worked.
-pub fn accept(code: Str) -> Bool {
-  reply = anonymous().post_call(Server.reset.set_password(code, "a-password"))
-  expect reply.status() == 200 or reply.contains("bad-link")
-  reply.status() == 200
-}
 
 fn listed(admin: TestClient) -> List<Text> {
   admin.send(Server.people.list()).map(person => person.name).sorted()

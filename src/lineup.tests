@@ -1,11 +1,11 @@
 import test_tabs { css }
 import server/scenarios
-import ./account { joined }
 import ./chairing
 import ./main { play }
-import ./people { id_of }
 import ./roles { Role }
+import ./scene_people { id_of, joined, signed_in }
 import ./scenes { new_club }
+import ./people
 
 with scenarios
 
@@ -91,7 +91,7 @@ test "someone who is made a newcomer again loses their place" {
   play(() => {
     club = new_club()
     club.ann.send(Server.lineup.join("Bees"))
-    account.signed_in("admin").send(Server.people.set_role(club.ann_id, :newcomer))
+    signed_in("admin").send(Server.people.set_role(club.ann_id, :newcomer))
     expect club.cleo.send(Server.lineup.list()).is_empty()
   })
 }
@@ -101,14 +101,14 @@ type Events = List<Event> where it.size <= 10
 
 test "a place lasts just as long as its speaker is in the club" (events: Events) {
   play(() => {
-    (_, admin) = (joined("ann"), account.signed_in("admin"))
+    (_, admin) = (joined("ann"), signed_in("admin"))
     id = id_of(admin, "ann")
     arrival: List<Event> = [:let_in, :line_up]
     var has_place = false, is_in_club = false
     for event in arrival + events {
       match event {
         :line_up => if is_in_club and not has_place {
-          account.signed_in("ann").send(Server.lineup.join("Bees"))
+          signed_in("ann").send(Server.lineup.join("Bees"))
           has_place = true
         }
         :let_in => _ = admin.post_call(Server.people.let_in(id))

@@ -1,12 +1,11 @@
 // Who may mark a meeting's talk.
 import test_tabs { css }
 import server/scenarios { becomes_true, wait }
-import ./account { signed_in }
 import ./chairing
 import ./main { play }
 import ./meetings
-import ./people { invited }
-import ./progress { column }
+import ./scene_pages { column }
+import ./scene_people { invited, signed_in }
 import ./scenes { advice_card, new_club, race }
 
 with scenarios

@@ -1,7 +1,7 @@
 // Scenes run the real main on a simulated network, disk and clock.
 import server/scenarios
-import ./account { mailed_code }
 import ./old_data { save_old_data, save_unindexed_cards }
+import ./scene_people { mailed_code }
 import ./scenes { new_club }  // so that stet eval has it
 
 // Starts the server and runs a scene.

@@ -1,12 +1,12 @@
 import test_tabs { css }
 import server/scenarios { becomes_true, kill, start, wait }
-import ./account { joined, signed_in }
 import ./chairing
 import ./club
 import ./main { play }
-import ./names { rename }
-import ./people { id_of, invited }
+import ./scene_people { id_of, invited, joined, rename, signed_in }
 import ./scenes { new_club, race }
+import ./account
+import ./people
 
 with scenarios
 

@@ -1,14 +1,13 @@
 // What happens between people, and when the network, the clock or the server lets them down.
-import tasks
 import test_tabs { css }
 import server/scenarios { kill, move_clock, start, wait }
-import ./account { sign_in_by_form }
-import ./cards { mark_both_habits }
 import ./chairing
 import ./habits
 import ./main { play }
+import ./scene_pages { mark_both_habits, sign_in_by_form }
 import ./scenes { new_club, race }
 import ./talks
+import ./cards
 
 with scenarios
 

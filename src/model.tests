@@ -4,16 +4,16 @@
 import calls { Edit, Seen }
 import server/scenarios { kill, Reply, start, TestClient }
 import ../share/streaks { Mark }
-import ./account { signed_in }
 import ./cards { Answer, Answers }
 import ./chairing
 import ./club
 import ./habits
 import ./main { play }
 import ./meetings
-import ./people { invited }
 import ./reports
+import ./scene_people { invited, signed_in }
 import ./talks
+import ./people
 
 // With so few of each, the steps often meet.
 type Who = ann | bo | di

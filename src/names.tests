@@ -1,25 +1,21 @@
 // No two members come to have the same name.
 import calls { Edit }
 import test_tabs { css }
-import server/scenarios {
-  Reply, TestClient, anonymous, becomes_true, checkpoint, consistently, start,
-}
+import server/scenarios { TestClient, anonymous, becomes_true, checkpoint, consistently, start }
 import server/two_worlds
-import ./account { joined, mailed_code, signed_in }
 import ./habits
-import ./invitations { accept, send_invitation }
 import ./main { play }
 import ./meetings
-import ./people { id_of, invited }
 import ./reports
+import ./scene_people {
+  accept, false_notice, id_of, invited, joined, mailed_code, rename, send_invitation, signed_in,
+}
 import ./scenes { new_club, race }
 import ./chairing
+import ./people
+import ./account
 
 with scenarios
-
-pub fn rename(client: TestClient, name: Str) -> Reply {
-  client.post_call(Server.account.rename(Edit.of(client.send(Server.account.my_name()), name)))
-}
 
 // Returns a newcomer who has taken this name, and their account's id.
 fn waiting_as(address: Str, name: Str) -> (TestClient, Text) {
@@ -87,7 +83,6 @@ test "a name is saved with the invisible characters that it was typed with" {
   })
 }
 
-pub const false_notice = "Ed Jones (ed@example.com) is waiting to join.\u{202e}"
 const unseen = "A name needs at least one character that can be seen."
 
 const turned =

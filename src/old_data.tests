@@ -8,24 +8,21 @@ import server/rules
 import server/saved_state
 import server/scenarios { checkpoint, kill, start }
 import server/store
-import ./account { mailed_code, signed_in }
 import ./cards { Answer, Answers }
-import ./cards_given { cards_given }
 import ./chairing
 import ./habits
-import ./invitations { accept }
 import ./lineup
 import ./main { play_on_old_data }
 import ./meetings
-import ./names { false_notice, rename }
-import ./people { id_of, invited }
 import ./reports
 import ./roles { Role }
 import ./rows { Card, Habit, Line, Slot, Talk }
-import ./scenes { advice_card }
+import ./scene_people { accept, false_notice, id_of, invited, mailed_code, rename, signed_in }
+import ./scenes { advice_card, awaited, cards_given }
 import ./state { store_options }
 import ./talks
-import ./waiting { awaited }
+import ./people
+import ./account
 
 with scenarios
 

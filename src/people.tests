@@ -1,31 +1,10 @@
-import test_tabs { open_tab }
-import server/scenarios { TestClient, anonymous, becomes_true, checkpoint }
-import ./account { joined, mailed_code, signed_in }
+import test_tabs
+import server/scenarios { anonymous, becomes_true, checkpoint }
 import ./habits
 import ./main { play }
 import ./people
 import ./reset
-import ./roles { Role }
-
-// Returns someone whom the admin has invited, and their account's id.
-pub fn invited(name: Str, role: Role = :member) -> (TestClient, Text) {
-  (admin, since) = (signed_in("admin"), checkpoint())
-  admin.send(Server.people.invite(name, "{name}@example.com", role))
-  anonymous().send(Server.reset.set_password(mailed_code(name, since), "a-password"))
-  (signed_in(name), id_of(admin, name))
-}
-
-// Returns someone who has joined, and has been let in.
-pub fn admitted(name: Str) -> TestClient {
-  (newcomer, admin) = (joined(name), signed_in("admin"))
-  admin.send(Server.people.let_in(id_of(admin, name)))
-  newcomer
-}
-
-pub fn id_of(staff: TestClient, name: Str) -> Text {
-  everyone = staff.send(Server.people.list())
-  copy (everyone.first_where(it => it.email == "{name}@example.com") else panic("not listed")).id
-}
+import ./scene_people { admitted, id_of, invited, joined, mailed_code, signed_in }
 
 test "an admin invites someone as a chair, demotes them, and disables them"
     with scenarios, test_tabs {

@@ -1,12 +1,10 @@
 // Plays generated changes to accounts on the server and on a plain model of NOTES.md, and compares
 // them after every step.
 import server/scenarios { checkpoint, kill, Reply, start, TestClient }
-import ./account { joined, mailed_code, signed_in }
-import ./invitations { accept }
 import ./main { play }
-import ./names { rename }
-import ./people { id_of }
 import ./roles { Role }
+import ./scene_people { accept, id_of, joined, mailed_code, rename, signed_in }
+import ./people
 
 // Each is an address. With so few, the steps often meet. `admin` is never changed.
 type Who = eve | cleo | fay | gus | hal

@@ -2,6 +2,7 @@ import test_tabs { BrowserTab, css }
 import server/scenarios { becomes_true, wait }
 import ../share/streaks { Mark }
 import ./main { play }
+import ./scene_pages { column }
 import ./scenes { new_club }
 
 with scenarios
@@ -88,10 +89,6 @@ test "a stubborn habit's chart has its last ten talks, and its newest tips come 
     expect bar_heights(tab, "absent") == "0, 0, 0, 0, 0, 0, 0, 0, 0, 72"
     expect tab.texts(css("blockquote")) == List.filled_by(11, i => "Tip {11 - i}")
   })
-}
-
-pub fn column(tab: BrowserTab, number: Int) -> Text {
-  tab.texts(css("tbody tr > :nth-child({number})")).join(", ")
 }
 
 fn bar_heights(tab: BrowserTab, mark: Str) -> Text {

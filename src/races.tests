@@ -2,15 +2,15 @@
 // and what's saved agrees with what both were told.
 import calls { Seen }
 import server/scenarios
-import ./account { joined, signed_in }
 import ./cards
 import ./chairing
 import ./habits
 import ./lineup
 import ./main { play }
-import ./people { id_of }
+import ./scene_people { id_of, joined, signed_in }
 import ./scenes { new_club, race }
 import ./talks
+import ./people
 
 with scenarios
 

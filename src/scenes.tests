@@ -5,9 +5,10 @@ import server/scenarios { Reply, set_disk_fault, TestClient }
 import ../share/streaks { Mark }
 import ./cards { Answer, Answers }
 import ./chairing
+import ./club
 import ./habits
 import ./meetings
-import ./people { invited }
+import ./scene_people { invited }
 import ./talks
 
 // Cleo chairs, Ann speaks, and Bo and Di listen. `rushing` and `notes` are the ids of Ann's habits.
@@ -94,6 +95,17 @@ pub fn advice_card(talk: Str) -> ExportCall<Answers> {
 pub fn Club.counts(self, talk: Str) -> (Int, Int?) {
   shown = @ann.send(Server.talks.one(talk))
   (shown.card_count, shown.listener_count)
+}
+
+// Whom this reader is told that a talk waits for, or "hidden".
+pub fn awaited(reader: TestClient, talk: Str) -> Text {
+  people = reader.send(Server.talks.one(talk)).waiting_for else return "hidden"
+  people.map(person => person.name).join(", ")
+}
+
+// The numbers of cards given that this reader is sent, as in "ann 0, bo 2".
+pub fn cards_given(reader: TestClient) -> Text {
+  reader.send(Server.club.profiles()).map(it => "{it.name} {it.cards_given}").join(", ")
 }
 
 // Has Ann give a whole talk, in which Bo, Di and Cleo, in that order, give these marks for rushing.

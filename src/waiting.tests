@@ -1,25 +1,20 @@
 // Passes, and whose cards are still to come.
-import calls { Edit, Seen }
+import calls { Seen }
 import test_tabs { css }
-import server/scenarios { becomes_true, TestClient, wait }
-import ./account { signed_in }
-import ./cards { mark_both_habits }
+import server/scenarios { becomes_true, wait }
 import ./chairing
 import ./habits
 import ./lineup
 import ./main { play }
 import ./meetings
-import ./people { invited }
-import ./scenes { new_club, race }
+import ./scene_pages { mark_both_habits }
+import ./scene_people { invited, signed_in }
+import ./scenes { awaited, new_club, race }
 import ./talks
+import ./cards
+import ./people
 
 with scenarios
-
-// The names that this reader is sent, or "hidden".
-pub fn awaited(reader: TestClient, talk: Str) -> Text {
-  people = reader.send(Server.talks.one(talk)).waiting_for else return "hidden"
-  people.map(person => person.name).join(", ")
-}
 
 test "a talk waits for each listener who is in the room, and has neither a card nor a pass" {
   play(() => {

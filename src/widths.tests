@@ -2,15 +2,15 @@
 import calls { Edit }
 import test_tabs { BrowserTab, css }
 import server/scenarios { TestClient }
-import ./account { joined, signed_in }
 import ./habits
 import ./lineup
 import ./main { play }
 import ./meetings
-import ./names { rename }
-import ./people { invited }
+import ./scene_people { invited, joined, rename, signed_in }
 import ./scenes { new_club }
 import ./chairing
+import ./account
+import ./people
 
 with scenarios, test_tabs
 
