@@ -1,8 +1,8 @@
 import test_tabs { open_tab }
-import server/scenarios { anonymous, checkpoint }
+import server/scenarios { anonymous }
 import ./main { play }
 import ./scene_pages { sign_in_by_form }
-import ./scene_people { joined, mailed_code, post_join, signed_in }
+import ./scene_people { code_to_join, joined, post_join, signed_in }
 
 test "signing in takes the right password, which its owner can change" with scenarios, test_tabs {
   play(() => {
@@ -20,9 +20,7 @@ test "signing in takes the right password, which its owner can change" with scen
 
 test "nobody joins without the code that was mailed to their address" with scenarios {
   play(() => {
-    since = checkpoint()
-    _ = post_join("ann", none)
-    expect post_join("bo", mailed_code("ann", since)).contains("That code is wrong")
+    expect post_join("bo", "bo", code_to_join("ann", "ann")).contains("That code is wrong")
     expect anonymous().send(Server.account.sign_in("bo@example.com", "a-password")) fails _
   })
 }

@@ -5,7 +5,7 @@ import ./habits
 import ./main { play }
 import ./scene_pages { mark_both_habits }
 import ./scene_people { joined }
-import ./scenes { new_club }
+import ./scenes { advice_card, new_club }
 
 with scenarios
 
@@ -16,8 +16,7 @@ test "a speaker can't mark their own talk, even if they're the chair" {
       and e.message == "You can't mark your own talk."
 
     talk = club.cleo.send(Server.chairing.open(club.cleo_id, "Gavels"))
-    praise = Edit.of(Answers { lines: [] }, Answers { lines: [], advice: "Superb." })
-    expect club.cleo.send(Server.cards.hand_in(talk, praise)) fails e
+    expect club.cleo.send(advice_card(talk)) fails e
       and e.message == "You can't mark your own talk."
   })
 }
@@ -60,14 +59,11 @@ test "a card can't skip a habit, repeat one, or mark one that the talk doesn't l
 
 test "a talk with no habits takes advice, but not an empty card" {
   play(() => {
-    (club, blank) = (new_club(), Answers { lines: [] })
+    club = new_club()
     talk = club.cleo.send(Server.chairing.open(club.bo_id, "Hello"))
-    expect club.di.send(Server.cards.hand_in(talk, Edit.of(blank, blank))) fails e
+    expect club.di.send(advice_card(talk, advice: "")) fails e
       and e.message.contains("write some advice")
-    _ = club.di.send(Server.cards.hand_in(talk, Edit.of(blank, Answers {
-      ..blank,
-      advice: "Smile.",
-    })))
+    _ = club.di.send(advice_card(talk))
   })
 }
 

@@ -3,7 +3,7 @@ import server/scenarios { becomes_true }
 import ./habits
 import ./main { play, play_on_old_data }
 import ./scene_people { accept, id_of, invited, joined, signed_in }
-import ./scenes { new_club, race }
+import ./scenes { first_place, new_club, race }
 import ./talks
 import ./people
 
@@ -34,7 +34,7 @@ test "a chair who is disabled or demoted can't go on chairing from the screen th
     (club, admin, is_disabled) = (new_club(), signed_in("admin"), each(true, false))
     talk = club.open()
     club.bo.send(Server.lineup.join("Tides"))
-    place = Seen.of(club.cleo.send(Server.lineup.list())[0].place)
+    place = first_place(club.cleo)
     if is_disabled {
       admin.send(Server.people.set_disabled(club.cleo_id, true))
     } else {

@@ -1,14 +1,12 @@
-import calls
 import tasks
 import test_tabs { css }
 import server/scenarios { wait }
-import ./cards { Answer, Answers }
 import ./chairing
 import ./hoard { state_with_a_hoarder, too_little_for_a_hoard }
 import ./main { play }
 import ./scene_pages { column }
 import ./scene_people { joined }
-import ./scenes { new_club }
+import ./scenes { clean_card, new_club }
 import ./habits
 
 with scenarios
@@ -64,11 +62,9 @@ test "the newest cure is announced first" with test_tabs {
   play(() => {
     club = new_club()
     for _ in 0..3 { _ = club.give_talk([:absent]) }
-    blank = Answers { lines: [Answer { habit_id: club.notes }] }
-    marked = Answers { lines: [Answer { habit_id: club.notes, mark: :absent }] }
     for _ in 0..3 {
       talk = club.open()
-      _ = club.bo.send(Server.cards.hand_in(talk, calls.Edit.of(blank, marked)))
+      _ = club.bo.send(clean_card(talk, club.notes))
       club.close(talk)
     }
 
@@ -83,11 +79,9 @@ test "the meeting screen announces the six latest cures, and the club's screen h
     club = new_club()
     for number in 1..=7 {
       habit_id = club.di.send(Server.habits.choose("Habit {number}", ""))
-      blank = Answers { lines: [Answer { habit_id }] }
-      marked = Answers { lines: [Answer { habit_id, mark: :absent }] }
       for _ in 0..3 {
         talk = club.cleo.send(Server.chairing.open(club.di_id, "Tides"))
-        _ = club.bo.send(Server.cards.hand_in(talk, calls.Edit.of(blank, marked)))
+        _ = club.bo.send(clean_card(talk, habit_id))
         club.close(talk)
       }
     }

@@ -4,7 +4,7 @@ import ./chairing
 import ./main { play }
 import ./roles { Role }
 import ./scene_people { id_of, joined, signed_in }
-import ./scenes { new_club }
+import ./scenes { first_place, new_club }
 import ./people
 
 with scenarios
@@ -54,7 +54,7 @@ test "a member can leave the line-up, but can't remove another or open their own
   play(() => {
     club = new_club()
     club.ann.send(Server.lineup.join("Bees"))
-    seen = Seen.of(club.bo.send(Server.lineup.list())[0].place)
+    seen = first_place(club.bo)
     expect club.bo.send(Server.lineup.remove(seen)) fails e and e.kind is :forbidden
     expect club.ann.send(Server.chairing.call_up(seen)) fails e and e.kind is :forbidden
     expect joined("mal").send(Server.lineup.remove(seen)) fails e and e.code == "newcomer"
@@ -66,7 +66,7 @@ test "a chair whose screen is behind doesn't open a talk twice, or one that they
   play(() => {
     club = new_club()
     club.ann.send(Server.lineup.join("Bees"))
-    calling = Server.chairing.call_up(Seen.of(club.cleo.send(Server.lineup.list())[0].place))
+    calling = Server.chairing.call_up(first_place(club.cleo))
     club.close(club.cleo.send(calling))
     expect club.cleo.send(calling) fails e and e.message == "That talk is no longer in the line-up."
     club.ann.send(Server.lineup.join("Wasps"))
@@ -79,7 +79,7 @@ test "a speaker keeps their place if they can't be called yet, and loses it if t
     club = new_club()
     _ = club.open()
     club.ann.send(Server.lineup.join("Wasps"))
-    seen = Seen.of(club.cleo.send(Server.lineup.list())[0].place)
+    seen = first_place(club.cleo)
     expect club.cleo.send(Server.chairing.call_up(seen)) fails e and e.message.contains("open talk")
     expect club.cleo.send(Server.lineup.list()).size == 1
     club.cleo.send(Server.people.set_disabled(club.ann_id, true))

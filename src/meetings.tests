@@ -5,7 +5,6 @@ import ./club
 import ./main { play }
 import ./scene_people { id_of, invited, joined, rename, signed_in }
 import ./scenes { new_club, race }
-import ./account
 import ./people
 
 with scenarios
@@ -67,8 +66,7 @@ test "opening a talk in a meeting checks its speaker in" {
 test "the room is in alphabetical order, whatever the case or the accents" {
   play(() => {
     (club, (zoe, _), (emile, _)) = (new_club(), invited("zoe"), invited("emile"))
-    _ = emile.send(Server.account.rename(calls.Edit.of("emile", "Émile")))
-    _ = zoe.send(Server.account.rename(calls.Edit.of("zoe", "Zoe")))
+    expect rename(emile, "Émile").status() == 200 and rename(zoe, "Zoe").status() == 200
     club.meet([zoe, emile, club.bo])
     expect club.room() == ["bo", "cleo", "Émile", "Zoe"]
   })

@@ -8,7 +8,8 @@ import ./main { play }
 import ./meetings
 import ./reports
 import ./scene_people {
-  accept, false_notice, id_of, invited, joined, mailed_code, rename, send_invitation, signed_in,
+  accept, code_to_join, false_notice, id_of, invited, joined, joined_as, post_join, rename,
+  send_invitation, signed_in,
 }
 import ./scenes { new_club, race }
 import ./chairing
@@ -66,12 +67,9 @@ test "invisible characters don't make a name another one" {
       .contains(in_use)
     expect consistently(20s, () => since.outgoing_calls("MAIL").is_empty())
 
-    anonymous().send(Server.account.join(name, "new@example.com", "a-password", none))
-    code = mailed_code("new", since)
-    anonymous().send(Server.account.join(name, "new@example.com", "a-password", code))
-    id = id_of(club.cleo, "new")
+    (newcomer, id) = (joined_as("new", name), id_of(club.cleo, "new"))
     expect club.cleo.post_call(Server.people.let_in(id)).contains(rename_first)
-    expect rename(signed_in("new"), "Clea").status() == 200
+    expect rename(newcomer, "Clea").status() == 200
     club.cleo.send(Server.people.let_in(id))
   })
 }
@@ -93,8 +91,7 @@ test "nobody can choose a name that can't be seen, or that turns text around" {
     (club, newcomer) = (new_club(), joined("mal"))
     (before, since) = (club.cleo.send(Server.people.list()), checkpoint())
     for (name, reason) in [("\u{200e}", unseen), ("\u{3164}", unseen), (false_notice, turned)] {
-      joining = Server.account.join(name, "new@example.com", "a-password", none)
-      expect anonymous().post_call(joining).contains(reason)
+      expect post_join("new", name, none).contains(reason)
       expect club.cleo.post_call(Server.people.invite(name, "new@example.com", :member))
         .contains(reason)
       for client in [newcomer, club.bo, club.cleo, signed_in("admin")] {
@@ -105,11 +102,7 @@ test "nobody can choose a name that can't be seen, or that turns text around" {
     expect consistently(20s, () => since.outgoing_calls("MAIL").is_empty())
 
     // Nor can a visitor change to such a name once their code has come.
-    anonymous().send(Server.account.join("Ed", "new@example.com", "a-password", none))
-    code = mailed_code("new", since)
-    expect anonymous()
-      .post_call(Server.account.join(false_notice, "new@example.com", "a-password", code))
-      .contains(turned)
+    expect post_join("new", false_notice, code_to_join("new", "Ed")).contains(turned)
     expect club.cleo.send(Server.people.list()) == before
   })
 }
@@ -186,15 +179,7 @@ test "a member may be called A former member, which is then taken like any other
 test "a newcomer whose name is taken has to change it before they're let in or given a role" {
   play(() => {
     (_, (cleo, _), admin) = (invited("sam"), invited("cleo", :chair), signed_in("admin"))
-    since = checkpoint()
-    expect anonymous()
-        .post_call(Server.account.join("sam", "new@example.com", "a-password", none))
-        .status()
-      == 200
-    code = mailed_code("new", since)
-    anonymous().send(Server.account.join("sam", "new@example.com", "a-password", code))
-
-    (newcomer, id) = (signed_in("new"), id_of(admin, "new"))
+    (newcomer, id) = (joined_as("new", "sam"), id_of(admin, "new"))
     expect cleo.post_call(Server.people.let_in(id)).contains(rename_first)
     expect admin.post_call(Server.people.set_role(id, :chair)).contains(rename_first)
     expect newcomer.send(Server.habits.mine()) fails e and e.code == "newcomer"
@@ -274,10 +259,7 @@ test "a visitor or a newcomer can't tell whether a name is taken" {
       () => rename(bo, "Max"),
     )
     _ = rename(newcomer, "Sam")
-    since = checkpoint()
-    _ = anonymous().post_call(Server.account.join("Sam", "new@example.com", "a-password", none))
-    code = mailed_code("new", since)
-    _ = anonymous().post_call(Server.account.join("Sam", "new@example.com", "a-password", code))
+    _ = post_join("new", "Sam", code_to_join("new", "Sam"))
   })
 }
 

@@ -8,7 +8,7 @@ import server/rules
 import server/saved_state
 import server/scenarios { checkpoint, kill, start }
 import server/store
-import ./cards { Answer, Answers }
+import ./cards
 import ./chairing
 import ./habits
 import ./lineup
@@ -18,7 +18,7 @@ import ./reports
 import ./roles { Role }
 import ./rows { Card, Habit, Line, Slot, Talk }
 import ./scene_people { accept, false_notice, id_of, invited, mailed_code, rename, signed_in }
-import ./scenes { advice_card, awaited, cards_given }
+import ./scenes { advice_card, awaited, cards_given, clean_card, first_place }
 import ./state { store_options }
 import ./talks
 import ./people
@@ -123,7 +123,7 @@ test "a place that an earlier release left to a newcomer can be removed, but not
   play_on_old_data(old_club, has_talks: true, codes => {
     expect codes.all(code => accept(code))
     admin = signed_in("admin")
-    place = calls.Seen.of(admin.send(Server.lineup.list())[0].place)
+    place = first_place(admin)
     di_id = id_of(admin, "di")
     admin.send(Server.people.turn_away(di_id))
     expect admin.send(Server.lineup.list()).size == 1
@@ -147,9 +147,7 @@ test "a talk from before there were meetings goes on as it did, while one comes 
     expect habit.latest?.streak == 2
 
     cleo.send(Server.chairing.start_meeting())
-    blank = Answers { lines: [Answer { habit_id: habit.id }] }
-    marked = Answers { lines: [Answer { habit_id: habit.id, mark: :absent }] }
-    _ = ed.send(Server.cards.hand_in(old_talk.id, calls.Edit.of(blank, marked)))
+    _ = ed.send(clean_card(old_talk.id, habit.id))
     shown = ed.send(Server.talks.one(old_talk.id))
     expect shown.card_count == 1 and shown.listener_count is none
 
@@ -180,8 +178,7 @@ test "two members who already share a name can do all that they could before" {
     expect codes.all(code => accept(code))
     (admin, sams) = (signed_in("admin"), [signed_in("one"), signed_in("two")])
     talk = admin.send(Server.chairing.open(id_of(admin, "admin"), "Hello"))
-    card = calls.Edit.of(Answers { lines: [] }, Answers { lines: [], advice: "Smile." })
-    for sam in sams { _ = sam.send(Server.cards.hand_in(talk, card)) }
+    for sam in sams { _ = sam.send(advice_card(talk)) }
 
     id = id_of(admin, "one")
     admin.send(Server.people.set_role(id, :chair))

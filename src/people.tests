@@ -1,10 +1,9 @@
 import test_tabs
-import server/scenarios { anonymous, becomes_true, checkpoint }
+import server/scenarios { becomes_true, checkpoint }
 import ./habits
 import ./main { play }
 import ./people
-import ./reset
-import ./scene_people { admitted, id_of, invited, joined, mailed_code, signed_in }
+import ./scene_people { accept, admitted, id_of, invited, joined, mailed_code, signed_in }
 
 test "an admin invites someone as a chair, demotes them, and disables them"
     with scenarios, test_tabs {
@@ -16,7 +15,7 @@ test "an admin invites someone as a chair, demotes them, and disables them"
     office.type("Their email", "ann@example.com")
     office.type("Their role", "chair")
     office.click("Invite")
-    anonymous().send(Server.reset.set_password(mailed_code("ann", since), "a-password"))
+    expect accept(mailed_code("ann", since))
 
     ann = signed_in("ann")
     expect ann.send(Server.people.list()).size == 2

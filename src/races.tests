@@ -8,7 +8,7 @@ import ./habits
 import ./lineup
 import ./main { play }
 import ./scene_people { id_of, joined, signed_in }
-import ./scenes { new_club, race }
+import ./scenes { first_place, new_club, race }
 import ./talks
 import ./people
 
@@ -136,7 +136,7 @@ test "a speaker who leaves the line-up as they're called either gives no talk, o
   play(() => {
     club = new_club()
     club.ann.send(Server.lineup.join("Bees"))
-    place = Seen.of(club.ann.send(Server.lineup.list())[0].place)
+    place = first_place(club.ann)
     replies = race(2, i => match i {
       0 => club.ann.post_call(Server.lineup.remove(place))
       else => club.cleo.post_call(Server.chairing.call_up(place))

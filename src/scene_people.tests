@@ -33,14 +33,25 @@ pub fn mailed_code(name: Str, since: Checkpoint) -> Text {
 
 // ## Joining
 
-pub fn joined(name: Str) -> TestClient {
-  since = checkpoint()
-  _ = post_join(name, none)
-  as_user(name).with_login(post_join(name, mailed_code(name, since)))
+// Returns a newcomer.
+pub fn joined(name: Str) -> TestClient { joined_as(name, name) }
+
+// The same, for someone whose name isn't the start of their address.
+pub fn joined_as(address: Str, name: Str) -> TestClient {
+  reply = post_join(address, name, code_to_join(address, name))
+  expect reply.status() == 200
+  as_user(address).with_login(reply)
 }
 
-pub fn post_join(name: Str, code: Text?) -> Reply {
-  anonymous().post_call(Server.account.join(name, "{name}@example.com", "a-password", code))
+// Makes the first of the two calls that joining takes, and returns the code that's mailed.
+pub fn code_to_join(address: Str, name: Str) -> Text {
+  since = checkpoint()
+  expect post_join(address, name, none).status() == 200
+  mailed_code(address, since)
+}
+
+pub fn post_join(address: Str, name: Str, code: Text?) -> Reply {
+  anonymous().post_call(Server.account.join(name, "{address}@example.com", "a-password", code))
 }
 
 // Returns someone who has joined, and has been let in.
@@ -54,9 +65,8 @@ pub fn admitted(name: Str) -> TestClient {
 
 // Returns someone whom the admin has invited, and their account's id.
 pub fn invited(name: Str, role: Role = :member) -> (TestClient, Text) {
-  (admin, since) = (signed_in("admin"), checkpoint())
-  admin.send(Server.people.invite(name, "{name}@example.com", role))
-  anonymous().send(Server.reset.set_password(mailed_code(name, since), "a-password"))
+  admin = signed_in("admin")
+  expect accept(send_invitation(admin, name, role))
   (signed_in(name), id_of(admin, name))
 }
 

@@ -7,6 +7,7 @@ import ./cards { Answer, Answers }
 import ./chairing
 import ./club
 import ./habits
+import ./lineup { Place }
 import ./meetings
 import ./scene_people { invited }
 import ./talks
@@ -50,6 +51,11 @@ pub fn Club.room(self) -> List<Text> {
   @ann.send(Server.meetings.current())?.room.map(attendee => attendee.name) else []
 }
 
+// The first place in the line-up, as this reader sees it.
+pub fn first_place(reader: TestClient) -> Seen<Place> {
+  Seen.of(reader.send(Server.lineup.list())[0].place)
+}
+
 // Opens a talk for Ann, and returns its id.
 pub fn Club.open(self, title: Str = "Bees") -> Text {
   @cleo.send(Server.chairing.open(@ann_id, title))
@@ -84,11 +90,15 @@ pub fn Club.card(
 }
 
 // The same for a talk that has no habits.
-pub fn advice_card(talk: Str) -> ExportCall<Answers> {
-  Server.cards.hand_in(
-    talk,
-    Edit.of(Answers { lines: [] }, Answers { lines: [], advice: "Smile." }),
-  )
+pub fn advice_card(talk: Str, advice: Str = "Smile.") -> ExportCall<Answers> {
+  Server.cards.hand_in(talk, Edit.of(Answers { lines: [] }, Answers { lines: [], advice }))
+}
+
+// The same for a talk that has just this habit, which the card marks absent.
+pub fn clean_card(talk: Str, habit_id: Str) -> ExportCall<Answers> {
+  blank = Answers { lines: [Answer { habit_id }] }
+  marked = Answers { lines: [Answer { habit_id, mark: :absent }] }
+  Server.cards.hand_in(talk, Edit.of(blank, marked))
 }
 
 // How many cards a talk has, and how many listeners.

@@ -9,7 +9,7 @@ import ./main { play }
 import ./meetings
 import ./scene_pages { mark_both_habits }
 import ./scene_people { invited, signed_in }
-import ./scenes { awaited, new_club, race }
+import ./scenes { awaited, first_place, new_club, race }
 import ./talks
 import ./cards
 import ./people
@@ -22,7 +22,7 @@ test "a talk waits for each listener who is in the room, and has neither a card 
     club.meet([club.bo, club.bo])
     club.cleo.send(Server.chairing.check_in(club.di_id))
     club.ann.send(Server.lineup.join("Bees"))
-    place = Seen.of(club.cleo.send(Server.lineup.list())[0].place)
+    place = first_place(club.cleo)
     talk = club.cleo.send(Server.chairing.call_up(place))
     expect club.room() == ["ann", "bo", "cleo", "di"]
     expect club.counts(talk) == (0, some(3)) and awaited(club.cleo, talk) == "bo, cleo, di"

@@ -1,5 +1,4 @@
 // These measure the page, so they run in Chromium.
-import calls { Edit }
 import test_tabs { BrowserTab, css }
 import server/scenarios { TestClient }
 import ./habits
@@ -9,7 +8,6 @@ import ./meetings
 import ./scene_people { invited, joined, rename, signed_in }
 import ./scenes { new_club }
 import ./chairing
-import ./account
 import ./people
 
 with scenarios, test_tabs
@@ -18,7 +16,7 @@ test "a listener's long name doesn't push a speaker's advice off their phone" {
   set_time_limit(2m)
   play(() => {
     club = new_club()
-    _ = club.bo.send(Server.account.rename(Edit.of("bo", "W".repeat(100))))
+    expect rename(club.bo, word(100)).status() == 200
     talk = club.open()
     _ = club.bo.send(club.card(talk, :absent, :absent, advice: "Smile."))
     club.close(talk)
@@ -33,9 +31,8 @@ test "each screen fits a phone when every text is one word, as long as its type 
   set_time_limit(2m)
   play(() => {
     var club = new_club()
-    people = [(copy club.ann, "ann", "W"), (copy club.bo, "bo", "M"), (joined("mal"), "mal", "W")]
-    for (client, name, last) in people {
-      _ = client.send(Server.account.rename(Edit.of(name, word(99) + last)))
+    for (client, last) in [(copy club.ann, "W"), (copy club.bo, "M"), (joined("mal"), "W")] {
+      expect rename(client, word(99) + last).status() == 200
     }
 
     club.ann.send(Server.habits.remove(club.notes))
@@ -61,7 +58,7 @@ test "on a phone, both of a member's numbers are in view beside the longest name
   set_time_limit(2m)
   play(() => {
     club = new_club()
-    _ = club.bo.send(Server.account.rename(Edit.of("bo", word(100))))
+    expect rename(club.bo, word(100)).status() == 200
     _ = club.give_talk([:absent])
 
     (tab, width) = (club.ann.open_tab("/club"), each(320, 390))
@@ -78,8 +75,8 @@ test "a meeting's screens fit a phone when every name is one word, as long as it
   set_time_limit(2m)
   play(() => {
     club = new_club()
-    for (client, name, last) in [(copy club.bo, "bo", "M"), (copy club.di, "di", "W")] {
-      _ = client.send(Server.account.rename(Edit.of(name, word(99) + last)))
+    for (client, last) in [(copy club.bo, "M"), (copy club.di, "W")] {
+      expect rename(client, word(99) + last).status() == 200
     }
 
     club.meet([club.bo])
