@@ -108,7 +108,7 @@ The code is proved to agree with src/brief.stet, which says separately what the 
 - That with 1,000 talks and 15,000 cards, the built server answers for the Club screen and the meeting screen in under a tenth of a second (test/years_of_talks.py).
 - That no two habits in practice share a name, and that a place in the line-up goes when its speaker leaves the club.
 - That no route's whole reply gives away what's on a card, whose card or pass is in for an open talk, a member's email address, or what to watch for in a habit that's on no open talk. A scene is played twice with different ones.
-- Races, each in several dozen orders or more under `--thorough` (src/races.tests has many), and old screens, lost replies, crashes and restarts (src/mishaps.tests).
+- Races, each in several dozen orders or more under `--thorough`, and old screens, lost replies, crashes and restarts (src/mishaps.tests).
 
 ## Stet's parts
 The page uses the starter's look, extra/data_table for all three tables, icons, avatar, drafts for the card, and the widgets dialog, toasts, menus, tooltips, combobox and relative_time. It leaves out widgets/tabs, since each section has its own address and is reached by a link. Stet has no part for charts, so the two drawings are plain SVG.

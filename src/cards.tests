@@ -4,8 +4,10 @@ import ./chairing
 import ./habits
 import ./main { play }
 import ./scene_pages { mark_both_habits }
-import ./scene_people { joined }
-import ./scenes { advice_card, new_club }
+import ./scene_people { joined, signed_in }
+import ./scenes { advice_card, new_club, race }
+import ./talks
+import ./people
 
 with scenarios
 
@@ -87,6 +89,109 @@ test "a talk can't be canceled while it has a card" {
     club.cleo.send(Server.chairing.cancel(talk))
     expect club.bo.send(club.card(talk, :absent, :absent)) fails e
       and e.message.contains("canceled")
+  })
+}
+
+// ## Races
+
+test "when cards race the close, exactly those that were accepted are counted" {
+  play(() => {
+    club = new_club()
+    talk = club.open()
+    listeners = [club.bo, club.di, club.cleo]
+    replies = race(4, i => match listeners.get(i) {
+      some(listener) => listener.post_call(club.card(talk, :absent, :absent))
+      none => club.cleo.post_call(Server.chairing.close(talk))
+    })
+
+    accepted = replies[..3].count(reply => reply.status() == 200)
+    expect accepted + replies.count(reply => reply.contains("has closed this talk")) == 3
+    expect club.ann.send(Server.habits.one(club.rushing)).rounds[0].tally.absent == accepted
+  })
+}
+
+test "a card that would tie the third talk stops the cure just when it's accepted" {
+  play(() => {
+    club = new_club()
+    for _ in 0..2 { _ = club.give_talk([:absent]) }
+    talk = club.open()
+    _ = club.bo.send(club.card(talk, :absent, :present))
+    replies = race(2, i => match i {
+      0 => club.di.post_call(club.card(talk, :present, :present))
+      else => club.cleo.post_call(Server.chairing.close(talk))
+    })
+
+    is_tied = replies[0].status() == 200
+    expect replies[1].status() == 200 and (is_tied or replies[0].contains("has closed this talk"))
+    habit = club.ann.send(Server.habits.one(club.rushing)).habit
+    expect habit.latest?.streak == if is_tied { 0 } else { 3 }
+    expect (habit.status is :cured(_)) != is_tied
+  })
+}
+
+test "a card that's taken back as the talk closes is counted just when that's refused" {
+  play(() => {
+    club = new_club()
+    talk = club.open()
+    saved = club.bo.send(club.card(talk, :absent, :present))
+    replies = race(2, i => match i {
+      0 => club.bo.post_call(Server.cards.take_back(talk, Seen.of(saved)))
+      else => club.cleo.post_call(Server.chairing.close(talk))
+    })
+
+    is_gone = replies[0].status() == 200
+    expect is_gone or replies[0].contains("has closed this talk")
+    habit = club.ann.send(Server.habits.one(club.rushing)).habit
+    expect habit.latest?.streak == if is_gone { 0 } else { 1 }
+  })
+}
+
+test "a card that's accepted isn't lost to a cancel" {
+  play(() => {
+    club = new_club()
+    talk = club.open()
+    replies = race(2, i => match i {
+      0 => club.bo.post_call(club.card(talk, :absent, :present))
+      else => club.cleo.post_call(Server.chairing.cancel(talk))
+    })
+
+    card_counts = club.di.send(Server.talks.all()).map(listed => listed.card_count)
+    if replies[0].status() == 200 {
+      expect replies[1].contains("already has cards") and card_counts == [1]
+    } else {
+      expect replies[0].contains("may have been canceled") and card_counts.is_empty()
+    }
+  })
+}
+
+test "of two cards from one listener's devices, the one that's accepted is the one that's kept" {
+  play(() => {
+    club = new_club()
+    talk = club.open()
+    replies =
+      race(2, i => club.bo.post_call(club.card(talk, :absent, :absent, advice: "Device {i}")))
+    winner = replies.find_where(reply => reply.status() == 200) else panic("both were refused")
+    expect replies[1 - winner].contains("changed_elsewhere")
+    expect club.bo.send(Server.cards.mine(talk)).answers.advice == "Device {winner}"
+  })
+}
+
+test "a card from someone who is being put out of the club is kept just when it's accepted" {
+  play(() => {
+    (club, admin) = (new_club(), signed_in("admin"))
+    talk = club.open()
+    replies = race(2, i => match i {
+      0 => club.bo.post_call(club.card(talk, :absent, :present))
+      else => admin.post_call(Server.people.set_role(club.bo_id, :newcomer))
+    })
+
+    expect replies[1].status() == 200
+    card_count = club.di.send(Server.talks.one(talk)).card_count
+    if replies[0].status() == 200 {
+      expect card_count == 1
+    } else {
+      expect replies[0].status() == 403 and card_count == 0
+    }
   })
 }
 

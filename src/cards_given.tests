@@ -113,6 +113,8 @@ test "no number moves while a talk is open, so none says whose cards are in" {
   })
 }
 
+// ## Races
+
 test "a card that comes or goes as its talk is closed counts just if the talk kept it" {
   play(() => {
     club = new_club()

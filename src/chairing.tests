@@ -98,6 +98,8 @@ test "speakers whose names differ only in their spacing are told apart" {
   })
 }
 
+// ## Races
+
 test "two chairs who call the same speaker at once open one talk" {
   play(() => {
     club = new_club()

@@ -6,6 +6,7 @@ import ./main { play }
 import ./scene_people { admitted }
 import ./scenes { new_club, race }
 import ./talks
+import ./chairing
 
 with scenarios
 
@@ -50,16 +51,6 @@ test "a habit isn't practiced twice by spacing its words differently" {
     (club, gap) = (new_club(), each("  ", "\u{a0}", " \t"))
     expect club.ann.send(Server.habits.choose("Staring{gap}at notes", "")) fails e
       and e.message == "You're already practicing that."
-  })
-}
-
-test "of five habits that are chosen at once, three are kept" {
-  play(() => {
-    ann = admitted("ann")
-    replies = race(5, i => ann.post_call(Server.habits.choose("Habit {i}", "")))
-    expect replies.count(reply => reply.status() == 200) == 3
-    expect replies.count(reply => reply.contains("already practicing three")) == 2
-    expect ann.send(Server.habits.mine()).size == 3
   })
 }
 
@@ -141,4 +132,49 @@ test "a cured habit can't be changed, but can be started again" with test_tabs {
 test "other writers don't wait while a member's set-aside habits are read" {
   (db, me) = (state_with_a_hoarder(), access.fake_member("ann"))
   tasks.isolated(limits: too_little_for_a_hoard, () => check_room_for(db, me, "Um"))
+}
+
+// ## Races
+
+test "of five habits that are chosen at once, three are kept" {
+  play(() => {
+    ann = admitted("ann")
+    replies = race(5, i => ann.post_call(Server.habits.choose("Habit {i}", "")))
+    expect replies.count(reply => reply.status() == 200) == 3
+    expect replies.count(reply => reply.contains("already practicing three")) == 2
+    expect ann.send(Server.habits.mine()).size == 3
+  })
+}
+
+test "a habit that's removed as its talk opens is either gone or on the card" {
+  play(() => {
+    club = new_club()
+    replies = race(2, i => match i {
+      0 => club.ann.post_call(Server.habits.remove(club.rushing))
+      else => club.cleo.post_call(Server.chairing.open(club.ann_id, "Bees"))
+    })
+
+    on_card = club.bo.send(Server.talks.open_now())[0].habits
+    expect club.ann.send(Server.habits.mine()).map(habit => Text(habit.name)) == on_card
+    if replies[0].status() == 200 {
+      expect on_card == ["Staring at notes"]
+    } else {
+      expect replies[0].contains("has been on a card") and on_card.size == 2
+    }
+  })
+}
+
+test "a habit that's resumed and one that's chosen don't both get the last place" {
+  play(() => {
+    club = new_club()
+    club.ann.send(Server.habits.set_aside(club.rushing))
+    _ = club.ann.send(Server.habits.choose("Swaying", ""))
+    replies = race(2, i => match i {
+      0 => club.ann.post_call(Server.habits.resume(club.rushing))
+      else => club.ann.post_call(Server.habits.choose("Monotone", ""))
+    })
+
+    expect replies.count(reply => reply.contains("already practicing three")) == 1
+    expect club.ann.send(Server.habits.mine()).count(habit => habit.status is :practicing) == 3
+  })
 }

@@ -71,35 +71,14 @@ test "an invitation is that of whoever sent it last" {
   })
 }
 
-test "someone who accepts as their sender is disabled is either in, or gone" {
+test "changing an invited person's role doesn't make the invitation yours" {
   play(() => {
-    ((eve, eve_id), admin) = (invited("eve", :admin), signed_in("admin"))
-    code = send_invitation(eve, "spare", :admin)
-    replies = race(2, i => match i {
-      0 => anonymous().post_call(Server.reset.set_password(code, "a-password"))
-      else => admin.post_call(Server.people.set_disabled(eve_id, true))
-    })
-
-    expect replies[1].status() == 200
-    if replies[0].status() == 200 {
-      expect signed_in("spare").send(Server.account.is_admin())
-    } else {
-      expect replies[0].contains("bad-link") and listed(admin) == ["Admin", "eve"]
-    }
-  })
-}
-
-test "an invitation that's sent as its sender is disabled or demoted isn't left behind" {
-  play(() => {
-    ((eve, eve_id), admin) = (invited("eve", :admin), signed_in("admin"))
-    removal =
-      each(Server.people.set_disabled(eve_id, true), Server.people.set_role(eve_id, :member))
-    replies = race(2, i => match i {
-      0 => eve.post_call(Server.people.invite("spare", "spare@example.com", :member))
-      else => admin.post_call(removal)
-    })
-
-    expect replies[1].status() == 200 and listed(admin) == ["Admin", "eve"]
+    ((cleo, cleo_id), (eve, eve_id)) = (invited("cleo", :chair), invited("eve", :admin))
+    (code, admin) = (send_invitation(cleo, "fay"), signed_in("admin"))
+    eve.send(Server.people.set_role(id_of(eve, "fay"), :chair))
+    leaver_id = each(cleo_id, eve_id)
+    admin.send(Server.people.set_disabled(leaver_id, true))
+    expect accept(code) == (leaver_id == eve_id)
   })
 }
 
@@ -135,6 +114,40 @@ test "a chair who has 200 invitations waiting can only send those again" {
   })
 }
 
+// ## Races
+
+test "someone who accepts as their sender is disabled is either in, or gone" {
+  play(() => {
+    ((eve, eve_id), admin) = (invited("eve", :admin), signed_in("admin"))
+    code = send_invitation(eve, "spare", :admin)
+    replies = race(2, i => match i {
+      0 => anonymous().post_call(Server.reset.set_password(code, "a-password"))
+      else => admin.post_call(Server.people.set_disabled(eve_id, true))
+    })
+
+    expect replies[1].status() == 200
+    if replies[0].status() == 200 {
+      expect signed_in("spare").send(Server.account.is_admin())
+    } else {
+      expect replies[0].contains("bad-link") and listed(admin) == ["Admin", "eve"]
+    }
+  })
+}
+
+test "an invitation that's sent as its sender is disabled or demoted isn't left behind" {
+  play(() => {
+    ((eve, eve_id), admin) = (invited("eve", :admin), signed_in("admin"))
+    removal =
+      each(Server.people.set_disabled(eve_id, true), Server.people.set_role(eve_id, :member))
+    replies = race(2, i => match i {
+      0 => eve.post_call(Server.people.invite("spare", "spare@example.com", :member))
+      else => admin.post_call(removal)
+    })
+
+    expect replies[1].status() == 200 and listed(admin) == ["Admin", "eve"]
+  })
+}
+
 test "two invitations that are sent at once don't both get the last place" {
   set_time_limit(5m)
   play(() => {
@@ -144,16 +157,5 @@ test "two invitations that are sent at once don't both get the last place" {
       race(2, i => admin.post_call(Server.people.invite("last{i}", "last{i}@example.com", :member)))
     expect replies.map(reply => reply.status()).sorted() == [200, 400]
     expect admin.send(Server.people.list()).count(person => person.is_invited) == 200
-  })
-}
-
-test "changing an invited person's role doesn't make the invitation yours" {
-  play(() => {
-    ((cleo, cleo_id), (eve, eve_id)) = (invited("cleo", :chair), invited("eve", :admin))
-    (code, admin) = (send_invitation(cleo, "fay"), signed_in("admin"))
-    eve.send(Server.people.set_role(id_of(eve, "fay"), :chair))
-    leaver_id = each(cleo_id, eve_id)
-    admin.send(Server.people.set_disabled(leaver_id, true))
-    expect accept(code) == (leaver_id == eve_id)
   })
 }

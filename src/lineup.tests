@@ -4,8 +4,9 @@ import ./chairing
 import ./main { play }
 import ./roles { Role }
 import ./scene_people { id_of, joined, signed_in }
-import ./scenes { first_place, new_club }
+import ./scenes { first_place, new_club, race }
 import ./people
+import ./talks
 
 with scenarios
 
@@ -121,5 +122,23 @@ test "a place lasts just as long as its speaker is in the club" (events: Events)
       has_place = has_place and is_in_club
       expect admin.send(Server.lineup.list()).is_empty() != has_place
     }
+  })
+}
+
+// ## Races
+
+test "a speaker who leaves the line-up as they're called either gives no talk, or is told" {
+  play(() => {
+    club = new_club()
+    club.ann.send(Server.lineup.join("Bees"))
+    place = first_place(club.ann)
+    replies = race(2, i => match i {
+      0 => club.ann.post_call(Server.lineup.remove(place))
+      else => club.cleo.post_call(Server.chairing.call_up(place))
+    })
+
+    expect replies.count(reply => reply.contains("no longer in the line-up")) == 1
+    expect club.bo.send(Server.talks.all()).is_empty() == (replies[0].status() == 200)
+    expect club.bo.send(Server.lineup.list()).is_empty()
   })
 }

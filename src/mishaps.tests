@@ -1,11 +1,11 @@
-// What happens between people, and when the network, the clock or the server lets them down.
+// What happens when the network, the clock or the server lets people down, or a screen is behind.
 import test_tabs { css }
 import server/scenarios { kill, move_clock, start, wait }
 import ./chairing
 import ./habits
 import ./main { play }
 import ./scene_pages { mark_both_habits, sign_in_by_form }
-import ./scenes { new_club, race }
+import ./scenes { new_club }
 import ./talks
 import ./cards
 
@@ -24,22 +24,6 @@ test "a card that's overtaken by the close isn't counted, and its listener is to
     expect tab.screen().contains("The chair has closed this talk")
     expect not tab.screen().contains("Your card is in")
     expect club.bo.send(Server.talks.one(talk)).card_count == 0
-  })
-}
-
-test "when cards race the close, exactly those that were accepted are counted" {
-  play(() => {
-    club = new_club()
-    talk = club.open()
-    listeners = [club.bo, club.di, club.cleo]
-    replies = race(4, i => match listeners.get(i) {
-      some(listener) => listener.post_call(club.card(talk, :absent, :absent))
-      none => club.cleo.post_call(Server.chairing.close(talk))
-    })
-
-    accepted = replies[..3].count(reply => reply.status() == 200)
-    expect accepted + replies.count(reply => reply.contains("has closed this talk")) == 3
-    expect club.ann.send(Server.habits.one(club.rushing)).rounds[0].tally.absent == accepted
   })
 }
 

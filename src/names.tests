@@ -190,47 +190,6 @@ test "a newcomer whose name is taken has to change it before they're let in or g
   })
 }
 
-test "of two newcomers with one name who are let in at once, just one gets in" {
-  play(() => {
-    ids = [waiting_as("one", "Jo").1, waiting_as("two", "Jo").1]
-    chairs = [signed_in("admin"), invited("cleo", :chair).0]
-    replies = race(2, i => chairs[i].post_call(Server.people.let_in(ids[i])))
-    expect replies.count(reply => reply.contains(rename_first)) == 1
-    everyone = chairs[0].send(Server.people.list())
-    for i, id in ids {
-      expect everyone.any(it => it.id == id and it.role is :member) == (replies[i].status() == 200)
-    }
-  })
-}
-
-test "a newcomer who takes a member's name as they're let in doesn't get both" {
-  play(() => {
-    (_, (newcomer, id), admin) = (invited("sam"), waiting_as("new", "Jo"), signed_in("admin"))
-    replies = race(2, i => match i {
-      0 => newcomer.post_call(Server.account.rename(Edit.of("Jo", "Sam")))
-      else => admin.post_call(Server.people.let_in(id))
-    })
-
-    expect (replies[0].status() == 200 and replies[1].contains(rename_first))
-      or (replies[1].status() == 200 and replies[0].contains(in_use))
-  })
-}
-
-test "of a rename, an invitation and a newcomer who all want one name at once, just one gets it" {
-  play(() => {
-    ((bo, _), (_, id), admin) = (invited("bo"), waiting_as("new", "Jo"), signed_in("admin"))
-    replies = race(3, i => match i {
-      0 => bo.post_call(Server.account.rename(Edit.of("bo", "Jo")))
-      1 => admin.post_call(Server.people.invite("Jo", "jo@example.com", :member))
-      else => admin.post_call(Server.people.let_in(id))
-    })
-
-    expect replies.map(reply => reply.status()).sorted() == [200, 400, 400]
-    everyone = admin.send(Server.people.list())
-    expect everyone.count(it => it.name == "Jo" and it.role is :member) == 1
-  })
-}
-
 test "an admin whom the settings add isn't refused, though their name is taken" {
   play(() => {
     start(["ADMIN_EMAIL=second@example.com"])
@@ -296,5 +255,48 @@ test "a chair is told why a newcomer can't come in, and they change their name a
     office.click("Let new@example.com in")
     expect becomes_true(15s, () => tab.is_visible("Choose a habit"))
     expect tab.has_text("Account menu", "Bo K")
+  })
+}
+
+// ## Races
+
+test "of two newcomers with one name who are let in at once, just one gets in" {
+  play(() => {
+    ids = [waiting_as("one", "Jo").1, waiting_as("two", "Jo").1]
+    chairs = [signed_in("admin"), invited("cleo", :chair).0]
+    replies = race(2, i => chairs[i].post_call(Server.people.let_in(ids[i])))
+    expect replies.count(reply => reply.contains(rename_first)) == 1
+    everyone = chairs[0].send(Server.people.list())
+    for i, id in ids {
+      expect everyone.any(it => it.id == id and it.role is :member) == (replies[i].status() == 200)
+    }
+  })
+}
+
+test "a newcomer who takes a member's name as they're let in doesn't get both" {
+  play(() => {
+    (_, (newcomer, id), admin) = (invited("sam"), waiting_as("new", "Jo"), signed_in("admin"))
+    replies = race(2, i => match i {
+      0 => newcomer.post_call(Server.account.rename(Edit.of("Jo", "Sam")))
+      else => admin.post_call(Server.people.let_in(id))
+    })
+
+    expect (replies[0].status() == 200 and replies[1].contains(rename_first))
+      or (replies[1].status() == 200 and replies[0].contains(in_use))
+  })
+}
+
+test "of a rename, an invitation and a newcomer who all want one name at once, just one gets it" {
+  play(() => {
+    ((bo, _), (_, id), admin) = (invited("bo"), waiting_as("new", "Jo"), signed_in("admin"))
+    replies = race(3, i => match i {
+      0 => bo.post_call(Server.account.rename(Edit.of("bo", "Jo")))
+      1 => admin.post_call(Server.people.invite("Jo", "jo@example.com", :member))
+      else => admin.post_call(Server.people.let_in(id))
+    })
+
+    expect replies.map(reply => reply.status()).sorted() == [200, 400, 400]
+    everyone = admin.send(Server.people.list())
+    expect everyone.count(it => it.name == "Jo" and it.role is :member) == 1
   })
 }

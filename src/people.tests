@@ -4,6 +4,8 @@ import ./habits
 import ./main { play }
 import ./people
 import ./scene_people { accept, admitted, id_of, invited, joined, mailed_code, signed_in }
+import ./scenes { new_club, race }
+import ./chairing
 
 test "an admin invites someone as a chair, demotes them, and disables them"
     with scenarios, test_tabs {
@@ -91,5 +93,22 @@ test "a chair who lets in someone whom another has just turned away is told" wit
 
     chair.send(Server.people.set_disabled(id, false))
     expect signed_in("mal").send(Server.habits.mine()) fails e and e.code == "newcomer"
+  })
+}
+
+// ## Races
+
+test "of two chairs who disagree about a newcomer, one is obeyed and the other is refused"
+    with scenarios {
+  play(() => {
+    (club, admin, _) = (new_club(), signed_in("admin"), joined("mal"))
+    id = id_of(admin, "mal")
+    replies = race(2, i => match i {
+      0 => club.cleo.post_call(Server.people.let_in(id))
+      else => admin.post_call(Server.people.turn_away(id))
+    })
+
+    is_in_club = admin.send(Server.chairing.speakers()).any(speaker => speaker.id == id)
+    expect replies.map(reply => reply.status()) == if is_in_club { [200, 400] } else { [400, 200] }
   })
 }

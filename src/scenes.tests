@@ -130,6 +130,7 @@ pub fn Club.give_talk(self, rushing: [Mark], title: Str = "Bees") -> Text {
 // Makes `count` calls at once, and returns their replies. A simulation of a whole server only tries
 // about a dozen orders, so this starts one for each caller going first, with the rest following
 // forward and backward. A slow disk has them arrive while an earlier change is still being saved.
+// A race is tested with the feature that it's about, under the heading Races.
 pub fn race(count: Int, send: concurrent fn(Int) -> Reply) -> List<Reply> {
   (first, direction) = (each(0..count), each(1, -1))
   set_disk_fault(each(:ok, :slow(200ms)))

@@ -101,6 +101,8 @@ test "a talk that belongs to no meeting waits for nobody, and takes no pass" {
   })
 }
 
+// ## Races
+
 test "a card that's handed in as its listener passes elsewhere is in, and leaves no pass behind" {
   play(() => {
     club = new_club()
