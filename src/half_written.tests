@@ -1,14 +1,14 @@
-// A half-written card is its listener's alone, and only their own Sign out erases it.
+// A half-written card is its listener's alone, and is kept until they give it up or sign out.
 import test_tabs { BrowserTab, open_tab }
 import server/scenarios { anonymous, checkpoint, move_clock, wait }
+import ./chairing
+import ./habits
 import ./main { play }
 import ./people
 import ./reset
-import ./scene_pages { sign_in_by_form }
+import ./scene_pages { mark_both_habits, sign_in_by_form }
 import ./scene_people { mailed_code, signed_in }
-import ./scenes { new_club }
-import ./habits
-import ./chairing
+import ./scenes { advice_card, new_club }
 import ./account
 
 with scenarios, test_tabs
@@ -35,6 +35,75 @@ fn expect_to_hand_it_in(tab: BrowserTab) {
   tab.click("Hand in my card")
   expect tab.is_visible("Handed in. Review your card")
 }
+
+fn sign_out(tab: BrowserTab) {
+  tab.click("Account menu")
+  tab.click("Sign out")
+}
+
+fn expect_blank(tab: BrowserTab, talk: Str) {
+  tab.visit("/talks/{talk}")
+  wait(5s)  // Stet puts back a moment later what it takes to have been lost in a crash.
+  expect not tab.is_checked("Rushing: Absent") and tab.value(advice) == ""
+  expect not tab.screen().contains("A fine ending.")
+}
+
+// ## While its listener is signed in
+
+test "a half-written card outlasts other people's cards, and a reload" {
+  play(() => {
+    club = new_club()
+    talk = club.open()
+    tab = club.bo.open_tab("/talks/{talk}")
+    tab.click("Rushing: Absent")
+    tab.type("Tip for Rushing", "Good pauses.")
+    _ = club.di.send(club.card(talk, :present, :present))
+    wait(15s)
+    expect tab.is_visible("1 card") and tab.is_checked("Rushing: Absent")
+    tab.reload()
+    expect tab.is_checked("Rushing: Absent") and tab.value("Tip for Rushing") == "Good pauses."
+  })
+}
+
+test "a card with both habits marked outlasts a reload" {
+  play(() => {
+    club = new_club()
+    tab = club.bo.open_tab("/talks/{club.open()}")
+    mark_both_habits(tab)
+    tab.type(advice, "A fine ending.")
+    tab.reload()
+    expect tab.is_checked("Rushing: Absent") and tab.is_checked("Staring at notes: Present")
+    expect tab.value(advice) == "A fine ending."
+  })
+}
+
+test "a half-written card can still be read once its talk is closed or canceled" {
+  play(() => {
+    club = new_club()
+    talk = club.open()
+    tab = club.bo.open_tab("/talks/{talk}")
+    tab.type(advice, "A fine ending.")
+    club.cleo.send(each(Server.chairing.close(talk), Server.chairing.cancel(talk)))
+    wait(15s)
+    expect not tab.is_visible("Hand in my card") and tab.screen().contains("A fine ending.")
+  })
+}
+
+test "words that weren't handed in go when the card is taken back" {
+  play(() => {
+    club = new_club()
+    talk = club.open()
+    _ = club.bo.send(club.card(talk, :absent, :absent))
+    tab = club.bo.open_tab("/talks/{talk}")
+    tab.type(advice, "Dull.")
+    tab.click("Take back")
+    tab.click("Take it back")
+    tab.visit("/talks/{talk}")
+    expect tab.value(advice) == ""
+  })
+}
+
+// ## When a sign-in just ends
 
 test "a half-written card is back after its listener's sign-in has run out" {
   set_time_limit(2m)
@@ -64,17 +133,7 @@ test "a half-written card is back after its listener changes their password on a
   })
 }
 
-fn sign_out(tab: BrowserTab) {
-  tab.click("Account menu")
-  tab.click("Sign out")
-}
-
-fn expect_blank(tab: BrowserTab, talk: Str) {
-  tab.visit("/talks/{talk}")
-  wait(5s)  // Stet puts back a moment later what it takes to have been lost in a crash.
-  expect not tab.is_checked("Rushing: Absent") and tab.value(advice) == ""
-  expect not tab.screen().contains("A fine ending.")
-}
+// ## Sign out
 
 test "Sign out erases all of a listener's cards, and the next person isn't shown one that's kept" {
   set_time_limit(2m)
@@ -82,12 +141,19 @@ test "Sign out erases all of a listener's cards, and the next person isn't shown
     club = new_club()
     _ = club.cleo.send(Server.habits.choose("Rushing", ""))
     talks = [club.open(), club.cleo.send(Server.chairing.open(club.cleo_id, "Gavels"))]
+    handed_in = club.cleo.send(Server.chairing.open(club.di_id, "Hello"))
+    _ = club.bo.send(advice_card(handed_in))
+
     tab = bo_signs_in()
     for talk in talks { half_write(tab, talk) }
-    tab.click("Club")
+    tab.visit("/talks/{handed_in}")
+    tab.type(advice, "Dull.")
+    if each(true, false) { tab.click("Club") }
     sign_out(tab)
     sign_in_by_form(tab, "bo", "a-password")
     for talk in talks { expect_blank(tab, talk) }
+    tab.visit("/talks/{handed_in}")
+    expect tab.value(advice) == "Smile."
 
     half_write(tab, talks[0])
     tab.close()

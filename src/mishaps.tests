@@ -4,7 +4,7 @@ import server/scenarios { kill, move_clock, start, wait }
 import ./chairing
 import ./habits
 import ./main { play }
-import ./scene_pages { mark_both_habits, sign_in_by_form }
+import ./scene_pages { mark_both_habits }
 import ./scenes { new_club }
 import ./talks
 import ./cards
@@ -36,67 +36,6 @@ test "a card is handed in once, whatever the network does" with test_tabs {
     tab.click("Hand in my card")
     wait(45s)
     expect tab.address() == "/" and tab.texts(css(".card-count")) == ["1 card"]
-  })
-}
-
-test "a half-written card outlasts other people's cards, and a reload" with test_tabs {
-  play(() => {
-    club = new_club()
-    talk = club.open()
-    tab = club.bo.open_tab("/talks/{talk}")
-    tab.click("Rushing: Absent")
-    tab.type("Tip for Rushing", "Good pauses.")
-    _ = club.di.send(club.card(talk, :present, :present))
-    wait(15s)
-    expect tab.is_visible("1 card") and tab.is_checked("Rushing: Absent")
-    tab.reload()
-    expect tab.is_checked("Rushing: Absent") and tab.value("Tip for Rushing") == "Good pauses."
-  })
-}
-
-test "a card with both habits marked outlasts a reload" with test_tabs {
-  play(() => {
-    club = new_club()
-    tab = club.bo.open_tab("/talks/{club.open()}")
-    mark_both_habits(tab)
-    tab.type("Advice on the whole talk", "A fine ending.")
-    tab.reload()
-    expect tab.is_checked("Rushing: Absent") and tab.is_checked("Staring at notes: Present")
-    expect tab.value("Advice on the whole talk") == "A fine ending."
-  })
-}
-
-test "a half-written card can still be read once its talk is closed or canceled" with test_tabs {
-  play(() => {
-    club = new_club()
-    talk = club.open()
-    tab = club.bo.open_tab("/talks/{talk}")
-    tab.type("Advice on the whole talk", "A fine ending.")
-    club.cleo.send(each(Server.chairing.close(talk), Server.chairing.cancel(talk)))
-    wait(15s)
-    expect not tab.is_visible("Hand in my card") and tab.screen().contains("A fine ending.")
-  })
-}
-
-test "words that weren't handed in go when the card is taken back, or its listener signs out"
-    with test_tabs {
-  play(() => {
-    club = new_club()
-    talk = club.open()
-    _ = club.bo.send(club.card(talk, :absent, :absent))
-    tab = club.bo.open_tab("/talks/{talk}")
-    tab.type("Advice on the whole talk", "Dull.")
-    if each(true, false) {
-      tab.click("Take back")
-      tab.click("Take it back")
-    } else {
-      tab.click("Account menu")
-      tab.click("Sign out")
-      sign_in_by_form(tab, "bo", "a-password")
-    }
-
-    tab.visit("/talks/{talk}")
-    expect tab.value("Advice on the whole talk") == ""
   })
 }
 
