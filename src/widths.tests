@@ -1,30 +1,42 @@
 // These measure the page, so they run in Chromium.
 import test_tabs { BrowserTab, css }
 import server/scenarios { TestClient }
+import ./chairing
 import ./habits
 import ./lineup
 import ./main { play }
 import ./meetings
+import ./people
 import ./scene_people { invited, joined, rename, signed_in }
 import ./scenes { new_club }
-import ./chairing
-import ./people
 
 with scenarios, test_tabs
 
-test "a listener's long name doesn't push a speaker's advice off their phone" {
-  set_time_limit(2m)
-  play(() => {
-    club = new_club()
-    expect rename(club.bo, word(100)).status() == 200
-    talk = club.open()
-    _ = club.bo.send(club.card(talk, :absent, :absent, advice: "Smile."))
-    club.close(talk)
+fn word(size: Int) -> Text { "W".repeat(size) }
 
-    tab = club.ann.open_tab("/advice")
-    tab.resize(390, 800)
-    expect not tab.overflows_horizontally(css("main"))
-  })
+// Resizes the tab. The page fits if it doesn't scroll sideways, and its five sections and the
+// account menu are in view.
+fn fits(tab: BrowserTab, width: Int, height: Int) -> Bool {
+  tab.resize(width, height)
+  controls = tab.bounding_boxes(css(".shell > header :is(nav a, .account)"))
+  not tab.overflows_horizontally(css("html, main, .shell > header, .shell > header nav"))
+    and controls.size == 6
+    and controls.all(box => {
+      box.width >= 24.0
+        and 0.0 <= box.x
+        and box.x + box.width <= F64(width)
+        and 0.0 <= box.y
+        and box.y + box.height <= F64(height)
+    })
+}
+
+// Tries each screen at each width. The default is an upright phone.
+fn expect_to_fit(reader: TestClient, addresses: [Text], widths: [Int] = [390], height: Int = 800) {
+  tab = reader.open_tab("/")
+  for address in addresses {
+    tab.visit(address)
+    expect (address, widths.filter(width => not fits(tab, width, height))) == (address, [])
+  }
 }
 
 test "each screen fits a phone when every text is one word, as long as its type allows" {
@@ -62,10 +74,9 @@ test "on a phone, both of a member's numbers are in view beside the longest name
     _ = club.give_talk([:absent])
 
     (tab, width) = (club.ann.open_tab("/club"), each(320, 390))
-    tab.resize(width, 800)
+    expect fits(tab, width, 800) and not tab.overflows_horizontally(css(".profiles > li"))
     expect tab.texts(css(".profiles > :last-child :is(.name, .end)"))
       == [word(100), "0 talks · 1 card given"]
-    expect not tab.overflows_horizontally(css("html, main, .profiles > li"))
     numbers = tab.bounding_box(css(".profiles > :last-child .end"))
     expect numbers.x >= 0.0 and numbers.x + numbers.width <= F64(width)
   })
@@ -119,11 +130,8 @@ test "a member's own long name doesn't make the page too wide" {
   play(() => {
     club = new_club()
     expect rename(club.cleo, each("María del Carmen Fernández García", word(100))).status() == 200
-    tab = club.cleo.open_tab("/")
-    for address in ["/", "/club", "/talks/{club.open()}"] {
-      tab.visit(address)
-      expect misfits(tab, [320, 768, 769, 820, 844, 1_024, 1_280]) == []
-    }
+    widths = [320, 768, 769, 820, 844, 1_024, 1_280]
+    expect_to_fit(club.cleo, ["/", "/club", "/talks/{club.open()}"], widths: widths, height: 390)
   })
 }
 
@@ -133,9 +141,9 @@ test "the header leaves a name out up to 992 pixels, and from there shortens a l
     (bo, name) = (new_club().bo, css(".account .name"))
     expect rename(bo, word(100)).status() == 200
     tab = bo.open_tab("/")
-    expect misfits(tab, [992]) == [] and not tab.is_visible(name)
+    expect fits(tab, 992, 390) and not tab.is_visible(name)
     expect tab.texts(css(".account .avatar")) == ["W"]
-    expect misfits(tab, [993]) == [] and tab.is_visible(name)
+    expect fits(tab, 993, 390) and tab.is_visible(name)
     expect tab.overflows_horizontally(name)  // It's longer than its box, which cuts it short.
   })
 }
@@ -155,42 +163,9 @@ test "every screen fits from 320 to 1,280 pixels, whatever the reader's name" {
 
     // The header and the columns change shape at 768.
     widths = List.filled_by(16, i => 320 + 64 * i) + [767, 769]
-    tab = club.ann.open_tab("/")
     screens: List<Text> = ["/", "/habits", "/advice", "/talks", "/club", "/account", "/people"]
     talks = [closed, own, others].map(id => "/talks/{id}")
-    for address in screens + talks + ["/habits/{club.rushing}"] {
-      tab.visit(address)
-      expect (address, misfits(tab, widths)) == (address, [])
-    }
+    addresses = screens + talks + ["/habits/{club.rushing}"]
+    expect_to_fit(club.ann, addresses, widths: widths, height: 390)
   })
-}
-
-// The widths at which the page scrolls sideways, or a section or the account menu isn't in view.
-fn misfits(tab: BrowserTab, widths: [Int]) -> List<Int> {
-  widths.filter(width => {
-    tab.resize(width, 390)
-    controls = tab.bounding_boxes(css(".shell > header :is(nav a, .account)"))
-    tab.overflows_horizontally(css("html, main, .shell > header, .shell > header nav"))
-      or controls.size != 6
-      or controls.any(box => {
-        box.width < 24.0
-          or box.x < 0.0
-          or box.x + box.width > F64(width)
-          or box.y < 0.0
-          or box.y + box.height > 390.0
-      })
-  })
-}
-
-fn word(size: Int) -> Text { "W".repeat(size) }
-
-fn expect_to_fit(reader: TestClient, addresses: [Text]) {
-  tab = reader.open_tab("/")
-  tab.resize(390, 800)
-  too_wide = addresses.filter(address => {
-    tab.visit(address)
-    tab.overflows_horizontally(css("html, main"))
-  })
-
-  expect too_wide.is_empty()
 }
