@@ -1,8 +1,9 @@
 import test_tabs { css }
 import server/scenarios { becomes_true }
 import ./habits
-import ./main { play, play_on_old_data }
-import ./scene_people { accept, id_of, invited, joined, signed_in }
+import ./main { play }
+import ./scene_old_data { play_on_old_data }
+import ./scene_people { id_of, invited, joined, signed_in }
 import ./scenes { first_place, new_club, race }
 import ./talks
 import ./people
@@ -82,8 +83,7 @@ test "nobody who is waiting, invited or disabled can be given a talk" {
 }
 
 test "speakers who share a name are told apart" {
-  play_on_old_data([("ann", "ann"), ("bo", "bo"), ("di", "Bo")], codes => {
-    expect codes.all(code => accept(code))
+  play_on_old_data([("ann", "ann"), ("bo", "bo"), ("di", "Bo")], () => {
     labels = invited("cleo", :chair).0.send(Server.chairing.speakers()).map(it => it.label)
     expect labels == ["Admin", "ann", "bo (bo@example.com)", "Bo (di@example.com)", "cleo"]
   })
@@ -91,8 +91,7 @@ test "speakers who share a name are told apart" {
 
 test "speakers whose names differ only in their spacing are told apart" {
   gap = each("  ", "\u{a0}", " \t")
-  play_on_old_data([("bo", "Bo Lee"), ("di", "Bo{gap}Lee")], codes => {
-    expect codes.all(code => accept(code))
+  play_on_old_data([("bo", "Bo Lee"), ("di", "Bo{gap}Lee")], () => {
     labels = invited("cleo", :chair).0.send(Server.chairing.speakers()).map(it => it.label)
     expect labels[1..3] == ["Bo Lee (bo@example.com)", "Bo{gap}Lee (di@example.com)"]
   })

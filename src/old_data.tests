@@ -2,90 +2,34 @@
 import calls
 import test_tabs { css }
 import server/members
-import server/password_reset
 import server/private_rows { Private }
-import server/rules
-import server/saved_state
+import server/saved_state { Tx }
 import server/scenarios { checkpoint, kill, start }
-import server/store
 import ./cards
 import ./chairing
 import ./habits
 import ./lineup
-import ./main { play_on_old_data }
 import ./meetings
 import ./reports
 import ./roles { Role }
-import ./rows { Card, Habit, Line, Slot, Talk }
+import ./rows { Card, Habit, Line, Slot }
+import ./scene_old_data {
+  old_database, OldState, OldTalk, play_on_old_club, play_on_old_data, play_on_old_invitations,
+}
 import ./scene_people { accept, false_notice, id_of, invited, mailed_code, rename, signed_in }
 import ./scenes { advice_card, awaited, cards_given, clean_card, first_place }
-import ./state { store_options }
 import ./talks
 import ./people
 import ./account
 
 with scenarios
 
-data OldTalk {
-  speaker_id: Text,
-  title: Text,
-  habit_ids: List<Text>,
-  opened_at: Moment,
-  is_open: Bool = true,
-}
-
-type OldState {
-  names: store.Table<Text, Text> = store.Table(),
-  habits: store.Table<Text, Habit> = store.Table(),
-  lineup: store.Table<Text, Slot> = store.Table(),
-  talks: store.Table<Text, OldTalk> = store.Table(),
-  cards: store.Table<(Text, Text), Private<Card>> = store.Table(),
-}
-
-OldState is store.Tables
-
-OldState is saved_state.Stored {
-  keeps_members = true
-  keeps_jobs = true
-
-  fn rules(_before: OldState, _after: OldState, edit _tx: saved_state.Tx) {}
-}
-
-const old_database = saved_state.Database<OldState>.new()
-
-// Saves the first admin, who has invited each of these addresses as a member, under that name.
-// With `has_talks`, the first three are Ann, Bo and Di in `add_talks`.
-pub fn save_old_data(people: [(Text, Text)], has_talks: Bool) {
-  with saved_state.Store = old_database.open(store_options) {
-    members.add_admin_from_env_with(
-      "ADMIN_EMAIL",
-      "ADMIN_PASSWORD",
-      old_database,
-      Role.admin.rank(),
-      (draft, admin) => {
-        draft.state.names.insert(admin.id, "Admin")
-        var ids = List<Text>()
-        for (address, name) in people {
-          (email, by_app) = ("{address}@example.com", members.allowed_by_app())
-          person = password_reset.invite(edit draft.tx, email, by_app, old_database)
-          members.set_role(edit draft.tx, person.id, Role.member.rank(), by_app, old_database)
-          draft.state.names.insert(person.id, name)
-          ids.push(person.id)
-        }
-
-        if has_talks {
-          add_talks(edit draft.state, edit draft.tx, ids[0], ids[1], ids[2])
-        }
-      },
-    )
-
-    old_database.close()
-  }
-}
+// ## From before there were meetings
 
 // Ann has a streak of 2 for rushing, by Bo's cards, and an open talk with no cards. Di has given a
 // toast, and is in the line-up. Bo and Di have since been made newcomers again.
-fn add_talks(edit db: OldState, edit tx: saved_state.Tx, ann_id: Str, bo_id: Str, di_id: Str) {
+fn add_talks(edit db: OldState, edit tx: Tx, ids: Map<Text, Text>) {
+  (ann_id, bo_id, di_id) = (ids["ann"], ids["bo"], ids["di"])
   habit_id = tx.new_id()
   db.habits.insert(habit_id, Habit { owner_id: ann_id, name: "Rushing", hint: "" })
   talk = OldTalk { speaker_id: ann_id, title: "Bees", habit_ids: [habit_id], opened_at: tx.now }
@@ -104,11 +48,8 @@ fn add_talks(edit db: OldState, edit tx: saved_state.Tx, ann_id: Str, bo_id: Str
   }
 }
 
-const old_club: List<(Text, Text)> = [("ann", "ann"), ("bo", "bo"), ("di", "di")]
-
 test "those whom an earlier release made newcomers again are former members too" {
-  play_on_old_data(old_club, has_talks: true, codes => {
-    expect codes.all(code => accept(code))
+  play_on_old_club(add_talks, () => {
     (ann, admin) = (signed_in("ann"), signed_in("admin"))
     expect ann.send(Server.reports.mine(none)).reports[0].advice[0].author == "A former member"
     expect ann.send(Server.talks.all()).map(talk => talk.speaker)
@@ -120,8 +61,7 @@ test "those whom an earlier release made newcomers again are former members too"
 }
 
 test "a place that an earlier release left to a newcomer can be removed, but not by Turn away" {
-  play_on_old_data(old_club, has_talks: true, codes => {
-    expect codes.all(code => accept(code))
+  play_on_old_club(add_talks, () => {
     admin = signed_in("admin")
     place = first_place(admin)
     di_id = id_of(admin, "di")
@@ -140,8 +80,7 @@ test "a place that an earlier release left to a newcomer can be removed, but not
 }
 
 test "a talk from before there were meetings goes on as it did, while one comes and goes" {
-  play_on_old_data(old_club, has_talks: true, codes => {
-    expect codes.all(code => accept(code))
+  play_on_old_club(add_talks, () => {
     (ann, (cleo, _), (ed, _)) = (signed_in("ann"), invited("cleo", :chair), invited("ed"))
     (old_talk, habit) = (ann.send(Server.talks.open_now())[0], ann.send(Server.habits.mine())[0])
     expect habit.latest?.streak == 2
@@ -173,9 +112,52 @@ test "a talk from before there were meetings goes on as it did, while one comes 
   })
 }
 
+// ## From before cards were counted
+
+// Ann has given four talks, each with a card from Bo. The last is still open.
+fn add_cards(edit db: OldState, edit tx: Tx, ids: Map<Text, Text>) {
+  for is_open in [false, false, false, true] {
+    id = tx.new_id()
+    talk = OldTalk {
+      speaker_id: ids["ann"],
+      title: "Bees",
+      habit_ids: [],
+      opened_at: tx.now,
+      is_open,
+    }
+
+    db.talks.insert(id, talk)
+    db.cards.insert((id, ids["bo"]), Private(ids["bo"], Card { lines: [], advice: "Smile." }))
+  }
+}
+
+test "cards that an earlier release saved count at the first start, and once after a restart" {
+  play_on_old_club(add_cards, () => {
+    (admin, bo) = (signed_in("admin"), signed_in("bo"))
+    expect cards_given(admin) == "Admin 0, ann 0, bo 3, di 0"
+    kill()
+    start(["upgraded"])
+    expect cards_given(admin) == "Admin 0, ann 0, bo 3, di 0"
+
+    admin.send(Server.chairing.close(admin.send(Server.talks.open_now())[0].id))
+    expect cards_given(admin) == "Admin 0, ann 0, bo 4, di 0"
+
+    // Each start counts from the saved rows alone, so a meeting's card is found in the same way.
+    admin.send(Server.chairing.start_meeting())
+    bo.send(Server.meetings.check_in())
+    talk = admin.send(Server.chairing.open(id_of(admin, "ann"), "Hives"))
+    _ = bo.send(advice_card(talk))
+    admin.send(Server.chairing.close(talk))
+    kill()
+    start(["upgraded"])
+    expect cards_given(admin) == "Admin 0, ann 0, bo 5, di 0"
+  })
+}
+
+// ## Names and invitations that are older than the rules for them
+
 test "two members who already share a name can do all that they could before" {
-  play_on_old_data([("one", "Sam"), ("two", "Sam")], codes => {
-    expect codes.all(code => accept(code))
+  play_on_old_data([("one", "Sam"), ("two", "Sam")], () => {
     (admin, sams) = (signed_in("admin"), [signed_in("one"), signed_in("two")])
     talk = admin.send(Server.chairing.open(id_of(admin, "admin"), "Hello"))
     for sam in sams { _ = sam.send(advice_card(talk)) }
@@ -199,8 +181,7 @@ const old_namesakes: List<(Text, Text)> = [
 ]
 
 test "members whose names now count as the same, or can't be seen, keep them and carry on" {
-  play_on_old_data(old_namesakes, codes => {
-    expect codes.all(code => accept(code))
+  play_on_old_data(old_namesakes, () => {
     (admin, (bo, bo_id)) = (signed_in("admin"), invited("bo"))
     expect rename(bo, "IPEK").contains("That name is in use.")
 
@@ -223,8 +204,7 @@ test "members whose names now count as the same, or can't be seen, keep them and
 }
 
 test "a saved name doesn't turn the address in the Let in notice backward" with test_tabs {
-  play_on_old_data([("mallory", false_notice)], codes => {
-    expect accept(codes[0])
+  play_on_old_data([("mallory", false_notice)], () => {
     (admin, (cleo, _)) = (signed_in("admin"), invited("cleo", :chair))
     admin.send(Server.people.set_role(id_of(admin, "mallory"), :newcomer))
     expect cleo.open_tab(each("/", "/people")).texts(css(".newcomer p"))
@@ -234,8 +214,7 @@ test "a saved name doesn't turn the address in the Let in notice backward" with 
 }
 
 test "a newcomer whose saved name would now be refused is let in without changing it" {
-  play_on_old_data([("mallory", "\u{202e}oelC")], codes => {
-    expect accept(codes[0])
+  play_on_old_data([("mallory", "\u{202e}oelC")], () => {
     (admin, (cleo, _)) = (signed_in("admin"), invited("cleo", :chair))
     id = id_of(admin, "mallory")
     admin.send(Server.people.set_role(id, :newcomer))
@@ -247,8 +226,7 @@ test "a newcomer whose saved name would now be refused is let in without changin
 }
 
 test "a speaker's saved name doesn't turn their card's warning backward" with test_tabs {
-  play_on_old_data([("ann", "Ann\u{202e}")], codes => {
-    expect accept(codes[0])
+  play_on_old_data([("ann", "Ann\u{202e}")], () => {
     _ = signed_in("ann").send(Server.habits.choose("Rushing", ""))
     admin = signed_in("admin")
     talk = admin.send(Server.chairing.open(id_of(admin, "ann"), "Bees"))
@@ -270,8 +248,7 @@ test "wherever a chair is shown an address, no saved name can turn it" (before: 
   set_time_limit(5m)
   controls = turning.chars.map(c => "{c}")
   name = before.map(i => controls[i]).join("") + "Sam" + after.map(i => controls[i]).join("")
-  play_on_old_data([("one", "Sam"), ("two", name), ("mallory", name)], codes => {
-    expect codes.all(code => accept(code))
+  play_on_old_data([("one", "Sam"), ("two", name), ("mallory", name)], () => {
     admin = signed_in("admin")
     admin.send(Server.people.set_role(id_of(admin, "mallory"), :newcomer))
     tab = admin.open_tab("/people")
@@ -289,65 +266,10 @@ test "wherever a chair is shown an address, no saved name can turn it" (before: 
 }
 
 test "an old invitation outlasts whoever sent it, and can be sent again under a shared name" {
-  play_on_old_data([("one", "Sam"), ("two", "Sam")], codes => {
+  play_on_old_invitations([("one", "Sam"), ("two", "Sam")], codes => {
     ((eve, _), since) = (invited("eve", :admin), checkpoint())
     eve.send(Server.people.set_disabled(id_of(eve, "admin"), true))
     eve.send(Server.people.invite("Sam", "two@example.com", :member))
     expect accept(codes[0]) and accept(mailed_code("two", since))
-  })
-}
-
-// ## From a release that had meetings, and no index of cards by listener
-
-type UnindexedState {
-  names: store.Table<Text, Text> = store.Table(),
-  habits: store.Table<Text, Habit> = store.Table(),
-  lineup: store.Table<Text, Slot> = store.Table(),
-  talks: store.Table<Text, Talk> = store.Table(),
-  cards: store.Table<(Text, Text), Private<Card>> = store.Table(),
-}
-
-UnindexedState is store.Tables
-
-UnindexedState is saved_state.Stored {
-  keeps_members = true
-  keeps_jobs = true
-
-  fn rules(_before: UnindexedState, _after: UnindexedState, edit _tx: saved_state.Tx) {}
-}
-
-const unindexed_database = saved_state.Database<UnindexedState>.new()
-
-// Adds four talks by Ann, each with a card from Bo. One was a meeting's, and the last is still
-// open.
-pub fn save_unindexed_cards() {
-  with saved_state.Store = unindexed_database.open(store_options) {
-    unindexed_database.change(rules.no_caller(), (db, tx) => {
-      ids = Map.of(db.names.all().to_list(), ((id, name)) => (name, id))
-      (some(ann_id), some(bo_id)) = (ids.get("ann"), ids.get("bo")) else panic("they're invited")
-      open = Talk { speaker_id: ann_id, title: "Bees", habit_ids: [], opened_at: tx.now }
-      closed = Talk { ..open, is_open: false }
-      for talk in [closed, closed, Talk { ..closed, listener_ids: [bo_id] }, open] {
-        id = tx.new_id()
-        db.talks.insert(id, talk)
-        db.cards.insert((id, bo_id), Private(bo_id, Card { lines: [], advice: "Smile." }))
-      }
-    })
-
-    unindexed_database.close()
-  }
-}
-
-test "cards that an earlier release saved count at the first start, and once after a restart" {
-  play_on_old_data(old_club, has_unindexed_cards: true, codes => {
-    expect codes.all(code => accept(code))
-    admin = signed_in("admin")
-    expect cards_given(admin) == "Admin 0, ann 0, bo 3, di 0"
-    kill()
-    start(["upgraded"])
-    expect cards_given(admin) == "Admin 0, ann 0, bo 3, di 0"
-
-    admin.send(Server.chairing.close(admin.send(Server.talks.open_now())[0].id))
-    expect cards_given(admin) == "Admin 0, ann 0, bo 4, di 0"
   })
 }
