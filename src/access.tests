@@ -7,11 +7,11 @@ import ./habits
 import ./lineup
 import ./main { play }
 import ./meetings
+import ./people
 import ./reports
 import ./scene_people { admitted, id_of, invited, joined, signed_in }
 import ./scenes { advice_card, awaited, new_club }
 import ./talks
-import ./people
 
 // Whatever the club is meant to share.
 const shared_by_members: List<access_test.Exception> = [

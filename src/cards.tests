@@ -3,11 +3,11 @@ import server/scenarios { anonymous }
 import ./chairing
 import ./habits
 import ./main { play }
+import ./people
 import ./scene_pages { mark_both_habits }
 import ./scene_people { joined, signed_in }
 import ./scenes { advice_card, new_club, race }
 import ./talks
-import ./people
 
 with scenarios
 

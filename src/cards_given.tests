@@ -6,9 +6,9 @@ import ./cards
 import ./chairing
 import ./club
 import ./main { play }
+import ./people
 import ./scene_people { invited, rename, signed_in }
 import ./scenes { advice_card, cards_given, new_club, race }
-import ./people
 
 with scenarios
 

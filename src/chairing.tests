@@ -2,11 +2,11 @@ import test_tabs { css }
 import server/scenarios { becomes_true }
 import ./habits
 import ./main { play }
+import ./people
 import ./scene_old_data { play_on_old_data }
 import ./scene_people { id_of, invited, joined, signed_in }
 import ./scenes { first_place, new_club, race }
 import ./talks
-import ./people
 
 with scenarios
 

@@ -2,12 +2,12 @@ import tasks
 import test_tabs { css }
 import server/scenarios { wait }
 import ./chairing
+import ./habits
 import ./hoard { state_with_a_hoarder, too_little_for_a_hoard }
 import ./main { play }
 import ./scene_pages { column }
 import ./scene_people { joined }
 import ./scenes { clean_card, new_club }
-import ./habits
 
 with scenarios
 

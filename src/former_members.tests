@@ -3,11 +3,11 @@ import test_tabs { css }
 import server/scenarios { becomes_true, kill, start }
 import ./chairing
 import ./main { play }
+import ./people
 import ./reports
 import ./scene_people { id_of, rename, signed_in }
 import ./scenes { new_club }
 import ./talks
-import ./people
 
 with scenarios
 

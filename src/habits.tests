@@ -1,12 +1,12 @@
 import tasks
 import test_tabs { css }
 import server/scenarios
+import ./chairing
 import ./hoard { state_with_a_hoarder, too_little_for_a_hoard }
 import ./main { play }
 import ./scene_people { admitted }
 import ./scenes { new_club, race }
 import ./talks
-import ./chairing
 
 with scenarios
 

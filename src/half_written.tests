@@ -1,6 +1,7 @@
 // A half-written card is its listener's alone, and is kept until they give it up or sign out.
 import test_tabs { BrowserTab, open_tab }
 import server/scenarios { anonymous, checkpoint, move_clock, wait }
+import ./account
 import ./chairing
 import ./habits
 import ./main { play }
@@ -9,7 +10,6 @@ import ./reset
 import ./scene_pages { mark_both_habits, sign_in_by_form }
 import ./scene_people { mailed_code, signed_in }
 import ./scenes { advice_card, new_club }
-import ./account
 
 with scenarios, test_tabs
 

@@ -1,12 +1,12 @@
 // An invitation lasts only as long as its sender's standing.
 import server/scenarios { TestClient, anonymous, checkpoint, consistently, kill, start }
-import ./main { play }
+import ./account
 import ./habits
+import ./main { play }
+import ./people
 import ./reset
 import ./scene_people { accept, id_of, invited, joined, mailed_code, send_invitation, signed_in }
 import ./scenes { race }
-import ./people
-import ./account
 
 with scenarios
 

@@ -2,10 +2,10 @@ import test_tabs { css }
 import server/scenarios
 import ./chairing
 import ./main { play }
+import ./people
 import ./roles { Role }
 import ./scene_people { id_of, joined, signed_in }
 import ./scenes { first_place, new_club, race }
-import ./people
 import ./talks
 
 with scenarios

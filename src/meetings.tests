@@ -3,9 +3,9 @@ import server/scenarios { becomes_true, kill, start, wait }
 import ./chairing
 import ./club
 import ./main { play }
+import ./people
 import ./scene_people { id_of, invited, joined, rename, signed_in }
 import ./scenes { new_club, race }
-import ./people
 
 with scenarios
 

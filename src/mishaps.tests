@@ -1,13 +1,13 @@
 // What happens when the network, the clock or the server lets people down, or a screen is behind.
 import test_tabs { css }
 import server/scenarios { kill, move_clock, start, wait }
+import ./cards
 import ./chairing
 import ./habits
 import ./main { play }
 import ./scene_pages { mark_both_habits }
 import ./scenes { new_club }
 import ./talks
-import ./cards
 
 with scenarios
 

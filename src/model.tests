@@ -10,10 +10,10 @@ import ./club
 import ./habits
 import ./main { play }
 import ./meetings
+import ./people
 import ./reports
 import ./scene_people { invited, signed_in }
 import ./talks
-import ./people
 
 // With so few of each, the steps often meet.
 type Who = ann | bo | di

@@ -3,18 +3,18 @@ import calls { Edit }
 import test_tabs { css }
 import server/scenarios { TestClient, anonymous, becomes_true, checkpoint, consistently, start }
 import server/two_worlds
+import ./account
+import ./chairing
 import ./habits
 import ./main { play }
 import ./meetings
+import ./people
 import ./reports
 import ./scene_people {
   accept, code_to_join, false_notice, id_of, invited, joined, joined_as, post_join, rename,
   send_invitation, signed_in,
 }
 import ./scenes { new_club, race }
-import ./chairing
-import ./people
-import ./account
 
 with scenarios
 

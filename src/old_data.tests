@@ -5,11 +5,13 @@ import server/members
 import server/private_rows { Private }
 import server/saved_state { Tx }
 import server/scenarios { checkpoint, kill, start }
+import ./account
 import ./cards
 import ./chairing
 import ./habits
 import ./lineup
 import ./meetings
+import ./people
 import ./reports
 import ./roles { Role }
 import ./rows { Card, Habit, Line, Slot }
@@ -19,8 +21,6 @@ import ./scene_old_data {
 import ./scene_people { accept, false_notice, id_of, invited, mailed_code, rename, signed_in }
 import ./scenes { advice_card, awaited, cards_given, clean_card, first_place }
 import ./talks
-import ./people
-import ./account
 
 with scenarios
 

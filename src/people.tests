@@ -1,11 +1,11 @@
 import test_tabs
 import server/scenarios { becomes_true, checkpoint }
+import ./chairing
 import ./habits
 import ./main { play }
 import ./people
 import ./scene_people { accept, admitted, id_of, invited, joined, mailed_code, signed_in }
 import ./scenes { new_club, race }
-import ./chairing
 
 test "an admin invites someone as a chair, demotes them, and disables them"
     with scenarios, test_tabs {

@@ -2,9 +2,9 @@
 // them after every step.
 import server/scenarios { checkpoint, kill, Reply, start, TestClient }
 import ./main { play }
+import ./people
 import ./roles { Role }
 import ./scene_people { accept, id_of, joined, mailed_code, rename, signed_in }
-import ./people
 
 // Each is an address. With so few, the steps often meet. `admin` is never changed.
 type Who = eve | cleo | fay | gus | hal

@@ -1,9 +1,9 @@
 import test_tabs { open_tab }
 import server/scenarios { anonymous, checkpoint }
+import ./account
 import ./main { play }
 import ./scene_pages { sign_in_by_form }
 import ./scene_people { joined, mailed_code }
-import ./account
 
 test "a mailed link replaces a forgotten password, and works once" with scenarios, test_tabs {
   play(() => {

@@ -2,17 +2,17 @@
 import calls { Seen }
 import test_tabs { css }
 import server/scenarios { becomes_true, wait }
+import ./cards
 import ./chairing
 import ./habits
 import ./lineup
 import ./main { play }
 import ./meetings
+import ./people
 import ./scene_pages { mark_both_habits }
 import ./scene_people { invited, signed_in }
 import ./scenes { awaited, first_place, new_club, race }
 import ./talks
-import ./cards
-import ./people
 
 with scenarios
 
