@@ -1,6 +1,7 @@
 // Scenes run the real main on a simulated network, disk and clock.
 import server/scenarios
-import ./scenes { new_club }  // so that stet eval has it
+import ./scene_people  // so that stet eval has its helpers
+import ./scenes        // the same
 
 // Starts the server and runs a scene.
 pub fn play(scene: fn()) { scenarios.run(main, settings: scene_settings(), scene) }
